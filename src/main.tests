@@ -1,0 +1,86 @@
+// These tests run the real main on a simulated network, disk and clock.
+import server/scenarios { power_loss, set_disk_fault, start, write_bytes }
+
+with scenarios
+
+fn with_server(scenario: fn()) {
+  scenarios.run(main, settings: ["--listen", "127.0.0.1:8090"], scenario)
+}
+
+// Sends a request on the named connection, which stays open. Returns the reply, which is empty if
+// there wasn't one.
+fn send(terminal: Str, request: Str) -> Text {
+  write_bytes(terminal, "{request}\n", 10s).bytes().utf8_lossy().trim_end()
+}
+
+// Returns the word after ERR, or else the whole reply.
+fn refusal(terminal: Str, request: Str) -> Text {
+  reply = send(terminal, request)
+  ["ERR", reason, ..] = reply.words().list() else return reply
+  reason
+}
+
+// ## The rack
+
+test "the rack survives a power failure, and an offcut's number isn't used again" {
+  with_server(() => {
+    expect send("a", "SAVE 900 select") == "OFFCUT id=1 length=900 grade=select\nOK"
+    expect send("a", "save  450 Economy\r") == "OFFCUT id=2 length=450 grade=economy\nOK"
+    expect send("b", "DISCARD 2") == "OK"
+    expect refusal("b", "DISCARD 2") == "no_offcut"
+
+    power_loss()
+    start([])
+    expect send("c", "RACK") == "OFFCUT id=1 length=900 grade=select\nOK"
+    expect send("c", "SAVE 450 economy") == "OFFCUT id=3 length=450 grade=economy\nOK"
+  })
+}
+
+test "the rack is listed a hundred offcuts at a time" {
+  with_server(() => {
+    _ = send("a", "SAVE 900 select\n".repeat(101).trim_end())
+    expect send("a", "RACK").count("OFFCUT") == 100
+    expect send("a", "RACK 100") == "OFFCUT id=101 length=900 grade=select\nOK"
+  })
+}
+
+// ## Connections
+
+test "a bad request is told why, and the session goes on" {
+  with_server(() => {
+    for (request, reason) in [
+      ("SAVE 900", "arguments"),
+      ("SAVE 0 select", "length"),
+      ("SAVE 100001 select", "length"),
+      ("SAVE 1.5 select", "length"),
+      ("SAVE 900 oak", "grade"),
+      ("DISCARD -1", "number"),
+      ("DISCARD 99999999999999999999", "number"),
+      ("RAKC", "unknown"),
+      ("", "unknown"),
+    ] {
+      expect refusal("a", request) == reason
+    }
+
+    expect send("a", "RACK") == "OK"
+  })
+}
+
+test "a connection is closed if it doesn't begin with a command, or sends too long a line" {
+  with_server(() => {
+    stranger = write_bytes("stranger", "HELO\nSAVE 900 select\n", 1s)
+    expect stranger.bytes().starts_with("ERR unknown") and stranger.is_closed()
+
+    rambler = write_bytes("rambler", "SAVE 900 select{" ".repeat(2_000)}\n", 1s)
+    expect rambler.bytes().starts_with("ERR too_long") and rambler.is_closed()
+    expect send("a", "RACK") == "OK"
+  })
+}
+
+test "a change that can't be saved is refused, and isn't seen" {
+  with_server(() => {
+    set_disk_fault(:full)
+    expect refusal("a", "SAVE 900 select") == "not_saved"
+    expect send("a", "RACK") == "OK"
+  })
+}

@@ -1,0 +1,37 @@
+// Parses a line into a request. README.md lists the commands.
+import ./rack { OffcutId }
+import ./refusal { Refusal }
+import ./wood { Grade, Length }
+
+pub type Request =
+  | list_rack(after: OffcutId?)
+  | save_offcut(length: Length, grade: Grade)
+  | discard_offcut(id: OffcutId)
+
+table Command | usage: Str {
+  rack        | "RACK [after]"
+  save        | "SAVE length grade"
+  discard     | "DISCARD offcut"
+}
+
+pub fn parse(line: [u8]) -> Request {
+  words = (line.utf8() else fail Refusal.unknown).words().list()
+  name = words.first() else fail Refusal.unknown
+  command = Command.from_name(name.lower_ascii()) else fail Refusal.unknown
+  match (command, words[1..]) {
+    (:rack, []) => :list_rack(none)
+    (:rack, [after]) => :list_rack(OffcutId(parse_number(after)))
+    (:save, [length, grade]) => :save_offcut(parse_length(length), parse_grade(grade))
+    (:discard, [id]) => :discard_offcut(OffcutId(parse_number(id)))
+    else => fail Refusal.arguments
+  }
+}
+
+fn parse_number(word: Str) -> Int { word.parse_digits(10) else fail Refusal.number }
+
+fn parse_length(word: Str) -> Length {
+  number = word.parse_digits(10) else fail Refusal.length
+  Length.of(number) else fail Refusal.length
+}
+
+fn parse_grade(word: Str) -> Grade { Grade.from_name(word.lower_ascii()) else fail Refusal.grade }

@@ -1,0 +1,37 @@
+// The offcut rack, which holds the saved offcuts that no job has claimed.
+import server/store
+import ./refusal { Refusal }
+import ./wood { Grade, Length }
+
+// The number that's written on an offcut. They count from 1, and none is used twice.
+pub type OffcutId = distinct Int
+
+pub data Offcut { id: OffcutId, grade: Grade, length: Length }
+
+data Row { grade: Grade, length: Length }
+
+pub type Rack { rows: store.Table<OffcutId, Row> = store.Table(), ids_given: Size = 0 }
+
+pub Rack is store.Tables
+
+pub fn Rack.new() -> Rack { Rack {} }
+
+// Numbers a new offcut, and puts it on the rack.
+pub fn Rack.save(edit self, grade: Grade, length: Length) -> Offcut {
+  @ids_given += 1
+  id = OffcutId(@ids_given)
+  @rows.insert(id, Row { grade, length })
+  Offcut { id, grade, length }
+}
+
+pub fn Rack.discard(edit self, id: OffcutId) {
+  if not @rows.has(id) { fail Refusal.no_offcut }
+  @rows.remove(id)
+}
+
+// Returns the first `count` offcuts whose numbers are above `after`.
+pub fn Rack.page(self, after: OffcutId?, count: Size) -> List<Offcut> {
+  @rows.all().after(after).limit(count).map(row => row.value().with_id(row.key()))
+}
+
+fn Row.with_id(self, id: OffcutId) -> Offcut { Offcut { id, grade: @grade, length: @length } }

@@ -1,0 +1,13 @@
+// Why a request was refused. The client gets "ERR", the case's name and its explanation.
+pub table Refusal | explanation: Str {
+  unknown         | "there's no such command"
+  arguments       | "the command has the wrong number of arguments"
+  number          | "that isn't a whole number"
+  length          | "a length is a whole number of millimetres, from 1 to 100000"
+  grade           | "the grades are economy, standard and select"
+  no_offcut       | "that offcut isn't on the rack"
+  too_long        | "the line is too long"
+  busy            | "the server has too many connections"
+  not_saved       | "the server can't save anything now, and nothing was changed"
+  unsure          | "the change may or may not have been saved"
+}

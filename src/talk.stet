@@ -1,0 +1,56 @@
+// Handles one connection: it reads each line, and sends the reply.
+import error
+import net
+import server/listener
+import ./protocol
+import ./refusal { Refusal }
+import ./session
+
+const max_line_size = 1_024
+
+pub const options: listener.Options = listener.Options {
+  idle_timeout: 2h,  // A terminal is silent while its operator fetches and cuts wood.
+  request_read_timeout: 30s,
+  shutdown_timeout: 4s,
+  files_per_connection: 0,
+}
+
+pub fn handle_connection(edit connection: listener.Connection) {
+  var is_first_line = true
+  loop {
+    connection.mark_idle()  // A shutdown doesn't wait for a connection that is between requests.
+    line = connection.read_line(max_line_size)
+    reply = respond(line) catch e {
+      match e {
+        // The client may be speaking another protocol, so its later lines mustn't run as commands.
+        Refusal(:unknown) if is_first_line => return connection.send(refuse(:unknown))
+        Refusal(reason) => refuse(reason)
+        error.Error(failure) => {
+          Log.line("can't save a change: {failure}")
+          refuse(if failure.had_no_effect() { :not_saved } else { :unsure })
+        }
+      }
+    }
+
+    connection.send(reply)
+    is_first_line = false
+  }
+}
+
+fn respond(line: [u8]) -> Text {
+  var reply = ""
+  for text in session.run(protocol.parse(line)) { reply.add("{text}\n") }
+
+  reply + "OK\n"
+}
+
+fn refuse(reason: Refusal) -> Text { "ERR {reason.name} {reason.explanation}\n" }
+
+// The listener calls this when a connection ends, unless handle_connection returned.
+pub fn send_goodbye(socket: net.Conn, reason: listener.EndReason) {
+  match reason {
+    :full => _ = Net.write(socket, refuse(:busy))
+    :too_long => _ = Net.write(socket, refuse(:too_long))
+    :draining | :idle | :stopped(_) | :closed | :aborted => {}
+  }
+}
