@@ -1,25 +1,28 @@
 // A lumber yard's cutting counter. README.md describes the protocol.
 import cli
 import net
+import settings
 import system
 import tasks
 import server/listener
 import server/saved_state
 import ./state { database }
 import ./talk
+import ./yard { Yard }
 
 data Options is cli.Cli {
   listen: net.Address,  // where terminals connect
+  yard: cli.File,       // the JSON file with the blade, the boards and the prices
   data: cli.File?,      // the folder that holds the rack and the jobs (data by default)
 }
 
-fn serve(address: net.Address) {
+fn serve(address: net.Address, yard: Yard) {
   has_listened = listener.serve(
     address.host,
     address.port,
     talk.options,
     port => Console.line("listening on {address.line_with_port(port)}"),
-    connection => talk.handle_connection(edit connection),
+    connection => talk.handle_connection(edit connection, yard),
     talk.send_goodbye,
   )
   if not has_listened { tasks.quit(1) }
@@ -28,8 +31,9 @@ fn serve(address: net.Address) {
 fn main() {
   system.private_file_modes()
   options = cli.read<Options>("lumber")
+  yard = settings.load(() => settings.read_json<Yard>(cli.given<Options>().yard.path()))
   data: Path = options.data?.path() else "data"
   with saved_state.Store = database.open_in(data, saved_state.Options {}) {
-    database.upkeep().run(() => serve(options.listen))
+    database.upkeep().run(() => serve(options.listen, yard))
   }
 }

@@ -1,10 +1,16 @@
 // These tests run the real main on a simulated network, disk and clock.
 import server/scenarios { power_loss, set_disk_fault, start, write_bytes }
+import ./samples
 
 with scenarios
 
 fn with_server(scenario: fn()) {
-  scenarios.run(main, settings: ["--listen", "127.0.0.1:8090"], scenario)
+  scenarios.run(
+    main,
+    settings: ["--listen", "127.0.0.1:8090", "--yard", "yard.json"],
+    files: [("yard.json", samples.yard_file)],
+    scenario,
+  )
 }
 
 // Sends a request on the named connection, which stays open. Returns the reply, which is empty if
@@ -18,6 +24,20 @@ fn refusal(terminal: Str, request: Str) -> Text {
   reply = send(terminal, request)
   ["ERR", reason, ..] = reply.words().list() else return reply
   reason
+}
+
+// ## The counter
+
+test "PRICES shows the yard file" {
+  with_server(() => {
+    expect send("a", "PRICES") == """
+      SAW kerf=3 shortest_offcut=300 fee=0.50
+      STOCK grade=economy per_metre=2.00 lengths=2400
+      STOCK grade=standard per_metre=3.20 lengths=3000,2400,4800
+      STOCK grade=select per_metre=5.45 lengths=2400
+      OK
+      """
+  })
 }
 
 // ## The rack

@@ -4,11 +4,13 @@ import ./refusal { Refusal }
 import ./wood { Grade, Length }
 
 pub type Request =
+  | prices
   | list_rack(after: OffcutId?)
   | save_offcut(length: Length, grade: Grade)
   | discard_offcut(id: OffcutId)
 
 table Command | usage: Str {
+  prices      | "PRICES"
   rack        | "RACK [after]"
   save        | "SAVE length grade"
   discard     | "DISCARD offcut"
@@ -19,6 +21,7 @@ pub fn parse(line: [u8]) -> Request {
   name = words.first() else fail Refusal.unknown
   command = Command.from_name(name.lower_ascii()) else fail Refusal.unknown
   match (command, words[1..]) {
+    (:prices, []) => :prices
     (:rack, []) => :list_rack(none)
     (:rack, [after]) => :list_rack(OffcutId(parse_number(after)))
     (:save, [length, grade]) => :save_offcut(parse_length(length), parse_grade(grade))

@@ -3,12 +3,14 @@ import server/rules
 import ./protocol { Request }
 import ./replies
 import ./state { database }
+import ./yard { Yard }
 
 const page_size = 100
 
 // Returns the lines of the reply that come before its OK.
-pub fn run(request: Request) -> List<Text> {
+pub fn run(request: Request, yard: Yard) -> List<Text> {
   match request {
+    :prices => replies.prices(yard)
     :list_rack(after) => database.state().rack.page(after, page_size).map(replies.offcut)
     :save_offcut(length, grade) => {
       offcut = database.change(rules.no_caller(), (state, _) => state.rack.save(grade, length))

@@ -5,6 +5,7 @@ import server/listener
 import ./protocol
 import ./refusal { Refusal }
 import ./session
+import ./yard { Yard }
 
 const max_line_size = 1_024
 
@@ -15,12 +16,12 @@ pub const options: listener.Options = listener.Options {
   files_per_connection: 0,
 }
 
-pub fn handle_connection(edit connection: listener.Connection) {
+pub fn handle_connection(edit connection: listener.Connection, yard: Yard) {
   var is_first_line = true
   loop {
     connection.mark_idle()  // A shutdown doesn't wait for a connection that is between requests.
     line = connection.read_line(max_line_size)
-    reply = respond(line) catch e {
+    reply = respond(line, yard) catch e {
       match e {
         // The client may be speaking another protocol, so its later lines mustn't run as commands.
         Refusal(:unknown) if is_first_line => return connection.send(refuse(:unknown))
@@ -37,9 +38,9 @@ pub fn handle_connection(edit connection: listener.Connection) {
   }
 }
 
-fn respond(line: [u8]) -> Text {
+fn respond(line: [u8], yard: Yard) -> Text {
   var reply = ""
-  for text in session.run(protocol.parse(line)) { reply.add("{text}\n") }
+  for text in session.run(protocol.parse(line), yard) { reply.add("{text}\n") }
 
   reply + "OK\n"
 }

@@ -1,0 +1,37 @@
+// The yard's blade, standard boards and prices, which its owner writes in a JSON file.
+import json { Json }
+import ./wood { Grade, Kerf, Length, Piece }
+
+pub type Money = Decimal(2)
+pub type Rate = Money where 0 <= it <= 1_000_000
+
+// The full boards of one grade.
+pub data Stock { grade: Grade, per_metre: Rate, lengths: List<Length> }
+
+pub data Yard {
+  kerf: Kerf,
+  shortest_offcut: Length,  // A shorter leftover is scrap.
+  fee_per_piece: Rate,
+  stock: List<Stock>,
+} where has_distinct_grades(stock), "lists a grade twice"
+
+pub Yard is Json
+
+fn has_distinct_grades(stock: [Stock]) -> Bool {
+  stock.all(one => stock.count(other => other.grade == one.grade) == 1)
+}
+
+// Returns the full boards of the piece's grade, if one of them is long enough for it. The yard
+// sells no other piece, even if an offcut would do, since it couldn't replace one that split.
+pub fn Yard.stock_for(self, piece: Piece) -> read Stock? {
+  @stock.first_where(stock => {
+    stock.grade == piece.grade and stock.lengths.any(length => length >= piece.length)
+  })
+}
+
+// Returns none if the yard doesn't sell such a piece.
+pub fn Yard.price_of(self, piece: Piece) -> Money? {
+  stock = try @stock_for(piece)
+  millicents = stock.per_metre.units * piece.length
+  Money.units((millicents + 500) / 1_000) + @fee_per_piece
+}

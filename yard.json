@@ -1,0 +1,10 @@
+{
+  "kerf": 3,
+  "shortest_offcut": 300,
+  "fee_per_piece": 0.50,
+  "stock": [
+    { "grade": "economy", "per_metre": 2.10, "lengths": [2400, 3000, 3600] },
+    { "grade": "standard", "per_metre": 3.20, "lengths": [2400, 3000, 3600, 4800] },
+    { "grade": "select", "per_metre": 5.45, "lengths": [2400, 3600] }
+  ]
+}
