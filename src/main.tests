@@ -40,6 +40,25 @@ test "PRICES shows the yard file" {
   })
 }
 
+test "each terminal enters and corrects its own list" {
+  with_server(() => {
+    expect send("a", "ADD 2 1000 standard")
+      == "LINE number=1 count=2 length=1000 grade=standard price=7.40\nOK"
+    _ = send("a", "ADD 1 500 economy\nADD 1 1000 select")
+    expect refusal("a", "ADD 1 2401 select") == "not_sold"
+    expect refusal("a", "ADD 0 500 select") == "count"
+    expect refusal("a", "REMOVE 0") == "no_line" and refusal("a", "REMOVE 4") == "no_line"
+    expect send("a", "REMOVE 2") == """
+      LINE number=1 count=2 length=1000 grade=standard price=7.40
+      LINE number=2 count=1 length=1000 grade=select price=5.95
+      TOTAL price=13.35
+      OK
+      """
+    expect send("b", "LIST") == "TOTAL price=0.00\nOK"
+    expect send("a", "CLEAR\nLIST") == "OK\nTOTAL price=0.00\nOK"
+  })
+}
+
 // ## The rack
 
 test "the rack survives a power failure, and an offcut's number isn't used again" {

@@ -1,15 +1,27 @@
 // Parses a line into a request. README.md lists the commands.
+import ./order { Count }
 import ./rack { OffcutId }
 import ./refusal { Refusal }
 import ./wood { Grade, Length }
 
 pub type Request =
+  | at_counter(CounterRequest)
   | prices
   | list_rack(after: OffcutId?)
   | save_offcut(length: Length, grade: Grade)
   | discard_offcut(id: OffcutId)
 
+pub type CounterRequest =
+  | add(count: Count, length: Length, grade: Grade)
+  | remove(line: Int)
+  | clear
+  | list
+
 table Command | usage: Str {
+  add         | "ADD count length grade"
+  remove      | "REMOVE line"
+  clear       | "CLEAR"
+  list        | "LIST"
   prices      | "PRICES"
   rack        | "RACK [after]"
   save        | "SAVE length grade"
@@ -21,6 +33,11 @@ pub fn parse(line: [u8]) -> Request {
   name = words.first() else fail Refusal.unknown
   command = Command.from_name(name.lower_ascii()) else fail Refusal.unknown
   match (command, words[1..]) {
+    (:add, [count, length, grade]) =>
+      :at_counter(:add(parse_count(count), parse_length(length), parse_grade(grade)))
+    (:remove, [number]) => :at_counter(:remove(parse_number(number)))
+    (:clear, []) => :at_counter(:clear)
+    (:list, []) => :at_counter(:list)
     (:prices, []) => :prices
     (:rack, []) => :list_rack(none)
     (:rack, [after]) => :list_rack(OffcutId(parse_number(after)))
@@ -31,6 +48,11 @@ pub fn parse(line: [u8]) -> Request {
 }
 
 fn parse_number(word: Str) -> Int { word.parse_digits(10) else fail Refusal.number }
+
+fn parse_count(word: Str) -> Count {
+  number = word.parse_digits(10) else fail Refusal.count
+  Count.of(number) else fail Refusal.count
+}
 
 fn parse_length(word: Str) -> Length {
   number = word.parse_digits(10) else fail Refusal.length

@@ -3,8 +3,12 @@ pub table Refusal | explanation: Str {
   unknown         | "there's no such command"
   arguments       | "the command has the wrong number of arguments"
   number          | "that isn't a whole number"
+  count           | "a count is a whole number from 1 to 1000"
   length          | "a length is a whole number of millimetres, from 1 to 100000"
   grade           | "the grades are economy, standard and select"
+  not_sold        | "the yard has no board of that grade that's long enough"
+  too_many        | "an order can have at most 1000 pieces"
+  no_line         | "the order has no such line"
   no_offcut       | "that offcut isn't on the rack"
   too_long        | "the line is too long"
   busy            | "the server has too many connections"

@@ -1,15 +1,21 @@
 // Carries out a terminal's requests. A change is on disk before its reply is returned.
 import server/rules
-import ./protocol { Request }
+import ./order { Order }
+import ./protocol { CounterRequest, Request }
 import ./replies
 import ./state { database }
 import ./yard { Yard }
 
 const page_size = 100
 
+pub type Session { order: Order = Order() }
+
+pub fn Session.new() -> Session { Session {} }
+
 // Returns the lines of the reply that come before its OK.
-pub fn run(request: Request, yard: Yard) -> List<Text> {
+pub fn Session.run(edit self, request: Request, yard: Yard) -> List<Text> {
   match request {
+    :at_counter(inner) => @run_at_counter(inner, yard)
     :prices => replies.prices(yard)
     :list_rack(after) => database.state().rack.page(after, page_size).map(replies.offcut)
     :save_offcut(length, grade) => {
@@ -20,5 +26,23 @@ pub fn run(request: Request, yard: Yard) -> List<Text> {
       database.change(rules.no_caller(), (state, _) => state.rack.discard(id))
       []
     }
+  }
+}
+
+fn Session.run_at_counter(edit self, request: CounterRequest, yard: Yard) -> List<Text> {
+  match request {
+    :add(count, length, grade) => {
+      line = @order.add(count, length, grade, yard)
+      [replies.order_line(@order.lines.size, line)]
+    }
+    :remove(number) => {
+      @order.remove(number)
+      replies.order(@order)
+    }
+    :clear => {
+      @order = Order()
+      []
+    }
+    :list => replies.order(@order)
   }
 }

@@ -1,0 +1,43 @@
+// A customer's list of pieces, as the counter enters it.
+import ./refusal { Refusal }
+import ./wood { Grade, Length, Piece }
+import ./yard { Money, Yard }
+
+pub const max_pieces = 1_000
+
+pub type Count = Int where 1 <= it <= max_pieces
+
+pub data Line { count: Count, length: Length, grade: Grade, price: Money }
+
+pub type Order { pub readonly lines: List<Line> = [] }
+  claim @lines.sum(line => line.count) <= max_pieces
+
+pub fn Order.new() -> Order { Order {} }
+
+pub fn Order.add(edit self, count: Count, length: Length, grade: Grade, yard: Yard) -> Line {
+  each_price = yard.price_of(Piece { number: 1, length, grade }) else fail Refusal.not_sold
+  if @lines.sum(line => line.count) + count > max_pieces { fail Refusal.too_many }
+  line = Line { count, length, grade, price: each_price * count }
+  @lines.push(line)
+  line
+}
+
+// Lines count from 1, and the later ones move up.
+pub fn Order.remove(edit self, number: Int) {
+  if not (1 <= number <= @lines.size) { fail Refusal.no_line }
+  _ = @lines.remove(number - 1)
+}
+
+pub fn Order.total(self) -> Money { @lines.sum(line => line.price) }
+
+// Numbers the pieces from 1, in the order of the lines.
+pub fn Order.pieces(self) -> List<Piece> {
+  var pieces = List<Piece>()
+  for line in @lines {
+    for _ in 0..line.count {
+      pieces.push(Piece { number: pieces.size + 1, length: line.length, grade: line.grade })
+    }
+  }
+
+  pieces
+}
