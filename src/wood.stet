@@ -14,3 +14,9 @@ pub table Grade | rank: Int {
 
 // A piece of a customer's order. Its number tells it from others of the same length.
 pub data Piece { number: Size, length: Length, grade: Grade }
+
+pub fn Grade.is_at_least(self, other: Grade) -> Bool {
+  claim result == (self == other or self is :select or other is :economy)
+
+  @rank >= other.rank
+}

@@ -1,0 +1,60 @@
+// One board, and the pieces that are laid out on it. Other modules can't write its fields, so its
+// claims hold for every plan, however that was made.
+import server/store
+import ./rack { Offcut, OffcutId }
+import ./wood { Grade, Kerf, Length, Piece, Span }
+
+pub type Source = full | offcut(OffcutId)
+
+// `loss` is the wood that the blade removes after the piece.
+pub data Cut { piece: Piece, loss: Kerf }
+
+pub type Board {
+  pub readonly source: Source,
+  pub readonly grade: Grade,
+  pub readonly length: Length,
+  pub readonly kerf: Kerf,
+  pub readonly cuts: List<Cut> = [],
+  pub readonly leftover: Span,
+}
+  // Pieces, blade losses and the leftover add up to the board's length exactly.
+  claim @cuts.sum(cut => cut.piece.length + cut.loss) + @leftover == @length
+
+  // No piece comes from a lower grade than was ordered.
+  claim every cut in @cuts { @grade.is_at_least(cut.piece.grade) }
+
+  // No piece comes out short. Each cut allows for the whole blade, unless that runs off the end.
+  claim every at, cut in @cuts {
+    cut.loss == @kerf or (cut.loss < @kerf and at == @cuts.size - 1 and @leftover == 0)
+  }
+
+pub Board is store.Row
+
+pub fn Board.full(grade: Grade, length: Length, kerf: Kerf) -> Board {
+  Board { source: :full, grade, length, kerf, leftover: length }
+}
+
+pub fn Board.of_offcut(offcut: Offcut, kerf: Kerf) -> Board {
+  Offcut { id, grade, length } = offcut
+  Board { source: :offcut(id), grade, length, kerf, leftover: length }
+}
+
+// Returns the offcut that this board was on the rack, or none for a full board.
+pub fn Board.as_offcut(self) -> Offcut? {
+  :offcut(id) = @source else return none
+  Offcut { id, grade: @grade, length: @length }
+}
+
+pub fn Board.has_room_for(self, piece: Piece) -> Bool {
+  @grade.is_at_least(piece.grade) and piece.length <= @leftover
+}
+
+pub fn Board.add(edit self, piece: Piece) {
+  proved require @has_room_for(piece)
+
+  loss = min(@kerf, @leftover - piece.length)
+  @cuts.push(Cut { piece, loss })
+  @leftover -= piece.length + loss
+}
+
+pub fn Board.blade_loss(self) -> Int { @cuts.sum(cut => cut.loss) }
