@@ -58,3 +58,5 @@ pub fn Board.add(edit self, piece: Piece) {
 }
 
 pub fn Board.blade_loss(self) -> Int { @cuts.sum(cut => cut.loss) }
+
+pub spec fn Board.times_cut(self, piece: Piece) -> Int { @cuts.count(cut => cut.piece == piece) }

@@ -1,0 +1,148 @@
+// Chooses the board that each piece is cut from. It's greedy, so it may not find the very best
+// plan.
+import ./board { Board }
+import ./rack { Offcut }
+import ./wood { Grade, Kerf, Piece }
+import ./yard { Yard }
+
+pub spec fn times_cut(boards: [Board], piece: Piece) -> Int {
+  boards.sum(board => board.times_cut(piece))
+}
+
+pub spec fn times_used(boards: [Board], offcut: Offcut) -> Int {
+  boards.count(board => board.as_offcut() == offcut)
+}
+
+// Returns the boards in the order to cut them in. Offcuts are used before any full board.
+pub fn plan(pieces: [Piece], offcuts: [Offcut], yard: Yard) -> List<Board> {
+  require pieces.all(piece => yard.stock_for(piece) is not none)
+
+  // The plan has exactly the pieces that were asked for.
+  claim every piece: Piece { times_cut(result, piece) == pieces.count_of(piece) }
+
+  // It uses only offcuts that it was offered, and none of them twice.
+  claim every offcut: Offcut { times_used(result, offcut) <= offcuts.count_of(offcut) }
+
+  claim every board in result { board.kerf == yard.kerf and not board.cuts.is_empty() }
+
+  // The pieces that are hardest to place go first.
+  var waiting = pieces.sorted_by(piece => (-piece.grade.rank, -piece.length))
+  var boards = fill_offcuts(edit waiting, offcuts, yard.kerf)
+  while not waiting.is_empty() {
+    invariant every piece: Piece {
+      times_cut(boards, piece) + waiting.count_of(piece) == pieces.count_of(piece)
+    }
+
+    invariant every offcut: Offcut { times_used(boards, offcut) <= offcuts.count_of(offcut) }
+    invariant every board in boards { board.kerf == yard.kerf and not board.cuts.is_empty() }
+
+    var board = best_full_board(waiting, yard)
+    fill(edit board, edit waiting)
+    boards.push(board)
+  }
+
+  boards
+}
+
+// Places the waiting pieces that fit on an offcut, and leaves the rest waiting.
+fn fill_offcuts(edit waiting: List<Piece>, offcuts: [Offcut], kerf: Kerf) -> List<Board> {
+  claim every piece: Piece {
+    times_cut(result, piece) + waiting.count_of(piece) == (old waiting).count_of(piece)
+  }
+
+  claim every offcut: Offcut { times_used(result, offcut) <= offcuts.count_of(offcut) }
+  claim every board in result { board.kerf == kerf and not board.cuts.is_empty() }
+
+  var unused = offcuts.sorted_by(offcut => (offcut.grade.rank, offcut.length))
+  var boards = List<Board>(), next = 0
+  while next < waiting.size {
+    invariant every piece: Piece {
+      times_cut(boards, piece) + waiting.count_of(piece) == (old waiting).count_of(piece)
+    }
+
+    invariant every offcut: Offcut {
+      times_used(boards, offcut) + unused.count_of(offcut) == offcuts.count_of(offcut)
+    }
+
+    invariant every board in boards { board.kerf == kerf and not board.cuts.is_empty() }
+
+    found = find_offcut(unused, waiting[next]) else {
+      next += 1
+      continue
+    }
+
+    // The pieces before `next` fit no offcut, so this leaves them where they are.
+    var board = Board.of_offcut(unused.remove(found), kerf)
+    fill(edit board, edit waiting)
+    boards.push(board)
+  }
+
+  boards
+}
+
+// Finds the lowest grade that has an offcut for the piece, and the shortest such offcut in it.
+// `offcuts` is sorted by grade and then by length.
+fn find_offcut(offcuts: [Offcut], piece: Piece) -> Size? {
+  claim if result is some(at) {
+    at < offcuts.size
+      and offcuts[at].grade.is_at_least(piece.grade)
+      and offcuts[at].length >= piece.length
+  }
+
+  for grade in Grade.all {
+    if not grade.is_at_least(piece.grade) { continue }
+    at = offcuts.partition_point(one => (one.grade.rank, one.length) < (grade.rank, piece.length))
+    if offcuts.get(at) is some(offcut) and offcut.grade == grade and offcut.length >= piece.length {
+      return at
+    }
+  }
+
+  none
+}
+
+// Returns an empty full board that can take the first piece, in the length that leaves the smallest
+// share of itself over. Lower grades don't count, or good wood would be opened for their sake.
+fn best_full_board(waiting: [Piece], yard: Yard) -> Board {
+  claim result.source is :full and result.kerf == yard.kerf and result.cuts.is_empty()
+  claim result.has_room_for(waiting[0])
+
+  first = waiting[0]
+  stock = yard.stock_for(first) else panic("the yard sells every piece")
+  same_grade = waiting.filter(piece => piece.grade == first.grade)
+  long_enough = stock.lengths.filter(length => length >= first.length)
+  length = long_enough.min_by(length => {
+    (share_left_over(Board.full(first.grade, length, yard.kerf), copy same_grade), length)
+  }) else panic("the stock has a board that's long enough")
+
+  Board.full(first.grade, length, yard.kerf)
+}
+
+fn share_left_over(take board: Board, take pieces: List<Piece>) -> F64 {
+  fill(edit board, edit pieces)
+  F64(board.leftover) / F64(board.length)
+}
+
+// Moves each waiting piece that still fits onto the board.
+fn fill(edit board: Board, edit waiting: List<Piece>) {
+  claim board.as_offcut() == old board.as_offcut() and board.kerf == old board.kerf
+  claim if (old waiting).any(piece => (old board).has_room_for(piece)) { not board.cuts.is_empty() }
+  claim every piece: Piece {
+    board.times_cut(piece) + waiting.count_of(piece)
+      == (old board).times_cut(piece) + (old waiting).count_of(piece)
+  }
+
+  var others = List<Piece>()
+  for done, piece in waiting {
+    invariant board.as_offcut() == old board.as_offcut() and board.kerf == old board.kerf
+    invariant not board.cuts.is_empty()
+      or (board == old board and not waiting[..done].any(one => board.has_room_for(one)))
+    invariant every one: Piece {
+      board.times_cut(one) + others.count_of(one)
+        == (old board).times_cut(one) + waiting[..done].count_of(one)
+    }
+
+    if board.has_room_for(piece) { board.add(piece) } else { others.push(piece) }
+  }
+
+  waiting = others
+}
