@@ -59,6 +59,23 @@ test "each terminal enters and corrects its own list" {
   })
 }
 
+test "a quote shows the plan and the price, and takes nothing from the rack" {
+  with_server(() => {
+    expect refusal("a", "QUOTE") == "empty"
+    _ = send("a", "SAVE 1302 select\nADD 2 1000 standard\nADD 1 2097 economy")
+    expect send("a", "QUOTE") == """
+      BOARD number=1 source=offcut-1 grade=select length=1302 pieces=1000 blade=3 saved=0 scrap=299
+      BOARD number=2 source=full grade=standard length=2400 pieces=1000 blade=3 saved=1397 scrap=0
+      BOARD number=3 source=full grade=economy length=2400 pieces=2097 blade=3 saved=300 scrap=0
+      LINE number=1 count=2 length=1000 grade=standard price=7.40
+      LINE number=2 count=1 length=2097 grade=economy price=4.69
+      TOTAL price=12.09
+      OK
+      """
+    expect send("a", "RACK") == "OFFCUT id=1 length=1302 grade=select\nOK"
+  })
+}
+
 // ## The rack
 
 test "the rack survives a power failure, and an offcut's number isn't used again" {

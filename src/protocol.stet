@@ -16,12 +16,14 @@ pub type CounterRequest =
   | remove(line: Int)
   | clear
   | list
+  | quote
 
 table Command | usage: Str {
   add         | "ADD count length grade"
   remove      | "REMOVE line"
   clear       | "CLEAR"
   list        | "LIST"
+  quote       | "QUOTE"
   prices      | "PRICES"
   rack        | "RACK [after]"
   save        | "SAVE length grade"
@@ -38,6 +40,7 @@ pub fn parse(line: [u8]) -> Request {
     (:remove, [number]) => :at_counter(:remove(parse_number(number)))
     (:clear, []) => :at_counter(:clear)
     (:list, []) => :at_counter(:list)
+    (:quote, []) => :at_counter(:quote)
     (:prices, []) => :prices
     (:rack, []) => :list_rack(none)
     (:rack, [after]) => :list_rack(OffcutId(parse_number(after)))

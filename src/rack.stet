@@ -29,6 +29,8 @@ pub fn Rack.discard(edit self, id: OffcutId) {
   @rows.remove(id)
 }
 
+pub fn Rack.offcuts(self) -> List<Offcut> { @rows.all().map(row => row.value().with_id(row.key())) }
+
 // Returns the first `count` offcuts whose numbers are above `after`.
 pub fn Rack.page(self, after: OffcutId?, count: Size) -> List<Offcut> {
   @rows.all().after(after).limit(count).map(row => row.value().with_id(row.key()))

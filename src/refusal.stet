@@ -9,6 +9,7 @@ pub table Refusal | explanation: Str {
   not_sold        | "the yard has no board of that grade that's long enough"
   too_many        | "an order can have at most 1000 pieces"
   no_line         | "the order has no such line"
+  empty           | "the order has no pieces"
   no_offcut       | "that offcut isn't on the rack"
   too_long        | "the line is too long"
   busy            | "the server has too many connections"

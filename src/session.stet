@@ -1,7 +1,9 @@
 // Carries out a terminal's requests. A change is on disk before its reply is returned.
 import server/rules
 import ./order { Order }
+import ./planner
 import ./protocol { CounterRequest, Request }
+import ./refusal { Refusal }
 import ./replies
 import ./state { database }
 import ./yard { Yard }
@@ -44,5 +46,10 @@ fn Session.run_at_counter(edit self, request: CounterRequest, yard: Yard) -> Lis
       []
     }
     :list => replies.order(@order)
+    :quote => {
+      if @order.lines.is_empty() { fail Refusal.empty }
+      boards = planner.plan(@order.pieces(), database.state().rack.offcuts(), yard)
+      replies.plan(boards, yard) + replies.order(@order)
+    }
   }
 }

@@ -1,6 +1,6 @@
 // The yard's blade, standard boards and prices, which its owner writes in a JSON file.
 import json { Json }
-import ./wood { Grade, Kerf, Length, Piece }
+import ./wood { Grade, Kerf, Length, Piece, Span }
 
 pub type Money = Decimal(2)
 pub type Rate = Money where 0 <= it <= 1_000_000
@@ -35,3 +35,5 @@ pub fn Yard.price_of(self, piece: Piece) -> Money? {
   millicents = stock.per_metre.units * piece.length
   Money.units((millicents + 500) / 1_000) + @fee_per_piece
 }
+
+pub fn Yard.is_worth_saving(self, leftover: Span) -> Bool { leftover >= @shortest_offcut }
