@@ -57,6 +57,8 @@ pub fn Board.add(edit self, piece: Piece) {
   @leftover -= piece.length + loss
 }
 
+pub fn Board.pieces(self) -> List<Piece> { @cuts.map(cut => cut.piece) }
+
 pub fn Board.blade_loss(self) -> Int { @cuts.sum(cut => cut.loss) }
 
 pub spec fn Board.times_cut(self, piece: Piece) -> Int { @cuts.count(cut => cut.piece == piece) }

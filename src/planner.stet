@@ -13,10 +13,9 @@ pub spec fn times_used(boards: [Board], offcut: Offcut) -> Int {
   boards.count(board => board.as_offcut() == offcut)
 }
 
-// Returns the boards in the order to cut them in. Offcuts are used before any full board.
+// Returns the boards in the order to cut them in. Offcuts are used before any full board. The
+// yard has to sell every piece.
 pub fn plan(pieces: [Piece], offcuts: [Offcut], yard: Yard) -> List<Board> {
-  require pieces.all(piece => yard.stock_for(piece) is not none)
-
   // The plan has exactly the pieces that were asked for.
   claim every piece: Piece { times_cut(result, piece) == pieces.count_of(piece) }
 

@@ -29,6 +29,13 @@ pub fn Rack.discard(edit self, id: OffcutId) {
   @rows.remove(id)
 }
 
+// Takes an offcut off the rack for a job, so that no other job can be given it.
+pub fn Rack.hand_out(edit self, offcut: Offcut) {
+  require @rows.get(offcut.id) == Row { grade: offcut.grade, length: offcut.length }
+
+  @rows.remove(offcut.id)
+}
+
 pub fn Rack.offcuts(self) -> List<Offcut> { @rows.all().map(row => row.value().with_id(row.key())) }
 
 // Returns the first `count` offcuts whose numbers are above `after`.

@@ -10,6 +10,7 @@ pub table Refusal | explanation: Str {
   too_many        | "an order can have at most 1000 pieces"
   no_line         | "the order has no such line"
   empty           | "the order has no pieces"
+  stale           | "that isn't the job's current step, so ask for NEXT"
   no_offcut       | "that offcut isn't on the rack"
   too_long        | "the line is too long"
   busy            | "the server has too many connections"

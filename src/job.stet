@@ -1,0 +1,140 @@
+// An accepted order, from its first cut to its last.
+import server/store
+import ./board { Board, Cut }
+import ./order { Order }
+import ./planner
+import ./rack { Offcut, Rack }
+import ./refusal { Refusal }
+import ./wood { Length, Piece, Span }
+import ./yard { Money, Yard }
+
+// A board that has left the saw. It has just the cuts that were made.
+pub type UsedBoard {
+  pub readonly board: Board,
+  pub readonly saved: List<Offcut>,
+  pub readonly scrap: Span,
+}
+  // What was left of it went to the rack or the bin, to the millimetre.
+  claim @saved.sum(offcut => offcut.length) + @scrap == @board.leftover
+
+  // An offcut isn't passed off as better wood than it came from.
+  claim every offcut in @saved { offcut.grade == @board.grade }
+
+pub UsedBoard is store.Row
+
+pub type Status = open | finished
+
+pub type Job {
+  pub readonly price: Money,
+  pub readonly yard: Yard,  // As it was when the job was accepted.
+  pub readonly used: List<UsedBoard> = [],
+  pub readonly plan: List<Board>,    // The first is on the saw. Their offcuts are off the rack.
+  pub readonly cuts_made: Size = 0,  // On the first board of the plan.
+  pub readonly step: Size = 1,       // Each report names this, and advances it.
+}
+  claim every board in @plan { not board.cuts.is_empty() }
+  claim if @plan.is_empty() { @cuts_made == 0 } else { @cuts_made < @plan[0].cuts.size }
+
+  // Nothing changes the accepted price.
+  claim every method { @price == old @price }
+
+  // A finished piece stays finished, and no piece is gained or lost. So none is cut twice.
+  claim every method {
+    every piece: Piece {
+      @times_finished(piece) >= (old self).times_finished(piece)
+        and @times_listed(piece) == (old self).times_listed(piece)
+    }
+  }
+
+pub Job is store.Row
+
+spec fn Job.times_finished(self, piece: Piece) -> Int {
+  on_saw = if @plan.is_empty() {
+    0
+  } else {
+    @plan[0].cuts[..@cuts_made].count(cut => cut.piece == piece)
+  }
+
+  @used.sum(used => used.board.times_cut(piece)) + on_saw
+}
+
+// Counts the piece whether or not it's finished.
+spec fn Job.times_listed(self, piece: Piece) -> Int {
+  @used.sum(used => used.board.times_cut(piece)) + planner.times_cut(@plan, piece)
+}
+
+// Plans the order from the rack as it is now, and takes the offcuts that the plan needs.
+pub fn Job.new(order: Order, yard: Yard, edit rack: Rack) -> Job {
+  claim result.price == order.total()
+  claim every piece: Piece {
+    result.times_listed(piece) == order.pieces().count_of(piece)
+      and result.times_finished(piece) == 0
+  }
+
+  Job { price: order.total(), yard, plan: plan_and_take(order.pieces(), yard, edit rack) }
+}
+
+pub fn Job.status(self) -> Status {
+  if @plan.is_empty() { :finished } else { :open }
+}
+
+pub fn Job.next_cut(self) -> Cut? { (try @plan.first()).cuts[@cuts_made] }
+
+pub fn Job.finished(self) -> List<Piece> {
+  earlier = @used.flat_map(used => used.board.pieces())
+  on_saw = @plan.first() else return earlier
+  earlier + on_saw.pieces()[..@cuts_made]
+}
+
+pub fn Job.unfinished(self) -> List<Piece> {
+  copy @plan.flat_map(board => board.pieces())[@cuts_made..]
+}
+
+// Records that the next cut was made. After a board's last cut, its leftover is put away.
+pub fn Job.finish_cut(edit self, step: Int, edit rack: Rack) {
+  // A report counts exactly when it's for the current step, so a repeat of it doesn't.
+  claim succeeds == (step == old @step and old @status() is :open)
+  claim if succeeds { @step == step + 1 } else { identical(self, old self) }
+
+  // It finishes the piece that the operator was told to cut, and no other.
+  claim if succeeds and (old self).next_cut() is some(cut) {
+    every piece: Piece {
+      @times_finished(piece) == (old self).times_finished(piece) + Int(piece == cut.piece)
+    }
+  }
+
+  @check_step(step)
+  @step += 1
+  if @cuts_made + 1 < @plan[0].cuts.size {
+    @cuts_made += 1
+    return
+  }
+
+  board = @plan.remove(0)
+  @used.push(put_away(board, [board.leftover], @yard, edit rack))
+  @cuts_made = 0
+}
+
+fn Job.check_step(self, step: Int) {
+  if step != @step or @plan.is_empty() { fail Refusal.stale }
+}
+
+fn plan_and_take(pieces: [Piece], yard: Yard, edit rack: Rack) -> List<Board> {
+  boards = planner.plan(pieces, rack.offcuts(), yard)
+  for offcut in boards.filter_map(board => board.as_offcut()) { rack.hand_out(offcut) }
+
+  boards
+}
+
+// Saves the sound parts of a board's leftover that are long enough. The rest is scrap.
+fn put_away(take board: Board, sound: [Span], yard: Yard, edit rack: Rack) -> UsedBoard {
+  proved require sound.sum() <= board.leftover
+
+  var saved = List<Offcut>()
+  for length in sound {
+    if yard.is_worth_saving(length) { saved.push(rack.save(board.grade, length)) }
+  }
+
+  scrap = board.leftover - saved.sum(offcut => offcut.length)
+  UsedBoard { board, saved, scrap }
+}
