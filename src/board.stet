@@ -57,6 +57,11 @@ pub fn Board.add(edit self, piece: Piece) {
   @leftover -= piece.length + loss
 }
 
+// Returns the length that's still in one piece once the first `count` cuts have been made.
+pub fn Board.remaining_after(self, count: Size) -> Int {
+  @length - @cuts[..count].sum(cut => cut.piece.length + cut.loss)
+}
+
 pub fn Board.pieces(self) -> List<Piece> { @cuts.map(cut => cut.piece) }
 
 pub fn Board.blade_loss(self) -> Int { @cuts.sum(cut => cut.loss) }

@@ -1,4 +1,5 @@
 // These tests run the real main on a simulated network, disk and clock.
+import tasks
 import server/scenarios { power_loss, set_disk_fault, start, write_bytes }
 import ./samples
 
@@ -73,6 +74,89 @@ test "a quote shows the plan and the price, and takes nothing from the rack" {
       OK
       """
     expect send("a", "RACK") == "OFFCUT id=1 length=1302 grade=select\nOK"
+  })
+}
+
+test "only a list that hasn't changed since its quote can be accepted" {
+  with_server(() => {
+    expect refusal("a", "ACCEPT ann") == "not_quoted"
+    _ = send("a", "ADD 1 500 economy\nADD 1 600 economy\nQUOTE")
+    _ = send("a", each("ADD 1 700 economy", "REMOVE 1", "CLEAR"))
+    expect refusal("a", "ACCEPT ann") == "not_quoted"
+    expect refusal("a", "RESUME ann") == "no_job"
+  })
+}
+
+// ## The saw
+
+// Enters one line, has it quoted and accepts it. Returns the reply to ACCEPT.
+fn accept(terminal: Str, ticket: Str, line: Str) -> Text {
+  _ = send(terminal, "ADD {line}\nQUOTE")
+  send(terminal, "ACCEPT {ticket}")
+}
+
+test "an accepted job is given one cut at a time, and then the session is back at the counter" {
+  with_server(() => {
+    expect accept("a", "ann", "2 1000 standard") == """
+      JOB ticket=ann status=open price=7.40 finished=0 unfinished=2
+      CUT step=1 piece=1 length=1000 board=1 source=full grade=standard remaining=2400
+      OK saw
+      """
+    expect send("a", "DONE 1") == """
+      JOB ticket=ann status=open price=7.40 finished=1 unfinished=1
+      CUT step=2 piece=2 length=1000 board=1 source=full grade=standard remaining=1397
+      OK saw
+      """
+    expect refusal("a", "DONE 1") == "stale"
+    expect send("a", "DONE 2") == """
+      USED number=1 source=full grade=standard length=2400 pieces=1000,1000 blade=6 saved=394 scrap=0
+      OFFCUT id=1 length=394 grade=standard
+      JOB ticket=ann status=finished price=7.40 finished=2 unfinished=0
+      OK
+      """
+    expect send("a", "LIST") == "TOTAL price=0.00\nOK"
+    expect accept("a", "ann", "2 1000 standard").starts_with("ERR exists")
+  })
+}
+
+test "each mode refuses the other's commands" {
+  with_server(() => {
+    for request in ["NEXT", "DONE 1", "LEAVE"] { expect refusal("a", request) == "at_counter" }
+
+    _ = accept("a", "ann", "1 1000 standard")
+    for request in ["ADD 1 1 select", "QUOTE", "ACCEPT bo"] {
+      expect refusal("a", request) == "at_saw"
+    }
+
+    expect send("a", "RACK") == "OK saw"
+    expect send("a", "LEAVE") == "OK"
+  })
+}
+
+test "another terminal resumes a job at its next cut, even after a power failure" {
+  with_server(() => {
+    _ = accept("a", "ann", "2 1000 standard")
+    next_cut = send("a", "DONE 1")
+    power_loss()
+    start([])
+    expect send("b", "RESUME ann") == next_cut
+    expect send("b", "NEXT") == next_cut
+  })
+}
+
+test "when two counters accept quotes for the same offcut, one gets it and both keep their price" {
+  with_server(() => {
+    _ = send("a", "SAVE 1000 standard")
+    terminals = ["a", "b"]
+    for terminal in terminals {
+      expect send(terminal, "ADD 1 1000 standard\nQUOTE").contains("source=offcut-1")
+    }
+
+    answers = simulate(only: [], () => tasks.map(terminals, name => send(name, "ACCEPT {name}")))
+    expect answers.count(reply => reply.contains("source=offcut-1")) == 1
+    expect answers.count(reply => reply.contains("source=full")) == 1
+    expect answers.all(reply => reply.contains("price=3.70"))
+    expect refusal("a", "DISCARD 1") == "no_offcut"
   })
 }
 

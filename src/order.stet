@@ -9,8 +9,13 @@ pub type Count = Int where 1 <= it <= max_pieces
 
 pub data Line { count: Count, length: Length, grade: Grade, price: Money }
 
-pub type Order { pub readonly lines: List<Line> = [] }
+pub type Order { pub readonly lines: List<Line> = [], pub readonly is_quoted: Bool = false }
   claim @lines.sum(line => line.count) <= max_pieces
+
+  // A quote stands only until the list changes.
+  claim every method {
+    if @is_quoted { @lines == old @lines }
+  }
 
 pub fn Order.new() -> Order { Order {} }
 
@@ -19,6 +24,7 @@ pub fn Order.add(edit self, count: Count, length: Length, grade: Grade, yard: Ya
   if @lines.sum(line => line.count) + count > max_pieces { fail Refusal.too_many }
   line = Line { count, length, grade, price: each_price * count }
   @lines.push(line)
+  @is_quoted = false
   line
 }
 
@@ -26,6 +32,12 @@ pub fn Order.add(edit self, count: Count, length: Length, grade: Grade, yard: Ya
 pub fn Order.remove(edit self, number: Int) {
   if not (1 <= number <= @lines.size) { fail Refusal.no_line }
   _ = @lines.remove(number - 1)
+  @is_quoted = false
+}
+
+pub fn Order.mark_quoted(edit self) {
+  if @lines.is_empty() { fail Refusal.empty }
+  @is_quoted = true
 }
 
 pub fn Order.total(self) -> Money { @lines.sum(line => line.price) }

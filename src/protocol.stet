@@ -2,10 +2,15 @@
 import ./order { Count }
 import ./rack { OffcutId }
 import ./refusal { Refusal }
+import ./state { Ticket }
 import ./wood { Grade, Length }
 
 pub type Request =
   | at_counter(CounterRequest)
+  | at_saw(SawRequest)
+  | accept(Ticket)
+  | resume(Ticket)
+  | leave
   | prices
   | list_rack(after: OffcutId?)
   | save_offcut(length: Length, grade: Grade)
@@ -18,12 +23,19 @@ pub type CounterRequest =
   | list
   | quote
 
+pub type SawRequest = next | done(step: Int)
+
 table Command | usage: Str {
   add         | "ADD count length grade"
   remove      | "REMOVE line"
   clear       | "CLEAR"
   list        | "LIST"
   quote       | "QUOTE"
+  accept      | "ACCEPT ticket"
+  resume      | "RESUME ticket"
+  next        | "NEXT"
+  done        | "DONE step"
+  leave       | "LEAVE"
   prices      | "PRICES"
   rack        | "RACK [after]"
   save        | "SAVE length grade"
@@ -41,6 +53,11 @@ pub fn parse(line: [u8]) -> Request {
     (:clear, []) => :at_counter(:clear)
     (:list, []) => :at_counter(:list)
     (:quote, []) => :at_counter(:quote)
+    (:accept, [ticket]) => :accept(parse_ticket(ticket))
+    (:resume, [ticket]) => :resume(parse_ticket(ticket))
+    (:next, []) => :at_saw(:next)
+    (:done, [step]) => :at_saw(:done(parse_number(step)))
+    (:leave, []) => :leave
     (:prices, []) => :prices
     (:rack, []) => :list_rack(none)
     (:rack, [after]) => :list_rack(OffcutId(parse_number(after)))
@@ -63,3 +80,5 @@ fn parse_length(word: Str) -> Length {
 }
 
 fn parse_grade(word: Str) -> Grade { Grade.from_name(word.lower_ascii()) else fail Refusal.grade }
+
+fn parse_ticket(word: Str) -> Ticket { Ticket.of(word) else fail Refusal.ticket }

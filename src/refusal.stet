@@ -6,10 +6,16 @@ pub table Refusal | explanation: Str {
   count           | "a count is a whole number from 1 to 1000"
   length          | "a length is a whole number of millimetres, from 1 to 100000"
   grade           | "the grades are economy, standard and select"
+  ticket          | "a ticket is up to 64 letters, digits and hyphens"
+  at_saw          | "that's for the counter, and this session is at the saw"
+  at_counter      | "that's for the saw, and this session is at the counter"
   not_sold        | "the yard has no board of that grade that's long enough"
   too_many        | "an order can have at most 1000 pieces"
   no_line         | "the order has no such line"
   empty           | "the order has no pieces"
+  not_quoted      | "the list hasn't been quoted since it was changed"
+  exists          | "a job already has that ticket"
+  no_job          | "no job has that ticket"
   stale           | "that isn't the job's current step, so ask for NEXT"
   no_offcut       | "that offcut isn't on the rack"
   too_long        | "the line is too long"

@@ -1,7 +1,9 @@
 // The lines that replies are made of. Each is a word in capitals, and then `name=value` fields.
-import ./board { Board }
+import ./board { Board, Cut }
+import ./job { Job, UsedBoard }
 import ./order { Line, Order }
 import ./rack { Offcut }
+import ./state { Ticket }
 import ./wood { Length }
 import ./yard { Yard }
 
@@ -22,12 +24,37 @@ pub fn order_line(number: Int, line: Line) -> Text {
     + " price={line.price}"
 }
 
-pub fn plan(boards: [Board], yard: Yard) -> List<Text> {
+pub fn plan(boards: [Board], first_number: Int, yard: Yard) -> List<Text> {
   List.filled_by(boards.size, at => {
     board = boards[at]
     saved = if yard.is_worth_saving(board.leftover) { board.leftover } else { 0 }
-    "BOARD number={at + 1} {layout(board)} saved={saved} scrap={board.leftover - saved}"
+    "BOARD number={first_number + at} {layout(board)} saved={saved} scrap={board.leftover - saved}"
   })
+}
+
+// Each board is followed by the offcuts that came from it, for the operator to label.
+pub fn used_boards(boards: [UsedBoard], first_number: Int) -> List<Text> {
+  var lines = List<Text>()
+  for at, used in boards {
+    saved = used.saved.sum(one => one.length)
+    lines.push(
+      "USED number={first_number + at} {layout(used.board)} saved={saved} scrap={used.scrap}"
+    )
+    lines.append(used.saved.map(offcut))
+  }
+
+  lines
+}
+
+pub fn job_summary(ticket: Ticket, job: Job) -> Text {
+  "JOB ticket={ticket} status={job.status().name} price={job.price}"
+    + " finished={job.finished().size} unfinished={job.unfinished().size}"
+}
+
+pub fn instruction(job: Job, cut: Cut) -> Text {
+  board = job.plan[0]
+  "CUT step={job.step} piece={cut.piece.number} length={cut.piece.length} board={job.used.size + 1}"
+    + " source={source(board)} grade={board.grade.name} remaining={board.remaining_after(job.cuts_made)}"
 }
 
 fn layout(board: Board) -> Text {

@@ -1,23 +1,46 @@
 // Carries out a terminal's requests. A change is on disk before its reply is returned.
 import server/rules
+import ./job { Job }
 import ./order { Order }
 import ./planner
-import ./protocol { CounterRequest, Request }
+import ./protocol { CounterRequest, Request, SawRequest }
+import ./rack { Rack }
 import ./refusal { Refusal }
 import ./replies
-import ./state { database }
+import ./state { database, Ticket }
 import ./yard { Yard }
 
 const page_size = 100
 
-pub type Session { order: Order = Order() }
+// A job is in the store, so several sessions may be at the saw for it. Its step keeps them in line.
+pub type Session = counter(Order) | saw(Ticket)
 
-pub fn Session.new() -> Session { Session {} }
+pub fn new() -> Session { :counter(Order()) }
 
 // Returns the lines of the reply that come before its OK.
 pub fn Session.run(edit self, request: Request, yard: Yard) -> List<Text> {
   match request {
-    :at_counter(inner) => @run_at_counter(inner, yard)
+    :at_counter(inner) => {
+      :counter(order) = edit self else fail Refusal.at_saw
+      run_at_counter(edit order, inner, yard)
+    }
+    :at_saw(inner) => {
+      :saw(ticket) = self else fail Refusal.at_counter
+      (job, lines) = run_at_saw(ticket, inner)
+      lines + @follow(ticket, job)
+    }
+    :accept(ticket) => {
+      :counter(order) = self else fail Refusal.at_saw
+      if not order.is_quoted { fail Refusal.not_quoted }
+      job = database.change(rules.no_caller(), (state, _) => state.accept(ticket, order, yard))
+      @follow(ticket, job)
+    }
+    :resume(ticket) => @follow(ticket, database.state().job(ticket))
+    :leave => {
+      if self is :counter(_) { fail Refusal.at_counter }
+      self = new()
+      []
+    }
     :prices => replies.prices(yard)
     :list_rack(after) => database.state().rack.page(after, page_size).map(replies.offcut)
     :save_offcut(length, grade) => {
@@ -31,25 +54,57 @@ pub fn Session.run(edit self, request: Request, yard: Yard) -> List<Text> {
   }
 }
 
-fn Session.run_at_counter(edit self, request: CounterRequest, yard: Yard) -> List<Text> {
+// Goes to the saw and gives the job's next cut, or goes back to the counter if there's none.
+fn Session.follow(edit self, ticket: Ticket, job: Job) -> List<Text> {
+  summary = replies.job_summary(ticket, job)
+  cut = job.next_cut() else {
+    self = new()
+    return [summary]
+  }
+
+  self = :saw(ticket)
+  [summary, replies.instruction(job, cut)]
+}
+
+fn run_at_counter(edit order: Order, request: CounterRequest, yard: Yard) -> List<Text> {
   match request {
     :add(count, length, grade) => {
-      line = @order.add(count, length, grade, yard)
-      [replies.order_line(@order.lines.size, line)]
+      line = order.add(count, length, grade, yard)
+      [replies.order_line(order.lines.size, line)]
     }
     :remove(number) => {
-      @order.remove(number)
-      replies.order(@order)
+      order.remove(number)
+      replies.order(order)
     }
     :clear => {
-      @order = Order()
+      order = Order()
       []
     }
-    :list => replies.order(@order)
+    :list => replies.order(order)
     :quote => {
-      if @order.lines.is_empty() { fail Refusal.empty }
-      boards = planner.plan(@order.pieces(), database.state().rack.offcuts(), yard)
-      replies.plan(boards, yard) + replies.order(@order)
+      order.mark_quoted()
+      boards = planner.plan(order.pieces(), database.state().rack.offcuts(), yard)
+      replies.plan(boards, 1, yard) + replies.order(order)
     }
   }
+}
+
+// Returns the job as the request left it, and the lines that say what the request did.
+fn run_at_saw(ticket: Ticket, request: SawRequest) -> (Job, List<Text>) {
+  match request {
+    :next => (database.state().job(ticket), [])
+    :done(step) => report(ticket, (job, rack) => job.finish_cut(step, edit rack))
+  }
+}
+
+fn report(
+  ticket: Ticket,
+  apply: pure fn(edit Job, edit Rack) fails Refusal uses nothing,
+) -> (Job, List<Text>) {
+  (used_before, job) = database.change(rules.no_caller(), (state, _) => {
+    (state.job(ticket).used.size, state.edit_job(ticket, apply))
+  })
+
+  lines = replies.used_boards(job.used[used_before..], used_before + 1)
+  (job, lines)
 }

@@ -1,9 +1,21 @@
 // The saved data, and the rules that every change to it has to follow.
 import server/saved_state
 import server/store
+import ./job { Job }
+import ./order { Order }
 import ./rack { Rack }
+import ./refusal { Refusal }
+import ./yard { Yard }
 
-pub type State { pub rack: Rack = Rack() }
+// A job's name. The counter chooses it, so that an ACCEPT that's sent again can't make a second
+// job.
+pub type Ticket = Text where is_ticket(it)
+
+fn is_ticket(text: Str) -> Bool {
+  1 <= text.size <= 64 and text.bytes.all(c => c is 'a'..='z' | 'A'..='Z' | '0'..='9' | '-')
+}
+
+pub type State { pub rack: Rack = Rack(), jobs: store.Table<Ticket, Job> = store.Table() }
 
 pub State is store.Tables
 
@@ -12,3 +24,24 @@ pub State is saved_state.Stored {
 }
 
 pub const database = saved_state.Database<State>.new()
+
+pub fn State.job(self, ticket: Ticket) -> Job { @jobs.get(ticket) else fail Refusal.no_job }
+
+pub fn State.accept(edit self, ticket: Ticket, order: Order, yard: Yard) -> Job {
+  if @jobs.has(ticket) { fail Refusal.exists }
+  job = Job(order, yard, edit @rack)
+  @jobs.insert(ticket, job)
+  job
+}
+
+// Returns the job as `apply` left it.
+pub fn State.edit_job(
+  edit self,
+  ticket: Ticket,
+  apply: fn(edit Job, edit Rack) fails Refusal,
+) -> Job {
+  var job = @job(ticket)
+  apply(edit job, edit @rack)
+  @jobs.put(ticket, job)
+  job
+}

@@ -17,11 +17,11 @@ pub const options: listener.Options = listener.Options {
 }
 
 pub fn handle_connection(edit connection: listener.Connection, yard: Yard) {
-  var session = Session(), is_first_line = true
+  var terminal = session.new(), is_first_line = true
   loop {
     connection.mark_idle()  // A shutdown doesn't wait for a connection that is between requests.
     line = connection.read_line(max_line_size)
-    reply = respond(edit session, line, yard) catch e {
+    reply = respond(edit terminal, line, yard) catch e {
       match e {
         // The client may be speaking another protocol, so its later lines mustn't run as commands.
         Refusal(:unknown) if is_first_line => return connection.send(refuse(:unknown))
@@ -38,11 +38,11 @@ pub fn handle_connection(edit connection: listener.Connection, yard: Yard) {
   }
 }
 
-fn respond(edit session: Session, line: [u8], yard: Yard) -> Text {
+fn respond(edit terminal: Session, line: [u8], yard: Yard) -> Text {
   var reply = ""
-  for text in session.run(protocol.parse(line), yard) { reply.add("{text}\n") }
+  for text in terminal.run(protocol.parse(line), yard) { reply.add("{text}\n") }
 
-  reply + "OK\n"
+  reply + if terminal is :saw(_) { "OK saw\n" } else { "OK\n" }
 }
 
 fn refuse(reason: Refusal) -> Text { "ERR {reason.name} {reason.explanation}\n" }
