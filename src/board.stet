@@ -62,7 +62,13 @@ pub fn Board.remaining_after(self, count: Size) -> Int {
   @length - @cuts[..count].sum(cut => cut.piece.length + cut.loss)
 }
 
-pub fn Board.pieces(self) -> List<Piece> { @cuts.map(cut => cut.piece) }
+// Returns the board without its later cuts, whose wood goes back to the leftover.
+pub fn Board.stopped_after(self, count: Size) -> Board {
+  require count < @cuts.size
+  claim result.cuts == @cuts[..count] and result.leftover == @remaining_after(count)
+
+  Board { ..self, cuts: @cuts[..count], leftover: @remaining_after(count) }
+}
 
 pub fn Board.blade_loss(self) -> Int { @cuts.sum(cut => cut.loss) }
 

@@ -5,7 +5,7 @@ import ./order { Order }
 import ./planner
 import ./rack { Offcut, Rack }
 import ./refusal { Refusal }
-import ./wood { Length, Piece, Span }
+import ./wood { Piece, Span }
 import ./yard { Money, Yard }
 
 // A board that has left the saw. It has just the cuts that were made.
@@ -80,14 +80,30 @@ pub fn Job.status(self) -> Status {
 
 pub fn Job.next_cut(self) -> Cut? { (try @plan.first()).cuts[@cuts_made] }
 
+// Returns the length of what's left of the board on the saw. The job has to be open.
+pub fn Job.wood_on_saw(self) -> Int { @plan[0].remaining_after(@cuts_made) }
+
 pub fn Job.finished(self) -> List<Piece> {
-  earlier = @used.flat_map(used => used.board.pieces())
-  on_saw = @plan.first() else return earlier
-  earlier + on_saw.pieces()[..@cuts_made]
+  claim every piece: Piece { result.count_of(piece) == @times_finished(piece) }
+
+  var pieces = List<Piece>()
+  for used in @used { add_pieces(edit pieces, used.board.cuts) }
+
+  if @plan.first() is some(on_saw) { add_pieces(edit pieces, on_saw.cuts[..@cuts_made]) }
+  pieces
 }
 
 pub fn Job.unfinished(self) -> List<Piece> {
-  copy @plan.flat_map(board => board.pieces())[@cuts_made..]
+  claim every piece: Piece {
+    result.count_of(piece) == @times_listed(piece) - @times_finished(piece)
+  }
+
+  var pieces = List<Piece>()
+  on_saw = @plan.first() else return pieces
+  add_pieces(edit pieces, on_saw.cuts[@cuts_made..])
+  for later in @plan[1..] { add_pieces(edit pieces, later.cuts) }
+
+  pieces
 }
 
 // Records that the next cut was made. After a board's last cut, its leftover is put away.
@@ -115,13 +131,44 @@ pub fn Job.finish_cut(edit self, step: Int, edit rack: Rack) {
   @cuts_made = 0
 }
 
+// Records that the board on the saw split before its next cut was finished, and plans the
+// unfinished pieces again. `sound` has the lengths of good wood that are left of that board.
+pub fn Job.report_split(edit self, step: Int, sound: [Span], edit rack: Rack) {
+  claim succeeds
+    == (step == old @step and old @status() is :open and sound.sum() <= (old self).wood_on_saw())
+  claim if succeeds { @step == step + 1 } else { identical(self, old self) }
+
+  // The same pieces are finished as before, so the new plan has exactly the others.
+  claim every piece: Piece { @times_finished(piece) == (old self).times_finished(piece) }
+
+  @check_step(step)
+  if sound.sum() > @wood_on_saw() { fail Refusal.too_much }
+  unfinished = @unfinished()
+  for offcut in offcuts_in(@plan[1..]) { rack.put_back(offcut) }
+
+  @used.push(put_away(@plan[0].stopped_after(@cuts_made), sound, @yard, edit rack))
+  @plan = plan_and_take(unfinished, @yard, edit rack)
+  @cuts_made = 0
+  @step += 1
+}
+
 fn Job.check_step(self, step: Int) {
   if step != @step or @plan.is_empty() { fail Refusal.stale }
 }
 
+fn add_pieces(edit pieces: List<Piece>, cuts: [Cut]) {
+  claim every piece: Piece {
+    pieces.count_of(piece) == (old pieces).count_of(piece) + cuts.count(cut => cut.piece == piece)
+  }
+
+  for cut in cuts { pieces.push(cut.piece) }
+}
+
+fn offcuts_in(boards: [Board]) -> List<Offcut> { boards.filter_map(board => board.as_offcut()) }
+
 fn plan_and_take(pieces: [Piece], yard: Yard, edit rack: Rack) -> List<Board> {
   boards = planner.plan(pieces, rack.offcuts(), yard)
-  for offcut in boards.filter_map(board => board.as_offcut()) { rack.hand_out(offcut) }
+  for offcut in offcuts_in(boards) { rack.hand_out(offcut) }
 
   boards
 }
@@ -129,6 +176,7 @@ fn plan_and_take(pieces: [Piece], yard: Yard, edit rack: Rack) -> List<Board> {
 // Saves the sound parts of a board's leftover that are long enough. The rest is scrap.
 fn put_away(take board: Board, sound: [Span], yard: Yard, edit rack: Rack) -> UsedBoard {
   proved require sound.sum() <= board.leftover
+  claim result.board == board
 
   var saved = List<Offcut>()
   for length in sound {

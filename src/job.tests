@@ -1,6 +1,6 @@
 import ./rack { OffcutId }
 import ./samples
-import ./wood { Grade }
+import ./wood { Length }
 
 fn accept(lengths: [Length], edit rack: Rack) -> Job {
   var order = Order()
@@ -51,4 +51,30 @@ test "a report for any step but the current one is refused" {
   expect job.finish_cut(each(0, 1, 3), edit rack) fails :stale
   job.finish_cut(2, edit rack)
   expect job.finish_cut(3, edit rack) fails :stale
+}
+
+test "a split keeps the finished pieces, saves the sound wood and plans the rest with it" {
+  var rack = Rack()
+  var job = accept([790, 790, 790], edit rack)
+  job.finish_cut(1, edit rack)
+  expect job.report_split(2, [800, 808], edit rack) fails :too_much
+
+  job.report_split(2, [800, 400, 299], edit rack)
+  expect numbers(job.finished()) == [1] and numbers(job.unfinished()) == [2, 3]
+  expect job.used[0].saved.map(offcut => offcut.length) == [800, 400] and job.used[0].scrap == 407
+  expect job.plan.map(board => board.source) == [:offcut(OffcutId(1)), :full]
+  expect lengths_on(rack) == [400]
+  expect job.report_split(2, [], edit rack) fails :stale
+}
+
+test "a split returns an offcut that the new plan doesn't need, under its old number" {
+  var rack = rack_of([2_000, 1_500])
+  var job = accept([1_900, 1_000], edit rack)
+  expect lengths_on(rack).is_empty()
+
+  // The split offcut is gone for good, and the one that was saved since is a closer fit.
+  _ = rack.save(:standard, 1_000)
+  job.report_split(1, [], edit rack)
+  expect job.plan.map(board => board.source) == [:offcut(OffcutId(3)), :full]
+  expect rack.offcuts() == [Offcut { id: OffcutId(2), grade: :standard, length: 1_500 }]
 }

@@ -1,6 +1,6 @@
 // These tests run the real main on a simulated network, disk and clock.
 import tasks
-import server/scenarios { power_loss, set_disk_fault, start, write_bytes }
+import server/scenarios { power_loss, send_sigterm, set_disk_fault, start, write_bytes }
 import ./samples
 
 with scenarios
@@ -116,6 +116,41 @@ test "an accepted job is given one cut at a time, and then the session is back a
       """
     expect send("a", "LIST") == "TOTAL price=0.00\nOK"
     expect accept("a", "ann", "2 1000 standard").starts_with("ERR exists")
+  })
+}
+
+test "a split is replanned at the accepted price, even if the yard has since dropped the grade" {
+  dearer = samples.yard_file.replace("0.50", "9.00").replace("[3000, 2400, 4800]", "[]")
+  files: List<(Str, [u8])> = [("yard.json", samples.yard_file), ("dearer.json", dearer)]
+  scenarios.run(main, autostart: false, files: files, () => {
+    start(["--listen", "127.0.0.1:8090", "--yard", "yard.json"])
+    _ = accept("a", "ann", "2 1000 standard")
+    _ = send("a", "DONE 1")
+    send_sigterm()
+
+    start(["--listen", "127.0.0.1:8090", "--yard", "dearer.json"])
+    expect refusal("b", "ADD 1 1000 standard") == "not_sold"
+    _ = send("b", "RESUME ann")
+    expect refusal("b", "SPLIT 2 1398") == "too_much"
+    expect send("b", "SPLIT 2 600") == """
+      USED number=1 source=full grade=standard length=2400 pieces=1000 blade=3 saved=600 scrap=797
+      OFFCUT id=1 length=600 grade=standard
+      JOB ticket=ann status=open price=7.40 finished=1 unfinished=1
+      CUT step=3 piece=2 length=1000 board=2 source=full grade=standard remaining=2400
+      OK saw
+      """
+    expect send("b", "RACK") == "OFFCUT id=1 length=600 grade=standard\nOK saw"
+  })
+}
+
+test "when two terminals report on the same step, only one report counts" {
+  with_server(() => {
+    _ = accept("a", "ann", "3 500 standard")
+    _ = send("b", "RESUME ann")
+    reports = [("a", "DONE 1"), ("b", each("DONE 1", "SPLIT 1"))]
+    answers = simulate(only: [], () => tasks.map(reports, ((name, line)) => refusal(name, line)))
+    expect answers.count(answer => answer == "stale") == 1
+    expect send("a", "NEXT").contains("CUT step=2 ")
   })
 }
 

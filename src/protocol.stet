@@ -3,7 +3,7 @@ import ./order { Count }
 import ./rack { OffcutId }
 import ./refusal { Refusal }
 import ./state { Ticket }
-import ./wood { Grade, Length }
+import ./wood { Grade, Length, Span }
 
 pub type Request =
   | at_counter(CounterRequest)
@@ -23,7 +23,7 @@ pub type CounterRequest =
   | list
   | quote
 
-pub type SawRequest = next | done(step: Int)
+pub type SawRequest = next | done(step: Int) | split(step: Int, sound: List<Span>)
 
 table Command | usage: Str {
   add         | "ADD count length grade"
@@ -35,6 +35,7 @@ table Command | usage: Str {
   resume      | "RESUME ticket"
   next        | "NEXT"
   done        | "DONE step"
+  split       | "SPLIT step [length ...]"
   leave       | "LEAVE"
   prices      | "PRICES"
   rack        | "RACK [after]"
@@ -57,6 +58,8 @@ pub fn parse(line: [u8]) -> Request {
     (:resume, [ticket]) => :resume(parse_ticket(ticket))
     (:next, []) => :at_saw(:next)
     (:done, [step]) => :at_saw(:done(parse_number(step)))
+    (:split, [step, ..]) =>
+      :at_saw(:split(parse_number(step), words[2..].map(word => Span(parse_length(word)))))
     (:leave, []) => :leave
     (:prices, []) => :prices
     (:rack, []) => :list_rack(none)

@@ -36,6 +36,11 @@ pub fn Rack.hand_out(edit self, offcut: Offcut) {
   @rows.remove(offcut.id)
 }
 
+// Returns an offcut that was handed out, and is still whole.
+pub fn Rack.put_back(edit self, offcut: Offcut) {
+  @rows.insert(offcut.id, Row { grade: offcut.grade, length: offcut.length })
+}
+
 pub fn Rack.offcuts(self) -> List<Offcut> { @rows.all().map(row => row.value().with_id(row.key())) }
 
 // Returns the first `count` offcuts whose numbers are above `after`.

@@ -17,6 +17,7 @@ pub table Refusal | explanation: Str {
   exists          | "a job already has that ticket"
   no_job          | "no job has that ticket"
   stale           | "that isn't the job's current step, so ask for NEXT"
+  too_much        | "the sound lengths add up to more than was left of the board"
   no_offcut       | "that offcut isn't on the rack"
   too_long        | "the line is too long"
   busy            | "the server has too many connections"

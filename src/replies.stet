@@ -54,7 +54,7 @@ pub fn job_summary(ticket: Ticket, job: Job) -> Text {
 pub fn instruction(job: Job, cut: Cut) -> Text {
   board = job.plan[0]
   "CUT step={job.step} piece={cut.piece.number} length={cut.piece.length} board={job.used.size + 1}"
-    + " source={source(board)} grade={board.grade.name} remaining={board.remaining_after(job.cuts_made)}"
+    + " source={source(board)} grade={board.grade.name} remaining={job.wood_on_saw()}"
 }
 
 fn layout(board: Board) -> Text {

@@ -94,6 +94,7 @@ fn run_at_saw(ticket: Ticket, request: SawRequest) -> (Job, List<Text>) {
   match request {
     :next => (database.state().job(ticket), [])
     :done(step) => report(ticket, (job, rack) => job.finish_cut(step, edit rack))
+    :split(step, sound) => report(ticket, (job, rack) => job.report_split(step, sound, edit rack))
   }
 }
 
