@@ -22,7 +22,7 @@ pub type UsedBoard {
 
 pub UsedBoard is store.Row
 
-pub type Status = open | finished
+pub type Status = open | finished | canceled
 
 pub type Job {
   pub readonly price: Money,
@@ -31,7 +31,9 @@ pub type Job {
   pub readonly plan: List<Board>,    // The first is on the saw. Their offcuts are off the rack.
   pub readonly cuts_made: Size = 0,  // On the first board of the plan.
   pub readonly step: Size = 1,       // Each report names this, and advances it.
+  canceled: List<Piece> = [],
 }
+  claim @plan.is_empty() or @canceled.is_empty()
   claim every board in @plan { not board.cuts.is_empty() }
   claim if @plan.is_empty() { @cuts_made == 0 } else { @cuts_made < @plan[0].cuts.size }
 
@@ -58,9 +60,11 @@ spec fn Job.times_finished(self, piece: Piece) -> Int {
   @used.sum(used => used.board.times_cut(piece)) + on_saw
 }
 
-// Counts the piece whether or not it's finished.
+// Counts the piece whether it's finished, planned or canceled.
 spec fn Job.times_listed(self, piece: Piece) -> Int {
-  @used.sum(used => used.board.times_cut(piece)) + planner.times_cut(@plan, piece)
+  @used.sum(used => used.board.times_cut(piece))
+    + planner.times_cut(@plan, piece)
+    + @canceled.count_of(piece)
 }
 
 // Plans the order from the rack as it is now, and takes the offcuts that the plan needs.
@@ -75,7 +79,7 @@ pub fn Job.new(order: Order, yard: Yard, edit rack: Rack) -> Job {
 }
 
 pub fn Job.status(self) -> Status {
-  if @plan.is_empty() { :finished } else { :open }
+  if not @plan.is_empty() { :open } else if @canceled.is_empty() { :finished } else { :canceled }
 }
 
 pub fn Job.next_cut(self) -> Cut? { (try @plan.first()).cuts[@cuts_made] }
@@ -98,8 +102,8 @@ pub fn Job.unfinished(self) -> List<Piece> {
     result.count_of(piece) == @times_listed(piece) - @times_finished(piece)
   }
 
+  on_saw = @plan.first() else return @canceled
   var pieces = List<Piece>()
-  on_saw = @plan.first() else return pieces
   add_pieces(edit pieces, on_saw.cuts[@cuts_made..])
   for later in @plan[1..] { add_pieces(edit pieces, later.cuts) }
 
@@ -148,6 +152,28 @@ pub fn Job.report_split(edit self, step: Int, sound: [Span], edit rack: Rack) {
 
   @used.push(put_away(@plan[0].stopped_after(@cuts_made), sound, @yard, edit rack))
   @plan = plan_and_take(unfinished, @yard, edit rack)
+  @cuts_made = 0
+  @step += 1
+}
+
+// Gives up the unfinished pieces, and frees the wood that they would have come from.
+pub fn Job.cancel(edit self, step: Int, edit rack: Rack) {
+  claim succeeds == (step == old @step and old @status() is :open)
+  claim if succeeds { @plan.is_empty() } else { identical(self, old self) }
+  claim every piece: Piece { @times_finished(piece) == (old self).times_finished(piece) }
+
+  @check_step(step)
+  unfinished = @unfinished()
+  first_whole_board = if @cuts_made == 0 { 0 } else { 1 }
+  for offcut in offcuts_in(@plan[first_whole_board..]) { rack.put_back(offcut) }
+
+  if @cuts_made > 0 {
+    board = @plan[0].stopped_after(@cuts_made)
+    @used.push(put_away(board, [board.leftover], @yard, edit rack))
+  }
+
+  @canceled = unfinished
+  @plan = []
   @cuts_made = 0
   @step += 1
 }

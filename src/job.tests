@@ -78,3 +78,12 @@ test "a split returns an offcut that the new plan doesn't need, under its old nu
   expect job.plan.map(board => board.source) == [:offcut(OffcutId(3)), :full]
   expect rack.offcuts() == [Offcut { id: OffcutId(2), grade: :standard, length: 1_500 }]
 }
+
+test "canceling before the first cut leaves the rack as it was" {
+  var rack = rack_of([2_000, 1_500])
+  before = rack.offcuts()
+  var job = accept([1_900, 1_000, 2_400], edit rack)
+  job.cancel(1, edit rack)
+  expect job.status() is :canceled and job.used.is_empty() and job.unfinished().size == 3
+  expect rack.offcuts() == before
+}

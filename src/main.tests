@@ -143,6 +143,26 @@ test "a split is replanned at the accepted price, even if the yard has since dro
   })
 }
 
+test "canceling partway saves the rest of the board, and other terminals can't go on" {
+  with_server(() => {
+    _ = send("a", "SAVE 2100 standard\nSAVE 1100 standard")
+    _ = send("a", "ADD 1 1500 standard\nADD 1 500 standard")
+    _ = accept("a", "ann", "1 1000 standard")
+    _ = send("b", "RESUME ann\nDONE 1")
+    expect refusal("a", "CANCEL 1") == "stale"
+    expect send("a", "CANCEL 2") == """
+      USED number=1 source=offcut-1 grade=standard length=2100 pieces=1500 blade=3 saved=597 scrap=0
+      OFFCUT id=3 length=597 grade=standard
+      JOB ticket=ann status=canceled price=11.10 finished=1 unfinished=2
+      OK
+      """
+    expect send("a", "RACK")
+      == "OFFCUT id=2 length=1100 grade=standard\nOFFCUT id=3 length=597 grade=standard\nOK"
+    expect refusal("b", "DONE 2") == "stale" and refusal("b", "SPLIT 3") == "stale"
+    expect send("b", "NEXT").ends_with("status=canceled price=11.10 finished=1 unfinished=2\nOK")
+  })
+}
+
 test "when two terminals report on the same step, only one report counts" {
   with_server(() => {
     _ = accept("a", "ann", "3 500 standard")

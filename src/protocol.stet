@@ -23,7 +23,11 @@ pub type CounterRequest =
   | list
   | quote
 
-pub type SawRequest = next | done(step: Int) | split(step: Int, sound: List<Span>)
+pub type SawRequest =
+  | next
+  | done(step: Int)
+  | split(step: Int, sound: List<Span>)
+  | cancel(step: Int)
 
 table Command | usage: Str {
   add         | "ADD count length grade"
@@ -36,6 +40,7 @@ table Command | usage: Str {
   next        | "NEXT"
   done        | "DONE step"
   split       | "SPLIT step [length ...]"
+  cancel      | "CANCEL step"
   leave       | "LEAVE"
   prices      | "PRICES"
   rack        | "RACK [after]"
@@ -60,6 +65,7 @@ pub fn parse(line: [u8]) -> Request {
     (:done, [step]) => :at_saw(:done(parse_number(step)))
     (:split, [step, ..]) =>
       :at_saw(:split(parse_number(step), words[2..].map(word => Span(parse_length(word)))))
+    (:cancel, [step]) => :at_saw(:cancel(parse_number(step)))
     (:leave, []) => :leave
     (:prices, []) => :prices
     (:rack, []) => :list_rack(none)
