@@ -215,6 +215,27 @@ test "when two counters accept quotes for the same offcut, one gets it and both 
   })
 }
 
+test "any terminal can list the open jobs, and see all of a job's boards" {
+  with_server(() => {
+    for ticket in ["cy", "ann", "bo"] { _ = accept(ticket, ticket, "2 2000 economy") }
+
+    _ = send("bo", "CANCEL 1")
+    _ = send("cy", "DONE 1")
+    cy = "JOB ticket=cy status=open price=9.00 finished=1 unfinished=1"
+    expect send("a", "JOBS")
+      == "JOB ticket=ann status=open price=9.00 finished=0 unfinished=2\n{cy}\nOK"
+    expect send("a", "JOBS ann") == "{cy}\nOK"
+    expect send("a", "JOB cy") == """
+      USED number=1 source=full grade=economy length=2400 pieces=2000 blade=3 saved=397 scrap=0
+      OFFCUT id=1 length=397 grade=economy
+      BOARD number=2 source=full grade=economy length=2400 pieces=2000 blade=3 saved=397 scrap=0
+      {cy}
+      OK
+      """
+    expect refusal("a", "JOB di") == "no_job" and refusal("a", "JOB d/i") == "ticket"
+  })
+}
+
 // ## The rack
 
 test "the rack survives a power failure, and an offcut's number isn't used again" {

@@ -11,6 +11,9 @@ pub type Request =
   | accept(Ticket)
   | resume(Ticket)
   | leave
+  | show_job(Ticket)
+  | list_jobs(after: Ticket?)
+  | help
   | prices
   | list_rack(after: OffcutId?)
   | save_offcut(length: Length, grade: Grade)
@@ -42,11 +45,16 @@ table Command | usage: Str {
   split       | "SPLIT step [length ...]"
   cancel      | "CANCEL step"
   leave       | "LEAVE"
+  job         | "JOB ticket"
+  jobs        | "JOBS [after]"
+  help        | "HELP"
   prices      | "PRICES"
   rack        | "RACK [after]"
   save        | "SAVE length grade"
   discard     | "DISCARD offcut"
 }
+
+pub fn help() -> List<Text> { Command.all.map(command => "USAGE {command.usage}") }
 
 pub fn parse(line: [u8]) -> Request {
   words = (line.utf8() else fail Refusal.unknown).words().list()
@@ -67,6 +75,10 @@ pub fn parse(line: [u8]) -> Request {
       :at_saw(:split(parse_number(step), words[2..].map(word => Span(parse_length(word)))))
     (:cancel, [step]) => :at_saw(:cancel(parse_number(step)))
     (:leave, []) => :leave
+    (:job, [ticket]) => :show_job(parse_ticket(ticket))
+    (:jobs, []) => :list_jobs(none)
+    (:jobs, [after]) => :list_jobs(parse_ticket(after))
+    (:help, []) => :help
     (:prices, []) => :prices
     (:rack, []) => :list_rack(none)
     (:rack, [after]) => :list_rack(OffcutId(parse_number(after)))

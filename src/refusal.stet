@@ -1,6 +1,6 @@
 // Why a request was refused. The client gets "ERR", the case's name and its explanation.
 pub table Refusal | explanation: Str {
-  unknown         | "there's no such command"
+  unknown         | "there's no such command, and HELP lists them"
   arguments       | "the command has the wrong number of arguments"
   number          | "that isn't a whole number"
   count           | "a count is a whole number from 1 to 1000"

@@ -46,6 +46,12 @@ pub fn used_boards(boards: [UsedBoard], first_number: Int) -> List<Text> {
   lines
 }
 
+pub fn job_in_full(ticket: Ticket, job: Job) -> List<Text> {
+  used_boards(job.used, 1)
+    + plan(job.plan, job.used.size + 1, job.yard)
+    + [job_summary(ticket, job)]
+}
+
 pub fn job_summary(ticket: Ticket, job: Job) -> Text {
   "JOB ticket={ticket} status={job.status().name} price={job.price}"
     + " finished={job.finished().size} unfinished={job.unfinished().size}"

@@ -41,6 +41,12 @@ pub fn Session.run(edit self, request: Request, yard: Yard) -> List<Text> {
       self = new()
       []
     }
+    :show_job(ticket) => replies.job_in_full(ticket, database.state().job(ticket))
+    :list_jobs(after) => {
+      jobs = database.state().open_jobs(after, page_size)
+      jobs.map(((ticket, job)) => replies.job_summary(ticket, job))
+    }
+    :help => protocol.help()
     :prices => replies.prices(yard)
     :list_rack(after) => database.state().rack.page(after, page_size).map(replies.offcut)
     :save_offcut(length, grade) => {

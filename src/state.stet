@@ -1,7 +1,7 @@
 // The saved data, and the rules that every change to it has to follow.
 import server/saved_state
 import server/store
-import ./job { Job }
+import ./job { Job, Status }
 import ./order { Order }
 import ./rack { Rack }
 import ./refusal { Refusal }
@@ -15,7 +15,16 @@ fn is_ticket(text: Str) -> Bool {
   1 <= text.size <= 64 and text.bytes.all(c => c is 'a'..='z' | 'A'..='Z' | '0'..='9' | '-')
 }
 
-pub type State { pub rack: Rack = Rack(), jobs: store.Table<Ticket, Job> = store.Table() }
+data JobIndexes { status: store.Index<Text> }
+
+JobIndexes is store.Indexes<Ticket, Job> {
+  fn add_keys(edit self, _ticket: Ticket, job: Job) { @status.add(job.status().name) }
+}
+
+pub type State {
+  pub rack: Rack = Rack(),
+  jobs: store.Table<Ticket, Job, store.InMemory, JobIndexes> = store.Table(),
+}
 
 pub State is store.Tables
 
@@ -26,6 +35,11 @@ pub State is saved_state.Stored {
 pub const database = saved_state.Database<State>.new()
 
 pub fn State.job(self, ticket: Ticket) -> Job { @jobs.get(ticket) else fail Refusal.no_job }
+
+// Returns the first `count` open jobs whose tickets come after `after`.
+pub fn State.open_jobs(self, after: Ticket?, count: Size) -> List<(Ticket, Job)> {
+  @jobs.all_with_key(it => it.status, Status.open.name).after(after).limit(count).to_list()
+}
 
 pub fn State.accept(edit self, ticket: Ticket, order: Order, yard: Yard) -> Job {
   if @jobs.has(ticket) { fail Refusal.exists }
