@@ -87,6 +87,8 @@ pub fn Job.next_cut(self) -> Cut? { (try @plan.first()).cuts[@cuts_made] }
 // Returns the length of what's left of the board on the saw. The job has to be open.
 pub fn Job.wood_on_saw(self) -> Int { @plan[0].remaining_after(@cuts_made) }
 
+pub fn Job.held_offcuts(self) -> List<Offcut> { offcuts_in(@plan) }
+
 pub fn Job.finished(self) -> List<Piece> {
   claim every piece: Piece { result.count_of(piece) == @times_finished(piece) }
 

@@ -236,6 +236,35 @@ test "any terminal can list the open jobs, and see all of a job's boards" {
   })
 }
 
+// This runs many times, each with a different fault inside `simulate`: a crash, a power loss, a
+// full disk or a failed sync, at each write and sync in turn.
+test "whatever fails, a report is saved whole or not at all, and sending it again is safe" {
+  with_server(() => {
+    _ = accept("a", "ann", "2 2000 economy")
+    report = each("DONE 1", "SPLIT 1 397")
+    was_confirmed = simulate(() => send("a", report)).ends_with("OK saw")
+
+    was_saved = send("b", "RESUME ann").contains("CUT step=2 ")
+    expect was_saved or not was_confirmed
+    expect send("b", "RACK").count("OFFCUT") == Int(was_saved)
+
+    expect (refusal("b", report) == "stale") == was_saved
+    expect send("b", "NEXT").contains("CUT step=2 ")
+    expect send("b", "RACK") == "OFFCUT id=1 length=397 grade=economy\nOK saw"
+  })
+}
+
+test "whatever fails, an offcut is either on the rack or held by the job that was accepted" {
+  with_server(() => {
+    _ = send("a", "SAVE 900 select\nADD 1 800 select\nQUOTE")
+    was_confirmed = simulate(() => send("a", "ACCEPT ann")).ends_with("OK saw")
+
+    was_saved = send("b", "JOB ann").contains("source=offcut-1")
+    expect was_saved or not was_confirmed
+    expect send("b", "RACK").count("OFFCUT") == Int(not was_saved)
+  })
+}
+
 // ## The rack
 
 test "the rack survives a power failure, and an offcut's number isn't used again" {

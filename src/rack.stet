@@ -41,6 +41,13 @@ pub fn Rack.put_back(edit self, offcut: Offcut) {
   @rows.insert(offcut.id, Row { grade: offcut.grade, length: offcut.length })
 }
 
+pub fn Rack.has(self, id: OffcutId) -> Bool { @rows.has(id) }
+
+// Returns whether `rule` holds for each offcut that was put on the rack since `before`.
+pub fn Rack.all_added(self, before: Rack, rule: fn(OffcutId) -> Bool) -> Bool {
+  @rows.all_changes(before.rows, (id, _, now) => now is none or rule(id))
+}
+
 pub fn Rack.offcuts(self) -> List<Offcut> { @rows.all().map(row => row.value().with_id(row.key())) }
 
 // Returns the first `count` offcuts whose numbers are above `after`.

@@ -3,7 +3,7 @@ import server/saved_state
 import server/store
 import ./job { Job, Status }
 import ./order { Order }
-import ./rack { Rack }
+import ./rack { OffcutId, Rack }
 import ./refusal { Refusal }
 import ./yard { Yard }
 
@@ -15,10 +15,15 @@ fn is_ticket(text: Str) -> Bool {
   1 <= text.size <= 64 and text.bytes.all(c => c is 'a'..='z' | 'A'..='Z' | '0'..='9' | '-')
 }
 
-data JobIndexes { status: store.Index<Text> }
+data JobIndexes { status: store.Index<Text>, held: store.Index<OffcutId> }
 
 JobIndexes is store.Indexes<Ticket, Job> {
-  fn add_keys(edit self, _ticket: Ticket, job: Job) { @status.add(job.status().name) }
+  fn add_keys(edit self, _ticket: Ticket, job: Job) {
+    @status.add(job.status().name)
+
+    // The store refuses a change that would leave two jobs holding one offcut.
+    for offcut in job.held_offcuts() { @held.add_unique(offcut.id) }
+  }
 }
 
 pub type State {
@@ -29,7 +34,32 @@ pub type State {
 pub State is store.Tables
 
 pub State is saved_state.Stored {
-  fn rules(_before: State, _after: State, edit _tx: saved_state.Tx) {}
+  // This runs after every change, and nothing is saved if a rule is broken.
+  fn rules(before: State, after: State, edit tx: saved_state.Tx) {
+    prices_stand = after.jobs.all_changes(before.jobs, (_, was, now) => {
+      was is none or now?.price == was?.price
+    })
+
+    tx.guard_rule("a job is never removed, and its price never changes", prices_stand)
+
+    pieces_stay_finished = after.jobs.all_changes(before.jobs, (_, was, now) => {
+      finished = was?.finished() else return true
+      now is some(job) and job.finished().first_items(finished.size) == finished
+    })
+
+    tx.guard_rule("a finished piece stays finished", pieces_stay_finished)
+
+    held_are_off_rack = after.jobs.all_changes(before.jobs, (_, _, now) => {
+      (now?.held_offcuts() else []).all(offcut => not after.rack.has(offcut.id))
+    })
+
+    racked_are_free =
+      after.rack.all_added(before.rack, id => after.jobs.count_by(it => it.held, id) == 0)
+    tx.guard_rule(
+      "an offcut that a job holds isn't on the rack",
+      held_are_off_rack and racked_are_free,
+    )
+  }
 }
 
 pub const database = saved_state.Database<State>.new()
