@@ -79,10 +79,22 @@ pub fn Job.new(order: Order, yard: Yard, edit rack: Rack) -> Job {
 }
 
 pub fn Job.status(self) -> Status {
+  // A job isn't called finished while the customer is owed a piece.
+  claim if result is :finished {
+    every piece: Piece { @times_finished(piece) == @times_listed(piece) }
+  }
+
   if not @plan.is_empty() { :open } else if @canceled.is_empty() { :finished } else { :canceled }
 }
 
-pub fn Job.next_cut(self) -> Cut? { (try @plan.first()).cuts[@cuts_made] }
+pub fn Job.next_cut(self) -> Cut? {
+  claim (result is not none) == (@status() is :open)
+
+  // The operator is never told to cut a piece that's already finished.
+  claim if result is some(cut) { @times_finished(cut.piece) < @times_listed(cut.piece) }
+
+  (try @plan.first()).cuts[@cuts_made]
+}
 
 // Returns the length of what's left of the board on the saw. The job has to be open.
 pub fn Job.wood_on_saw(self) -> Int { @plan[0].remaining_after(@cuts_made) }

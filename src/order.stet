@@ -44,12 +44,37 @@ pub fn Order.total(self) -> Money { @lines.sum(line => line.price) }
 
 // Numbers the pieces from 1, in the order of the lines.
 pub fn Order.pieces(self) -> List<Piece> {
+  claim every at, piece in result { piece.number == at + 1 }
+
+  // There are as many pieces of each length and grade as the customer asked for.
+  claim every length: Length, grade: Grade {
+    made(result, length, grade) == wanted(@lines, length, grade)
+  }
+
   var pieces = List<Piece>()
-  for line in @lines {
-    for _ in 0..line.count {
+  for done, line in @lines {
+    invariant every length: Length, grade: Grade {
+      made(pieces, length, grade) == wanted(@lines[..done], length, grade)
+    }
+
+    for added in 0..line.count {
+      invariant every length: Length, grade: Grade {
+        made(pieces, length, grade)
+          == wanted(@lines[..done], length, grade)
+            + if line.length == length and line.grade == grade { added } else { 0 }
+      }
+
       pieces.push(Piece { number: pieces.size + 1, length: line.length, grade: line.grade })
     }
   }
 
   pieces
+}
+
+spec fn made(pieces: [Piece], length: Length, grade: Grade) -> Int {
+  pieces.count(piece => piece.length == length and piece.grade == grade)
+}
+
+spec fn wanted(lines: [Line], length: Length, grade: Grade) -> Int {
+  lines.sum(line => if line.length == length and line.grade == grade { line.count } else { 0 })
 }

@@ -31,6 +31,16 @@ pub fn Yard.stock_for(self, piece: Piece) -> read Stock? {
 
 // Returns none if the yard doesn't sell such a piece.
 pub fn Yard.price_of(self, piece: Piece) -> Money? {
+  // Rounding moves the price by no more than half a cent.
+  claim if result is some(price) {
+    any stock in @stock {
+      stock.grade == piece.grade
+        and -500
+          < (price.units - @fee_per_piece.units) * 1_000 - stock.per_metre.units * piece.length
+          <= 500
+    }
+  }
+
   stock = try @stock_for(piece)
   millicents = stock.per_metre.units * piece.length
   Money.units((millicents + 500) / 1_000) + @fee_per_piece
