@@ -1,9 +1,12 @@
 // Runs random days at the yard through the real server. The model is the wood itself: it does what
 // each reply says, and checks that this is possible and gives each customer their order. It knows
 // only the protocol and the sample yard's numbers.
+import random
 import server/scenarios { write_bytes }
 import ./main
 import ./samples
+
+with scenarios
 
 const kerf = 3
 const shortest_offcut = 300
@@ -168,10 +171,9 @@ fn Model.report(edit self, terminal: Str, report: Report) {
   }
 }
 
-test "every instruction can be carried out, every order is filled, and the rack matches the wood" (
-  turns: List<Turn>,
-) with scenarios {
-  set_time_limit(120s)
+// Checks that every instruction can be carried out, that every order is filled, and that the rack
+// ends up matching the wood.
+fn run_day(turns: [Turn]) {
   settings = ["--listen", "127.0.0.1:8090", "--yard", "yard.json"]
   scenarios.run(main.main, settings: settings, files: [("yard.json", samples.yard_file)], () => {
     var model = Model {}
@@ -197,4 +199,29 @@ test "every instruction can be carried out, every order is filled, and the rack 
 
     expect listed == model.offcuts
   })
+}
+
+test "a short day agrees with the wood" (turns: List<Turn>) { run_day(turns) }
+
+// Generated days are mostly too short for the rack to fill, and for a job to hold several offcuts.
+test "a long day agrees with the wood" {
+  set_time_limit(120s)
+  var rng = random.new(each(1, 2, 3))
+  run_day(List.filled_by(300, _ => random_turn(edit rng)))
+}
+
+fn random_turn(edit rng: random.Rng) -> Turn {
+  report: Report = match rng.below(10) {
+    0 => :cancel
+    1 => :done_twice
+    2..=4 => :split(rng.below(101), rng.below(101))
+    else => :done
+  }
+
+  terminal: Terminal = if rng.below(2) == 0 { :left } else { :right }
+  Turn { terminal, line: random_line(edit rng), second_line: random_line(edit rng), report }
+}
+
+fn random_line(edit rng: random.Rng) -> Wanted {
+  Wanted { count: 1 + rng.below(3), length: 1 + rng.below(2_400), rank: rng.below(3) }
 }
