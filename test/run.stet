@@ -1,0 +1,98 @@
+// Runs the built server at its largest sizes: a rack of 20,000 offcuts, an order of 1,000 pieces
+// that's cut to the end through splits and a kill, and 100 terminals that race for offcuts.
+//
+// It starts in an empty folder, with the program's path in PROGRAM and a free port in PORT.
+import exec
+import io
+import net
+import settings
+import tasks
+
+const yard_file = embed "../yard.json"
+const grades: List<Text> = ["economy", "standard", "select"]
+
+fn start(port: net.Port) -> exec.Child {
+  program = Env.get("PROGRAM") else panic("PROGRAM isn't set")
+  command = exec.any_program(program, ["--listen", "127.0.0.1:{port}", "--yard", "yard.json"])
+  :started(server) = exec.start(command, exec.Start { output: :pipe, error: :inherit })
+    else panic("the server didn't start")
+  if Exec.stream(server, :output)?.next() is none { panic("the server didn't start") }
+  server
+}
+
+// Returns the reply, and panics if it's a refusal.
+fn ask(terminal: net.Conn, request: Str) -> Text {
+  terminal.add("{request}\n".bytes)
+  var reply = ""
+  while not (reply.ends_with("OK\n") or reply.ends_with("OK saw\n")) {
+    reply.add((terminal.next() else panic("no reply to {request}")).utf8_lossy())
+    if reply.starts_with("ERR") { panic("{request} gave {reply}") }
+  }
+
+  reply
+}
+
+fn field(reply: Str, name: Str) -> Text {
+  reply.words().filter_map(word => word.strip_prefix("{name}=")).last() else panic("no {name}")
+}
+
+fn fill_rack(port: net.Port) {
+  _ = tasks.map_index(100, index => {
+    terminal = net.connect("127.0.0.1", port)
+    for n in 200 * index..200 * (index + 1) {
+      _ = ask(terminal, "SAVE {300 + n * 37 % 1_200} {grades[n % 3]}")
+    }
+  })
+}
+
+// Each terminal's best fit is the same offcut.
+fn race_for_offcuts(port: net.Port) {
+  sources = tasks.map_index(100, index => {
+    terminal = net.connect("127.0.0.1", port)
+    for request in ["ADD 1 1000 select", "QUOTE"] { _ = ask(terminal, request) }
+
+    field(ask(terminal, "ACCEPT race-{index}"), "source")
+  })
+
+  if Set.of(sources).size != 100 { panic("an offcut was given out twice") }
+}
+
+// Cuts `count` pieces, with a split before every fiftieth, and returns the last reply.
+fn cut(terminal: net.Conn, count: Int, edit finished: Set<Text>) -> Text {
+  var reply = ask(terminal, "RESUME large")
+  for n in 0..count {
+    if n % 50 == 0 { reply = ask(terminal, "SPLIT {field(reply, "step")}") }
+    if not finished.add(field(reply, "piece")) { panic("a piece was cut twice") }
+    reply = ask(terminal, "DONE {field(reply, "step")}")
+  }
+
+  reply
+}
+
+fn main() {
+  port = settings.port("PORT") else panic("PORT isn't set")
+  io.save("yard.json", yard_file)
+  server = start(port)
+  fill_rack(port)
+  race_for_offcuts(port)
+
+  counter = net.connect("127.0.0.1", port)
+  for n in 0..1_000 {
+    _ = ask(counter, "ADD 1 {200 + n * 739 % 3_400} {grades[n % 3]}")
+  }
+
+  price = field(ask(counter, "QUOTE"), "price")
+  _ = ask(counter, "ACCEPT large")
+  var finished = Set<Text>()
+  _ = cut(counter, 500, edit finished)
+
+  _ = exec.stop(server, :kill, 10s)
+  restarted = start(port)
+  saw = net.connect("127.0.0.1", port)
+  last = cut(saw, 500, edit finished)
+  if field(last, "status") != "finished" { panic("the job didn't finish") }
+  if field(last, "price") != price { panic("the price changed") }
+  if ask(saw, "JOB large").count("USED") < 20 { panic("the job's boards are missing") }
+  if ask(saw, "JOBS").count("status=open") != 100 { panic("the other jobs are missing") }
+  if exec.stop(restarted, :term, 10s) is not :exited(0) { panic("the server didn't stop cleanly") }
+}
