@@ -208,6 +208,8 @@ fn offcuts_in(boards: [Board]) -> List<Offcut> { boards.filter_map(board => boar
 
 fn plan_and_take(pieces: [Piece], yard: Yard, edit rack: Rack) -> List<Board> {
   boards = planner.plan(pieces, rack.offcuts(), yard)
+
+  // allow(slow-guard): it's one lookup for each offcut.
   for offcut in offcuts_in(boards) { rack.hand_out(offcut) }
 
   boards

@@ -7,8 +7,7 @@ import ./rack { OffcutId, Rack }
 import ./refusal { Refusal }
 import ./yard { Yard }
 
-// A job's name. The counter chooses it, so that an ACCEPT that's sent again can't make a second
-// job.
+// A job's name. The counter chooses it, so that a repeated ACCEPT can't make a second job.
 pub type Ticket = Text where is_ticket(it)
 
 fn is_ticket(text: Str) -> Bool {
