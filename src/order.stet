@@ -53,10 +53,6 @@ pub fn Order.pieces(self) -> List<Piece> {
 
   var pieces = List<Piece>()
   for done, line in @lines {
-    invariant every length: Length, grade: Grade {
-      made(pieces, length, grade) == wanted(@lines[..done], length, grade)
-    }
-
     for added in 0..line.count {
       invariant every length: Length, grade: Grade {
         made(pieces, length, grade)

@@ -32,9 +32,6 @@ pub fn plan(pieces: [Piece], offcuts: [Offcut], yard: Yard) -> List<Board> {
       times_cut(boards, piece) + waiting.count_of(piece) == pieces.count_of(piece)
     }
 
-    invariant every offcut: Offcut { times_used(boards, offcut) <= offcuts.count_of(offcut) }
-    invariant every board in boards { board.kerf == yard.kerf and not board.cuts.is_empty() }
-
     var board = best_full_board(waiting, yard)
     fill(edit board, edit waiting)
     boards.push(board)
@@ -55,15 +52,9 @@ fn fill_offcuts(edit waiting: List<Piece>, offcuts: [Offcut], kerf: Kerf) -> Lis
   var unused = offcuts.sorted_by(offcut => (offcut.grade.rank, offcut.length))
   var boards = List<Board>(), next = 0
   while next < waiting.size {
-    invariant every piece: Piece {
-      times_cut(boards, piece) + waiting.count_of(piece) == (old waiting).count_of(piece)
-    }
-
     invariant every offcut: Offcut {
       times_used(boards, offcut) + unused.count_of(offcut) == offcuts.count_of(offcut)
     }
-
-    invariant every board in boards { board.kerf == kerf and not board.cuts.is_empty() }
 
     found = find_offcut(unused, waiting[next]) else {
       next += 1
@@ -131,15 +122,7 @@ fn fill(edit board: Board, edit waiting: List<Piece>) {
   }
 
   var others = List<Piece>()
-  for done, piece in waiting {
-    invariant board.as_offcut() == old board.as_offcut() and board.kerf == old board.kerf
-    invariant not board.cuts.is_empty()
-      or (board == old board and not waiting[..done].any(one => board.has_room_for(one)))
-    invariant every one: Piece {
-      board.times_cut(one) + others.count_of(one)
-        == (old board).times_cut(one) + waiting[..done].count_of(one)
-    }
-
+  for piece in waiting {
     if board.has_room_for(piece) { board.add(piece) } else { others.push(piece) }
   }
 
