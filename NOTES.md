@@ -20,3 +20,25 @@ SPEC.md is a short brief, so these were decided here. The owner may want them ot
 4. I never pay more than the quote that I accepted.
 5. An offcut is never promised to two jobs, or twice to one.
 6. What the server has confirmed survives a crash, and a report that's sent twice counts once.
+
+## Other rules
+- A piece's wood is priced to the nearest cent, with halves rounded up. The fee applies even if the
+  piece takes a whole board and needs no sawing.
+- A piece is sold only if its own grade has a full board that's long enough, even if an offcut would
+  do. That way a split can always be replanned.
+- A piece goes on a better grade only if that's an offcut, or the rest of a board that was opened
+  for a better piece.
+- A quote holds no offcuts. `ACCEPT` plans again from the rack as it then is, so the boards may
+  differ from the quote's, though the price won't.
+- A job keeps the blade, boards and shortest offcut that it was accepted with, even if the yard file
+  changes. That file is read only at startup.
+- Sound wood from a split is scrap if it's under the shortest offcut. `SAVE` takes any length.
+- Pieces are numbered from 1 in the order of the list. `REMOVE` moves the later lines up.
+- Several terminals may be at the saw for one job. They're all given the same cut, and the first
+  report on it counts. When a job ends, a session goes back to the counter with an empty list.
+- A canceled job keeps its price. Any refund is up to the counter.
+- Ended jobs are kept, so a ticket can never be used again. They're all held in memory, and if that
+  or the disk fills up, changes get `ERR not_saved`.
+- Commands and grades may be in either case. Tickets that differ in case are different.
+- A list that wasn't accepted is lost with its connection. The server closes a connection after two
+  silent hours, after a line of over 1,024 bytes, or if its first line isn't a command.

@@ -1,4 +1,110 @@
 # Lumber cutting counter
 
 A TCP server that turns a customer's list of lumber lengths into a quote and a cutting plan, and
-then guides the saw operator through it. So far it keeps the offcut rack.
+then guides the saw operator through it, one cut at a time. It uses saved offcuts before full
+boards, allows for the blade, and plans again when a board splits. The rack and the jobs are saved
+to disk.
+
+    stet build
+    tmp/main --listen 127.0.0.1:7000 --yard yard.json --data data
+
+Edit [yard.json](yard.json) for your yard. It has the blade's width (`kerf`), the shortest leftover
+that's worth saving, the fee for each piece, and each grade's price and board lengths. Lengths are
+whole millimetres. The grades are `economy`, `standard` and `select`, from lowest to highest.
+
+There's no sign-in, so listen only where the yard's own terminals can reach.
+
+## A session
+Connect with any line client, such as `nc 127.0.0.1 7000`. What you type is marked with `>`.
+
+    > SAVE 1300 select
+    OFFCUT id=1 length=1300 grade=select
+    OK
+    > ADD 3 1100 standard
+    LINE number=1 count=3 length=1100 grade=standard price=12.06
+    OK
+    > QUOTE
+    BOARD number=1 source=offcut-1 grade=select length=1300 pieces=1100 blade=3 saved=0 scrap=197
+    BOARD number=2 source=full grade=standard length=2400 pieces=1100,1100 blade=6 saved=0 scrap=194
+    LINE number=1 count=3 length=1100 grade=standard price=12.06
+    TOTAL price=12.06
+    OK
+    > ACCEPT smith
+    JOB ticket=smith status=open price=12.06 finished=0 unfinished=3
+    CUT step=1 piece=1 length=1100 board=1 source=offcut-1 grade=select remaining=1300
+    OK saw
+    > DONE 1
+    USED number=1 source=offcut-1 grade=select length=1300 pieces=1100 blade=3 saved=0 scrap=197
+    JOB ticket=smith status=open price=12.06 finished=1 unfinished=2
+    CUT step=2 piece=2 length=1100 board=2 source=full grade=standard remaining=2400
+    OK saw
+    > DONE 2
+    JOB ticket=smith status=open price=12.06 finished=2 unfinished=1
+    CUT step=3 piece=3 length=1100 board=2 source=full grade=standard remaining=1297
+    OK saw
+    > SPLIT 3 700
+    USED number=2 source=full grade=standard length=2400 pieces=1100 blade=3 saved=700 scrap=597
+    OFFCUT id=2 length=700 grade=standard
+    JOB ticket=smith status=open price=12.06 finished=2 unfinished=1
+    CUT step=4 piece=3 length=1100 board=3 source=full grade=standard remaining=2400
+    OK saw
+    > DONE 4
+    USED number=3 source=full grade=standard length=2400 pieces=1100 blade=3 saved=1297 scrap=0
+    OFFCUT id=3 length=1297 grade=standard
+    JOB ticket=smith status=finished price=12.06 finished=3 unfinished=0
+    OK
+
+`CUT` is the next instruction: cut `length` from the board that `source` names, which now measures
+`remaining`. `USED` is a board that has left the saw. For each `OFFCUT` after it, write the id on
+the wood and put it on the rack.
+
+## The protocol
+A request is one line. Its reply is some records, and then `OK`, or `OK saw` while the session is at
+the saw. A refusal is one line, `ERR word explanation`, and [src/refusal.stet](src/refusal.stet)
+lists the words.
+
+| At the counter | |
+|-|-|
+| `ADD count length grade` | Adds a line to the list, which holds up to 1,000 pieces |
+| `REMOVE line`, `CLEAR`, `LIST` | Removes a line, empties the list, or shows it |
+| `QUOTE` | Shows the plan and the price |
+| `ACCEPT ticket` | Makes the quoted list a job with that name, and goes to the saw |
+
+| At the saw | |
+|-|-|
+| `DONE step` | Reports that the piece is cut |
+| `SPLIT step [length ...]` | Reports that the board split before the piece was cut, and the sound lengths that are left of it. With none, it also serves for an offcut that can't be found |
+| `CANCEL step` | Gives up the unfinished pieces, and frees their wood |
+| `NEXT`, `LEAVE` | Repeats the instruction, or goes back to the counter and leaves the job open |
+
+| Anywhere | |
+|-|-|
+| `RESUME ticket` | Goes to the saw for a job, and drops any list that wasn't accepted |
+| `JOB ticket` | Shows all of a job's boards |
+| `JOBS [after]`, `RACK [after]` | Lists 100 open jobs or free offcuts. Pass the last ticket or id for more |
+| `SAVE length grade`, `DISCARD offcut` | Puts an offcut on the rack, or takes one off |
+| `PRICES`, `HELP` | Shows the yard file, or the commands |
+
+After `ERR unsure` or a lost reply, look with `JOB` or `RESUME`. It's also safe to send `ACCEPT`,
+`DONE`, `SPLIT` or `CANCEL` again, since a ticket or a step is taken only once. `SAVE` isn't, so
+look at `RACK` first.
+
+## How sure it is
+**Proved,** about the boards and jobs that the server keeps:
+- A board's pieces, blade losses and leftover add up to its length. Once it's used, the offcuts and
+  scrap add up to that leftover. Every cut allows for the whole blade, unless the board ends first.
+- No piece is on a board of a lower grade than was ordered.
+- A job starts with exactly the pieces on the list. No report gains or loses one, or makes a
+  finished one unfinished. The next cut is never a finished piece, and a job is called finished
+  only when all of them are.
+- A job's price starts as the list's total, and no report changes it.
+- A report counts only if it names the job's current step, and a refused one leaves the job alone.
+- A plan uses only the offcuts that it was offered, each at most once.
+
+**Checked on every save,** which is refused if the check fails: a saved job keeps its price and its
+finished pieces, and an offcut that one job holds is neither held by another nor on the rack.
+
+**Only tested:** that requests are read and replies are written correctly, that the list's total is
+right, that the rack ends up matching the real wood, that a plan is always found, and that confirmed
+changes survive crashes, disk faults and races. So is the planner's thrift. It's greedy, and may use
+more wood than the best plan would.
