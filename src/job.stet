@@ -68,14 +68,15 @@ spec fn Job.times_listed(self, piece: Piece) -> Int {
 }
 
 // Plans the order from the rack as it is now, and takes the offcuts that the plan needs.
-pub fn Job.new(order: Order, yard: Yard, edit rack: Rack) -> Job {
-  claim result.price == order.total()
+pub fn Job.new(order: Order, edit rack: Rack) -> Job {
+  claim result.price == order.total() and result.yard == order.yard
   claim every piece: Piece {
     result.times_listed(piece) == order.pieces().count_of(piece)
       and result.times_finished(piece) == 0
   }
 
-  Job { price: order.total(), yard, plan: plan_and_take(order.pieces(), yard, edit rack) }
+  plan = plan_and_take(order.pieces(), order.yard, edit rack)
+  Job { price: order.total(), yard: order.yard, plan }
 }
 
 pub fn Job.status(self) -> Status {

@@ -3,10 +3,10 @@ import ./samples
 import ./wood { Length }
 
 fn accept(lengths: [Length], edit rack: Rack) -> Job {
-  var order = Order()
-  for length in lengths { _ = order.add(1, length, :standard, samples.yard()) }
+  var order = Order(samples.yard())
+  for length in lengths { _ = order.add(1, length, :standard) }
 
-  Job(order, samples.yard(), edit rack)
+  Job(order, edit rack)
 }
 
 fn rack_of(lengths: [Length]) -> Rack {

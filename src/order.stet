@@ -9,18 +9,38 @@ pub type Count = Int where 1 <= it <= max_pieces
 
 pub data Line { count: Count, length: Length, grade: Grade, price: Money }
 
-pub type Order { pub readonly lines: List<Line> = [], pub readonly is_quoted: Bool = false }
+pub type Order {
+  pub readonly yard: Yard,  // The one that prices the list, and that its job is planned for.
+  pub readonly lines: List<Line> = [],
+  pub readonly is_quoted: Bool = false,
+}
   claim @lines.sum(line => line.count) <= max_pieces
+
+  // The yard sells each line's piece, and the line costs its count times the price of one.
+  claim every line in @lines {
+    @yard.sells(line.length, line.grade)
+      and line.price.units == line.count * cents_for_one(@yard, line.length, line.grade)
+  }
+
+  claim every method { @yard == old @yard }
 
   // A quote stands only until the list changes.
   claim every method {
     if @is_quoted { @lines == old @lines }
   }
 
-pub fn Order.new() -> Order { Order {} }
+pub fn Order.new(yard: Yard) -> Order { Order { yard } }
 
-pub fn Order.add(edit self, count: Count, length: Length, grade: Grade, yard: Yard) -> Line {
-  each_price = yard.price_of(Piece { number: 1, length, grade }) else fail Refusal.not_sold
+pub fn Order.add(edit self, count: Count, length: Length, grade: Grade) -> Line {
+  claim succeeds
+    == (@yard.sells(length, grade) and (old @lines).sum(line => line.count) + count <= max_pieces)
+  claim if succeeds {
+    result.count == count and result.length == length and result.grade == grade
+  }
+
+  claim @lines == if succeeds { old @lines + [result] } else { old @lines }
+
+  each_price = @yard.price_of(length, grade) else fail Refusal.not_sold
   if @lines.sum(line => line.count) + count > max_pieces { fail Refusal.too_many }
   line = Line { count, length, grade, price: each_price * count }
   @lines.push(line)
@@ -30,8 +50,18 @@ pub fn Order.add(edit self, count: Count, length: Length, grade: Grade, yard: Ya
 
 // Lines count from 1, and the later ones move up.
 pub fn Order.remove(edit self, number: Int) {
+  claim succeeds == (1 <= number <= old @lines.size)
+  claim @lines == if succeeds { (old @lines).without(number - 1) } else { old @lines }
+
   if not (1 <= number <= @lines.size) { fail Refusal.no_line }
   _ = @lines.remove(number - 1)
+  @is_quoted = false
+}
+
+pub fn Order.clear(edit self) {
+  claim @lines.is_empty()
+
+  @lines.clear()
   @is_quoted = false
 }
 
@@ -40,7 +70,11 @@ pub fn Order.mark_quoted(edit self) {
   @is_quoted = true
 }
 
-pub fn Order.total(self) -> Money { @lines.sum(line => line.price) }
+pub fn Order.total(self) -> Money {
+  claim result.units == @lines.sum(line => line.price.units)
+
+  @lines.sum(line => line.price)
+}
 
 // Numbers the pieces from 1, in the order of the lines.
 pub fn Order.pieces(self) -> List<Piece> {
@@ -51,9 +85,17 @@ pub fn Order.pieces(self) -> List<Piece> {
     made(result, length, grade) == wanted(@lines, length, grade)
   }
 
+  // The customer pays for these pieces, each once, and for nothing else.
+  claim cents_for_all(@yard, result) == @lines.sum(line => line.price.units)
+
   var pieces = List<Piece>()
   for done, line in @lines {
+    invariant cents_for_all(@yard, pieces) == @lines[..done].sum(one => one.price.units)
+
     for added in 0..line.count {
+      invariant cents_for_all(@yard, pieces)
+        == @lines[..done].sum(one => one.price.units)
+          + added * cents_for_one(@yard, line.length, line.grade)
       invariant every length: Length, grade: Grade {
         made(pieces, length, grade)
           == wanted(@lines[..done], length, grade)
@@ -65,6 +107,14 @@ pub fn Order.pieces(self) -> List<Piece> {
   }
 
   pieces
+}
+
+spec fn cents_for_one(yard: Yard, length: Length, grade: Grade) -> Int {
+  yard.price_of(length, grade)?.units else 0
+}
+
+spec fn cents_for_all(yard: Yard, pieces: [Piece]) -> Int {
+  pieces.sum(piece => cents_for_one(yard, piece.length, piece.grade))
 }
 
 spec fn made(pieces: [Piece], length: Length, grade: Grade) -> Int {

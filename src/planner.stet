@@ -97,7 +97,7 @@ fn best_full_board(waiting: [Piece], yard: Yard) -> Board {
   claim result.has_room_for(waiting[0])
 
   first = waiting[0]
-  stock = yard.stock_for(first) else panic("the yard sells every piece")
+  stock = yard.stock_for(first.length, first.grade) else panic("the yard sells every piece")
   same_grade = waiting.filter(piece => piece.grade == first.grade)
   long_enough = stock.lengths.filter(length => length >= first.length)
   length = long_enough.min_by(length => {

@@ -15,30 +15,30 @@ const page_size = 100
 // A job is in the store, so several sessions may be at the saw for it. Its step keeps them in line.
 pub type Session = counter(Order) | saw(Ticket)
 
-pub fn new() -> Session { :counter(Order()) }
+pub fn new(yard: Yard) -> Session { :counter(Order(yard)) }
 
 // Returns the lines of the reply that come before its OK.
 pub fn Session.run(edit self, request: Request, yard: Yard) -> List<Text> {
   match request {
     :at_counter(inner) => {
       :counter(order) = edit self else fail Refusal.at_saw
-      run_at_counter(edit order, inner, yard)
+      run_at_counter(edit order, inner)
     }
     :at_saw(inner) => {
       :saw(ticket) = self else fail Refusal.at_counter
       (job, lines) = run_at_saw(ticket, inner)
-      lines + @follow(ticket, job)
+      lines + @follow(ticket, job, yard)
     }
     :accept(ticket) => {
       :counter(order) = self else fail Refusal.at_saw
       if not order.is_quoted { fail Refusal.not_quoted }
-      job = database.change(rules.no_caller(), (state, _) => state.accept(ticket, order, yard))
-      @follow(ticket, job)
+      job = database.change(rules.no_caller(), (state, _) => state.accept(ticket, order))
+      @follow(ticket, job, yard)
     }
-    :resume(ticket) => @follow(ticket, database.state().job(ticket))
+    :resume(ticket) => @follow(ticket, database.state().job(ticket), yard)
     :leave => {
       if self is :counter(_) { fail Refusal.at_counter }
-      self = new()
+      self = new(yard)
       []
     }
     :show_job(ticket) => replies.job_in_full(ticket, database.state().job(ticket))
@@ -61,10 +61,10 @@ pub fn Session.run(edit self, request: Request, yard: Yard) -> List<Text> {
 }
 
 // Goes to the saw and gives the job's next cut, or goes back to the counter if there's none.
-fn Session.follow(edit self, ticket: Ticket, job: Job) -> List<Text> {
+fn Session.follow(edit self, ticket: Ticket, job: Job, yard: Yard) -> List<Text> {
   summary = replies.job_summary(ticket, job)
   cut = job.next_cut() else {
-    self = new()
+    self = new(yard)
     return [summary]
   }
 
@@ -72,10 +72,10 @@ fn Session.follow(edit self, ticket: Ticket, job: Job) -> List<Text> {
   [summary, replies.instruction(job, cut)]
 }
 
-fn run_at_counter(edit order: Order, request: CounterRequest, yard: Yard) -> List<Text> {
+fn run_at_counter(edit order: Order, request: CounterRequest) -> List<Text> {
   match request {
     :add(count, length, grade) => {
-      line = order.add(count, length, grade, yard)
+      line = order.add(count, length, grade)
       [replies.order_line(order.lines.size, line)]
     }
     :remove(number) => {
@@ -83,14 +83,14 @@ fn run_at_counter(edit order: Order, request: CounterRequest, yard: Yard) -> Lis
       replies.order(order)
     }
     :clear => {
-      order = Order()
+      order.clear()
       []
     }
     :list => replies.order(order)
     :quote => {
       order.mark_quoted()
-      boards = planner.plan(order.pieces(), database.state().rack.offcuts(), yard)
-      replies.plan(boards, 1, yard) + replies.order(order)
+      boards = planner.plan(order.pieces(), database.state().rack.offcuts(), order.yard)
+      replies.plan(boards, 1, order.yard) + replies.order(order)
     }
   }
 }

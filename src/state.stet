@@ -5,7 +5,6 @@ import ./job { Job, Status }
 import ./order { Order }
 import ./rack { OffcutId, Rack }
 import ./refusal { Refusal }
-import ./yard { Yard }
 
 // A job's name. The counter chooses it, so that a repeated ACCEPT can't make a second job.
 pub type Ticket = Text where is_ticket(it)
@@ -70,9 +69,9 @@ pub fn State.open_jobs(self, after: Ticket?, count: Size) -> List<(Ticket, Job)>
   @jobs.all_with_key(it => it.status, Status.open.name).after(after).limit(count).to_list()
 }
 
-pub fn State.accept(edit self, ticket: Ticket, order: Order, yard: Yard) -> Job {
+pub fn State.accept(edit self, ticket: Ticket, order: Order) -> Job {
   if @jobs.has(ticket) { fail Refusal.exists }
-  job = Job(order, yard, edit @rack)
+  job = Job(order, edit @rack)
   @jobs.insert(ticket, job)
   job
 }

@@ -2,10 +2,11 @@
 import ./rack { Offcut }
 import ./samples
 import ./wood { Length }
+import ./yard { Yard }
 
 fn two_pieces(length: Length) -> Order {
-  var order = Order()
-  _ = order.add(2, length, :standard, samples.yard())
+  var order = Order(samples.yard())
+  _ = order.add(2, length, :standard)
   order
 }
 
@@ -18,13 +19,13 @@ fn rack_with_offcut() -> Rack {
 // Returns a job that holds offcut 1, without taking that from any State's rack.
 fn job_for(order: Order) -> Job {
   var rack = rack_with_offcut()
-  Job(order, samples.yard(), edit rack)
+  Job(order, edit rack)
 }
 
 // Returns a State in which Ann's job holds offcut 1, and has cut one of its two pieces from it.
 fn midway() -> State {
   var state = State { rack: rack_with_offcut() }
-  _ = state.accept("ann", two_pieces(500), samples.yard())
+  _ = state.accept("ann", two_pieces(500))
   _ = state.edit_job("ann", (job, rack) => job.finish_cut(1, edit rack))
   state
 }
@@ -48,8 +49,8 @@ test "a job can't be removed, made dearer or started again" {
   expect not is_allowed(state => state.jobs.put("ann", job_for(two_pieces(500))))
   expect not is_allowed(state => {
     dearer = Yard { ..samples.yard(), fee_per_piece: 1 }
-    var order = Order()
-    _ = order.add(2, 500, :standard, dearer)
+    var order = Order(dearer)
+    _ = order.add(2, 500, :standard)
     var job = job_for(order)
     job.finish_cut(1, edit state.rack)
     state.jobs.put("ann", job)
@@ -65,6 +66,6 @@ test "an offcut can't be in two places" {
   expect not is_allowed(state => {
     _ = state.rack.save(:standard, 2_000)
     var other_rack = copy state.rack
-    state.jobs.insert("bo", Job(two_pieces(600), samples.yard(), edit other_rack))
+    state.jobs.insert("bo", Job(two_pieces(600), edit other_rack))
   })
 }

@@ -18,7 +18,7 @@ pub const options: listener.Options = listener.Options {
 }
 
 pub fn handle_connection(edit connection: listener.Connection, yard: Yard) {
-  var terminal = session.new(), is_first_line = true
+  var terminal = session.new(yard), is_first_line = true
   loop {
     connection.mark_idle()  // A shutdown doesn't wait for a connection that is between requests.
     line = connection.read_line(max_line_size)

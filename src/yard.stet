@@ -1,6 +1,6 @@
 // The yard's blade, standard boards and prices, which its owner writes in a JSON file.
 import json { Json }
-import ./wood { Grade, Kerf, Length, Piece, Span }
+import ./wood { Grade, Kerf, Length, Span }
 
 pub type Money = Decimal(2)
 pub type Rate = Money where 0 <= it <= 1_000_000
@@ -21,28 +21,35 @@ fn has_distinct_grades(stock: [Stock]) -> Bool {
   stock.all(one => stock.count(other => other.grade == one.grade) == 1)
 }
 
-// Returns the full boards of the piece's grade, if one of them is long enough for it. The yard
-// sells no other piece, even if an offcut would do, since it couldn't replace one that split.
-pub fn Yard.stock_for(self, piece: Piece) -> read Stock? {
-  @stock.first_where(stock => {
-    stock.grade == piece.grade and stock.lengths.any(length => length >= piece.length)
-  })
+// A piece is sold if a full board of its own grade is long enough. The yard sells no other piece,
+// even if an offcut would do, since it couldn't replace one that split.
+pub spec fn Yard.sells(self, length: Length, grade: Grade) -> Bool {
+  any stock in @stock {
+    stock.grade == grade and any full in stock.lengths { full >= length }
+  }
+}
+
+// Returns the full boards of the piece's grade, if one of them is long enough for it.
+pub fn Yard.stock_for(self, length: Length, grade: Grade) -> read Stock? {
+  @stock.first_where(stock => stock.grade == grade and stock.lengths.any(full => full >= length))
 }
 
 // Returns none if the yard doesn't sell such a piece.
-pub fn Yard.price_of(self, piece: Piece) -> Money? {
+pub fn Yard.price_of(self, length: Length, grade: Grade) -> Money? {
+  claim (result is not none) == @sells(length, grade)
+
   // Rounding moves the price by no more than half a cent.
   claim if result is some(price) {
     any stock in @stock {
-      stock.grade == piece.grade
+      stock.grade == grade
         and -500
-          < (price.units - @fee_per_piece.units) * 1_000 - stock.per_metre.units * piece.length
+          < (price.units - @fee_per_piece.units) * 1_000 - stock.per_metre.units * length
           <= 500
     }
   }
 
-  stock = try @stock_for(piece)
-  millicents = stock.per_metre.units * piece.length
+  stock = try @stock_for(length, grade)
+  millicents = stock.per_metre.units * length
   Money.units((millicents + 500) / 1_000) + @fee_per_piece
 }
 

@@ -1,8 +1,6 @@
 import ./samples
 
-fn price(length: Length, grade: Grade) -> Money? {
-  samples.yard().price_of(Piece { number: 1, length, grade })
-}
+fn price(length: Length, grade: Grade) -> Money? { samples.yard().price_of(length, grade) }
 
 test "a piece costs its length at its grade's rate, to the nearest cent, plus the fee" {
   expect price(1_000, :standard) == 3.70
@@ -15,11 +13,7 @@ test "a piece costs its length at its grade's rate, to the nearest cent, plus th
 test "a piece is sold only if a full board of its own grade is long enough" {
   expect price(2_400, :economy) == 5.30
   expect price(2_401, :economy) is none
-  expect Yard { ..samples.yard(), stock: [] }.price_of(Piece {
-    number: 1,
-    length: 1,
-    grade: :select,
-  }) is none
+  expect Yard { ..samples.yard(), stock: [] }.price_of(1, :select) is none
 }
 
 test "a yard file with an impossible value or a repeated grade is rejected" {
