@@ -6,9 +6,17 @@ import system
 import tasks
 import server/listener
 import server/saved_state
-import ./state { database }
+import ./job { Job }
+import ./order { Order }
+import ./session { Session }
+import ./state { database, State }
 import ./talk
 import ./yard { Yard }
+
+// Only ACCEPT makes a job, and only a session's own request marks its list as quoted.
+claim never uses Job.new except [State.accept]
+claim never uses State.accept except [Session.run]
+claim never uses Order.mark_quoted except [Session.run]
 
 data Options is cli.Cli {
   listen: net.Address,  // where terminals connect

@@ -15,6 +15,7 @@ pub type Order {
   pub readonly is_quoted: Bool = false,
 }
   claim @lines.sum(line => line.count) <= max_pieces
+  claim not (@is_quoted and @lines.is_empty())
 
   // The yard sells each line's piece, and the line costs its count times the price of one.
   claim every line in @lines {
@@ -66,6 +67,9 @@ pub fn Order.clear(edit self) {
 }
 
 pub fn Order.mark_quoted(edit self) {
+  claim succeeds == not @lines.is_empty()
+  claim if succeeds { @is_quoted } else { identical(self, old self) }
+
   if @lines.is_empty() { fail Refusal.empty }
   @is_quoted = true
 }

@@ -15,6 +15,8 @@ pub fn prices(yard: Yard) -> List<Text> {
 }
 
 pub fn order(order: Order) -> List<Text> {
+  claim result.last() == "TOTAL price={order.total()}"
+
   lines = List.filled_by(order.lines.size, at => order_line(at + 1, order.lines[at]))
   lines + ["TOTAL price={order.total()}"]
 }

@@ -7,7 +7,7 @@ import ./protocol { CounterRequest, Request, SawRequest }
 import ./rack { Rack }
 import ./refusal { Refusal }
 import ./replies
-import ./state { database, Ticket }
+import ./state { database, State, Ticket }
 import ./yard { Yard }
 
 const page_size = 100
@@ -19,6 +19,21 @@ pub fn new(yard: Yard) -> Session { :counter(Order(yard)) }
 
 // Returns the lines of the reply that come before its OK.
 pub fn Session.run(edit self, request: Request, yard: Yard) -> List<Text> {
+  // A list counts as quoted only if this reply ends with its total, or if it was quoted already and
+  // hasn't changed.
+  claim if self is :counter(order) and order.is_quoted {
+    if request is :at_counter(:quote) {
+      succeeds and result.last() == "TOTAL price={order.total()}"
+    } else {
+      self == old self
+    }
+  }
+
+  // What's accepted is that list, under the ticket that was asked for.
+  claim before State.accept(_, ticket, order) {
+    request == :accept(ticket) and old self == :counter(order)
+  }
+
   match request {
     :at_counter(inner) => {
       :counter(order) = edit self else fail Refusal.at_saw

@@ -70,6 +70,14 @@ pub fn State.open_jobs(self, after: Ticket?, count: Size) -> List<(Ticket, Job)>
 }
 
 pub fn State.accept(edit self, ticket: Ticket, order: Order) -> Job {
+  proved require order.is_quoted
+  claim succeeds == ((old @jobs).row(ticket) is none)
+
+  // The job is saved under its ticket, at the order's total.
+  claim if succeeds {
+    @jobs.row(ticket) == result and result.price == order.total()
+  }
+
   if @jobs.has(ticket) { fail Refusal.exists }
   job = Job(order, edit @rack)
   @jobs.insert(ticket, job)
