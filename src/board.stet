@@ -72,4 +72,12 @@ pub fn Board.stopped_after(self, count: Size) -> Board {
 
 pub fn Board.blade_loss(self) -> Int { @cuts.sum(cut => cut.loss) }
 
+// The two are one board, whatever is laid out on it.
+pub spec fn Board.is_same_wood(self, other: Board) -> Bool {
+  @source == other.source
+    and @grade == other.grade
+    and @length == other.length
+    and @kerf == other.kerf
+}
+
 pub spec fn Board.times_cut(self, piece: Piece) -> Int { @cuts.count(cut => cut.piece == piece) }

@@ -37,8 +37,17 @@ pub type Job {
   claim every board in @plan { not board.cuts.is_empty() }
   claim if @plan.is_empty() { @cuts_made == 0 } else { @cuts_made < @plan[0].cuts.size }
 
-  // Nothing changes the accepted price.
-  claim every method { @price == old @price }
+  // Its own yard sells each planned piece, so a split can always be planned again.
+  // allow(slow-guard): a job has at most 1,000 pieces, and a yard has a few lengths.
+  claim every board in @plan {
+    every cut in board.cuts { @yard.sells(cut.piece.length, cut.piece.grade) }
+  }
+
+  // allow(slow-guard): as above.
+  claim every board in @plan { planner.suits(@yard, board) }
+
+  // Nothing changes the accepted price, or the yard that it was for.
+  claim every method { @price == old @price and @yard == old @yard }
 
   // A finished piece stays finished, and no piece is gained or lost. So none is cut twice.
   claim every method {
@@ -208,6 +217,8 @@ fn add_pieces(edit pieces: List<Piece>, cuts: [Cut]) {
 fn offcuts_in(boards: [Board]) -> List<Offcut> { boards.filter_map(board => board.as_offcut()) }
 
 fn plan_and_take(pieces: [Piece], yard: Yard, edit rack: Rack) -> List<Board> {
+  proved require planner.sells_all(yard, pieces)
+
   boards = planner.plan(pieces, rack.offcuts(), yard)
 
   // allow(slow-guard): it's one lookup for each offcut.

@@ -89,6 +89,8 @@ pub fn Order.pieces(self) -> List<Piece> {
     made(result, length, grade) == wanted(@lines, length, grade)
   }
 
+  claim every piece in result { @yard.sells(piece.length, piece.grade) }
+
   // The customer pays for these pieces, each once, and for nothing else.
   claim cents_for_all(@yard, result) == @lines.sum(line => line.price.units)
 

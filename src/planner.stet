@@ -13,21 +13,36 @@ pub spec fn times_used(boards: [Board], offcut: Offcut) -> Int {
   boards.count(board => board.as_offcut() == offcut)
 }
 
-// Returns the boards in the order to cut them in. Offcuts are used before any full board. The
-// yard has to sell every piece.
+pub spec fn sells_all(yard: Yard, pieces: [Piece]) -> Bool {
+  every piece in pieces { yard.sells(piece.length, piece.grade) }
+}
+
+// The board allows for this yard's blade, and if it's a full one, the yard has such boards.
+pub spec fn suits(yard: Yard, board: Board) -> Bool {
+  board.kerf == yard.kerf and (board.source is not :full or yard.stocks(board.length, board.grade))
+}
+
+// Returns the boards in the order to cut them in. Offcuts are used before any full board.
 pub fn plan(pieces: [Piece], offcuts: [Offcut], yard: Yard) -> List<Board> {
+  proved require sells_all(yard, pieces)
+
+  // A plan is always found.
+  claim never panics
+  claim terminates
+
   // The plan has exactly the pieces that were asked for.
   claim every piece: Piece { times_cut(result, piece) == pieces.count_of(piece) }
 
   // It uses only offcuts that it was offered, and none of them twice.
   claim every offcut: Offcut { times_used(result, offcut) <= offcuts.count_of(offcut) }
 
-  claim every board in result { board.kerf == yard.kerf and not board.cuts.is_empty() }
+  claim every board in result { suits(yard, board) and not board.cuts.is_empty() }
 
   // The pieces that are hardest to place go first.
   var waiting = pieces.sorted_by(piece => (-piece.grade.rank, -piece.length))
   var boards = fill_offcuts(edit waiting, offcuts, yard.kerf)
   while not waiting.is_empty() {
+    decreases waiting.size
     invariant every piece: Piece {
       times_cut(boards, piece) + waiting.count_of(piece) == pieces.count_of(piece)
     }
@@ -47,11 +62,14 @@ fn fill_offcuts(edit waiting: List<Piece>, offcuts: [Offcut], kerf: Kerf) -> Lis
   }
 
   claim every offcut: Offcut { times_used(result, offcut) <= offcuts.count_of(offcut) }
-  claim every board in result { board.kerf == kerf and not board.cuts.is_empty() }
+  claim every board in result {
+    board.source is :offcut(_) and board.kerf == kerf and not board.cuts.is_empty()
+  }
 
   var unused = offcuts.sorted_by(offcut => (offcut.grade.rank, offcut.length))
   var boards = List<Board>(), next = 0
   while next < waiting.size {
+    decreases unused.size + waiting.size - next
     invariant every offcut: Offcut {
       times_used(boards, offcut) + unused.count_of(offcut) == offcuts.count_of(offcut)
     }
@@ -93,7 +111,8 @@ fn find_offcut(offcuts: [Offcut], piece: Piece) -> Size? {
 // Returns an empty full board that can take the first piece, in the length that leaves the smallest
 // share of itself over. Lower grades don't count, or good wood would be opened for their sake.
 fn best_full_board(waiting: [Piece], yard: Yard) -> Board {
-  claim result.source is :full and result.kerf == yard.kerf and result.cuts.is_empty()
+  proved require not waiting.is_empty() and yard.sells(waiting[0].length, waiting[0].grade)
+  claim result.source is :full and suits(yard, result) and result.cuts.is_empty()
   claim result.has_room_for(waiting[0])
 
   first = waiting[0]
@@ -114,15 +133,26 @@ fn share_left_over(take board: Board, take pieces: List<Piece>) -> F64 {
 
 // Moves each waiting piece that still fits onto the board.
 fn fill(edit board: Board, edit waiting: List<Piece>) {
-  claim board.as_offcut() == old board.as_offcut() and board.kerf == old board.kerf
-  claim if (old waiting).any(piece => (old board).has_room_for(piece)) { not board.cuts.is_empty() }
+  claim board.is_same_wood(old board)
+  claim waiting.size <= old waiting.size
+  claim if (old waiting).any(piece => (old board).has_room_for(piece)) {
+    not board.cuts.is_empty() and waiting.size < old waiting.size
+  }
+
   claim every piece: Piece {
     board.times_cut(piece) + waiting.count_of(piece)
       == (old board).times_cut(piece) + (old waiting).count_of(piece)
   }
 
   var others = List<Piece>()
-  for piece in waiting {
+  for at, piece in waiting {
+    invariant others.size <= at
+    invariant if others.size == at {
+      board == old board and every skipped in waiting[..at] { not board.has_room_for(skipped) }
+    } else {
+      not board.cuts.is_empty()
+    }
+
     if board.has_room_for(piece) { board.add(piece) } else { others.push(piece) }
   }
 

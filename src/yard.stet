@@ -29,6 +29,10 @@ pub spec fn Yard.sells(self, length: Length, grade: Grade) -> Bool {
   }
 }
 
+pub spec fn Yard.stocks(self, length: Length, grade: Grade) -> Bool {
+  any stock in @stock { stock.grade == grade and stock.lengths.has(length) }
+}
+
 // Returns the full boards of the piece's grade, if one of them is long enough for it.
 pub fn Yard.stock_for(self, length: Length, grade: Grade) -> read Stock? {
   @stock.first_where(stock => stock.grade == grade and stock.lengths.any(full => full >= length))
