@@ -10,14 +10,28 @@ pub data Offcut { id: OffcutId, grade: Grade, length: Length }
 
 data Row { grade: Grade, length: Length }
 
-pub type Rack { rows: store.Table<OffcutId, Row> = store.Table(), ids_given: Size = 0 }
+pub type Rack { rows: store.Table<OffcutId, Row> = store.Table(), pub readonly ids_given: Size = 0 }
 
 pub Rack is store.Tables
+
+// The offcut is on the rack, with just that id, grade and length.
+pub spec fn Rack.holds(self, offcut: Offcut) -> Bool {
+  @rows.row(offcut.id) is some(row) and row.grade == offcut.grade and row.length == offcut.length
+}
 
 pub fn Rack.new() -> Rack { Rack {} }
 
 // Numbers a new offcut, and puts it on the rack.
 pub fn Rack.save(edit self, grade: Grade, length: Length) -> Offcut {
+  claim result.grade == grade and result.length == length
+
+  // Its id is above all that were given before.
+  claim Int(result.id) == @ids_given and @ids_given == old @ids_given + 1
+  claim not (old self).holds(result)
+  claim every other: Offcut {
+    @holds(other) == ((old self).holds(other) or other == result)
+  }
+
   @ids_given += 1
   id = OffcutId(@ids_given)
   @rows.insert(id, Row { grade, length })
@@ -25,6 +39,11 @@ pub fn Rack.save(edit self, grade: Grade, length: Length) -> Offcut {
 }
 
 pub fn Rack.discard(edit self, id: OffcutId) {
+  claim succeeds == (old self).has(id) and @ids_given == old @ids_given
+  claim every other: Offcut {
+    @holds(other) == ((old self).holds(other) and other.id != id)
+  }
+
   if not @rows.has(id) { fail Refusal.no_offcut }
   @rows.remove(id)
 }
@@ -32,12 +51,21 @@ pub fn Rack.discard(edit self, id: OffcutId) {
 // Takes an offcut off the rack for a job, so that no other job can be given it.
 pub fn Rack.hand_out(edit self, offcut: Offcut) {
   require @rows.get(offcut.id) == Row { grade: offcut.grade, length: offcut.length }
+  claim (old self).holds(offcut) and @ids_given == old @ids_given
+  claim every other: Offcut {
+    @holds(other) == ((old self).holds(other) and other != offcut)
+  }
 
   @rows.remove(offcut.id)
 }
 
 // Returns an offcut that was handed out, and is still whole.
 pub fn Rack.put_back(edit self, offcut: Offcut) {
+  claim not (old self).holds(offcut) and @ids_given == old @ids_given
+  claim every other: Offcut {
+    @holds(other) == ((old self).holds(other) or other == offcut)
+  }
+
   @rows.insert(offcut.id, Row { grade: offcut.grade, length: offcut.length })
 }
 
@@ -48,7 +76,11 @@ pub fn Rack.all_added(self, before: Rack, rule: fn(OffcutId) -> Bool) -> Bool {
   @rows.all_changes(before.rows, (id, _, now) => now is none or rule(id))
 }
 
-pub fn Rack.offcuts(self) -> List<Offcut> { @rows.all().map(row => row.value().with_id(row.key())) }
+pub fn Rack.offcuts(self) -> List<Offcut> {
+  claim every offcut: Offcut { result.count_of(offcut) == Int(@holds(offcut)) }
+
+  @rows.all().map(row => row.value().with_id(row.key()))
+}
 
 // Returns the first `count` offcuts whose numbers are above `after`.
 pub fn Rack.page(self, after: OffcutId?, count: Size) -> List<Offcut> {
