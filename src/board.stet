@@ -59,12 +59,17 @@ pub fn Board.add(edit self, piece: Piece) {
 
 // Returns the length that's still in one piece once the first `count` cuts have been made.
 pub fn Board.remaining_after(self, count: Size) -> Int {
+  require count <= @cuts.size
+  claim never panics
+  claim result == @cuts[count..].sum(cut => cut.piece.length + cut.loss) + @leftover
+
   @length - @cuts[..count].sum(cut => cut.piece.length + cut.loss)
 }
 
 // Returns the board without its later cuts, whose wood goes back to the leftover.
 pub fn Board.stopped_after(self, count: Size) -> Board {
   require count < @cuts.size
+  claim result.is_same_wood(self)
   claim result.cuts == @cuts[..count] and result.leftover == @remaining_after(count)
 
   Board { ..self, cuts: @cuts[..count], leftover: @remaining_after(count) }

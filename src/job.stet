@@ -22,6 +22,12 @@ pub type UsedBoard {
 
 pub UsedBoard is store.Row
 
+// Its offcuts are exactly the sound lengths that are long enough.
+spec fn UsedBoard.saves(self, sound: [Span], yard: Yard) -> Bool {
+  @saved.map(offcut => Span(offcut.length))
+    == sound.filter(length => length >= yard.shortest_offcut)
+}
+
 pub type Status = open | finished | canceled
 
 pub type Job {
@@ -49,6 +55,8 @@ pub type Job {
   // Nothing changes the accepted price, or the yard that it was for.
   claim every method { @price == old @price and @yard == old @yard }
 
+  claim every method { (old @used).is_prefix_of(@used) }
+
   // A finished piece stays finished, and no piece is gained or lost. So none is cut twice.
   claim every method {
     every piece: Piece {
@@ -74,6 +82,18 @@ spec fn Job.times_listed(self, piece: Piece) -> Int {
   @used.sum(used => used.board.times_cut(piece))
     + planner.times_cut(@plan, piece)
     + @canceled.count_of(piece)
+}
+
+// The board that was on the saw in `was` has left it, with its first `count` cuts made, and its
+// `sound` lengths were put away. No other board has.
+spec fn Job.has_put_away(self, was: Job, count: Int, sound: [Span]) -> Bool {
+  @used.size == was.used.size + 1
+    and @used.last() is some(last)
+    and was.plan.first() is some(on_saw)
+    and last.board.is_same_wood(on_saw)
+    and last.board.cuts.size == count
+    and last.board.cuts.is_prefix_of(on_saw.cuts)
+    and last.saves(sound, was.yard)
 }
 
 // Plans the order from the rack as it is now, and takes the offcuts that the plan needs.
@@ -103,11 +123,21 @@ pub fn Job.next_cut(self) -> Cut? {
   // The operator is never told to cut a piece that's already finished.
   claim if result is some(cut) { @times_finished(cut.piece) < @times_listed(cut.piece) }
 
+  // Nor one that's longer than the wood on the saw.
+  claim if result is some(cut) { cut.piece.length <= @wood_on_saw() }
+
   (try @plan.first()).cuts[@cuts_made]
 }
 
-// Returns the length of what's left of the board on the saw. The job has to be open.
-pub fn Job.wood_on_saw(self) -> Int { @plan[0].remaining_after(@cuts_made) }
+// Returns the length of what's left of the board on the saw.
+pub fn Job.wood_on_saw(self) -> Int {
+  require not @plan.is_empty()
+  claim never panics
+  claim result
+    == @plan[0].length - @plan[0].cuts[..@cuts_made].sum(cut => cut.piece.length + cut.loss)
+
+  @plan[0].remaining_after(@cuts_made)
+}
 
 pub fn Job.held_offcuts(self) -> List<Offcut> { offcuts_in(@plan) }
 
@@ -147,6 +177,15 @@ pub fn Job.finish_cut(edit self, step: Int, edit rack: Rack) {
     }
   }
 
+  claim if succeeds {
+    on_saw = (old @plan)[0]
+    if old @cuts_made + 1 == on_saw.cuts.size {
+      @has_put_away(old self, on_saw.cuts.size, [on_saw.leftover]) and @plan == (old @plan)[1..]
+    } else {
+      @used == old @used and @plan == old @plan
+    }
+  }
+
   @check_step(step)
   @step += 1
   if @cuts_made + 1 < @plan[0].cuts.size {
@@ -169,6 +208,8 @@ pub fn Job.report_split(edit self, step: Int, sound: [Span], edit rack: Rack) {
   // The same pieces are finished as before, so the new plan has exactly the others.
   claim every piece: Piece { @times_finished(piece) == (old self).times_finished(piece) }
 
+  claim if succeeds { @has_put_away(old self, old @cuts_made, sound) }
+
   @check_step(step)
   if sound.sum() > @wood_on_saw() { fail Refusal.too_much }
   unfinished = @unfinished()
@@ -185,6 +226,13 @@ pub fn Job.cancel(edit self, step: Int, edit rack: Rack) {
   claim succeeds == (step == old @step and old @status() is :open)
   claim if succeeds { @plan.is_empty() } else { identical(self, old self) }
   claim every piece: Piece { @times_finished(piece) == (old self).times_finished(piece) }
+
+  // A board that was begun is put away, with all the rest of it as one sound length.
+  claim if succeeds and old @cuts_made > 0 {
+    @has_put_away(old self, old @cuts_made, [Span((old self).wood_on_saw())])
+  } else {
+    @used == old @used
+  }
 
   @check_step(step)
   unfinished = @unfinished()
@@ -230,7 +278,7 @@ fn plan_and_take(pieces: [Piece], yard: Yard, edit rack: Rack) -> List<Board> {
 // Saves the sound parts of a board's leftover that are long enough. The rest is scrap.
 fn put_away(take board: Board, sound: [Span], yard: Yard, edit rack: Rack) -> UsedBoard {
   proved require sound.sum() <= board.leftover
-  claim result.board == board
+  claim result.board == board and result.saves(sound, yard)
 
   var saved = List<Offcut>()
   for length in sound {
