@@ -84,6 +84,19 @@ spec fn Job.times_listed(self, piece: Piece) -> Int {
     + @canceled.count_of(piece)
 }
 
+// Counts the offcut on the rack, in the job's plan and among the boards that it has used, less the
+// times that the job saved it. This never changes unless an offcut is lost, altered or made up.
+spec fn Job.balance(self, rack: Rack, offcut: Offcut) -> Int {
+  Int(rack.holds(offcut))
+    + planner.times_used(@plan, offcut)
+    + @used.count(used => used.board.as_offcut() == offcut)
+    - @used.sum(used => used.saved.count_of(offcut))
+}
+
+spec fn Job.keeps_offcuts(self, rack: Rack, was: Job, rack_was: Rack) -> Bool {
+  every offcut: Offcut { @balance(rack, offcut) == was.balance(rack_was, offcut) }
+}
+
 // The board that was on the saw in `was` has left it, with its first `count` cuts made, and its
 // `sound` lengths were put away. No other board has.
 spec fn Job.has_put_away(self, was: Job, count: Int, sound: [Span]) -> Bool {
@@ -102,6 +115,12 @@ pub fn Job.new(order: Order, edit rack: Rack) -> Job {
   claim every piece: Piece {
     result.times_listed(piece) == order.pieces().count_of(piece)
       and result.times_finished(piece) == 0
+  }
+
+  // What leaves the rack is just the offcuts in its plan.
+  claim result.used.is_empty() and rack.ids_given == old rack.ids_given
+  claim every offcut: Offcut {
+    result.balance(rack, offcut) == Int((old rack).holds(offcut))
   }
 
   plan = plan_and_take(order.pieces(), order.yard, edit rack)
@@ -186,6 +205,8 @@ pub fn Job.finish_cut(edit self, step: Int, edit rack: Rack) {
     }
   }
 
+  claim @keeps_offcuts(rack, old self, old rack)
+
   @check_step(step)
   @step += 1
   if @cuts_made + 1 < @plan[0].cuts.size {
@@ -210,11 +231,21 @@ pub fn Job.report_split(edit self, step: Int, sound: [Span], edit rack: Rack) {
 
   claim if succeeds { @has_put_away(old self, old @cuts_made, sound) }
 
+  claim @keeps_offcuts(rack, old self, old rack)
+
+  // An offcut that was still waiting for the saw is in the new plan, or back on the rack as it was.
+  claim if succeeds {
+    every board in (old @plan)[1..] {
+      if board.as_offcut() is some(offcut) {
+        rack.holds(offcut) or planner.times_used(@plan, offcut) > 0
+      }
+    }
+  }
+
   @check_step(step)
   if sound.sum() > @wood_on_saw() { fail Refusal.too_much }
   unfinished = @unfinished()
-  for offcut in offcuts_in(@plan[1..]) { rack.put_back(offcut) }
-
+  give_back(@plan[1..], edit rack)
   @used.push(put_away(@plan[0].stopped_after(@cuts_made), sound, @yard, edit rack))
   @plan = plan_and_take(unfinished, @yard, edit rack)
   @cuts_made = 0
@@ -234,11 +265,21 @@ pub fn Job.cancel(edit self, step: Int, edit rack: Rack) {
     @used == old @used
   }
 
+  claim @keeps_offcuts(rack, old self, old rack)
+
+  // Every offcut that hadn't been cut is back on the rack as it was.
+  claim if succeeds {
+    every at, board in old @plan {
+      if board.as_offcut() is some(offcut) and (at > 0 or old @cuts_made == 0) {
+        rack.holds(offcut)
+      }
+    }
+  }
+
   @check_step(step)
   unfinished = @unfinished()
   first_whole_board = if @cuts_made == 0 { 0 } else { 1 }
-  for offcut in offcuts_in(@plan[first_whole_board..]) { rack.put_back(offcut) }
-
+  give_back(@plan[first_whole_board..], edit rack)
   if @cuts_made > 0 {
     board = @plan[0].stopped_after(@cuts_made)
     @used.push(put_away(board, [board.leftover], @yard, edit rack))
@@ -262,15 +303,48 @@ fn add_pieces(edit pieces: List<Piece>, cuts: [Cut]) {
   for cut in cuts { pieces.push(cut.piece) }
 }
 
-fn offcuts_in(boards: [Board]) -> List<Offcut> { boards.filter_map(board => board.as_offcut()) }
+fn offcuts_in(boards: [Board]) -> List<Offcut> {
+  claim every offcut: Offcut {
+    result.count_of(offcut) == planner.times_used(boards, offcut)
+  }
+
+  boards.filter_map(board => board.as_offcut())
+}
+
+// Returns the offcuts among these uncut boards to the rack.
+fn give_back(boards: [Board], edit rack: Rack) {
+  claim rack.ids_given == old rack.ids_given
+  claim every offcut: Offcut {
+    Int(rack.holds(offcut)) == Int((old rack).holds(offcut)) + planner.times_used(boards, offcut)
+  }
+
+  offcuts = offcuts_in(boards)
+  for done, offcut in offcuts {
+    invariant every other: Offcut {
+      Int(rack.holds(other)) == Int((old rack).holds(other)) + offcuts[..done].count_of(other)
+    }
+
+    rack.put_back(offcut)
+  }
+}
 
 fn plan_and_take(pieces: [Piece], yard: Yard, edit rack: Rack) -> List<Board> {
   proved require planner.sells_all(yard, pieces)
+  claim rack.ids_given == old rack.ids_given
+  claim every offcut: Offcut {
+    Int(rack.holds(offcut)) + planner.times_used(result, offcut) == Int((old rack).holds(offcut))
+  }
 
   boards = planner.plan(pieces, rack.offcuts(), yard)
+  offcuts = offcuts_in(boards)
+  for done, offcut in offcuts {
+    invariant every other: Offcut {
+      Int(rack.holds(other)) + offcuts[..done].count_of(other) == Int((old rack).holds(other))
+    }
 
-  // allow(slow-guard): it's one lookup for each offcut.
-  for offcut in offcuts_in(boards) { rack.hand_out(offcut) }
+    // allow(slow-guard): it's one lookup for each offcut.
+    rack.hand_out(offcut)
+  }
 
   boards
 }
@@ -279,6 +353,13 @@ fn plan_and_take(pieces: [Piece], yard: Yard, edit rack: Rack) -> List<Board> {
 fn put_away(take board: Board, sound: [Span], yard: Yard, edit rack: Rack) -> UsedBoard {
   proved require sound.sum() <= board.leftover
   claim result.board == board and result.saves(sound, yard)
+
+  // They get the next ids, and go on the rack.
+  claim rack.ids_given == old rack.ids_given + result.saved.size
+  claim every at, offcut in result.saved { Int(offcut.id) == old rack.ids_given + at + 1 }
+  claim every offcut: Offcut {
+    Int(rack.holds(offcut)) == Int((old rack).holds(offcut)) + result.saved.count_of(offcut)
+  }
 
   var saved = List<Offcut>()
   for length in sound {
