@@ -71,9 +71,21 @@ pub fn Rack.put_back(edit self, offcut: Offcut) {
 
 pub fn Rack.has(self, id: OffcutId) -> Bool { @rows.has(id) }
 
-// Returns whether `rule` holds for each offcut that was put on the rack since `before`.
+pub fn Rack.get(self, id: OffcutId) -> Offcut? { @rows.get(id)?.with_id(id) }
+
+// Returns whether `rule` holds for each offcut that was put on the rack since `before`, or altered.
 pub fn Rack.all_added(self, before: Rack, rule: fn(OffcutId) -> Bool) -> Bool {
   @rows.all_changes(before.rows, (id, _, now) => now is none or rule(id))
+}
+
+// Returns whether `rule` holds for each offcut that was taken off the rack since `before`.
+pub fn Rack.all_removed(self, before: Rack, rule: fn(OffcutId) -> Bool) -> Bool {
+  @rows.all_changes(before.rows, (id, _, now) => now is not none or rule(id))
+}
+
+// Returns whether the id was first given out since `before`.
+pub fn Rack.is_new(self, before: Rack, id: OffcutId) -> Bool {
+  before.ids_given < Int(id) <= @ids_given
 }
 
 pub fn Rack.offcuts(self) -> List<Offcut> {

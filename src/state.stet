@@ -51,13 +51,50 @@ pub State is saved_state.Stored {
       (now?.held_offcuts() else []).all(offcut => not after.rack.has(offcut.id))
     })
 
-    racked_are_free =
-      after.rack.all_added(before.rack, id => after.jobs.count_by(it => it.held, id) == 0)
+    racked_are_free = after.rack.all_added(before.rack, id => not after.is_held(id))
     tx.guard_rule(
       "an offcut that a job holds isn't on the rack",
       held_are_off_rack and racked_are_free,
     )
+
+    jobs_lose_none = after.jobs.all_changes(before.jobs, (_, was, now) => {
+      now is some(job) and loses_no_offcut(was, job, after.rack)
+    })
+
+    // A change that leaves the jobs alone may discard an offcut.
+    jobs_are_unchanged = after.jobs.all_changes(before.jobs, (_, _, _) => false)
+    taken_are_held =
+      after.rack.all_removed(before.rack, id => jobs_are_unchanged or after.is_held(id))
+    tx.guard_rule("a job never loses an offcut", jobs_lose_none and taken_are_held)
+
+    tx.guard_rule("ids only go up", after.rack.ids_given >= before.rack.ids_given)
+
+    racked_are_known = after.rack.all_added(before.rack, id => {
+      after.rack.is_new(before.rack, id) or before.is_held(id)
+    })
+
+    held_are_known = after.jobs.all_changes(before.jobs, (_, was, now) => {
+      held_before = Set.of(was?.held_offcuts() else [])
+      (now?.held_offcuts() else []).all(offcut => {
+        held_before.has(offcut)
+          or before.rack.get(offcut.id) == offcut
+          or after.rack.is_new(before.rack, offcut.id)
+      })
+    })
+
+    tx.guard_rule("an old id is never given to other wood", racked_are_known and held_are_known)
   }
+}
+
+fn State.is_held(self, id: OffcutId) -> Bool { @jobs.count_by(it => it.held, id) > 0 }
+
+// Returns whether each offcut that the job held before a change, or saved in it, is now in the
+// job's plan, among the boards that it used or on the rack, with the same id, grade and length.
+fn loses_no_offcut(was: Job?, job: Job, rack: Rack) -> Bool {
+  newly_used = job.used[min(was?.used.size else 0, job.used.size)..]
+  owed = (was?.held_offcuts() else []) + newly_used.flat_map(used => used.saved)
+  kept = Set.of(job.held_offcuts() + newly_used.filter_map(used => used.board.as_offcut()))
+  owed.all(offcut => kept.has(offcut) or rack.get(offcut.id) == offcut)
 }
 
 pub const database = saved_state.Database<State>.new()

@@ -23,19 +23,26 @@ fn job_for(order: Order) -> Job {
 }
 
 // Returns a State in which Ann's job holds offcut 1, and has cut one of its two pieces from it.
+// Offcut 2 is on the rack, and offcut 3 was discarded.
 fn midway() -> State {
   var state = State { rack: rack_with_offcut() }
+  for _ in 0..2 { _ = state.rack.save(:economy, 700) }
+
+  state.rack.discard(OffcutId(3))
   _ = state.accept("ann", two_pieces(500))
   _ = state.edit_job("ann", (job, rack) => job.finish_cut(1, edit rack))
   state
 }
 
-fn is_allowed(make_edit: fn(edit State) fails Refusal) -> Bool {
-  before = midway()
+fn broken_rule(before: State, make_edit: fn(edit State) fails Refusal) -> Text? {
   var after = copy before, tx = saved_state.fake_tx("", Moment.epoch())
   make_edit(edit after)
   saved_state.run_rules(before, after, edit tx)
-  tx.broken_rule is none
+  tx.broken_rule.map(failure => copy Str(failure.text()))
+}
+
+fn is_allowed(make_edit: fn(edit State) fails Refusal) -> Bool {
+  broken_rule(midway(), make_edit) is none
 }
 
 test "a split is allowed" {
@@ -43,6 +50,8 @@ test "a split is allowed" {
     _ = state.edit_job("ann", (job, rack) => job.report_split(2, [600], edit rack))
   })
 }
+
+test "an offcut may be discarded" { expect is_allowed(state => state.rack.discard(OffcutId(2))) }
 
 test "a job can't be removed, made dearer or started again" {
   expect not is_allowed(state => state.jobs.remove("ann"))
@@ -68,4 +77,66 @@ test "an offcut can't be in two places" {
     var other_rack = copy state.rack
     state.jobs.insert("bo", Job(two_pieces(600), edit other_rack))
   })
+}
+
+const lost = "a job never loses an offcut"
+
+test "an offcut that a job saves has to reach the rack" {
+  broken = broken_rule(midway(), state => {
+    _ = state.edit_job("ann", (job, rack) => job.report_split(2, [400], edit rack))
+    state.rack.discard(OffcutId(4))
+  })
+
+  expect broken == lost
+}
+
+test "an offcut that a job gives up has to return to the rack as it was" {
+  var before = State { rack: rack_with_offcut() }
+  _ = before.accept("ann", two_pieces(500))
+  (returned, expected): (Offcut?, Text?) = each(
+    (Offcut { id: OffcutId(1), grade: :standard, length: 2_000 }, none),
+    (Offcut { id: OffcutId(1), grade: :standard, length: 1_999 }, lost),
+    (Offcut { id: OffcutId(1), grade: :select, length: 2_000 }, lost),
+    (none, lost),
+  )
+  broken = broken_rule(before, state => {
+    _ = state.edit_job("ann", (job, rack) => job.cancel(1, edit rack))
+    state.rack.discard(OffcutId(1))
+    if returned is some(offcut) { state.rack.put_back(offcut) }
+  })
+
+  expect broken == expected
+}
+
+test "a job can't take an offcut off the rack without holding it" {
+  broken = broken_rule(midway(), state => {
+    _ = state.accept("bo", two_pieces(600))
+    state.rack.discard(OffcutId(2))
+  })
+
+  expect broken == lost
+}
+
+const reused = "an old id is never given to other wood"
+
+test "the rack can't get an offcut under a discarded id, one that's in use or one that's not given yet" {
+  id = OffcutId(each(2, 3, 4))
+  broken = broken_rule(midway(), state => {
+    if state.rack.has(id) { state.rack.discard(id) }
+    state.rack.put_back(Offcut { id, grade: :select, length: 900 })
+  })
+
+  expect broken == reused
+}
+
+test "a job can't hold an offcut that wasn't on the rack" {
+  var before = State { rack: rack_with_offcut() }
+  before.rack.discard(OffcutId(1))
+  expect broken_rule(before, state => state.jobs.insert("bo", job_for(two_pieces(600)))) == reused
+}
+
+test "the ids can't start again" {
+  var before = State { rack: rack_with_offcut() }
+  before.rack.discard(OffcutId(1))
+  expect broken_rule(before, state => state.rack = Rack()) == "ids only go up"
 }
