@@ -94,7 +94,8 @@ spec fn Job.balance(self, rack: Rack, offcut: Offcut) -> Int {
 }
 
 spec fn Job.keeps_offcuts(self, rack: Rack, was: Job, rack_was: Rack) -> Bool {
-  every offcut: Offcut { @balance(rack, offcut) == was.balance(rack_was, offcut) }
+  rack.ids_given >= rack_was.ids_given
+    and every offcut: Offcut { @balance(rack, offcut) == was.balance(rack_was, offcut) }
 }
 
 // The board that was on the saw in `was` has left it, with its first `count` cuts made, and its

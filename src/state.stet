@@ -38,7 +38,8 @@ pub State is saved_state.Stored {
       was is none or now?.price == was?.price
     })
 
-    tx.guard_rule("a job is never removed, and its price never changes", prices_stand)
+    kept_prices = tx.keeps_rule("a job is never removed, and its price never changes", prices_stand)
+    proved require kept_prices
 
     pieces_stay_finished = after.jobs.all_changes(before.jobs, (_, was, now) => {
       finished = was?.finished() else return true
@@ -67,7 +68,8 @@ pub State is saved_state.Stored {
       after.rack.all_removed(before.rack, id => jobs_are_unchanged or after.is_held(id))
     tx.guard_rule("a job never loses an offcut", jobs_lose_none and taken_are_held)
 
-    tx.guard_rule("ids only go up", after.rack.ids_given >= before.rack.ids_given)
+    kept_ids = tx.keeps_rule("ids only go up", after.rack.ids_given >= before.rack.ids_given)
+    proved require kept_ids
 
     racked_are_known = after.rack.all_added(before.rack, id => {
       after.rack.is_new(before.rack, id) or before.is_held(id)
