@@ -3,7 +3,7 @@ import server/store
 import ./board { Board, Cut }
 import ./order { Order }
 import ./planner
-import ./rack { Offcut, Rack }
+import ./rack { Offcut, OffcutId, Rack }
 import ./refusal { Refusal }
 import ./wood { Piece, Span }
 import ./yard { Money, Yard }
@@ -55,6 +55,7 @@ pub type Job {
   // Nothing changes the accepted price, or the yard that it was for.
   claim every method { @price == old @price and @yard == old @yard }
 
+  // The record of a used board is never changed.
   claim every method { (old @used).is_prefix_of(@used) }
 
   // A finished piece stays finished, and no piece is gained or lost. So none is cut twice.
@@ -98,6 +99,19 @@ spec fn Job.keeps_offcuts(self, rack: Rack, was: Job, rack_was: Rack) -> Bool {
     and every offcut: Offcut { @balance(rack, offcut) == was.balance(rack_was, offcut) }
 }
 
+spec fn times_id_used(boards: [Board], id: OffcutId) -> Int {
+  boards.count(board => board.source == :offcut(id))
+}
+
+pub spec fn Job.times_held(self, id: OffcutId) -> Int { times_id_used(@plan, id) }
+
+// No id is in more places than it was, unless it's new.
+spec fn Job.keeps_ids(self, rack: Rack, was: Job, rack_was: Rack) -> Bool {
+  every id: OffcutId {
+    rack.places_left(id) - @times_held(id) >= rack_was.places_left(id) - was.times_held(id)
+  }
+}
+
 // The board that was on the saw in `was` has left it, with its first `count` cuts made, and its
 // `sound` lengths were put away. No other board has.
 spec fn Job.has_put_away(self, was: Job, count: Int, sound: [Span]) -> Bool {
@@ -122,6 +136,10 @@ pub fn Job.new(order: Order, edit rack: Rack) -> Job {
   claim result.used.is_empty() and rack.ids_given == old rack.ids_given
   claim every offcut: Offcut {
     result.balance(rack, offcut) == Int((old rack).holds(offcut))
+  }
+
+  claim every id: OffcutId {
+    rack.places_left(id) == (old rack).places_left(id) + result.times_held(id)
   }
 
   plan = plan_and_take(order.pieces(), order.yard, edit rack)
@@ -197,6 +215,7 @@ pub fn Job.finish_cut(edit self, step: Int, edit rack: Rack) {
     }
   }
 
+  // The board leaves the saw after its last cut and no sooner, and its leftover is all sound.
   claim if succeeds {
     on_saw = (old @plan)[0]
     if old @cuts_made + 1 == on_saw.cuts.size {
@@ -207,6 +226,7 @@ pub fn Job.finish_cut(edit self, step: Int, edit rack: Rack) {
   }
 
   claim @keeps_offcuts(rack, old self, old rack)
+  claim @keeps_ids(rack, old self, old rack)
 
   @check_step(step)
   @step += 1
@@ -222,7 +242,8 @@ pub fn Job.finish_cut(edit self, step: Int, edit rack: Rack) {
 
 // Records that the board on the saw split before its next cut was finished, and plans the
 // unfinished pieces again. `sound` has the lengths of good wood that are left of that board.
-pub fn Job.report_split(edit self, step: Int, sound: [Span], edit rack: Rack) {
+// It's inline for the proof of `split_always_ends`.
+pub inline fn Job.report_split(edit self, step: Int, sound: [Span], edit rack: Rack) {
   claim succeeds
     == (step == old @step and old @status() is :open and sound.sum() <= (old self).wood_on_saw())
   claim if succeeds { @step == step + 1 } else { identical(self, old self) }
@@ -233,6 +254,7 @@ pub fn Job.report_split(edit self, step: Int, sound: [Span], edit rack: Rack) {
   claim if succeeds { @has_put_away(old self, old @cuts_made, sound) }
 
   claim @keeps_offcuts(rack, old self, old rack)
+  claim @keeps_ids(rack, old self, old rack)
 
   // An offcut that was still waiting for the saw is in the new plan, or back on the rack as it was.
   claim if succeeds {
@@ -267,6 +289,7 @@ pub fn Job.cancel(edit self, step: Int, edit rack: Rack) {
   }
 
   claim @keeps_offcuts(rack, old self, old rack)
+  claim @keeps_ids(rack, old self, old rack)
 
   // Every offcut that hadn't been cut is back on the rack as it was.
   claim if succeeds {
@@ -309,6 +332,10 @@ fn offcuts_in(boards: [Board]) -> List<Offcut> {
     result.count_of(offcut) == planner.times_used(boards, offcut)
   }
 
+  claim every id: OffcutId {
+    result.count(offcut => offcut.id == id) == times_id_used(boards, id)
+  }
+
   boards.filter_map(board => board.as_offcut())
 }
 
@@ -319,8 +346,17 @@ fn give_back(boards: [Board], edit rack: Rack) {
     Int(rack.holds(offcut)) == Int((old rack).holds(offcut)) + planner.times_used(boards, offcut)
   }
 
+  claim every id: OffcutId {
+    rack.places_left(id) == (old rack).places_left(id) - times_id_used(boards, id)
+  }
+
   offcuts = offcuts_in(boards)
   for done, offcut in offcuts {
+    invariant every id: OffcutId {
+      rack.places_left(id)
+        == (old rack).places_left(id) - offcuts[..done].count(one => one.id == id)
+    }
+
     invariant every other: Offcut {
       Int(rack.holds(other)) == Int((old rack).holds(other)) + offcuts[..done].count_of(other)
     }
@@ -336,9 +372,18 @@ fn plan_and_take(pieces: [Piece], yard: Yard, edit rack: Rack) -> List<Board> {
     Int(rack.holds(offcut)) + planner.times_used(result, offcut) == Int((old rack).holds(offcut))
   }
 
+  claim every id: OffcutId {
+    rack.places_left(id) == (old rack).places_left(id) + times_id_used(result, id)
+  }
+
   boards = planner.plan(pieces, rack.offcuts(), yard)
   offcuts = offcuts_in(boards)
   for done, offcut in offcuts {
+    invariant every id: OffcutId {
+      rack.places_left(id)
+        == (old rack).places_left(id) + offcuts[..done].count(one => one.id == id)
+    }
+
     invariant every other: Offcut {
       Int(rack.holds(other)) + offcuts[..done].count_of(other) == Int((old rack).holds(other))
     }
@@ -362,11 +407,33 @@ fn put_away(take board: Board, sound: [Span], yard: Yard, edit rack: Rack) -> Us
     Int(rack.holds(offcut)) == Int((old rack).holds(offcut)) + result.saved.count_of(offcut)
   }
 
+  claim every id: OffcutId { rack.places_left(id) == (old rack).places_left(id) }
+
   var saved = List<Offcut>()
-  for length in sound {
+  for at, length in sound {
+    invariant saved.size <= at and saved.sum(offcut => offcut.length) <= sound[..at].sum()
+    invariant rack.ids_given == old rack.ids_given + saved.size
+    invariant every id: OffcutId { rack.places_left(id) == (old rack).places_left(id) }
+
     if yard.is_worth_saving(length) { saved.push(rack.save(board.grade, length)) }
   }
 
   scrap = board.leftover - saved.sum(offcut => offcut.length)
   UsedBoard { board, saved, scrap }
+}
+
+// Nothing calls this. It's here to prove that a split can't panic or hang in a valid state, as
+// `State.is_valid` describes it, so that `report_split`'s claims say how every report ends. It
+// leaves out the store's own panics, for a damaged table or a walk over four billion rows.
+pub fn split_always_ends(edit job: Job, step: Int, sound: [Span], edit rack: Rack) {
+  proved require every id: OffcutId { job.times_held(id) <= rack.places_left(id) }
+  proved require job.step < 1 << 50 and rack.ids_given < 1 << 50 and sound.size <= 1_024
+  claim never panics except [
+    store.panic_too_many_rows,
+    store.panic_missing_row,
+    store.panic_key_has_wrong_type,
+  ]
+  claim terminates
+
+  job.report_split(step, sound, edit rack)
 }

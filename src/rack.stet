@@ -19,6 +19,12 @@ pub spec fn Rack.holds(self, offcut: Offcut) -> Bool {
   @rows.row(offcut.id) is some(row) and row.grade == offcut.grade and row.length == offcut.length
 }
 
+// How many places the id may be in besides the rack. That's 1 if it has been given out and isn't on
+// the rack. It would be -1 if the rack had an id that was never given out.
+pub spec fn Rack.places_left(self, id: OffcutId) -> Int {
+  Int(1 <= Int(id) <= @ids_given) - Int(@rows.row(id) is not none)
+}
+
 pub fn Rack.new() -> Rack { Rack {} }
 
 // Numbers a new offcut, and puts it on the rack.

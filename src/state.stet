@@ -85,8 +85,30 @@ pub State is saved_state.Stored {
     })
 
     tx.guard_rule("an old id is never given to other wood", racked_are_known and held_are_known)
+
+    if not tx.skips_proof {
+      proved require if before.is_valid() { after.is_valid() }
+    }
   }
 }
+
+// Each id is in one place at most, which is the rack or one board of one job's plan. An id that
+// hasn't been given out yet is in none.
+spec fn State.is_valid(self) -> Bool {
+  every id: OffcutId {
+    @rack.places_left(id) >= 0
+      and (every ticket: Ticket { @times_held(ticket, id) <= @rack.places_left(id) })
+      and every one: Ticket, other: Ticket {
+        one == other or @times_held(one, id) == 0 or @times_held(other, id) == 0
+      }
+  }
+}
+
+spec fn State.times_held(self, ticket: Ticket, id: OffcutId) -> Int {
+  if @jobs.row(ticket) is some(job) { job.times_held(id) } else { 0 }
+}
+
+pub proof fn new_state_is_valid() { claim State {}.is_valid() }
 
 fn State.is_held(self, id: OffcutId) -> Bool { @jobs.count_by(it => it.held, id) > 0 }
 
