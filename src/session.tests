@@ -1,22 +1,75 @@
 // Runs random days at the yard through the real server. The model is the wood itself: it does what
 // each reply says, and checks that this is possible and gives each customer their order. It knows
-// only the protocol and the sample yard's numbers.
+// only the protocol and the numbers in the yard file.
 import random
 import server/scenarios { write_bytes }
 import ./main
-import ./samples
 
 with scenarios
 
-const kerf = 3
-const shortest_offcut = 300
 const grades: List<Text> = ["economy", "standard", "select"]
 
-type Millimetres = Int where 1 <= it <= 2_400
+type Millimetres = Int where 1 <= it <= 5_000
+type Blade = Int where 0 <= it <= 100
+type Cents = Int where 0 <= it <= 100_000_000
 type Few = Int where 1 <= it <= 3
 type Rank = Int where 0 <= it <= 2
 type Percent = Int where 0 <= it <= 100
 type Terminal = left | right
+
+// What a yard file says. It has a supply for each rank, and one with no lengths isn't sold.
+data Shop { kerf: Blade, shortest_offcut: Millimetres, fee: Cents, supplies: [Supply; 3] }
+data Supply { per_metre: Cents, lengths: List<Millimetres> }
+
+const usual_shop = Shop {
+  kerf: 3,
+  shortest_offcut: 300,
+  fee: 50,
+  supplies: [supply(200, [2_400]), supply(320, [3_000, 2_400, 4_800]), supply(545, [2_400])],
+}
+
+const odd_shops: List<Shop> = [
+  // The blade takes nothing, and every leftover is saved.
+  Shop { ..usual_shop, kerf: 0, shortest_offcut: 1, fee: 0 },
+  // The blade often runs off the end of a board.
+  Shop { ..usual_shop, kerf: 100, shortest_offcut: 50, supplies: [supply(1, [400, 650]); 3] },
+  // No leftover is saved, and one grade isn't sold.
+  Shop {
+    ..usual_shop,
+    shortest_offcut: 5_000,
+    supplies: [supply(999, [5_000, 5_000]), supply(0, []), supply(0, [900])],
+  },
+  // Boards are so short that exact fits and ties are common.
+  Shop { kerf: 1, shortest_offcut: 3, fee: 1, supplies: [supply(100_500, [12, 7]); 3] },
+]
+
+fn supply(per_metre: Cents, lengths: [Millimetres]) -> Supply { Supply { per_metre, lengths } }
+
+fn money(cents: Int) -> Text { "{cents / 100}.{(cents % 100).zero_pad(2)}" }
+
+fn Shop.file(self) -> Text {
+  stock = List.filled_by(3, rank => {
+    Supply { per_metre, lengths } = @supplies[rank]
+    "\{\"grade\": \"{grades[rank]}\", \"per_metre\": {money(per_metre)}, \"lengths\": {lengths}}"
+  })
+
+  """
+    \{
+      "kerf": {@kerf},
+      "shortest_offcut": {@shortest_offcut},
+      "fee_per_piece": {money(@fee)},
+      "stock": [{stock.join(", ")}]
+    }
+    """
+}
+
+// Returns the line's price in cents, or none if it isn't sold.
+fn Shop.price(self, line: Wanted) -> Int? {
+  Supply { per_metre, lengths } = @supplies[line.rank]
+  if lengths.all(length => length < line.length) { return none }
+  exact = per_metre * line.length
+  line.count * (exact / 1_000 + Int(exact % 1_000 >= 500) + @fee)
+}
 
 // An idle terminal takes the order, and one that's at the saw makes the report.
 data Turn { terminal: Terminal, line: Wanted, second_line: Wanted, report: Report }
@@ -24,7 +77,7 @@ data Wanted { count: Few, length: Millimetres, rank: Rank }
 type Report = done | done_twice | split(Percent, Percent) | cancel
 
 data Wood { length: Int, rank: Int }
-data Record { kind: Text, fields: Map<Text, Text> }
+data Record { kind: Text, words: List<Text>, fields: Map<Text, Text> }
 
 fn Record.text(self, name: Str) -> Text { @fields.get(name) else panic("no field {name}") }
 fn Record.int(self, name: Str) -> Int { @text(name).to_int() else panic("{name} isn't a number") }
@@ -42,15 +95,21 @@ fn ask(terminal: Str, request: Str) -> List<Record> {
       if word.cut('=') is (name, some(value)) { fields[name] = value }
     }
 
-    Record { kind: words[0], fields }
+    Record { kind: words[0], words: words[1..].map(word => copy word), fields }
   })
+}
+
+// Returns the word after ERR, or none if the request was carried out.
+fn refusal(reply: [Record]) -> Text? {
+  if reply[0].kind == "ERR" { reply[0].words[0] } else { none }
 }
 
 // The board on a saw.
 data Bench { number: Int, length: Int, rest: Wood, pieces: Int = 0, sawdust: Int = 0 }
-data Customer { price: Text, owed: Map<Int, Wood>, cut: Record, bench: Bench? = none }
+data Customer { shop: Shop, price: Text, owed: Map<Int, Wood>, cut: Record, bench: Bench? = none }
 
 data Model {
+  shop: Shop,
   offcuts: Map<Text, Wood> = Map(),        // Every whole offcut, whether or not a job holds it.
   customers: Map<Text, Customer> = Map(),  // By terminal.
   tickets: Int = 0,
@@ -62,18 +121,33 @@ fn only(records: [Record], kind: Str) -> Record {
 }
 
 fn Model.take_order(edit self, terminal: Str, lines: [Wanted]) {
-  var owed = Map<Int, Wood>()
+  var owed = Map<Int, Wood>(), total = 0
   for line in lines {
-    _ = ask(terminal, "ADD {line.count} {line.length} {grades[line.rank]}")
+    reply = ask(terminal, "ADD {line.count} {line.length} {grades[line.rank]}")
+    cents = @shop.price(line) else {
+      expect refusal(reply) == "not_sold"
+      continue
+    }
+
+    expect only(reply, "LINE").text("price") == money(cents)
+    total += cents
     for _ in 0..line.count {
       owed[owed.size + 1] = Wood { length: line.length, rank: line.rank }
     }
   }
 
-  price = only(ask(terminal, "QUOTE"), "TOTAL").text("price")
+  quote = ask(terminal, "QUOTE")
+  if owed.is_empty() {
+    expect refusal(quote) == "empty"
+    return
+  }
+
+  price = money(total)
+  expect only(quote, "TOTAL").text("price") == price
   @tickets += 1
-  cut = only(ask(terminal, "ACCEPT t{@tickets}"), "CUT")
-  @customers[terminal] = Customer { price, owed, cut }
+  accepted = ask(terminal, "ACCEPT t{@tickets}")
+  expect only(accepted, "JOB").text("price") == price
+  @customers[terminal] = Customer { shop: @shop, price, owed, cut: only(accepted, "CUT") }
 }
 
 // Returns the board that the instruction names, fetching it if it's a new one.
@@ -86,7 +160,7 @@ fn Model.fetch(edit self, customer: Customer) -> Bench {
 
   source = customer.cut.text("source")
   if source == "full" {
-    expect wood.length == 2_400 or (wood.rank == 1 and wood.length is 3_000 | 4_800)
+    expect customer.shop.supplies[wood.rank].lengths.any(length => length == wood.length)
   } else {
     expect @offcuts.swap_remove(source) == wood
   }
@@ -94,8 +168,8 @@ fn Model.fetch(edit self, customer: Customer) -> Bench {
   Bench { number: customer.cut.int("board"), length: wood.length, rest: wood }
 }
 
-fn Model.put_away(edit self, bench: Bench, sound: [Int], reply: [Record]) {
-  kept = sound.filter(length => length >= shortest_offcut)
+fn Model.put_away(edit self, shop: Shop, bench: Bench, sound: [Int], reply: [Record]) {
+  kept = sound.filter(length => length >= shop.shortest_offcut)
   used = only(reply, "USED")
   expect used.int("length") == bench.length and used.int("blade") == bench.sawdust
   expect used.int("saved") == kept.sum() and used.int("scrap") == bench.rest.length - kept.sum()
@@ -120,14 +194,14 @@ fn Model.cut(edit self, terminal: Str, edit customer: Customer) -> List<Record> 
   expect customer.cut.int("length") == piece.length
   expect bench.rest.rank >= piece.rank and bench.rest.length >= piece.length
 
-  rest = max(bench.rest.length - piece.length - kerf, 0)
+  rest = max(bench.rest.length - piece.length - customer.shop.kerf, 0)
   bench.pieces += piece.length
   bench.sawdust += bench.rest.length - piece.length - rest
   bench.rest.length = rest
 
   reply = ask(terminal, "DONE {customer.cut.int("step")}")
   is_used_up = reply.any(record => record.kind == "USED")
-  if is_used_up { @put_away(bench, [rest], reply) }
+  if is_used_up { @put_away(customer.shop, bench, [rest], reply) }
   customer.bench = if is_used_up { none } else { bench }
   reply
 }
@@ -142,13 +216,16 @@ fn Model.report(edit self, terminal: Str, report: Report) {
       first = bench.rest.length * first_share / 100
       sound = [first, (bench.rest.length - first) * second_share / 100].filter(length => length > 0)
       answer = ask(terminal, "SPLIT {step} {sound.map(length => "{length}").join(" ")}")
-      @put_away(bench, sound, answer)
+      @put_away(customer.shop, bench, sound, answer)
       customer.bench = none
       answer
     }
     :cancel => {
       answer = ask(terminal, "CANCEL {step}")
-      if customer.bench is some(bench) { @put_away(bench, [bench.rest.length], answer) }
+      if customer.bench is some(bench) {
+        @put_away(customer.shop, bench, [bench.rest.length], answer)
+      }
+
       answer
     }
   }
@@ -173,10 +250,10 @@ fn Model.report(edit self, terminal: Str, report: Report) {
 
 // Checks that every instruction can be carried out, that every order is filled, and that the rack
 // ends up matching the wood.
-fn run_day(turns: [Turn]) {
+fn run_day(shop: Shop, turns: [Turn]) {
   settings = ["--listen", "127.0.0.1:8090", "--yard", "yard.json"]
-  scenarios.run(main.main, settings: settings, files: [("yard.json", samples.yard_file)], () => {
-    var model = Model {}
+  scenarios.run(main.main, settings: settings, files: [("yard.json", shop.file())], () => {
+    var model = Model { shop }
     for turn in turns {
       terminal = turn.terminal.name
       if model.customers.has(terminal) {
@@ -201,16 +278,28 @@ fn run_day(turns: [Turn]) {
   })
 }
 
-test "a short day agrees with the wood" (turns: List<Turn>) { run_day(turns) }
+test "a short day agrees with the wood" (turns: List<Turn>) { run_day(usual_shop, turns) }
+
+test "a short day at any yard agrees with the wood" (shop: Shop, turns: List<Turn>) {
+  run_day(shop, turns)
+}
 
 // Generated days are mostly too short for the rack to fill, and for a job to hold several offcuts.
 test "a long day agrees with the wood" {
   set_time_limit(120s)
   var rng = random.new(each(1, 2, 3))
-  run_day(List.filled_by(300, _ => random_turn(edit rng)))
+  run_day(usual_shop, List.filled_by(300, _ => random_turn(edit rng, 2_400)))
 }
 
-fn random_turn(edit rng: random.Rng) -> Turn {
+test "a long day at an odd yard agrees with the wood" {
+  set_time_limit(120s)
+  shop = each(odd_shops)
+  longest = shop.supplies[0].lengths.max() else panic("economy is sold")
+  var rng = random.new(4)
+  run_day(shop, List.filled_by(300, _ => random_turn(edit rng, longest)))
+}
+
+fn random_turn(edit rng: random.Rng, longest: Millimetres) -> Turn {
   report: Report = match rng.below(10) {
     0 => :cancel
     1 => :done_twice
@@ -219,9 +308,14 @@ fn random_turn(edit rng: random.Rng) -> Turn {
   }
 
   terminal: Terminal = if rng.below(2) == 0 { :left } else { :right }
-  Turn { terminal, line: random_line(edit rng), second_line: random_line(edit rng), report }
+  Turn {
+    terminal,
+    line: random_line(edit rng, longest),
+    second_line: random_line(edit rng, longest),
+    report,
+  }
 }
 
-fn random_line(edit rng: random.Rng) -> Wanted {
-  Wanted { count: 1 + rng.below(3), length: 1 + rng.below(2_400), rank: rng.below(3) }
+fn random_line(edit rng: random.Rng, longest: Millimetres) -> Wanted {
+  Wanted { count: 1 + rng.below(3), length: 1 + rng.below(longest), rank: rng.below(3) }
 }
