@@ -76,6 +76,8 @@ data Turn { terminal: Terminal, line: Wanted, second_line: Wanted, report: Repor
 data Wanted { count: Few, length: Millimetres, rank: Rank }
 type Report = done | done_twice | split(Percent, Percent) | cancel
 
+type Event = turn(Turn) | save(length: Millimetres, rank: Rank) | discard(pick: u8)
+
 data Wood { length: Int, rank: Int }
 data Record { kind: Text, words: List<Text>, fields: Map<Text, Text> }
 
@@ -106,13 +108,22 @@ fn refusal(reply: [Record]) -> Text? {
 
 // The board on a saw.
 data Bench { number: Int, length: Int, rest: Wood, pieces: Int = 0, sawdust: Int = 0 }
-data Customer { shop: Shop, price: Text, owed: Map<Int, Wood>, cut: Record, bench: Bench? = none }
+
+data Customer {
+  ticket: Text,
+  shop: Shop,
+  price: Text,
+  owed: Map<Int, Wood>,
+  cut: Record,
+  bench: Bench? = none,
+}
 
 data Model {
   shop: Shop,
   offcuts: Map<Text, Wood> = Map(),        // Every whole offcut, whether or not a job holds it.
   customers: Map<Text, Customer> = Map(),  // By terminal.
   tickets: Int = 0,
+  last_id: Int = 0,
 }
 
 fn only(records: [Record], kind: Str) -> Record {
@@ -145,9 +156,10 @@ fn Model.take_order(edit self, terminal: Str, lines: [Wanted]) {
   price = money(total)
   expect only(quote, "TOTAL").text("price") == price
   @tickets += 1
-  accepted = ask(terminal, "ACCEPT t{@tickets}")
+  ticket = "t{@tickets}"
+  accepted = ask(terminal, "ACCEPT {ticket}")
   expect only(accepted, "JOB").text("price") == price
-  @customers[terminal] = Customer { shop: @shop, price, owed, cut: only(accepted, "CUT") }
+  @customers[terminal] = Customer { ticket, shop: @shop, price, owed, cut: only(accepted, "CUT") }
 }
 
 // Returns the board that the instruction names, fetching it if it's a new one.
@@ -180,11 +192,53 @@ fn Model.put_away(edit self, shop: Shop, bench: Bench, sound: [Int], reply: [Rec
   labels = reply.filter(record => record.kind == "OFFCUT")
   expect labels.map(label => label.wood("length"))
     == kept.map(length => Wood { ..bench.rest, length })
-  for label in labels {
-    source = "offcut-{label.int("id")}"
-    expect not @offcuts.has(source)
-    @offcuts[source] = label.wood("length")
+  for label in labels { @write_on(label) }
+}
+
+// No id is used twice, even if its offcut is long gone.
+fn Model.write_on(edit self, label: Record) {
+  @last_id += 1
+  expect label.int("id") == @last_id
+  @offcuts["offcut-{@last_id}"] = label.wood("length")
+}
+
+// Returns the whole offcuts that no job's plan names. Each that a plan does name has to be as the
+// plan describes it, and in no other plan.
+fn Model.free_offcuts(self) -> Map<Text, Wood> {
+  var free = copy @offcuts
+  for _, customer in @customers {
+    boards = ask("clerk", "JOB {customer.ticket}").filter(record => record.kind == "BOARD")
+    for board in boards[Int(customer.bench is not none)..] {
+      source = board.text("source")
+      if source != "full" { expect free.swap_remove(source) == board.wood("length") }
+    }
   }
+
+  free
+}
+
+fn Model.check_rack(self) {
+  var listed = Map<Text, Wood>(), last_id = 0
+  loop {
+    page = ask("clerk", "RACK {last_id}").filter(record => record.kind == "OFFCUT")
+    last_id = (page.last() else break).int("id")
+    for record in page { listed["offcut-{record.int("id")}"] = record.wood("length") }
+  }
+
+  expect listed == @free_offcuts()
+}
+
+fn Model.save(edit self, wood: Wood) {
+  label = only(ask("clerk", "SAVE {wood.length} {grades[wood.rank]}"), "OFFCUT")
+  expect label.wood("length") == wood
+  @write_on(label)
+}
+
+// The id may be free, held by a job, gone or not given out yet.
+fn Model.discard(edit self, id: Int) {
+  is_free = @free_offcuts().has("offcut-{id}")
+  expect refusal(ask("clerk", "DISCARD {id}")) == if is_free { none } else { some("no_offcut") }
+  if is_free { _ = @offcuts.swap_remove("offcut-{id}") }
 }
 
 // Makes the cut that the customer's terminal asks for, and reports it.
@@ -248,47 +302,52 @@ fn Model.report(edit self, terminal: Str, report: Report) {
   }
 }
 
+fn Model.take_turn(edit self, turn: Turn) {
+  terminal = turn.terminal.name
+  if @customers.has(terminal) {
+    @report(terminal, turn.report)
+  } else {
+    @take_order(terminal, [turn.line, turn.second_line])
+  }
+}
+
 // Checks that every instruction can be carried out, that every order is filled, and that the rack
-// ends up matching the wood.
-fn run_day(shop: Shop, turns: [Turn]) {
+// matches the wood after every event.
+fn run_day(shop: Shop, events: [Event]) {
   settings = ["--listen", "127.0.0.1:8090", "--yard", "yard.json"]
   scenarios.run(main.main, settings: settings, files: [("yard.json", shop.file())], () => {
     var model = Model { shop }
-    for turn in turns {
-      terminal = turn.terminal.name
-      if model.customers.has(terminal) {
-        model.report(terminal, turn.report)
-      } else {
-        model.take_order(terminal, [turn.line, turn.second_line])
+    for event in events {
+      match event {
+        :turn(turn) => model.take_turn(turn)
+        :save(length, rank) => model.save(Wood { length, rank })
+        :discard(pick) => model.discard(model.last_id + 1 - pick % (model.last_id + 2))
       }
+
+      model.check_rack()
     }
 
     for terminal in model.customers.keys() {
       while model.customers.has(terminal) { model.report(terminal, :done) }
     }
 
-    var listed = Map<Text, Wood>(), last_id = 0
-    loop {
-      page = ask("clerk", "RACK {last_id}").filter(record => record.kind == "OFFCUT")
-      last_id = (page.last() else break).int("id")
-      for record in page { listed["offcut-{record.int("id")}"] = record.wood("length") }
-    }
-
-    expect listed == model.offcuts
+    model.check_rack()
   })
 }
 
-test "a short day agrees with the wood" (turns: List<Turn>) { run_day(usual_shop, turns) }
+test "a short day agrees with the wood" (turns: List<Turn>) {
+  run_day(usual_shop, turns.map(turn => Event.turn(turn)))
+}
 
-test "a short day at any yard agrees with the wood" (shop: Shop, turns: List<Turn>) {
-  run_day(shop, turns)
+test "a short day at any yard agrees with the wood" (shop: Shop, events: List<Event>) {
+  run_day(shop, events)
 }
 
 // Generated days are mostly too short for the rack to fill, and for a job to hold several offcuts.
 test "a long day agrees with the wood" {
   set_time_limit(120s)
   var rng = random.new(each(1, 2, 3))
-  run_day(usual_shop, List.filled_by(300, _ => random_turn(edit rng, 2_400)))
+  run_day(usual_shop, List.filled_by(400, _ => random_event(edit rng, 2_400)))
 }
 
 test "a long day at an odd yard agrees with the wood" {
@@ -296,7 +355,15 @@ test "a long day at an odd yard agrees with the wood" {
   shop = each(odd_shops)
   longest = shop.supplies[0].lengths.max() else panic("economy is sold")
   var rng = random.new(4)
-  run_day(shop, List.filled_by(300, _ => random_turn(edit rng, longest)))
+  run_day(shop, List.filled_by(400, _ => random_event(edit rng, longest)))
+}
+
+fn random_event(edit rng: random.Rng, longest: Millimetres) -> Event {
+  match rng.below(20) {
+    0 | 1 => :save(1 + rng.below(longest), rng.below(3))
+    2 | 3 => :discard(u8(rng.below(12)))
+    else => :turn(random_turn(edit rng, longest))
+  }
 }
 
 fn random_turn(edit rng: random.Rng, longest: Millimetres) -> Turn {
