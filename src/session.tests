@@ -2,6 +2,7 @@
 // each reply says, and checks that this is possible and gives each customer their order. It knows
 // only the protocol and the numbers in the yard file.
 import random
+import tasks
 import server/scenarios { write_bytes }
 import ./main
 
@@ -76,7 +77,13 @@ data Turn { terminal: Terminal, line: Wanted, second_line: Wanted, report: Repor
 data Wanted { count: Few, length: Millimetres, rank: Rank }
 type Report = done | done_twice | split(Percent, Percent) | cancel
 
-type Event = turn(Turn) | save(length: Millimetres, rank: Rank) | discard(pick: u8)
+// A pick chooses among the ids or the open jobs that there are by then.
+type Event =
+  | turn(Turn)
+  | save(length: Millimetres, rank: Rank)
+  | discard(pick: u8)
+  | resume(terminal: Terminal, pick: u8)
+  | race(pick: u8, left: Report, right: Report)
 
 data Wood { length: Int, rank: Int }
 data Record { kind: Text, words: List<Text>, fields: Map<Text, Text> }
@@ -109,19 +116,16 @@ fn refusal(reply: [Record]) -> Text? {
 // The board on a saw.
 data Bench { number: Int, length: Int, rest: Wood, pieces: Int = 0, sawdust: Int = 0 }
 
-data Customer {
-  ticket: Text,
-  shop: Shop,
-  price: Text,
-  owed: Map<Int, Wood>,
-  cut: Record,
-  bench: Bench? = none,
-}
+data Customer { shop: Shop, price: Text, owed: Map<Int, Wood>, cut: Record, bench: Bench? = none }
+
+// A terminal that's at the saw, and the last instruction that it was given.
+data Seat { ticket: Text, cut: Record }
 
 data Model {
   shop: Shop,
   offcuts: Map<Text, Wood> = Map(),        // Every whole offcut, whether or not a job holds it.
-  customers: Map<Text, Customer> = Map(),  // By terminal.
+  customers: Map<Text, Customer> = Map(),  // Those whose jobs are open, by ticket.
+  seats: Map<Text, Seat> = Map(),          // By terminal.
   tickets: Int = 0,
   last_id: Int = 0,
 }
@@ -159,7 +163,8 @@ fn Model.take_order(edit self, terminal: Str, lines: [Wanted]) {
   ticket = "t{@tickets}"
   accepted = ask(terminal, "ACCEPT {ticket}")
   expect only(accepted, "JOB").text("price") == price
-  @customers[terminal] = Customer { ticket, shop: @shop, price, owed, cut: only(accepted, "CUT") }
+  @customers[ticket] = Customer { shop: @shop, price, owed, cut: only(accepted, "CUT") }
+  @follow(terminal, ticket, accepted)
 }
 
 // Returns the board that the instruction names, fetching it if it's a new one.
@@ -206,8 +211,8 @@ fn Model.write_on(edit self, label: Record) {
 // plan describes it, and in no other plan.
 fn Model.free_offcuts(self) -> Map<Text, Wood> {
   var free = copy @offcuts
-  for _, customer in @customers {
-    boards = ask("clerk", "JOB {customer.ticket}").filter(record => record.kind == "BOARD")
+  for ticket, customer in @customers {
+    boards = ask("clerk", "JOB {ticket}").filter(record => record.kind == "BOARD")
     for board in boards[Int(customer.bench is not none)..] {
       source = board.text("source")
       if source != "full" { expect free.swap_remove(source) == board.wood("length") }
@@ -241,8 +246,8 @@ fn Model.discard(edit self, id: Int) {
   if is_free { _ = @offcuts.swap_remove("offcut-{id}") }
 }
 
-// Makes the cut that the customer's terminal asks for, and reports it.
-fn Model.cut(edit self, terminal: Str, edit customer: Customer) -> List<Record> {
+// Makes the cut that the customer's instruction asks for. `reply` is the answer to its DONE.
+fn Model.cut(edit self, edit customer: Customer, reply: [Record]) {
   var bench = @fetch(customer)
   piece = customer.owed.swap_remove(customer.cut.int("piece")) else panic("that piece isn't owed")
   expect customer.cut.int("length") == piece.length
@@ -253,38 +258,41 @@ fn Model.cut(edit self, terminal: Str, edit customer: Customer) -> List<Record> 
   bench.sawdust += bench.rest.length - piece.length - rest
   bench.rest.length = rest
 
-  reply = ask(terminal, "DONE {customer.cut.int("step")}")
   is_used_up = reply.any(record => record.kind == "USED")
   if is_used_up { @put_away(customer.shop, bench, [rest], reply) }
   customer.bench = if is_used_up { none } else { bench }
-  reply
 }
 
-fn Model.report(edit self, terminal: Str, report: Report) {
-  var customer = @customers.swap_remove(terminal) else panic("the terminal is idle")
-  step = customer.cut.int("step")
-  reply = match report {
-    :done | :done_twice => @cut(terminal, edit customer)
-    :split(first_share, second_share) => {
-      bench = @fetch(customer)
-      first = bench.rest.length * first_share / 100
-      sound = [first, (bench.rest.length - first) * second_share / 100].filter(length => length > 0)
-      answer = ask(terminal, "SPLIT {step} {sound.map(length => "{length}").join(" ")}")
-      @put_away(customer.shop, bench, sound, answer)
-      customer.bench = none
-      answer
-    }
-    :cancel => {
-      answer = ask(terminal, "CANCEL {step}")
-      if customer.bench is some(bench) {
-        @put_away(customer.shop, bench, [bench.rest.length], answer)
-      }
+fn sound_lengths(cut: Record, first_share: Percent, second_share: Percent) -> List<Int> {
+  first = cut.int("remaining") * first_share / 100
+  [first, (cut.int("remaining") - first) * second_share / 100].filter(length => length > 0)
+}
 
-      answer
+// Returns the line that makes this report on the instruction `cut`.
+fn Report.request(self, cut: Record) -> Text {
+  step = cut.int("step")
+  match self {
+    :done | :done_twice => "DONE {step}"
+    :split(first, second) =>
+      "SPLIT {step} {sound_lengths(cut, first, second).map(length => "{length}").join(" ")}"
+    :cancel => "CANCEL {step}"
+  }
+}
+
+// Does to the wood what a report said, once the server has taken it.
+fn Model.carry_out(edit self, terminal: Str, ticket: Str, report: Report, reply: [Record]) {
+  var customer = @customers.swap_remove(ticket) else panic("the job has ended")
+  match report {
+    :done | :done_twice => @cut(edit customer, reply)
+    :split(first, second) => {
+      bench = @fetch(customer)
+      @put_away(customer.shop, bench, sound_lengths(customer.cut, first, second), reply)
+      customer.bench = none
+    }
+    :cancel => if customer.bench is some(bench) {
+      @put_away(customer.shop, bench, [bench.rest.length], reply)
     }
   }
-
-  if report is :done_twice { expect ask(terminal, "DONE {step}")[0].kind == "ERR" }
 
   job = only(reply, "JOB")
   expect job.text("price") == customer.price and job.int("unfinished") == customer.owed.size
@@ -298,17 +306,71 @@ fn Model.report(edit self, terminal: Str, report: Report) {
 
   expect job.text("status") == status
   if status == "open" {
-    @customers[terminal] = Customer { ..customer, cut: only(reply, "CUT") }
+    expect only(reply, "CUT").int("step") == customer.cut.int("step") + 1
+    @customers[ticket] = Customer { ..customer, cut: only(reply, "CUT") }
+  }
+
+  @follow(terminal, ticket, reply)
+}
+
+// Checks that the reply gives the job's one instruction, or sends the terminal back to the counter
+// if the job has ended.
+fn Model.follow(edit self, terminal: Str, ticket: Str, reply: [Record]) {
+  is_at_saw = only(reply, "OK").words.has("saw")
+  expect is_at_saw == @customers.has(ticket)
+  customer = @customers.get(ticket) else {
+    _ = @seats.swap_remove(terminal)
+    return
+  }
+
+  expect only(reply, "CUT") == customer.cut
+  @seats[terminal] = Seat { ticket, cut: customer.cut }
+}
+
+fn Model.report(edit self, terminal: Str, seat: Seat, report: Report) {
+  request = report.request(seat.cut)
+  reply = ask(terminal, request)
+
+  // Another terminal may have reported since this one was told what to cut.
+  if @customers.get(seat.ticket)?.cut != seat.cut {
+    expect refusal(reply) == "stale"
+    @follow(terminal, seat.ticket, ask(terminal, "NEXT"))
+    return
+  }
+
+  @carry_out(terminal, seat.ticket, report, reply)
+  if report is :done_twice {
+    expect refusal(ask(terminal, request))
+      == if @seats.has(terminal) { "stale" } else { "at_counter" }
   }
 }
 
 fn Model.take_turn(edit self, turn: Turn) {
   terminal = turn.terminal.name
-  if @customers.has(terminal) {
-    @report(terminal, turn.report)
+  if @seats.get(terminal) is some(seat) {
+    @report(terminal, seat, turn.report)
   } else {
     @take_order(terminal, [turn.line, turn.second_line])
   }
+}
+
+fn Model.open_ticket(self, pick: u8) -> Text? {
+  if @customers.is_empty() { none } else { @customers.keys()[pick % @customers.size] }
+}
+
+fn Model.resume(edit self, terminal: Str, ticket: Str) {
+  @follow(terminal, ticket, ask(terminal, "RESUME {ticket}"))
+}
+
+// Two terminals report on the job's step at the same time, and just one of the reports counts.
+fn Model.race(edit self, ticket: Str, reports: [(Terminal, Report)]) {
+  for (terminal, _) in reports { @resume(terminal.name, ticket) }
+
+  cut = @customers[ticket].cut
+  replies = tasks.map(reports, ((terminal, report)) => ask(terminal.name, report.request(cut)))
+  expect replies.count(reply => refusal(reply) == "stale") == reports.size - 1
+  winner = replies.find_where(reply => refusal(reply) is none) else panic("no report counted")
+  @carry_out(reports[winner].0.name, ticket, reports[winner].1, replies[winner])
 }
 
 // Checks that every instruction can be carried out, that every order is filled, and that the rack
@@ -322,13 +384,20 @@ fn run_day(shop: Shop, events: [Event]) {
         :turn(turn) => model.take_turn(turn)
         :save(length, rank) => model.save(Wood { length, rank })
         :discard(pick) => model.discard(model.last_id + 1 - pick % (model.last_id + 2))
+        :resume(terminal, pick) => if model.open_ticket(pick) is some(ticket) {
+          model.resume(terminal.name, ticket)
+        }
+        :race(pick, left, right) => if model.open_ticket(pick) is some(ticket) {
+          model.race(ticket, [(:left, left), (:right, right)])
+        }
       }
 
       model.check_rack()
     }
 
-    for terminal in model.customers.keys() {
-      while model.customers.has(terminal) { model.report(terminal, :done) }
+    for ticket in model.customers.keys() {
+      model.resume("left", ticket)
+      while model.seats.get("left") is some(seat) { model.report("left", seat, :done) }
     }
 
     model.check_rack()
@@ -347,7 +416,7 @@ test "a short day at any yard agrees with the wood" (shop: Shop, events: List<Ev
 test "a long day agrees with the wood" {
   set_time_limit(120s)
   var rng = random.new(each(1, 2, 3))
-  run_day(usual_shop, List.filled_by(400, _ => random_event(edit rng, 2_400)))
+  run_day(usual_shop, List.filled_by(500, _ => random_event(edit rng, 2_400)))
 }
 
 test "a long day at an odd yard agrees with the wood" {
@@ -355,31 +424,38 @@ test "a long day at an odd yard agrees with the wood" {
   shop = each(odd_shops)
   longest = shop.supplies[0].lengths.max() else panic("economy is sold")
   var rng = random.new(4)
-  run_day(shop, List.filled_by(400, _ => random_event(edit rng, longest)))
+  run_day(shop, List.filled_by(500, _ => random_event(edit rng, longest)))
 }
 
 fn random_event(edit rng: random.Rng, longest: Millimetres) -> Event {
   match rng.below(20) {
     0 | 1 => :save(1 + rng.below(longest), rng.below(3))
     2 | 3 => :discard(u8(rng.below(12)))
+    4 => :resume(random_terminal(edit rng), u8(rng.below(256)))
+    5 => :race(u8(rng.below(256)), random_report(edit rng), random_report(edit rng))
     else => :turn(random_turn(edit rng, longest))
   }
 }
 
 fn random_turn(edit rng: random.Rng, longest: Millimetres) -> Turn {
-  report: Report = match rng.below(10) {
+  Turn {
+    terminal: random_terminal(edit rng),
+    line: random_line(edit rng, longest),
+    second_line: random_line(edit rng, longest),
+    report: random_report(edit rng),
+  }
+}
+
+fn random_terminal(edit rng: random.Rng) -> Terminal {
+  if rng.below(2) == 0 { :left } else { :right }
+}
+
+fn random_report(edit rng: random.Rng) -> Report {
+  match rng.below(10) {
     0 => :cancel
     1 => :done_twice
     2..=4 => :split(rng.below(101), rng.below(101))
     else => :done
-  }
-
-  terminal: Terminal = if rng.below(2) == 0 { :left } else { :right }
-  Turn {
-    terminal,
-    line: random_line(edit rng, longest),
-    second_line: random_line(edit rng, longest),
-    report,
   }
 }
 
