@@ -3,12 +3,13 @@
 // only the protocol and the numbers in the yard file.
 import random
 import tasks
-import server/scenarios { write_bytes }
+import server/scenarios { close, kill, power_loss, send_sigterm, start, write_bytes }
 import ./main
 
 with scenarios
 
 const grades: List<Text> = ["economy", "standard", "select"]
+const connections: List<Text> = ["left", "right", "clerk"]
 
 type Millimetres = Int where 1 <= it <= 5_000
 type Blade = Int where 0 <= it <= 100
@@ -77,13 +78,16 @@ data Turn { terminal: Terminal, line: Wanted, second_line: Wanted, report: Repor
 data Wanted { count: Few, length: Millimetres, rank: Rank }
 type Report = done | done_twice | split(Percent, Percent) | cancel
 
-// A pick chooses among the ids or the open jobs that there are by then.
+// A pick chooses among the day's yards, or the ids or open jobs that there are by then.
 type Event =
   | turn(Turn)
   | save(length: Millimetres, rank: Rank)
   | discard(pick: u8)
   | resume(terminal: Terminal, pick: u8)
   | race(pick: u8, left: Report, right: Report)
+  | restart(how: Stop, pick: u8)
+
+type Stop = sigterm | kill | power_loss
 
 data Wood { length: Int, rank: Int }
 data Record { kind: Text, words: List<Text>, fields: Map<Text, Text> }
@@ -373,11 +377,35 @@ fn Model.race(edit self, ticket: Str, reports: [(Terminal, Report)]) {
   @carry_out(reports[winner].0.name, ticket, reports[winner].1, replies[winner])
 }
 
+fn start_at_yard(number: Int) {
+  start(["--listen", "127.0.0.1:8090", "--yard", "yard-{number}.json"])
+  for name in connections { expect ask(name, "HELP")[0].kind == "USAGE" }
+}
+
+// The wood and the jobs stay as they were, and only new orders use the new yard file.
+fn Model.restart(edit self, how: Stop, shops: [Shop], number: Int) {
+  match how {
+    :sigterm => send_sigterm()
+    :kill => kill()
+    :power_loss => power_loss()
+  }
+
+  for name in connections { close(name) }
+
+  start_at_yard(number)
+  @shop = shops[number]
+  seats = replace(edit @seats, Map())
+  for terminal, seat in seats { @resume(terminal, seat.ticket) }
+}
+
 // Checks that every instruction can be carried out, that every order is filled, and that the rack
-// matches the wood after every event.
-fn run_day(shop: Shop, events: [Event]) {
-  settings = ["--listen", "127.0.0.1:8090", "--yard", "yard.json"]
-  scenarios.run(main.main, settings: settings, files: [("yard.json", shop.file())], () => {
+// matches the wood after every event. The day begins at `shop`, and a restart may change to
+// `other`.
+fn run_day(shop: Shop, other: Shop, events: [Event]) {
+  (first, second) = (shop.file(), other.file())
+  files: List<(Str, [u8])> = [("yard-0.json", first), ("yard-1.json", second)]
+  scenarios.run(main.main, autostart: false, files: files, () => {
+    start_at_yard(0)
     var model = Model { shop }
     for event in events {
       match event {
@@ -390,6 +418,7 @@ fn run_day(shop: Shop, events: [Event]) {
         :race(pick, left, right) => if model.open_ticket(pick) is some(ticket) {
           model.race(ticket, [(:left, left), (:right, right)])
         }
+        :restart(how, pick) => model.restart(how, [shop, other], pick % 2)
       }
 
       model.check_rack()
@@ -405,26 +434,26 @@ fn run_day(shop: Shop, events: [Event]) {
 }
 
 test "a short day agrees with the wood" (turns: List<Turn>) {
-  run_day(usual_shop, turns.map(turn => Event.turn(turn)))
+  run_day(usual_shop, usual_shop, turns.map(turn => Event.turn(turn)))
 }
 
-test "a short day at any yard agrees with the wood" (shop: Shop, events: List<Event>) {
-  run_day(shop, events)
+test "a short day at any yard agrees with the wood" (shop: Shop, other: Shop, events: List<Event>) {
+  run_day(shop, other, events)
 }
 
 // Generated days are mostly too short for the rack to fill, and for a job to hold several offcuts.
 test "a long day agrees with the wood" {
   set_time_limit(120s)
   var rng = random.new(each(1, 2, 3))
-  run_day(usual_shop, List.filled_by(500, _ => random_event(edit rng, 2_400)))
+  run_day(usual_shop, usual_shop, List.filled_by(500, _ => random_event(edit rng, 2_400)))
 }
 
 test "a long day at an odd yard agrees with the wood" {
   set_time_limit(120s)
   shop = each(odd_shops)
   longest = shop.supplies[0].lengths.max() else panic("economy is sold")
-  var rng = random.new(4)
-  run_day(shop, List.filled_by(500, _ => random_event(edit rng, longest)))
+  var rng = random.new(each(4, 5))
+  run_day(shop, usual_shop, List.filled_by(500, _ => random_event(edit rng, longest)))
 }
 
 fn random_event(edit rng: random.Rng, longest: Millimetres) -> Event {
@@ -433,6 +462,7 @@ fn random_event(edit rng: random.Rng, longest: Millimetres) -> Event {
     2 | 3 => :discard(u8(rng.below(12)))
     4 => :resume(random_terminal(edit rng), u8(rng.below(256)))
     5 => :race(u8(rng.below(256)), random_report(edit rng), random_report(edit rng))
+    6 => :restart(Stop.all[rng.below(3)], u8(rng.below(2)))
     else => :turn(random_turn(edit rng, longest))
   }
 }
