@@ -265,7 +265,42 @@ test "whatever fails, an offcut is either on the rack or held by the job that wa
   })
 }
 
+test "whatever fails, a canceled job's offcuts are either still held or all back on the rack" {
+  with_server(() => {
+    _ = send("a", "SAVE 900 select\nSAVE 950 select")
+    whole_rack = send("a", "RACK")
+    _ = accept("a", "ann", "2 800 select")
+    was_confirmed = simulate(() => send("a", "CANCEL 1")).ends_with("OK")
+
+    was_saved = send("b", "JOB ann").contains("status=canceled")
+    expect was_saved or not was_confirmed
+    expect send("b", "RACK") == if was_saved { whole_rack } else { "OK" }
+  })
+}
+
 // ## The rack
+
+test "whatever fails, an id that was given out isn't given again" {
+  with_server(() => {
+    was_confirmed = simulate(() => send("a", "SAVE 900 select")).starts_with("OFFCUT id=1 ")
+
+    was_saved = send("b", "DISCARD 1") == "OK"
+    expect was_saved or not was_confirmed
+    expect send("b", "SAVE 450 economy").starts_with("OFFCUT id={1 + Int(was_saved)} ")
+  })
+}
+
+test "an offcut that's discarded as a job is accepted goes to one or the other" {
+  with_server(() => {
+    _ = send("a", "SAVE 900 select\nADD 1 800 select\nQUOTE")
+    requests = [("a", "ACCEPT ann"), ("b", "DISCARD 1")]
+    answers = simulate(only: [], () => tasks.map(requests, ((name, line)) => refusal(name, line)))
+    is_held = answers[0].contains("source=offcut-1")
+    expect answers[0].ends_with("OK saw")
+    expect answers[1] == if is_held { "no_offcut" } else { "OK" }
+    expect send("b", "RACK") == "OK"
+  })
+}
 
 test "the rack survives a power failure, and an offcut's number isn't used again" {
   with_server(() => {

@@ -1,5 +1,6 @@
 // Runs the built server at its largest sizes: a rack of 20,000 offcuts, an order of 1,000 pieces
-// that's cut to the end through splits and a kill, and 100 terminals that race for offcuts.
+// that's cut to the end through splits and a kill, 100 terminals that race for offcuts, and a job
+// that gives back 1,000 offcuts.
 //
 // It starts in an empty folder, with the program's path in PROGRAM and a free port in PORT.
 import exec
@@ -57,6 +58,33 @@ fn race_for_offcuts(port: net.Port) {
   if Set.of(sources).size != 100 { panic("an offcut was given out twice") }
 }
 
+fn whole_rack(terminal: net.Conn) -> Text {
+  var listing = "", page = ask(terminal, "RACK")
+  while page.starts_with("OFFCUT") {
+    listing.add(page)
+    page = ask(terminal, "RACK {field(page, "id")}")
+  }
+
+  listing
+}
+
+// Each piece takes an offcut of its own. The split loses one, and all the rest have to come back.
+fn give_back_offcuts(port: net.Port) {
+  terminal = net.connect("127.0.0.1", port)
+  before = whole_rack(terminal)
+  for request in ["ADD 1000 700 economy", "QUOTE"] { _ = ask(terminal, request) }
+
+  split_id = field(ask(terminal, "ACCEPT whim"), "source").trim_prefix("offcut-")
+  _ = ask(terminal, "SPLIT 1")
+  if ask(terminal, "JOB whim").count("source=offcut") != 1_001 { panic("the job is too small") }
+  _ = ask(terminal, "CANCEL 2")
+
+  expected = offcut_lines(before).filter(line => field(line, "id") != split_id)
+  if offcut_lines(whole_rack(terminal)) != expected { panic("the rack isn't as it was") }
+}
+
+fn offcut_lines(listing: Str) -> List<Str> { listing.lines().filter(line => line != "OK") }
+
 // Cuts `count` pieces, with a split before every fiftieth, and returns the last reply.
 fn cut(terminal: net.Conn, count: Int, edit finished: Set<Text>) -> Text {
   var reply = ask(terminal, "RESUME large")
@@ -75,6 +103,7 @@ fn main() {
   server = start(port)
   fill_rack(port)
   race_for_offcuts(port)
+  give_back_offcuts(port)
 
   counter = net.connect("127.0.0.1", port)
   for n in 0..1_000 {
