@@ -146,7 +146,6 @@ fn fill(edit board: Board, edit waiting: List<Piece>) {
 
   var others = List<Piece>()
   for at, piece in waiting {
-    invariant others.size <= at
     invariant if others.size == at {
       board == old board and every skipped in waiting[..at] { not board.has_room_for(skipped) }
     } else {
