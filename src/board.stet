@@ -35,6 +35,10 @@ pub fn Board.full(grade: Grade, length: Length, kerf: Kerf) -> Board {
 }
 
 pub fn Board.of_offcut(offcut: Offcut, kerf: Kerf) -> Board {
+  // The board is that offcut's wood, and would go back to the rack as the same offcut.
+  claim result.grade == offcut.grade and result.length == offcut.length
+  claim result.source == :offcut(offcut.id) and result.as_offcut() == offcut
+
   Offcut { id, grade, length } = offcut
   Board { source: :offcut(id), grade, length, kerf, leftover: length }
 }

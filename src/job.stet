@@ -147,6 +147,8 @@ pub fn Job.new(order: Order, edit rack: Rack) -> Job {
 }
 
 pub fn Job.status(self) -> Status {
+  claim (result is :open) == not @plan.is_empty()
+
   // A job isn't called finished while the customer is owed a piece.
   claim if result is :finished {
     every piece: Piece { @times_finished(piece) == @times_listed(piece) }
@@ -278,7 +280,12 @@ pub inline fn Job.report_split(edit self, step: Int, sound: [Span], edit rack: R
 // Gives up the unfinished pieces, and frees the wood that they would have come from.
 pub fn Job.cancel(edit self, step: Int, edit rack: Rack) {
   claim succeeds == (step == old @step and old @status() is :open)
-  claim if succeeds { @plan.is_empty() } else { identical(self, old self) }
+  claim if succeeds {
+    @plan.is_empty() and @status() is :canceled
+  } else {
+    identical(self, old self)
+  }
+
   claim every piece: Piece { @times_finished(piece) == (old self).times_finished(piece) }
 
   // A board that was begun is put away, with all the rest of it as one sound length.
