@@ -17,9 +17,13 @@ SPEC.md is a short brief, so these were decided here. The owner may want them ot
 2. I never get a piece from a lower grade than I ordered.
 3. I get each piece that I ordered once. A split never has a finished piece cut again, or an
    unfinished one forgotten.
-4. I never pay more than the quote that I accepted.
+4. I never pay more than the quote that I accepted, and that quote is for just the pieces I listed.
 5. An offcut is never promised to two jobs, or twice to one.
 6. What the server has confirmed survives a crash, and a report that's sent twice counts once.
+7. No offcut goes missing. Sound wood that's long enough is saved, and an offcut that a job gives up
+   returns to the rack as it was.
+8. An id that's written on an offcut is never given to other wood.
+9. A split can always be planned again.
 
 ## Other rules
 - A piece's wood is priced to the nearest cent, with halves rounded up. The fee applies even if the

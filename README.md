@@ -90,21 +90,59 @@ After `ERR unsure` or a lost reply, look with `JOB` or `RESUME`. It's also safe 
 look at `RACK` first.
 
 ## How sure it is
-**Proved,** about the boards and jobs that the server keeps:
-- A board's pieces, blade losses and leftover add up to its length. Once it's used, the offcuts and
-  scrap add up to that leftover. Every cut allows for the whole blade, unless the board ends first.
+### Proved
+**Prices**
+- A piece costs its length at its grade's rate, to the nearest cent, plus the fee. A line costs its
+  count times that, and the list's total pays for exactly the pieces on it.
+- `ACCEPT` takes only a list that hasn't changed since `QUOTE`, and the price that it saves is the
+  `TOTAL` that `QUOTE` gave. No command changes a saved price, or removes a job.
+
+**Boards and pieces**
+- A board's pieces, blade losses and leftover add up to its length. Every cut allows for the whole
+  of the job's blade, unless the board ends first. Each full board in a job's plan is one that its
+  yard stocks.
 - No piece is on a board of a lower grade than was ordered.
 - A job starts with exactly the pieces on the list. No report gains or loses one, or makes a
-  finished one unfinished. The next cut is never a finished piece, and a job is called finished
-  only when all of them are.
-- A job's price starts as the list's total, and no report changes it.
+  finished one unfinished. The next cut fits the wood on the saw and is never a finished piece, and
+  a job is called finished only when all of them are.
 - A report counts only if it names the job's current step, and a refused one leaves the job alone.
-- A plan uses only the offcuts that it was offered, each at most once.
+- A plan is always found. A split is planned again unless its step is wrong, the job has ended, or
+  it claims more sound wood than there was.
 
-**Checked on every save,** which is refused if the check fails: a saved job keeps its price and its
-finished pieces, and an offcut that one job holds is neither held by another nor on the rack.
+**Offcuts**
+- When a board leaves the saw, the offcuts that are saved are exactly its sound lengths that are
+  long enough, in its grade, and the rest of its leftover is scrap. Each goes on the rack, or
+  straight into the job's new plan.
+- A job takes only the offcuts that its plan uses. One that it gives up uncut, by a split or a
+  cancel, goes back on the rack with the same id, grade and length.
+- A new offcut's id is above all earlier ones. No command leaves an id in two places, whether
+  that's the rack and a job, two jobs, or two boards of one job.
 
-**Only tested:** that requests are read and replies are written correctly, that the list's total is
-right, that the rack ends up matching the real wood, that a plan is always found, and that confirmed
-changes survive crashes, disk faults and races. So is the planner's thrift. It's greedy, and may use
-more wood than the best plan would.
+### Where the proofs stop
+- They begin at a parsed request, and end at the job and the rack that are handed to the store.
+  The only line of a reply that they cover is `TOTAL`.
+- The two rules that begin "No command" are proved of every change, so they cover commands that are
+  added later. The others are about a list, a job and its three reports. That a session passes a
+  report to the right job, and saves the result, is only tested.
+- They take the store's word that rows are saved and read back unchanged, and suppose that memory
+  doesn't run out. A split that has been planned can still get `ERR not_saved`.
+- That an id is in one place is proved of an empty store and of each change to it. Nothing checks it
+  of the data at startup. The proof that a split can't panic relies on it.
+
+### Checked on every save
+A change is refused if it would:
+- alter a job's price, or undo one of its finished pieces;
+- leave an offcut with two jobs, or with a job and on the rack;
+- lose or alter an offcut that a job held, saved or took from the rack;
+- give an old id to other wood.
+
+### Only tested
+- That requests are read and replies are written correctly, and that the yard file is.
+- That the checks above let every fair change through.
+- That confirmed changes survive crashes, disk faults and races.
+- The planner's thrift. It's greedy, and may use more wood than the best plan would.
+
+[src/session.tests](src/session.tests) runs random days through the server against a model of the
+wood, which works out each price and compares the rack after every event. The days have many yards,
+`SAVE` and `DISCARD`, two terminals on one job, and restarts that may change the yard file.
+[test/run.stet](test/run.stet) runs the built server at its largest sizes.
