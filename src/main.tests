@@ -1,6 +1,6 @@
 // These tests run the real main on a simulated network, disk and clock.
 import tasks
-import server/scenarios { power_loss, send_sigterm, set_disk_fault, start, write_bytes }
+import server/scenarios { power_loss, send_sigterm, set_disk_fault, start, wait, write_bytes }
 import ./samples
 
 with scenarios
@@ -354,6 +354,17 @@ test "a connection is closed if it doesn't begin with a command, or sends too lo
     rambler = write_bytes("rambler", "SAVE 900 select{" ".repeat(2_000)}\n", 1s)
     expect rambler.bytes().starts_with("ERR too_long") and rambler.is_closed()
     expect send("a", "RACK") == "OK"
+  })
+}
+
+// Some terminals send each key as it's typed.
+test "a clerk who stops partway through a line keeps the list" {
+  with_server(() => {
+    _ = send("a", "ADD 1 500 select")
+    _ = write_bytes("a", "ADD 2 ", 1s)
+    wait(1m)
+    expect send("a", "1000 standard")
+      == "LINE number=2 count=2 length=1000 grade=standard price=7.40\nOK"
   })
 }
 
