@@ -368,6 +368,43 @@ test "a clerk who stops partway through a line keeps the list" {
   })
 }
 
+const typed = "ADD 2 1000 standard\r\nQUOTE\r\nACCEPT ann\r\nSPLIT 1 700\r\n"
+
+type Minutes = Int where 0 <= it < 120
+
+// Each burst is some keys, and the silence before them.
+test "replies don't depend on how the keys are spaced, if no silence lasts two hours" (
+  bursts: [(Minutes, u8); 4],
+) {
+  var expected = ""
+  with_server(() => expected = write_bytes("a", typed, 1s).bytes().utf8_lossy())
+  expect expected.contains("CUT step=2 ")
+
+  with_server(() => {
+    var replies = write_bytes("a", "", 1s).bytes().utf8_lossy(), sent = 0
+    for (minutes, keys) in bursts {
+      wait(1m * minutes, jumps: 4)
+      end = min(sent + 1 + keys % 20, typed.size)
+      replies.add(write_bytes("a", typed[sent..end], 1s).bytes().utf8_lossy())
+      sent = end
+    }
+
+    replies.add(write_bytes("a", typed[sent..], 1s).bytes().utf8_lossy())
+    expect replies == expected
+  })
+}
+
+test "a connection is closed after two silent hours, and its unfinished line isn't run" {
+  with_server(() => {
+    _ = write_bytes("a", each("RACK\n", "RACK\nSAVE 900 select"), 1s)
+    wait(119m)
+    expect not write_bytes("a", "", 1s).is_closed()
+    wait(2m)
+    expect write_bytes("a", "", 1s).is_closed()
+    expect send("b", "RACK") == "OK"
+  })
+}
+
 test "a change that can't be saved is refused, and isn't seen" {
   with_server(() => {
     set_disk_fault(:full)
