@@ -45,4 +45,5 @@ SPEC.md is a short brief, so these were decided here. The owner may want them ot
   or the disk fills up, changes get `ERR not_saved`.
 - Commands and grades may be in either case. Tickets that differ in case are different.
 - A list that wasn't accepted is lost with its connection. The server closes a connection after two
-  silent hours, after a line of over 1,024 bytes, or if its first line isn't a command.
+  silent hours, after a line of over 1,024 bytes, if its first line isn't a command, or if replies
+  have piled up and it reads none for a minute. An unfinished line is never run.

@@ -10,8 +10,9 @@ import ./yard { Yard }
 const max_line_size = 1_024
 
 pub const options: listener.Options = listener.Options {
-  idle_timeout: 2h,  // A terminal is silent while its operator fetches and cuts wood.
-  request_read_timeout: 30s,
+  // A terminal is silent while its operator fetches and cuts wood. If it sends each key as it's
+  // typed, that may be partway through a line, so a line has no time limit of its own.
+  idle_timeout: 2h,
   shutdown_timeout: 4s,
   files_per_connection: 0,
   memory_per_connection: 512 << 10,  // The largest order, and its quote.
