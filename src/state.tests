@@ -135,6 +135,15 @@ test "a job can't hold an offcut that wasn't on the rack" {
   expect broken_rule(before, state => state.jobs.insert("bo", job_for(two_pieces(600)))) == reused
 }
 
+test "an offcut that has been cut up can't return to the rack under its id" {
+  broken = broken_rule(midway(), state => {
+    _ = state.edit_job("ann", (job, rack) => job.finish_cut(2, edit rack))
+    state.rack.put_back(Offcut { id: OffcutId(1), grade: :standard, length: 994 })
+  })
+
+  expect broken == reused
+}
+
 test "the ids can't start again" {
   var before = State { rack: rack_with_offcut() }
   before.rack.discard(OffcutId(1))
