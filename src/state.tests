@@ -1,7 +1,7 @@
 // These tests break each rule in `State.rules` on purpose, which the commands never do.
 import ./rack { Offcut }
 import ./samples
-import ./wood { Length }
+import ./wood { Grade, Length }
 import ./yard { Yard }
 
 fn two_pieces(length: Length) -> Order {
@@ -139,6 +139,46 @@ test "an offcut that has been cut up can't return to the rack under its id" {
   broken = broken_rule(midway(), state => {
     _ = state.edit_job("ann", (job, rack) => job.finish_cut(2, edit rack))
     state.rack.put_back(Offcut { id: OffcutId(1), grade: :standard, length: 994 })
+  })
+
+  expect broken == reused
+}
+
+type Report = done | split(sound: Length) | cancel
+
+// Each of these takes offcut 1 off the saw in `midway`.
+fn State.report(edit self, report: Report) {
+  _ = @edit_job("ann", (job, rack) => match report {
+    :done => job.finish_cut(2, edit rack)
+    :split(sound) => job.report_split(2, [min(sound, job.wood_on_saw())], edit rack)
+    :cancel => job.cancel(2, edit rack)
+  })
+}
+
+test "a report is allowed, but not if it brings back wood that's gone" (
+  report: Report,
+  grade: Grade,
+  length: Length,
+) {
+  expect is_allowed(state => state.report(report))
+
+  id = OffcutId(each(1, 3))
+  ghost = each(Offcut { id, grade: :standard, length: 2_000 }, Offcut { id, grade, length })
+
+  // If it's on the rack before a split, the new plan may take it.
+  comes_first = each(false, true)
+  expect not is_allowed(state => {
+    if comes_first { state.rack.put_back(ghost) }
+    state.report(report)
+    if not comes_first { state.rack.put_back(ghost) }
+  })
+}
+
+test "a leftover can't be saved under the id of an offcut that looks the same" {
+  var before = midway(), stale_rack = copy before.rack
+  _ = before.rack.save(:standard, 994)
+  broken = broken_rule(before, state => {
+    _ = state.edit_job("ann", (job, _) => job.finish_cut(2, edit stale_rack))
   })
 
   expect broken == reused
