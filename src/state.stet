@@ -1,7 +1,7 @@
 // The saved data, and the rules that every change to it has to follow.
 import server/saved_state
 import server/store
-import ./job { Job, Status }
+import ./job { Job, Status, UsedBoard }
 import ./order { Order }
 import ./rack { OffcutId, Rack }
 import ./refusal { Refusal }
@@ -84,7 +84,14 @@ pub State is saved_state.Stored {
       })
     })
 
-    tx.guard_rule("an old id is never given to other wood", racked_are_known and held_are_known)
+    used_are_retired = after.jobs.all_changes(before.jobs, (_, was, now) => {
+      now is some(job) and newly_used(was, job).all(used => retires_id(used, before, after))
+    })
+
+    tx.guard_rule(
+      "an old id is never given to other wood",
+      racked_are_known and held_are_known and used_are_retired,
+    )
 
     if not tx.skips_proof {
       proved require if before.is_valid() { after.is_valid() }
@@ -115,10 +122,21 @@ fn State.is_held(self, id: OffcutId) -> Bool { @jobs.count_by(it => it.held, id)
 // Returns whether each offcut that the job held before a change, or saved in it, is now in the
 // job's plan, among the boards that it used or on the rack, with the same id, grade and length.
 fn loses_no_offcut(was: Job?, job: Job, rack: Rack) -> Bool {
-  newly_used = job.used[min(was?.used.size else 0, job.used.size)..]
-  owed = (was?.held_offcuts() else []) + newly_used.flat_map(used => used.saved)
-  kept = Set.of(job.held_offcuts() + newly_used.filter_map(used => used.board.as_offcut()))
+  boards = newly_used(was, job)
+  owed = (was?.held_offcuts() else []) + boards.flat_map(used => used.saved)
+  kept = Set.of(job.held_offcuts() + boards.filter_map(used => used.board.as_offcut()))
   owed.all(offcut => kept.has(offcut) or rack.get(offcut.id) == offcut)
+}
+
+// Returns whether the id that was on the board is gone with it, and what was saved has new ids.
+fn retires_id(used: UsedBoard, before: State, after: State) -> Bool {
+  is_still_about = used.board.source is :offcut(id) and (after.rack.has(id) or after.is_held(id))
+  not is_still_about and used.saved.all(offcut => after.rack.is_new(before.rack, offcut.id))
+}
+
+// Returns the boards that left the saw in a change.
+fn newly_used(was: Job?, job: Job) -> [UsedBoard] {
+  job.used[min(was?.used.size else 0, job.used.size)..]
 }
 
 pub const database = saved_state.Database<State>.new()
