@@ -8,6 +8,26 @@ SPEC.md is a short brief, so these were decided here. The owner may want them ot
 - **Are full boards counted?** No. Every length in the yard file is taken to be in stock.
 - **Is there more than one cross-section or species?** No. Wood has only a length and a grade, so
   run one server, with its own data, for each kind of lumber.
+- **Should the plan use the least wood?** It doesn't always, since it picks one board at a time.
+  Pieces of 2350 and 450 get two boards of 2400 where one of 3000 would do, with the rest of the
+  second saved. It will also use a select offcut for economy pieces. Searching would save wood on
+  small orders.
+- **Should an open job follow a change of blade?** It doesn't. After a change from 3 to 6 mm, a job
+  still asks for two pieces of 1198 from a board of 2400, and the second comes up short unless the
+  operator reports a `SPLIT`. Open jobs could be planned again at startup.
+- **Should a split's short ends be used?** Not if they're under the shortest offcut. A sound 290 is
+  scrapped, and a full board opened, even if the job still needs a 250.
+- **Should a missed label be repeated?** If the reply to a report is lost, its offcuts can be
+  planned for a job before anyone has written their ids on them. Only `JOB` shows them, and `RESUME`
+  could.
+- **Should `SAVE` be safe to repeat?** It isn't, and a repeat lists wood that doesn't exist. It
+  would need a name from the terminal, as `ACCEPT` has.
+- **Should ended jobs be kept forever?** They are, in memory, and nothing removes one. With a limit
+  of 64 MB, about 440,000 planned boards fill it, and then even a `SPLIT` gets `ERR not_saved` until
+  the limit is raised. They could go in a table on disk.
+- **Should the server start on data that's missing or cut short?** It does, with a line in the log,
+  and then gives out ids that are already on wood, against rule 8. `DATA_THERE=1` refuses a missing
+  folder, but a file that's cut short looks like a crash. No backup is set up.
 - **Who may connect?** Anyone who can reach the port may do everything. Keep it on the yard's own
   network.
 
@@ -36,13 +56,13 @@ SPEC.md is a short brief, so these were decided here. The owner may want them ot
   differ from the quote's, though the price won't.
 - A job keeps the blade, boards and shortest offcut that it was accepted with, even if the yard file
   changes. That file is read only at startup.
-- Sound wood from a split is scrap if it's under the shortest offcut. `SAVE` takes any length.
+- `SAVE` takes any length, even one that's under the shortest offcut.
 - Pieces are numbered from 1 in the order of the list. `REMOVE` moves the later lines up.
 - Several terminals may be at the saw for one job. They're all given the same cut, and the first
   report on it counts. When a job ends, a session goes back to the counter with an empty list.
 - A canceled job keeps its price. Any refund is up to the counter.
-- Ended jobs are kept, so a ticket can never be used again. They're all held in memory, and if that
-  or the disk fills up, changes get `ERR not_saved`.
+- A ticket can never be used again, even after its job has ended.
+- If memory or the disk fills up, changes get `ERR not_saved`.
 - Commands and grades may be in either case. Tickets that differ in case are different.
 - A list that wasn't accepted is lost with its connection. The server closes a connection after two
   silent hours, after a line of over 1,024 bytes, if its first line isn't a command, or if replies

@@ -14,6 +14,9 @@ whole millimetres. The grades are `economy`, `standard` and `select`, from lowes
 
 There's no sign-in, so listen only where the yard's own terminals can reach.
 
+After the first run, set `DATA_THERE=1` in the environment. Without it, a server that can't find its
+data starts with none, and gives out offcut ids from 1 again.
+
 ## A session
 Connect with any line client, such as `nc 127.0.0.1 7000`. What you type is marked with `>`.
 
@@ -85,9 +88,10 @@ lists the words.
 | `SAVE length grade`, `DISCARD offcut` | Puts an offcut on the rack, or takes one off |
 | `PRICES`, `HELP` | Shows the yard file, or the commands |
 
-After `ERR unsure` or a lost reply, look with `JOB` or `RESUME`. It's also safe to send `ACCEPT`,
-`DONE`, `SPLIT` or `CANCEL` again, since a ticket or a step is taken only once. `SAVE` isn't, so
-look at `RACK` first.
+After `ERR unsure` or a lost reply, look with `JOB`, and label any `OFFCUT` that you missed, since
+`RESUME` and `NEXT` don't repeat those. It's safe to send `ACCEPT`, `DONE`, `SPLIT` or `CANCEL`
+again, since a ticket or a step is taken only once. `SAVE` isn't, so look at `RACK` first, and allow
+for a slow disk: `RACK` shows an offcut only once it's saved.
 
 ## How sure it is
 ### Proved
@@ -134,7 +138,7 @@ A change is refused if it would:
 - alter a job's price, or undo one of its finished pieces;
 - leave an offcut with two jobs, or with a job and on the rack;
 - lose or alter an offcut that a job held, saved or took from the rack;
-- give an old id to other wood.
+- give an old id to other wood, or bring back an offcut that has been cut up.
 
 ### Only tested
 - That requests are read and replies are written correctly, and that the yard file is.
