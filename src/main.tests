@@ -1,6 +1,7 @@
 // These tests run the real main on a simulated network, disk and clock.
 import tasks
 import server/scenarios { power_loss, send_sigterm, set_disk_fault, start, wait, write_bytes }
+import server/scenarios { start_command }
 import ./samples
 
 with scenarios
@@ -25,6 +26,26 @@ fn refusal(terminal: Str, request: Str) -> Text {
   reply = send(terminal, request)
   ["ERR", reason, ..] = reply.words().list() else return reply
   reason
+}
+
+// ## Starting
+
+// Starts the server with these options too. Returns whether it's serving, and otherwise checks that
+// it was refused.
+fn try_start(folder: Str, options: Str = "") -> Bool {
+  server = start_command("--listen 127.0.0.1:8090 --yard yard.json --data {folder} {options}")
+  exit_code = server.wait_for_exit(1s) else return true
+  expect exit_code != 0 and server.stdout() == ""
+  expect server.stderr().contains(folder) and server.stderr().contains("--new")
+  false
+}
+
+test "a start in the wrong place is refused, so an id isn't given again" {
+  with_server(() => {
+    expect send("a", "SAVE 1300 select") == "OFFCUT id=1 length=1300 grade=select\nOK"
+    send_sigterm()
+    expect not try_start("elsewhere")
+  })
 }
 
 // ## The counter
