@@ -1,7 +1,7 @@
 // These tests run the real main on a simulated network, disk and clock.
 import tasks
 import server/scenarios { power_loss, send_sigterm, set_disk_fault, start, wait, write_bytes }
-import server/scenarios { start_command }
+import server/scenarios { kill, remove_file, start_command, write_file }
 import ./samples
 
 with scenarios
@@ -45,6 +45,42 @@ test "a start in the wrong place is refused, so an id isn't given again" {
     expect send("a", "SAVE 1300 select") == "OFFCUT id=1 length=1300 grade=select\nOK"
     send_sigterm()
     expect not try_start("elsewhere")
+  })
+}
+
+type Fate = kept | emptied | lost
+
+fn Fate.befall(self, path: Str) {
+  match self {
+    :kept => {}
+    :emptied => write_file(path, "")
+    :lost => remove_file(path)
+  }
+}
+
+// The store writes to its two journals in turn, and changes over at each start.
+const journals: List<Text> = ["data/state.0", "data/state.1"]
+const other_files: List<Text> = ["data/state.end", "data/state.repeats", "data/state.room"]
+
+test "whichever of its files are lost, the server goes on from its last id or doesn't serve" {
+  set_time_limit(120s)
+  with_server(() => {
+    _ = send("a", "SAVE 1300 select")
+    if each(false, true) { start([]) }
+    if each(false, true) { kill() } else { send_sigterm() }
+
+    for path in journals { each(Fate.all).befall(path) }
+
+    fate = each(Fate.all)
+    for path in other_files { fate.befall(path) }
+
+    write_file("data/notes.txt", "This isn't the server's.")
+    server = start_command("--listen 127.0.0.1:8090 --yard yard.json")
+    if server.wait_for_exit(1s) is some(exit_code) {
+      expect exit_code != 0 and server.stdout() == ""
+    } else {
+      expect send("b", "SAVE 500 standard") == "OFFCUT id=2 length=500 grade=standard\nOK"
+    }
   })
 }
 
