@@ -25,9 +25,6 @@ SPEC.md is a short brief, so these were decided here. The owner may want them ot
 - **Should ended jobs be kept forever?** They are, in memory, and nothing removes one. With a limit
   of 64 MB, about 440,000 planned boards fill it, and then even a `SPLIT` gets `ERR not_saved` until
   the limit is raised. They could go in a table on disk.
-- **Should the server start on data that's missing or cut short?** It does, with a line in the log,
-  and then gives out ids that are already on wood, against rule 8. `DATA_THERE=1` refuses a missing
-  folder, but a file that's cut short looks like a crash. No backup is set up.
 - **Who may connect?** Anyone who can reach the port may do everything. Keep it on the yard's own
   network.
 
@@ -44,8 +41,11 @@ SPEC.md is a short brief, so these were decided here. The owner may want them ot
    returns to the rack as it was.
 8. An id that's written on an offcut is never given to other wood.
 9. A split can always be planned again.
+10. The server never starts an empty yard unless I ask for one.
 
 ## Other rules
+- A folder holds data once a yard has been started in it, even if nothing was saved, or that start
+  then failed to listen. Files that aren't the server's don't count. A refused start exits with 2.
 - A piece's wood is priced to the nearest cent, with halves rounded up. The fee applies even if the
   piece takes a whole board and needs no sawing.
 - A piece is sold only if its own grade has a full board that's long enough, even if an offcut would

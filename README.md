@@ -6,16 +6,18 @@ boards, allows for the blade, and plans again when a board splits. The rack and 
 to disk.
 
     stet build
-    tmp/main --listen 127.0.0.1:7000 --yard yard.json --data data
+    tmp/main --listen 127.0.0.1:7000 --yard yard.json --data data --new
+
+That starts a new yard. From then on, leave out `--new`. The server refuses it for a folder that
+holds data, and without it refuses a folder that's missing or holds none. So a start in the wrong
+place can't give out offcut ids from 1 again. There's no need to set `DATA_THERE`, whatever the
+first start's log says.
 
 Edit [yard.json](yard.json) for your yard. It has the blade's width (`kerf`), the shortest leftover
 that's worth saving, the fee for each piece, and each grade's price and board lengths. Lengths are
 whole millimetres. The grades are `economy`, `standard` and `select`, from lowest to highest.
 
 There's no sign-in, so listen only where the yard's own terminals can reach.
-
-After the first run, set `DATA_THERE=1` in the environment. Without it, a server that can't find its
-data starts with none, and gives out offcut ids from 1 again.
 
 ## A session
 Connect with any line client, such as `nc 127.0.0.1 7000`. What you type is marked with `>`.
@@ -143,6 +145,7 @@ A change is refused if it would:
 ### Only tested
 - That requests are read and replies are written correctly, and that the yard file is.
 - That the checks above let every fair change through.
+- That the server starts an empty yard only with `--new`, and that a refused start changes nothing.
 - That confirmed changes survive crashes, disk faults and races.
 - The planner's thrift. It's greedy, and may use more wood than the best plan would.
 

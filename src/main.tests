@@ -1,18 +1,29 @@
 // These tests run the real main on a simulated network, disk and clock.
 import tasks
-import server/scenarios { power_loss, send_sigterm, set_disk_fault, start, wait, write_bytes }
-import server/scenarios { kill, remove_file, start_command, write_file }
+import server/scenarios { kill, power_loss, send_sigterm, set_disk_fault, start, start_command }
+import server/scenarios { read_file_bytes, remove_file, wait, write_bytes, write_file }
 import ./samples
 
 with scenarios
 
+const arguments: List<Text> = ["--listen", "127.0.0.1:8090", "--yard", "yard.json"]
+
+fn with_yard_file(scenario: fn()) {
+  scenarios.run(main, autostart: false, files: [("yard.json", samples.yard_file)], scenario)
+}
+
+// The server is started twice, so that any later start, as after a crash, is without --new.
 fn with_server(scenario: fn()) {
-  scenarios.run(
-    main,
-    settings: ["--listen", "127.0.0.1:8090", "--yard", "yard.json"],
-    files: [("yard.json", samples.yard_file)],
-    scenario,
-  )
+  with_yard_file(() => {
+    start(arguments + ["--new"])
+    start(arguments)
+    scenario()
+  })
+}
+
+fn restart_with(yard_file: Str) {
+  write_file("yard.json", yard_file)
+  start(arguments)
 }
 
 // Sends a request on the named connection, which stays open. Returns the reply, which is empty if
@@ -33,7 +44,7 @@ fn refusal(terminal: Str, request: Str) -> Text {
 // Starts the server with these options too. Returns whether it's serving, and otherwise checks that
 // it was refused.
 fn try_start(folder: Str, options: Str = "") -> Bool {
-  server = start_command("--listen 127.0.0.1:8090 --yard yard.json --data {folder} {options}")
+  server = start_command("{arguments.join(" ")} --data {folder} {options}")
   exit_code = server.wait_for_exit(1s) else return true
   expect exit_code != 0 and server.stdout() == ""
   expect server.stderr().contains(folder) and server.stderr().contains("--new")
@@ -45,6 +56,57 @@ test "a start in the wrong place is refused, so an id isn't given again" {
     expect send("a", "SAVE 1300 select") == "OFFCUT id=1 length=1300 grade=select\nOK"
     send_sigterm()
     expect not try_start("elsewhere")
+  })
+}
+
+test "a folder with no data is started only with --new" {
+  with_yard_file(() => {
+    if each(false, true) { write_file("shed/notes.txt", "This isn't the server's.") }
+    expect not try_start("shed")
+    expect try_start("shed", "--new")
+    expect send("a", "SAVE 1300 select") == "OFFCUT id=1 length=1300 grade=select\nOK"
+  })
+}
+
+test "a second start with --new is refused, and leaves the data alone" {
+  with_server(() => {
+    _ = send("a", "SAVE 1300 select")
+    if each(false, true) { kill() } else { send_sigterm() }
+
+    files = journals + other_files
+    contents = files.map(path => read_file_bytes(path))
+    expect not try_start("data", "--new")
+    expect files.map(path => read_file_bytes(path)) == contents
+
+    expect try_start("data")
+    expect send("b", "RACK") == "OFFCUT id=1 length=1300 grade=select\nOK"
+    expect send("b", "SAVE 900 economy") == "OFFCUT id=2 length=900 grade=economy\nOK"
+  })
+}
+
+test "whatever fails in a yard's first start, it can then be started with --new or without" {
+  with_yard_file(() => {
+    simulate(() => {
+      first = start_command("{arguments.join(" ")} --new")
+      _ = first.wait_for_exit(1s)
+      first.signal(:kill)
+    })
+
+    expect try_start("data") or try_start("data", "--new")
+    expect send("a", "SAVE 1300 select") == "OFFCUT id=1 length=1300 grade=select\nOK"
+  })
+}
+
+// A server from before there was a --new wrote these journals.
+const old_data = embed "../test/old_data/"
+
+test "data from before there was a --new opens without it" {
+  with_yard_file(() => {
+    for (name, contents) in old_data { write_file("data/{name}", contents) }
+
+    expect not try_start("data", "--new") and try_start("data")
+    expect send("a", "RACK") == "OFFCUT id=1 length=1300 grade=select\nOK"
+    expect send("a", "RESUME b").contains("CUT step=3 piece=3 ")
   })
 }
 
@@ -75,7 +137,7 @@ test "whichever of its files are lost, the server goes on from its last id or do
     for path in other_files { fate.befall(path) }
 
     write_file("data/notes.txt", "This isn't the server's.")
-    server = start_command("--listen 127.0.0.1:8090 --yard yard.json")
+    server = start_command(arguments.join(" "))
     if server.wait_for_exit(1s) is some(exit_code) {
       expect exit_code != 0 and server.stdout() == ""
     } else {
@@ -178,14 +240,10 @@ test "an accepted job is given one cut at a time, and then the session is back a
 
 test "a split is replanned at the accepted price, even if the yard has since dropped the grade" {
   dearer = samples.yard_file.replace("0.50", "9.00").replace("[3000, 2400, 4800]", "[]")
-  files: List<(Str, [u8])> = [("yard.json", samples.yard_file), ("dearer.json", dearer)]
-  scenarios.run(main, autostart: false, files: files, () => {
-    start(["--listen", "127.0.0.1:8090", "--yard", "yard.json"])
+  with_server(() => {
     _ = accept("a", "ann", "2 1000 standard")
     _ = send("a", "DONE 1")
-    send_sigterm()
-
-    start(["--listen", "127.0.0.1:8090", "--yard", "dearer.json"])
+    restart_with(dearer)
     expect refusal("b", "ADD 1 1000 standard") == "not_sold"
     _ = send("b", "RESUME ann")
     expect refusal("b", "SPLIT 2 1398") == "too_much"

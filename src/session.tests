@@ -377,8 +377,9 @@ fn Model.race(edit self, ticket: Str, reports: [(Terminal, Report)]) {
   @carry_out(reports[winner].0.name, ticket, reports[winner].1, replies[winner])
 }
 
-fn start_at_yard(number: Int) {
-  start(["--listen", "127.0.0.1:8090", "--yard", "yard-{number}.json"])
+fn start_at_yard(number: Int, options: [Text] = []) {
+  arguments: List<Text> = ["--listen", "127.0.0.1:8090", "--yard", "yard-{number}.json"]
+  start(arguments + options)
   for name in connections { expect ask(name, "HELP")[0].kind == "USAGE" }
 }
 
@@ -405,7 +406,7 @@ fn run_day(shop: Shop, other: Shop, events: [Event]) {
   (first, second) = (shop.file(), other.file())
   files: List<(Str, [u8])> = [("yard-0.json", first), ("yard-1.json", second)]
   scenarios.run(main.main, autostart: false, files: files, () => {
-    start_at_yard(0)
+    start_at_yard(0, ["--new"])
     var model = Model { shop }
     for event in events {
       match event {

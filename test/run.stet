@@ -1,6 +1,6 @@
 // Runs the built server at its largest sizes: a rack of 20,000 offcuts, an order of 1,000 pieces
 // that's cut to the end through splits and a kill, 100 terminals that race for offcuts, and a job
-// that gives back 1,000 offcuts.
+// that gives back 1,000 offcuts. It also checks that a refused start leaves the real disk alone.
 //
 // It starts in an empty folder, with the program's path in PROGRAM and a free port in PORT.
 import exec
@@ -12,11 +12,18 @@ import tasks
 const yard_file = embed "../yard.json"
 const grades: List<Text> = ["economy", "standard", "select"]
 
-fn start(port: net.Port) -> exec.Child {
+fn command(port: net.Port, options: [Text]) -> exec.Command {
   program = Env.get("PROGRAM") else panic("PROGRAM isn't set")
-  command = exec.any_program(program, ["--listen", "127.0.0.1:{port}", "--yard", "yard.json"])
-  :started(server) = exec.start(command, exec.Start { output: :pipe, error: :inherit })
-    else panic("the server didn't start")
+  arguments: List<Text> = ["--listen", "127.0.0.1:{port}", "--yard", "yard.json"]
+  exec.any_program(program, arguments + options)
+}
+
+fn start(port: net.Port, options: [Text] = []) -> exec.Child {
+  :started(server) = exec.start(command(port, options), exec.Start {
+    output: :pipe,
+    error: :inherit,
+  }) else panic("the server didn't start")
+
   if Exec.stream(server, :output)?.next() is none { panic("the server didn't start") }
   server
 }
@@ -35,6 +42,21 @@ fn ask(terminal: net.Conn, request: Str) -> Text {
 
 fn field(reply: Str, name: Str) -> Text {
   reply.words().filter_map(word => word.strip_prefix("{name}=")).last() else panic("no {name}")
+}
+
+fn expect_refusal(port: net.Port) {
+  exit_code = exec.run(command(port, []), timeout: 10s).code()
+  if exit_code != 2 { panic("a start with no data ended with {exit_code}") }
+}
+
+// A refused start doesn't make the folder, or put anything in an empty one.
+fn refuse_missing_data(port: net.Port) {
+  expect_refusal(port)
+  if io.exists("data") { panic("a refused start made the folder") }
+
+  io.make_folders("data")
+  expect_refusal(port)
+  if not io.list_names("data").is_empty() { panic("a refused start wrote to the folder") }
 }
 
 fn fill_rack(port: net.Port) {
@@ -100,7 +122,8 @@ fn cut(terminal: net.Conn, count: Int, edit finished: Set<Text>) -> Text {
 fn main() {
   port = settings.port("PORT") else panic("PORT isn't set")
   io.save("yard.json", yard_file)
-  server = start(port)
+  refuse_missing_data(port)
+  server = start(port, ["--new"])
   fill_rack(port)
   race_for_offcuts(port)
   give_back_offcuts(port)
