@@ -439,6 +439,30 @@ test "the rack is listed a hundred offcuts at a time" {
   })
 }
 
+// ## A change of blade
+
+fn yard_with_blade(kerf: Int) -> Text {
+  samples.yard_file.replace("\"kerf\": 3", "\"kerf\": {kerf}")
+}
+
+test "after a wider blade is fitted, a job isn't given a board that its pieces no longer fit" {
+  with_server(() => {
+    expect accept("a", "ann", "2 1198 standard").contains("remaining=2400")
+    restart_with(yard_with_blade(6))
+    expect send("b", "RESUME ann") == """
+      JOB ticket=ann status=open price=8.66 finished=0 unfinished=2
+      CUT step=2 piece=1 length=1198 board=1 source=full grade=standard remaining=3000
+      OK saw
+      """
+    expect refusal("b", "DONE 1") == "stale"
+    expect send("b", "JOB ann") == """
+      BOARD number=1 source=full grade=standard length=3000 pieces=1198,1198 blade=12 saved=592 scrap=0
+      JOB ticket=ann status=open price=8.66 finished=0 unfinished=2
+      OK saw
+      """
+  })
+}
+
 // ## Connections
 
 test "a bad request is told why, and the session goes on" {
