@@ -9,6 +9,7 @@ import server/listener
 import server/saved_state
 import ./job { Job }
 import ./order { Order }
+import ./replies
 import ./session { Session }
 import ./state { database, State }
 import ./talk
@@ -18,6 +19,9 @@ import ./yard { Yard }
 claim never uses Job.new except [State.accept]
 claim never uses State.accept except [Session.run]
 claim never uses Order.mark_quoted except [Session.run]
+
+// Session.run's claim about the blade covers every cut that's given.
+claim never uses replies.instruction except [Session.run]
 
 data Options is cli.Cli {
   listen: net.Address,  // where terminals connect

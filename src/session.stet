@@ -34,6 +34,11 @@ pub fn Session.run(edit self, request: Request, yard: Yard) -> List<Text> {
     request == :accept(ticket) and old self == :counter(order)
   }
 
+  // Every cut that the operator is given allows for the blade that's on the saw.
+  claim before replies.instruction(job, _) {
+    every board in job.plan { board.kerf == yard.kerf }
+  }
+
   match request {
     :at_counter(inner) => {
       :counter(order) = edit self else fail Refusal.at_saw

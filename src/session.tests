@@ -31,6 +31,8 @@ const usual_shop = Shop {
 }
 
 const odd_shops: List<Shop> = [
+  // Only the blade differs.
+  Shop { ..usual_shop, kerf: 6 },
   // The blade takes nothing, and every leftover is saved.
   Shop { ..usual_shop, kerf: 0, shortest_offcut: 1, fee: 0 },
   // The blade often runs off the end of a board.
@@ -120,6 +122,7 @@ fn refusal(reply: [Record]) -> Text? {
 // The board on a saw.
 data Bench { number: Int, length: Int, rest: Wood, pieces: Int = 0, sawdust: Int = 0 }
 
+// `shop` is the one that the job was accepted at, with the blade that it was last planned for.
 data Customer { shop: Shop, price: Text, owed: Map<Int, Wood>, cut: Record, bench: Bench? = none }
 
 // A terminal that's at the saw, and the last instruction that it was given.
@@ -250,14 +253,15 @@ fn Model.discard(edit self, id: Int) {
   if is_free { _ = @offcuts.swap_remove("offcut-{id}") }
 }
 
-// Makes the cut that the customer's instruction asks for. `reply` is the answer to its DONE.
+// Makes the cut that the customer's instruction asks for, with the blade that's on the saw now.
+// `reply` is the answer to its DONE.
 fn Model.cut(edit self, edit customer: Customer, reply: [Record]) {
   var bench = @fetch(customer)
   piece = customer.owed.swap_remove(customer.cut.int("piece")) else panic("that piece isn't owed")
   expect customer.cut.int("length") == piece.length
   expect bench.rest.rank >= piece.rank and bench.rest.length >= piece.length
 
-  rest = max(bench.rest.length - piece.length - customer.shop.kerf, 0)
+  rest = max(bench.rest.length - piece.length - @shop.kerf, 0)
   bench.pieces += piece.length
   bench.sawdust += bench.rest.length - piece.length - rest
   bench.rest.length = rest
@@ -362,13 +366,38 @@ fn Model.open_ticket(self, pick: u8) -> Text? {
   if @customers.is_empty() { none } else { @customers.keys()[pick % @customers.size] }
 }
 
-fn Model.resume(edit self, terminal: Str, ticket: Str) {
-  @follow(terminal, ticket, ask(terminal, "RESUME {ticket}"))
+// The terminals all resume the job at the same time.
+fn Model.resume(edit self, terminals: [Str], ticket: Str) {
+  replies = tasks.map(terminals, terminal => ask(terminal, "RESUME {ticket}"))
+  offcuts_before = @last_id
+  has_put_away = @change_blade(ticket, replies)
+  records = replies.flat_map(reply => copy reply)
+  expect records.count(record => record.kind == "USED") == Int(has_put_away)
+  expect records.count(record => record.kind == "OFFCUT") == @last_id - offcuts_before
+  for at, terminal in terminals { @follow(terminal, ticket, replies[at]) }
+}
+
+// If the job is open and was planned for another blade, it takes one step, and a board that was
+// begun leaves the saw. Returns whether one did.
+fn Model.change_blade(edit self, ticket: Str, replies: [List<Record>]) -> Bool {
+  customer = copy @customers.get(ticket) else return false
+  if customer.shop.kerf == @shop.kerf { return false }
+
+  reply = replies.first_where(one => one[0].kind == "USED") else replies[0]
+  if customer.bench is some(bench) { @put_away(customer.shop, bench, [bench.rest.length], reply) }
+
+  job = only(reply, "JOB")
+  expect job.text("price") == customer.price and job.int("unfinished") == customer.owed.size
+  cut = only(reply, "CUT")
+  expect cut.int("step") == customer.cut.int("step") + 1
+  shop = Shop { ..customer.shop, kerf: @shop.kerf }
+  @customers[ticket] = Customer { ..customer, shop, cut, bench: none }
+  customer.bench is not none
 }
 
 // Two terminals report on the job's step at the same time, and just one of the reports counts.
 fn Model.race(edit self, ticket: Str, reports: [(Terminal, Report)]) {
-  for (terminal, _) in reports { @resume(terminal.name, ticket) }
+  @resume(reports.map(((terminal, _)) => terminal.name), ticket)
 
   cut = @customers[ticket].cut
   replies = tasks.map(reports, ((terminal, report)) => ask(terminal.name, report.request(cut)))
@@ -383,7 +412,7 @@ fn start_at_yard(number: Int, options: [Text] = []) {
   for name in connections { expect ask(name, "HELP")[0].kind == "USAGE" }
 }
 
-// The wood and the jobs stay as they were, and only new orders use the new yard file.
+// The saw gets the new yard file's blade. Only new orders use the rest of that file.
 fn Model.restart(edit self, how: Stop, shops: [Shop], number: Int) {
   match how {
     :sigterm => send_sigterm()
@@ -396,7 +425,7 @@ fn Model.restart(edit self, how: Stop, shops: [Shop], number: Int) {
   start_at_yard(number)
   @shop = shops[number]
   seats = replace(edit @seats, Map())
-  for terminal, seat in seats { @resume(terminal, seat.ticket) }
+  for terminal, seat in seats { @resume([terminal], seat.ticket) }
 }
 
 // Checks that every instruction can be carried out, that every order is filled, and that the rack
@@ -414,7 +443,7 @@ fn run_day(shop: Shop, other: Shop, events: [Event]) {
         :save(length, rank) => model.save(Wood { length, rank })
         :discard(pick) => model.discard(model.last_id + 1 - pick % (model.last_id + 2))
         :resume(terminal, pick) => if model.open_ticket(pick) is some(ticket) {
-          model.resume(terminal.name, ticket)
+          model.resume([terminal.name], ticket)
         }
         :race(pick, left, right) => if model.open_ticket(pick) is some(ticket) {
           model.race(ticket, [(:left, left), (:right, right)])
@@ -426,7 +455,7 @@ fn run_day(shop: Shop, other: Shop, events: [Event]) {
     }
 
     for ticket in model.customers.keys() {
-      model.resume("left", ticket)
+      model.resume(["left"], ticket)
       while model.seats.get("left") is some(seat) { model.report("left", seat, :done) }
     }
 
