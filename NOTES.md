@@ -12,9 +12,6 @@ SPEC.md is a short brief, so these were decided here. The owner may want them ot
   Pieces of 2350 and 450 get two boards of 2400 where one of 3000 would do, with the rest of the
   second saved. It will also use a select offcut for economy pieces. Searching would save wood on
   small orders.
-- **Should an open job follow a change of blade?** It doesn't. After a change from 3 to 6 mm, a job
-  still asks for two pieces of 1198 from a board of 2400, and the second comes up short unless the
-  operator reports a `SPLIT`. Open jobs could be planned again at startup.
 - **Should a split's short ends be used?** Not if they're under the shortest offcut. A sound 290 is
   scrapped, and a full board opened, even if the job still needs a 250.
 - **Should a missed label be repeated?** If the reply to a report is lost, its offcuts can be
@@ -42,6 +39,9 @@ SPEC.md is a short brief, so these were decided here. The owner may want them ot
 8. An id that's written on an offcut is never given to other wood.
 9. A split can always be planned again.
 10. The server never starts an empty yard unless I ask for one.
+11. Every cut that the operator is given allows for the blade in the yard file that the server
+    started with.
+12. A change of blade never repeats a finished piece, loses an offcut or changes the price.
 
 ## Other rules
 - A folder holds data once a yard has been started in it, even if nothing was saved, or that start
@@ -54,15 +54,17 @@ SPEC.md is a short brief, so these were decided here. The owner may want them ot
   for a better piece.
 - A quote holds no offcuts. `ACCEPT` plans again from the rack as it then is, so the boards may
   differ from the quote's, though the price won't.
-- A job keeps the blade, boards and shortest offcut that it was accepted with, even if the yard file
+- A job keeps the boards and shortest offcut that it was accepted with, even if the yard file
   changes. That file is read only at startup.
+- A job isn't planned again if its old blade is back in the yard file by the time it's resumed.
 - `SAVE` takes any length, even one that's under the shortest offcut.
 - Pieces are numbered from 1 in the order of the list. `REMOVE` moves the later lines up.
 - Several terminals may be at the saw for one job. They're all given the same cut, and the first
   report on it counts. When a job ends, a session goes back to the counter with an empty list.
 - A canceled job keeps its price. Any refund is up to the counter.
 - A ticket can never be used again, even after its job has ended.
-- If memory or the disk fills up, changes get `ERR not_saved`.
+- If memory or the disk fills up, changes get `ERR not_saved`. So does a `RESUME` that has to plan
+  for a new blade, and the session then stays where it was.
 - Commands and grades may be in either case. Tickets that differ in case are different.
 - A list that wasn't accepted is lost with its connection. The server closes a connection after two
   silent hours, after a line of over 1,024 bytes, if its first line isn't a command, or if replies

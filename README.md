@@ -84,16 +84,28 @@ lists the words.
 
 | Anywhere | |
 |-|-|
-| `RESUME ticket` | Goes to the saw for a job, and drops any list that wasn't accepted |
+| `RESUME ticket` | Goes to the saw for a job, and drops any list that wasn't accepted. After a change of blade, it plans the job again |
 | `JOB ticket` | Shows all of a job's boards |
 | `JOBS [after]`, `RACK [after]` | Lists 100 open jobs or free offcuts. Pass the last ticket or id for more |
 | `SAVE length grade`, `DISCARD offcut` | Puts an offcut on the rack, or takes one off |
 | `PRICES`, `HELP` | Shows the yard file, or the commands |
 
 After `ERR unsure` or a lost reply, look with `JOB`, and label any `OFFCUT` that you missed, since
-`RESUME` and `NEXT` don't repeat those. It's safe to send `ACCEPT`, `DONE`, `SPLIT` or `CANCEL`
-again, since a ticket or a step is taken only once. `SAVE` isn't, so look at `RACK` first, and allow
-for a slow disk: `RACK` shows an offcut only once it's saved.
+`RESUME` and `NEXT` don't repeat those. It's safe to send `ACCEPT`, `RESUME`, `DONE`, `SPLIT` or
+`CANCEL` again, since a ticket or a step is taken only once. `SAVE` isn't, so look at `RACK` first,
+and allow for a slow disk: `RACK` shows an offcut only once it's saved.
+
+## Changing the blade
+Report every cut that has been made, since one that wasn't reported will be asked for again. Then
+change `kerf` in the yard file, and restart the server.
+
+The first `RESUME` of each open job plans its unfinished pieces again for the new blade, from the
+rack as it then is. Until then, `JOB` shows the old plan. Ended jobs never change.
+- A board that was begun leaves the saw, with the rest of it as one sound length. The reply begins
+  with its `USED` and any `OFFCUT`, so label that first: the next cut may be from it.
+- A board that wasn't begun isn't used up, and an uncut offcut keeps its id.
+- The step goes up by one, so a report on the old instruction is `stale`.
+- The job keeps its price, and the board lengths and shortest offcut that it was accepted with.
 
 ## How sure it is
 ### Proved
@@ -107,20 +119,24 @@ for a slow disk: `RACK` shows an offcut only once it's saved.
 - A board's pieces, blade losses and leftover add up to its length. Every cut allows for the whole
   of the job's blade, unless the board ends first. Each full board in a job's plan is one that its
   yard stocks.
+- A cut is given only from a plan for the blade that the server is running with.
 - No piece is on a board of a lower grade than was ordered.
-- A job starts with exactly the pieces on the list. No report gains or loses one, or makes a
-  finished one unfinished. The next cut fits the wood on the saw and is never a finished piece, and
-  a job is called finished only when all of them are.
+- A job starts with exactly the pieces on the list. No report or change of blade gains or loses one,
+  or makes a finished one unfinished. The next cut fits the wood on the saw and is never a finished
+  piece, and a job is called finished only when all of them are.
 - A report counts only if it names the job's current step, and a refused one leaves the job alone.
 - A plan is always found. A split is planned again unless its step is wrong, the job has ended, or
   it claims more sound wood than there was.
+- A change of blade takes one step, and leaves the job open with the same board lengths and shortest
+  offcut. It puts away the board that was begun, with its old losses, and uses up no other. It does
+  nothing to a job that has that blade already, and nothing changes a job that has ended.
 
 **Offcuts**
 - When a board leaves the saw, the offcuts that are saved are exactly its sound lengths that are
   long enough, in its grade, and the rest of its leftover is scrap. Each goes on the rack, or
   straight into the job's new plan.
-- A job takes only the offcuts that its plan uses. One that it gives up uncut, by a split or a
-  cancel, goes back on the rack with the same id, grade and length.
+- A job takes only the offcuts that its plan uses. One that it gives up uncut, by a split, a cancel
+  or a change of blade, goes back on the rack with the same id, grade and length.
 - A new offcut's id is above all earlier ones. No command leaves an id in two places, whether
   that's the rack and a job, two jobs, or two boards of one job.
 
@@ -128,10 +144,12 @@ for a slow disk: `RACK` shows an offcut only once it's saved.
 - They begin at a parsed request, and end at the job and the rack that are handed to the store.
   The only line of a reply that they cover is `TOTAL`.
 - The two rules that begin "No command" are proved of every change, so they cover commands that are
-  added later. The others are about a list, a job and its three reports. That a session passes a
-  report to the right job, and saves the result, is only tested.
+  added later. The one about the server's blade is proved of every cut that a session gives. The
+  others are about a list, a job, its three reports and a change of blade. That a session is given
+  the yard file's blade, passes a report to the right job, and saves the result, is only tested.
 - They take the store's word that rows are saved and read back unchanged, and suppose that memory
   doesn't run out. A split that has been planned can still get `ERR not_saved`.
+- That a change of blade can't panic is only tested.
 - That an id is in one place is proved of an empty store and of each change to it. Nothing checks it
   of the data at startup. The proof that a split can't panic relies on it.
 
@@ -151,5 +169,6 @@ A change is refused if it would:
 
 [src/session.tests](src/session.tests) runs random days through the server against a model of the
 wood, which works out each price and compares the rack after every event. The days have many yards,
-`SAVE` and `DISCARD`, two terminals on one job, and restarts that may change the yard file.
+`SAVE` and `DISCARD`, two terminals on one job, and restarts that may change the yard file and
+the blade.
 [test/run.stet](test/run.stet) runs the built server at its largest sizes.

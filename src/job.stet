@@ -5,7 +5,7 @@ import ./order { Order }
 import ./planner
 import ./rack { Offcut, OffcutId, Rack }
 import ./refusal { Refusal }
-import ./wood { Piece, Span }
+import ./wood { Kerf, Piece, Span }
 import ./yard { Money, Yard }
 
 // A board that has left the saw. It has just the cuts that were made.
@@ -32,11 +32,11 @@ pub type Status = open | finished | canceled
 
 pub type Job {
   pub readonly price: Money,
-  pub readonly yard: Yard,  // As it was when the job was accepted.
+  pub readonly yard: Yard,  // As it was when the job was accepted, but for its blade.
   pub readonly used: List<UsedBoard> = [],
   pub readonly plan: List<Board>,    // The first is on the saw. Their offcuts are off the rack.
   pub readonly cuts_made: Size = 0,  // On the first board of the plan.
-  pub readonly step: Size = 1,       // Each report names this, and advances it.
+  pub readonly step: Size = 1,       // Reports name this. They and new blades advance it.
   canceled: List<Piece> = [],
 }
   claim @plan.is_empty() or @canceled.is_empty()
@@ -52,8 +52,15 @@ pub type Job {
   // allow(slow-guard): as above.
   claim every board in @plan { planner.suits(@yard, board) }
 
-  // Nothing changes the accepted price, or the yard that it was for.
-  claim every method { @price == old @price and @yard == old @yard }
+  // Nothing changes the accepted price, or anything but the blade of the yard that it was for.
+  claim every method {
+    @price == old @price and @yard == Yard { ..old @yard, kerf: @yard.kerf }
+  }
+
+  // A job that has ended never changes.
+  claim every method {
+    if (old @plan).is_empty() { identical(self, old self) }
+  }
 
   // The record of a used board is never changed.
   claim every method { (old @used).is_prefix_of(@used) }
@@ -209,6 +216,7 @@ pub fn Job.finish_cut(edit self, step: Int, edit rack: Rack) {
   // A report counts exactly when it's for the current step, so a repeat of it doesn't.
   claim succeeds == (step == old @step and old @status() is :open)
   claim if succeeds { @step == step + 1 } else { identical(self, old self) }
+  claim @yard == old @yard
 
   // It finishes the piece that the operator was told to cut, and no other.
   claim if succeeds and (old self).next_cut() is some(cut) {
@@ -249,6 +257,7 @@ pub inline fn Job.report_split(edit self, step: Int, sound: [Span], edit rack: R
   claim succeeds
     == (step == old @step and old @status() is :open and sound.sum() <= (old self).wood_on_saw())
   claim if succeeds { @step == step + 1 } else { identical(self, old self) }
+  claim @yard == old @yard
 
   // The same pieces are finished as before, so the new plan has exactly the others.
   claim every piece: Piece { @times_finished(piece) == (old self).times_finished(piece) }
@@ -286,6 +295,7 @@ pub fn Job.cancel(edit self, step: Int, edit rack: Rack) {
     identical(self, old self)
   }
 
+  claim @yard == old @yard
   claim every piece: Piece { @times_finished(piece) == (old self).times_finished(piece) }
 
   // A board that was begun is put away, with all the rest of it as one sound length.
@@ -309,15 +319,55 @@ pub fn Job.cancel(edit self, step: Int, edit rack: Rack) {
 
   @check_step(step)
   unfinished = @unfinished()
-  first_whole_board = if @cuts_made == 0 { 0 } else { 1 }
-  give_back(@plan[first_whole_board..], edit rack)
-  if @cuts_made > 0 {
-    board = @plan[0].stopped_after(@cuts_made)
-    @used.push(put_away(board, [board.leftover], @yard, edit rack))
-  }
-
+  free_wood(@plan, @cuts_made, @yard, edit @used, edit rack)
   @canceled = unfinished
   @plan = []
+  @cuts_made = 0
+  @step += 1
+}
+
+// Returns whether the job has cuts to make that were planned for another blade.
+pub fn Job.needs_new_plan(self, kerf: Kerf) -> Bool { @status() is :open and @yard.kerf != kerf }
+
+// Frees the job's wood as `cancel` does, and plans the unfinished pieces again for this blade.
+pub fn Job.change_blade(edit self, kerf: Kerf, edit rack: Rack) {
+  claim every board in @plan { board.kerf == kerf }
+
+  // It takes a step if the job is open and had another blade, and otherwise does nothing.
+  claim if old @status() is :open and old @yard.kerf != kerf {
+    @step == old @step + 1 and @status() is :open and @cuts_made == 0
+  } else {
+    identical(self, old self) and identical(rack, old rack)
+  }
+
+  // The same pieces are finished as before, so the new plan has exactly the others.
+  claim every piece: Piece { @times_finished(piece) == (old self).times_finished(piece) }
+
+  // A board that was begun is put away with its old losses, and no other is used up.
+  claim if old @yard.kerf != kerf and old @cuts_made > 0 {
+    @has_put_away(old self, old @cuts_made, [Span((old self).wood_on_saw())])
+  } else {
+    @used == old @used
+  }
+
+  claim @keeps_offcuts(rack, old self, old rack)
+  claim @keeps_ids(rack, old self, old rack)
+
+  // Every offcut that hadn't been cut is in the new plan, or back on the rack as it was.
+  claim every at, board in old @plan {
+    if board.as_offcut() is some(offcut) and (at > 0 or old @cuts_made == 0) {
+      rack.holds(offcut) or planner.times_used(@plan, offcut) > 0
+    }
+  }
+
+  if not @needs_new_plan(kerf) { return }
+  unfinished = @unfinished()
+  spec next = @plan[0].cuts[@cuts_made].piece
+  prove unfinished.count_of(next) > 0
+  free_wood(@plan, @cuts_made, @yard, edit @used, edit rack)
+  @yard.kerf = kerf
+  @plan = plan_and_take(unfinished, @yard, edit rack)
+  prove planner.times_cut(@plan, next) > 0  // So the job is still open.
   @cuts_made = 0
   @step += 1
 }
@@ -344,6 +394,23 @@ fn offcuts_in(boards: [Board]) -> List<Offcut> {
   }
 
   boards.filter_map(board => board.as_offcut())
+}
+
+// Gives up a plan's boards. If the first was begun, it's put away with all the rest of it as one
+// sound length. The others are still whole.
+fn free_wood(
+  plan: [Board],
+  cuts_made: Size,
+  yard: Yard,
+  edit used: List<UsedBoard>,
+  edit rack: Rack,
+) {
+  first_whole_board = if cuts_made == 0 { 0 } else { 1 }
+  give_back(plan[first_whole_board..], edit rack)
+  if cuts_made > 0 {
+    board = plan[0].stopped_after(cuts_made)
+    used.push(put_away(board, [board.leftover], yard, edit rack))
+  }
 }
 
 // Returns the offcuts among these uncut boards to the rack.

@@ -80,16 +80,24 @@ pub fn Session.run(edit self, request: Request, yard: Yard) -> List<Text> {
   }
 }
 
-// Goes to the saw and gives the job's next cut, or goes back to the counter if there's none.
-fn Session.follow(edit self, ticket: Ticket, job: Job, yard: Yard) -> List<Text> {
+// Goes to the saw and gives the job's next cut, or goes back to the counter if there's none. A job
+// that was planned for another blade is planned again first. Only RESUME can find one, since the
+// blade changes only at a restart.
+fn Session.follow(edit self, ticket: Ticket, take found: Job, yard: Yard) -> List<Text> {
+  (job, lines) = if found.needs_new_plan(yard.kerf) {
+    report(ticket, (job, rack) => job.change_blade(yard.kerf, edit rack))
+  } else {
+    (found, [])
+  }
+
   summary = replies.job_summary(ticket, job)
   cut = job.next_cut() else {
     self = new(yard)
-    return [summary]
+    return lines + [summary]
   }
 
   self = :saw(ticket)
-  [summary, replies.instruction(job, cut)]
+  lines + [summary, replies.instruction(job, cut)]
 }
 
 fn run_at_counter(edit order: Order, request: CounterRequest) -> List<Text> {
