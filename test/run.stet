@@ -1,6 +1,7 @@
 // Runs the built server at its largest sizes: a rack of 20,000 offcuts, an order of 1,000 pieces
-// that's cut to the end through splits and a kill, 100 terminals that race for offcuts, and a job
-// that gives back 1,000 offcuts. It also checks that a refused start leaves the real disk alone.
+// that's cut to the end through splits, a kill and a change of blade, 100 terminals that race for
+// offcuts or to resume a job, and a job that gives back 1,000 offcuts. It also checks that a
+// refused start leaves the real disk alone.
 //
 // It starts in an empty folder, with the program's path in PROGRAM and a free port in PORT.
 import exec
@@ -107,6 +108,28 @@ fn give_back_offcuts(port: net.Port) {
 
 fn offcut_lines(listing: Str) -> List<Str> { listing.lines().filter(line => line != "OK") }
 
+// Accepts a job of 1,000 pieces that each take an offcut, and cuts none of them.
+fn hold_offcuts(port: net.Port) {
+  terminal = net.connect("127.0.0.1", port)
+  for request in ["ADD 1000 700 economy", "QUOTE", "ACCEPT held"] { _ = ask(terminal, request) }
+}
+
+// Returns the ids that are on the rack or in the plan of the job `held`.
+fn whole_offcuts(terminal: net.Conn) -> List<Text> {
+  boards = ask(terminal, "JOB held").lines().filter(line => line.contains("source=offcut-"))
+  held = boards.map(line => copy field(line, "source").trim_prefix("offcut-"))
+  (held + offcut_lines(whole_rack(terminal)).map(line => field(line, "id"))).sorted()
+}
+
+// The job is planned once for the new blade, and no offcut is lost or gets another id.
+fn race_to_resume(port: net.Port) {
+  clerk = net.connect("127.0.0.1", port)
+  before = whole_offcuts(clerk)
+  replies = tasks.map_index(100, _ => ask(net.connect("127.0.0.1", port), "RESUME held"))
+  if replies.any(reply => field(reply, "step") != "2") { panic("the job wasn't planned once") }
+  if whole_offcuts(clerk) != before { panic("the offcuts aren't as they were") }
+}
+
 // Cuts `count` pieces, with a split before every fiftieth, and returns the last reply.
 fn cut(terminal: net.Conn, count: Int, edit finished: Set<Text>) -> Text {
   var reply = ask(terminal, "RESUME large")
@@ -137,14 +160,17 @@ fn main() {
   _ = ask(counter, "ACCEPT large")
   var finished = Set<Text>()
   _ = cut(counter, 500, edit finished)
+  hold_offcuts(port)
 
   _ = exec.stop(server, :kill, 10s)
+  io.save("yard.json", yard_file.replace(`"kerf": 3`, `"kerf": 6`))
   restarted = start(port)
+  race_to_resume(port)
   saw = net.connect("127.0.0.1", port)
   last = cut(saw, 500, edit finished)
   if field(last, "status") != "finished" { panic("the job didn't finish") }
   if field(last, "price") != price { panic("the price changed") }
   if ask(saw, "JOB large").count("USED") < 20 { panic("the job's boards are missing") }
-  if ask(saw, "JOBS").count("status=open") != 100 { panic("the other jobs are missing") }
+  if ask(saw, "JOBS held").count("status=open") != 100 { panic("the other jobs are missing") }
   if exec.stop(restarted, :term, 10s) is not :exited(0) { panic("the server didn't stop cleanly") }
 }
