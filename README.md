@@ -107,6 +107,42 @@ rack as it then is. Until then, `JOB` shows the old plan. Ended jobs never chang
 - The step goes up by one, so a report on the old instruction is `stale`.
 - The job keeps its price, and the board lengths and shortest offcut that it was accepted with.
 
+## Backups
+**A file that's cut short after a crash can't be told from the crash itself.** The server starts
+without the changes that were cut off, and gives out their ids again. After a clean stop it does
+notice, and refuses to start. Nothing takes backups for you.
+
+To take one, stop the server with SIGTERM or Ctrl-C, copy the whole folder, and start it again. Keep
+the copy on another disk.
+
+    cp -a data /mnt/spare/data-monday
+
+To restore one, stop the server, set aside what's left of the folder, and put the copy in its place.
+Then start without `--new`.
+
+    mv data data-damaged
+    cp -a /mnt/spare/data-monday data
+
+All that happened after the backup is forgotten, and ids that were given since will be given again.
+So after a restore, or if you think a file was cut short, do this in order before any other work:
+1. List the offcuts that the server knows. They're on the pages of `RACK`, and in each
+   `BOARD … source=offcut-N` that `JOB` shows for the tickets in `JOBS`.
+2. Cross out every id on the wood that isn't in that list.
+3. `RESUME` and `CANCEL` each open job that has been worked on since, or whose wood is gone. It
+   would ask for finished pieces again. Label any `OFFCUT` in those replies whose wood is still
+   there at that length.
+4. `DISCARD` each offcut in `RACK` that you can't find with that id and length.
+5. Measure each offcut that has no id, `SAVE` it, and write its new id on it.
+6. Enter the pieces that customers are still owed under new tickets, including those of jobs that
+   the server has forgotten. They're quoted afresh, so charge the price that was first accepted.
+
+## Memory
+Every job stays in memory, even after it has ended. Once three quarters of the memory limit is in
+use, changes get `ERR not_saved`, even a report from the saw. That limit is `STET_MEMORY` in the
+environment, as in `STET_MEMORY=2G`, or else the container's or the machine's. To go on, raise it
+and restart. In one trial, 64 MB filled up at about 265,000 finished jobs, each of five boards with
+one piece on each.
+
 ## How sure it is
 ### Proved
 **Prices**
@@ -164,7 +200,7 @@ A change is refused if it would:
 - That requests are read and replies are written correctly, and that the yard file is.
 - That the checks above let every fair change through.
 - That the server starts an empty yard only with `--new`, and that a refused start changes nothing.
-- That confirmed changes survive crashes, disk faults and races.
+- That confirmed changes survive crashes, disk faults and races, and that a backup opens.
 - The planner's thrift. It's greedy, and may use more wood than the best plan would.
 
 [src/session.tests](src/session.tests) runs random days through the server against a model of the

@@ -120,7 +120,7 @@ fn Fate.befall(self, path: Str) {
   }
 }
 
-// The store writes to its two journals in turn, and changes over at each start.
+// The store writes to its two journals in turn, and changes over at a start that follows a change.
 const journals: List<Text> = ["data/state.0", "data/state.1"]
 const other_files: List<Text> = ["data/state.end", "data/state.repeats", "data/state.room"]
 
@@ -142,6 +142,35 @@ test "whichever of its files are lost, the server goes on from its last id or do
       expect exit_code != 0 and server.stdout() == ""
     } else {
       expect send("b", "SAVE 500 standard") == "OFFCUT id=2 length=500 grade=standard\nOK"
+    }
+  })
+}
+
+test "a copy of a stopped server's folder restores the yard, unless it was cut short" {
+  with_server(() => {
+    _ = send("a", "SAVE 1300 select")
+    send_sigterm()
+    for path in journals + other_files {
+      write_file(path.replace("data", "backup"), read_file_bytes(path) else panic("no {path}"))
+    }
+
+    start([])
+    _ = send("b", "DISCARD 1\nSAVE 900 economy")
+    send_sigterm()
+
+    if each(false, true) {
+      // This cuts into the last change, whichever journal has it. The zeros after it are padding.
+      for path in ["backup/state.0", "backup/state.1"] {
+        journal = read_file_bytes(path) else panic("no {path}")
+        end = journal.find_last_where(byte => byte != 0) else panic("{path} is blank")
+        write_file(path, journal[..end - 30])
+      }
+
+      server = start_command("{arguments.join(" ")} --data backup")
+      expect server.wait_for_exit(1s) == 4 and server.stderr().contains("cut short")
+    } else {
+      expect try_start("backup")
+      expect send("c", "RACK") == "OFFCUT id=1 length=1300 grade=select\nOK"
     }
   })
 }
