@@ -1,29 +1,7 @@
 # Notes
 
 ## Open questions
-SPEC.md is a short brief, so these were decided here. The owner may want them otherwise.
-- **Should the price depend on the plan?** It doesn't. A piece costs its length at the rate of the
-  grade that was ordered, plus a fee. So luck on the rack changes nobody's bill, a better grade is
-  free, and the yard bears waste and splits. A replan doesn't lower the price either.
-- **Are full boards counted?** No. Every length in the yard file is taken to be in stock.
-- **Is there more than one cross-section or species?** No. Wood has only a length and a grade, so
-  run one server, with its own data, for each kind of lumber.
-- **Should the plan use the least wood?** It doesn't always, since it picks one board at a time.
-  Pieces of 2350 and 450 get two boards of 2400 where one of 3000 would do, with the rest of the
-  second saved. It will also use a select offcut for economy pieces. Searching would save wood on
-  small orders.
-- **Should a split's short ends be used?** Not if they're under the shortest offcut. A sound 290 is
-  scrapped, and a full board opened, even if the job still needs a 250.
-- **Should a missed label be repeated?** If the reply to a report is lost, its offcuts can be
-  planned for a job before anyone has written their ids on them. Only `JOB` shows them, and `RESUME`
-  could.
-- **Should `SAVE` be safe to repeat?** It isn't, and a repeat lists wood that doesn't exist. It
-  would need a name from the terminal, as `ACCEPT` has.
-- **Should ended jobs be kept forever?** They are, in memory, and nothing removes one. With a limit
-  of 64 MB, about 440,000 planned boards fill it, and then even a `SPLIT` gets `ERR not_saved` until
-  the limit is raised. They could go in a table on disk.
-- **Who may connect?** Anyone who can reach the port may do everything. Keep it on the yard's own
-  network.
+There are none.
 
 ## Rules that must always hold
 1. Every millimetre of a board is accounted for: its pieces, blade losses and leftovers add up to
@@ -36,7 +14,8 @@ SPEC.md is a short brief, so these were decided here. The owner may want them ot
 6. What the server has confirmed survives a crash, and a report that's sent twice counts once.
 7. No offcut goes missing. Sound wood that's long enough is saved, and an offcut that a job gives up
    returns to the rack as it was.
-8. An id that's written on an offcut is never given to other wood.
+8. An id that's written on an offcut is never given to other wood. After a restore, or a file that
+   was cut short, that takes the steps under Backups in README.md.
 9. A split can always be planned again.
 10. The server never starts an empty yard unless I ask for one.
 11. Every cut that the operator is given allows for the blade in the yard file that the server
@@ -44,6 +23,21 @@ SPEC.md is a short brief, so these were decided here. The owner may want them ot
 12. A change of blade never repeats a finished piece, loses an offcut or changes the price.
 
 ## Other rules
+- The price doesn't depend on the plan. A piece costs its length at the rate of the grade that was
+  ordered, plus a fee. So luck on the rack changes nobody's bill, a better grade is free, and the
+  yard bears waste and splits. A replan doesn't lower the price either.
+- Full boards aren't counted. Every length in the yard file is taken to be in stock.
+- A server has one cross-section and species. Wood has only a length and a grade, so run one server,
+  with its own data, for each kind of lumber.
+- The plan needn't use the least wood, since it picks one board at a time. Pieces of 2350 and 450
+  get two boards of 2400 where one of 3000 would do, and economy pieces may get a select offcut.
+- A split's ends that are under the shortest offcut are scrap, even if the job could use them. So is
+  the rest of a board that was begun before a change of blade.
+- `JOB` is the way to find a missed label. Its offcut can be planned for a job before anyone has
+  written the id on it.
+- `SAVE` isn't safe to repeat. A repeat lists wood that doesn't exist.
+- Ended jobs are kept, in memory, and nothing removes one.
+- There's no sign-in. Anyone who can reach the port may do everything.
 - A folder holds data once a yard has been started in it, even if nothing was saved, or that start
   then failed to listen. Files that aren't the server's don't count. A refused start exits with 2.
 - A piece's wood is priced to the nearest cent, with halves rounded up. The fee applies even if the
