@@ -108,20 +108,20 @@ rack as it then is. Until then, `JOB` shows the old plan. Ended jobs never chang
 - The job keeps its price, and the board lengths and shortest offcut that it was accepted with.
 
 ## Backups
-**A file that's cut short after a crash can't be told from the crash itself.** The server starts
-without the changes that were cut off, and gives out their ids again. After a clean stop it does
+**A file that's cut short after a crash can't be told from the crash itself.** The server may start
+without the changes that were cut off, and give out their ids again. After a clean stop it does
 notice, and refuses to start. Nothing takes backups for you.
 
 To take one, stop the server with SIGTERM or Ctrl-C, copy the whole folder, and start it again. Keep
 the copy on another disk.
 
-    cp -a data /mnt/spare/data-monday
+    cp -a data OTHER_DISK/data-monday
 
 To restore one, stop the server, set aside what's left of the folder, and put the copy in its place.
 Then start without `--new`.
 
     mv data data-damaged
-    cp -a /mnt/spare/data-monday data
+    cp -a OTHER_DISK/data-monday data
 
 All that happened after the backup is forgotten, and ids that were given since will be given again.
 So after a restore, or if you think a file was cut short, do this in order before any other work:
@@ -131,7 +131,8 @@ So after a restore, or if you think a file was cut short, do this in order befor
 3. `RESUME` and `CANCEL` each open job that has been worked on since, or whose wood is gone. It
    would ask for finished pieces again. Label any `OFFCUT` in those replies whose wood is still
    there at that length.
-4. `DISCARD` each offcut in `RACK` that you can't find with that id and length.
+4. `DISCARD` each offcut in `RACK` that you can't find with that id and length. If what's left of
+   it still bears the id, cross that out.
 5. Measure each offcut that has no id, `SAVE` it, and write its new id on it.
 6. Enter the pieces that customers are still owed under new tickets, including those of jobs that
    the server has forgotten. They're quoted afresh, so charge the price that was first accepted.
