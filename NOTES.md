@@ -14,21 +14,34 @@ There are none.
 6. What the server has confirmed survives a crash, and a report that's sent twice counts once.
 7. No offcut goes missing. Sound wood that's long enough is saved, and an offcut that a job gives up
    returns to the rack as it was.
-8. An id that's written on an offcut is never given to other wood. After a restore, or a file that
-   was cut short, that takes the steps under Backups in README.md.
+8. An id that's written on an offcut is never given to other wood, in any section. After a restore,
+   or a file that was cut short, that takes the steps under Backups in README.md.
 9. A split can always be planned again.
 10. The server never starts an empty yard unless I ask for one.
 11. Every cut that the operator is given allows for the blade in the yard file that the server
     started with.
 12. A change of blade never repeats a finished piece, loses an offcut or changes the price.
+13. I never get a piece from another section than I ordered, and wood never changes its section.
+14. A split in one section never disturbs the plan for another.
 
 ## Other rules
-- The price doesn't depend on the plan. A piece costs its length at the rate of the grade that was
-  ordered, plus a fee. So luck on the rack changes nobody's bill, a better grade is free, and the
-  yard bears waste and splits. A replan doesn't lower the price either.
+- The price doesn't depend on the plan. A piece costs its length at the rate of the section and grade
+  that were ordered, plus a fee. So luck on the rack changes nobody's bill, a better grade is free,
+  and the yard bears waste and splits. A replan doesn't lower the price either.
 - Full boards aren't counted. Every length in the yard file is taken to be in stock.
-- A server has one cross-section and species. Wood has only a length and a grade, so run one server,
-  with its own data, for each kind of lumber.
+- Wood has a section, a grade and a length. A section's name is 1 to 32 letters, digits and hyphens.
+  Where a stock entry, `ADD`, `SAVE` or data from before sections names none, it's `plain`.
+- The yard's sections are those of its stock entries, even ones with no lengths. So `plain` isn't
+  one if every entry names another, and it's the only one if there are no entries.
+- A yard file with a bad name, or with a grade twice in one section, is refused at startup.
+- `ADD` and `SAVE` get `ERR section` for a section that isn't the yard's, and that comes before
+  `not_sold` and `too_many`. `SAVE` takes any grade. `RACK` takes any well-formed name.
+- Each section of a job gets the plan that it would get alone. They're cut one after another, in the
+  order of their first lines on the accepted list, and no replan changes that order.
+- A `SPLIT` plans only its own section again. A change of blade plans them all, in one step.
+- If a section leaves the yard file, its open jobs go on. Its offcuts stay on the rack, where those
+  jobs can use them, and `RACK` and `DISCARD` still reach them.
+- Sections that a job doesn't use make it no slower to cut, and no larger to keep.
 - The plan needn't use the least wood, since it picks one board at a time. Pieces of 2350 and 450
   get two boards of 2400 where one of 3000 would do, and economy pieces may get a select offcut.
 - A split's ends that are under the shortest offcut are scrap, even if the job could use them. So is
@@ -42,8 +55,8 @@ There are none.
   then failed to listen. Files that aren't the server's don't count. A refused start exits with 2.
 - A piece's wood is priced to the nearest cent, with halves rounded up. The fee applies even if the
   piece takes a whole board and needs no sawing.
-- A piece is sold only if its own grade has a full board that's long enough, even if an offcut would
-  do. That way a split can always be replanned.
+- A piece is sold only if its own section and grade have a full board that's long enough, even if an
+  offcut would do. That way a split can always be replanned.
 - A piece goes on a better grade only if that's an offcut, or the rest of a board that was opened
   for a better piece.
 - A quote holds no offcuts. `ACCEPT` plans again from the rack as it then is, so the boards may
@@ -59,7 +72,8 @@ There are none.
 - A ticket can never be used again, even after its job has ended.
 - If memory or the disk fills up, changes get `ERR not_saved`. So does a `RESUME` that has to plan
   for a new blade, and the session then stays where it was.
-- Commands and grades may be in either case. Tickets that differ in case are different.
+- Commands, grades and sections may be in either case, and a section is shown in lower case. Tickets
+  that differ in case are different.
 - A list that wasn't accepted is lost with its connection. The server closes a connection after two
   silent hours, after a line of over 1,024 bytes, if its first line isn't a command, or if replies
   have piled up and it reads none for a minute. An unfinished line is never run.
