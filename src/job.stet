@@ -5,7 +5,7 @@ import ./order { Order }
 import ./planner
 import ./rack { Offcut, OffcutId, Rack }
 import ./refusal { Refusal }
-import ./wood { Kerf, Piece, Span }
+import ./wood { Kerf, Piece, plain, Span }
 import ./yard { Money, Yard }
 
 // A board that has left the saw. It has just the cuts that were made.
@@ -46,7 +46,7 @@ pub type Job {
   // Its own yard sells each planned piece, so a split can always be planned again.
   // allow(slow-guard): a job has at most 1,000 pieces, and a yard has a few lengths.
   claim every board in @plan {
-    every cut in board.cuts { @yard.sells(cut.piece.length, cut.piece.grade) }
+    every cut in board.cuts { @yard.sells(cut.piece.length, cut.piece.grade, plain) }
   }
 
   // allow(slow-guard): as above.

@@ -613,6 +613,39 @@ test "whatever fails, a change of blade is saved whole before any terminal is gi
   })
 }
 
+// ## Sections
+
+fn with_mixed_server(scenario: fn()) {
+  with_server(() => {
+    restart_with(samples.mixed_yard_file)
+    scenario()
+  })
+}
+
+test "PRICES shows each entry's section, unless it's plain" {
+  with_mixed_server(() => {
+    expect send("a", "PRICES") == """
+      SAW kerf=3 shortest_offcut=300 fee=0.50
+      STOCK grade=economy per_metre=2.10 lengths=2400,3000,3600
+      STOCK grade=standard per_metre=3.20 lengths=2400,3000,3600,4800
+      STOCK grade=select per_metre=5.45 lengths=2400,3600
+      STOCK grade=standard per_metre=6.00 lengths=3600,4800 section=45x145
+      STOCK grade=select per_metre=9.00 lengths=3600 section=45x145
+      STOCK grade=standard per_metre=11.40 lengths=2400,3000 section=90x90
+      OK
+      """
+  })
+}
+
+test "a yard file with a bad section, or a grade twice in one, is refused at startup" {
+  (name, reason) = each(("90/90", "letters, digits and hyphens"), ("90X90", "a grade twice"))
+  with_yard_file(() => {
+    write_file("yard.json", samples.mixed_yard_file.replace("45x145", name))
+    server = start_command("{arguments.join(" ")} --new")
+    expect server.wait_for_exit(1s) == 2 and server.stderr().contains(reason)
+  })
+}
+
 // ## Connections
 
 test "a bad request is told why, and the session goes on" {

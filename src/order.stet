@@ -1,6 +1,6 @@
 // A customer's list of pieces, as the counter enters it.
 import ./refusal { Refusal }
-import ./wood { Grade, Length, Piece }
+import ./wood { Grade, Length, Piece, plain }
 import ./yard { Money, Yard }
 
 pub const max_pieces = 1_000
@@ -19,7 +19,7 @@ pub type Order {
 
   // The yard sells each line's piece, and the line costs its count times the price of one.
   claim every line in @lines {
-    @yard.sells(line.length, line.grade)
+    @yard.sells(line.length, line.grade, plain)
       and line.price.units == line.count * cents_for_one(@yard, line.length, line.grade)
   }
 
@@ -34,14 +34,15 @@ pub fn Order.new(yard: Yard) -> Order { Order { yard } }
 
 pub fn Order.add(edit self, count: Count, length: Length, grade: Grade) -> Line {
   claim succeeds
-    == (@yard.sells(length, grade) and (old @lines).sum(line => line.count) + count <= max_pieces)
+    == (@yard.sells(length, grade, plain)
+      and (old @lines).sum(line => line.count) + count <= max_pieces)
   claim if succeeds {
     result.count == count and result.length == length and result.grade == grade
   }
 
   claim @lines == if succeeds { old @lines + [result] } else { old @lines }
 
-  each_price = @yard.price_of(length, grade) else fail Refusal.not_sold
+  each_price = @yard.price_of(length, grade, plain) else fail Refusal.not_sold
   if @lines.sum(line => line.count) + count > max_pieces { fail Refusal.too_many }
   line = Line { count, length, grade, price: each_price * count }
   @lines.push(line)
@@ -89,7 +90,7 @@ pub fn Order.pieces(self) -> List<Piece> {
     made(result, length, grade) == wanted(@lines, length, grade)
   }
 
-  claim every piece in result { @yard.sells(piece.length, piece.grade) }
+  claim every piece in result { @yard.sells(piece.length, piece.grade, plain) }
 
   // The customer pays for these pieces, each once, and for nothing else.
   claim cents_for_all(@yard, result) == @lines.sum(line => line.price.units)
@@ -116,7 +117,7 @@ pub fn Order.pieces(self) -> List<Piece> {
 }
 
 spec fn cents_for_one(yard: Yard, length: Length, grade: Grade) -> Int {
-  yard.price_of(length, grade)?.units else 0
+  yard.price_of(length, grade, plain)?.units else 0
 }
 
 spec fn cents_for_all(yard: Yard, pieces: [Piece]) -> Int {

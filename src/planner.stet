@@ -2,7 +2,7 @@
 // plan.
 import ./board { Board }
 import ./rack { Offcut }
-import ./wood { Grade, Kerf, Piece }
+import ./wood { Grade, Kerf, Piece, plain }
 import ./yard { Yard }
 
 pub spec fn times_cut(boards: [Board], piece: Piece) -> Int {
@@ -14,12 +14,13 @@ pub spec fn times_used(boards: [Board], offcut: Offcut) -> Int {
 }
 
 pub spec fn sells_all(yard: Yard, pieces: [Piece]) -> Bool {
-  every piece in pieces { yard.sells(piece.length, piece.grade) }
+  every piece in pieces { yard.sells(piece.length, piece.grade, plain) }
 }
 
 // The board allows for this yard's blade, and if it's a full one, the yard has such boards.
 pub spec fn suits(yard: Yard, board: Board) -> Bool {
-  board.kerf == yard.kerf and (board.source is not :full or yard.stocks(board.length, board.grade))
+  board.kerf == yard.kerf
+    and (board.source is not :full or yard.stocks(board.length, board.grade, plain))
 }
 
 // Returns the boards in the order to cut them in. Offcuts are used before any full board.
@@ -111,12 +112,12 @@ fn find_offcut(offcuts: [Offcut], piece: Piece) -> Size? {
 // Returns an empty full board that can take the first piece, in the length that leaves the smallest
 // share of itself over. Lower grades don't count, or good wood would be opened for their sake.
 fn best_full_board(waiting: [Piece], yard: Yard) -> Board {
-  proved require not waiting.is_empty() and yard.sells(waiting[0].length, waiting[0].grade)
+  proved require not waiting.is_empty() and yard.sells(waiting[0].length, waiting[0].grade, plain)
   claim result.source is :full and suits(yard, result) and result.cuts.is_empty()
   claim result.has_room_for(waiting[0])
 
   first = waiting[0]
-  stock = yard.stock_for(first.length, first.grade) else panic("the yard sells every piece")
+  stock = yard.stock_for(first.length, first.grade, plain) else panic("the yard sells every piece")
   same_grade = waiting.filter(piece => piece.grade == first.grade)
   long_enough = stock.lengths.filter(length => length >= first.length)
   length = long_enough.min_by(length => {

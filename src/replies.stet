@@ -4,13 +4,14 @@ import ./job { Job, UsedBoard }
 import ./order { Line, Order }
 import ./rack { Offcut }
 import ./state { Ticket }
-import ./wood { Length }
+import ./wood { Length, plain, Section }
 import ./yard { Yard }
 
 pub fn prices(yard: Yard) -> List<Text> {
   saw = "SAW kerf={yard.kerf} shortest_offcut={yard.shortest_offcut} fee={yard.fee_per_piece}"
   [saw] + yard.stock.map(stock => {
     "STOCK grade={stock.grade.name} per_metre={stock.per_metre} lengths={lengths(stock.lengths)}"
+      + section_field(stock.section)
   })
 }
 
@@ -79,6 +80,10 @@ fn source(board: Board) -> Text {
 
 pub fn offcut(offcut: Offcut) -> Text {
   "OFFCUT id={offcut.id} length={offcut.length} grade={offcut.grade.name}"
+}
+
+fn section_field(section: Section) -> Text {
+  if section == plain { "" } else { " section={section}" }
 }
 
 fn lengths(items: [Length]) -> Text {

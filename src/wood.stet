@@ -12,6 +12,26 @@ pub table Grade | rank: Int {
   select        | 3
 }
 
+// The name of a cross-section, such as 45x145. Wood of one section is no use for another.
+pub type Section = distinct Text where is_section(Str(it))
+
+pub const plain: Section = "plain"  // The section of whatever names none.
+
+fn is_section(name: Str) -> Bool {
+  1 <= name.size <= 32 and name.bytes.all(c => c is 'a'..='z' | '0'..='9' | '-')
+}
+
+pub Section is Shown {
+  fn text(self) -> Text { Text(self) }
+}
+
+pub Section is FromText {
+  misfit = "must be 1 to 32 letters, digits and hyphens"
+
+  // A name is read in either case.
+  fn read(name: Str) -> Section? { Section.of(name.lower_ascii()) }
+}
+
 // A piece of a customer's order. Its number tells it from others of the same length.
 pub data Piece { number: Size, length: Length, grade: Grade }
 

@@ -1,58 +1,69 @@
 // The yard's blade, standard boards and prices, which its owner writes in a JSON file.
 import json { Json }
-import ./wood { Grade, Kerf, Length, Span }
+import ./wood { Grade, Kerf, Length, plain, Section, Span }
 
 pub type Money = Decimal(2)
 pub type Rate = Money where 0 <= it <= 1_000_000
 
-// The full boards of one grade.
-pub data Stock { grade: Grade, per_metre: Rate, lengths: List<Length> }
+// The full boards of one grade in one section.
+pub data Stock { grade: Grade, per_metre: Rate, lengths: List<Length>, section: Section = plain }
 
 pub data Yard {
   kerf: Kerf,
   shortest_offcut: Length,  // A shorter leftover is scrap.
   fee_per_piece: Rate,
   stock: List<Stock>,
-} where has_distinct_grades(stock), "lists a grade twice"
+} where has_distinct_grades(stock), "lists a grade twice in one section"
 
 pub Yard is Json
 
 fn has_distinct_grades(stock: [Stock]) -> Bool {
-  stock.all(one => stock.count(other => other.grade == one.grade) == 1)
+  stock.all(
+    one => stock.count(other => other.grade == one.grade and other.section == one.section) == 1
+  )
 }
 
-// A piece is sold if a full board of its own grade is long enough. The yard sells no other piece,
-// even if an offcut would do, since it couldn't replace one that split.
-pub spec fn Yard.sells(self, length: Length, grade: Grade) -> Bool {
+// A piece is sold if a full board of its own grade and section is long enough. The yard sells no
+// other piece, even if an offcut would do, since it couldn't replace one that split.
+pub spec fn Yard.sells(self, length: Length, grade: Grade, section: Section) -> Bool {
   any stock in @stock {
-    stock.grade == grade and any full in stock.lengths { full >= length }
+    stock.grade == grade
+      and stock.section == section
+      and any full in stock.lengths { full >= length }
   }
 }
 
-pub spec fn Yard.stocks(self, length: Length, grade: Grade) -> Bool {
-  any stock in @stock { stock.grade == grade and stock.lengths.has(length) }
+pub spec fn Yard.stocks(self, length: Length, grade: Grade, section: Section) -> Bool {
+  any stock in @stock {
+    stock.grade == grade and stock.section == section and stock.lengths.has(length)
+  }
 }
 
-// Returns the full boards of the piece's grade, if one of them is long enough for it.
-pub fn Yard.stock_for(self, length: Length, grade: Grade) -> read Stock? {
-  @stock.first_where(stock => stock.grade == grade and stock.lengths.any(full => full >= length))
+// Returns the full boards of the piece's grade and section, if one of them is long enough for it.
+pub fn Yard.stock_for(self, length: Length, grade: Grade, section: Section) -> read Stock? {
+  @stock.first_where(
+    stock => stock.grade == grade
+      and stock.section == section
+      and stock.lengths.any(full => full >= length)
+  )
 }
 
 // Returns none if the yard doesn't sell such a piece.
-pub fn Yard.price_of(self, length: Length, grade: Grade) -> Money? {
-  claim (result is not none) == @sells(length, grade)
+pub fn Yard.price_of(self, length: Length, grade: Grade, section: Section) -> Money? {
+  claim (result is not none) == @sells(length, grade, section)
 
   // Rounding moves the price by no more than half a cent.
   claim if result is some(price) {
     any stock in @stock {
       stock.grade == grade
+        and stock.section == section
         and -500
           < (price.units - @fee_per_piece.units) * 1_000 - stock.per_metre.units * length
           <= 500
     }
   }
 
-  stock = try @stock_for(length, grade)
+  stock = try @stock_for(length, grade, section)
   millicents = stock.per_metre.units * length
   Money.units((millicents + 500) / 1_000) + @fee_per_piece
 }

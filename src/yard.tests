@@ -1,6 +1,6 @@
 import ./samples
 
-fn price(length: Length, grade: Grade) -> Money? { samples.yard().price_of(length, grade) }
+fn price(length: Length, grade: Grade) -> Money? { samples.yard().price_of(length, grade, plain) }
 
 test "a piece costs its length at its grade's rate, to the nearest cent, plus the fee" {
   expect price(1_000, :standard) == 3.70
@@ -13,7 +13,7 @@ test "a piece costs its length at its grade's rate, to the nearest cent, plus th
 test "a piece is sold only if a full board of its own grade is long enough" {
   expect price(2_400, :economy) == 5.30
   expect price(2_401, :economy) is none
-  expect Yard { ..samples.yard(), stock: [] }.price_of(1, :select) is none
+  expect Yard { ..samples.yard(), stock: [] }.price_of(1, :select, plain) is none
 }
 
 test "a yard file with an impossible value or a repeated grade is rejected" {
@@ -26,4 +26,30 @@ test "a yard file with an impossible value or a repeated grade is rejected" {
     ("economy", "oak"),
   )
   expect json.try_decode<Yard>(samples.yard_file.replace(good, bad)) is none
+}
+
+test "a piece is priced and sold by the entry for its section and grade" {
+  mixed = samples.mixed_yard()
+  expect mixed.price_of(1_000, :standard, plain) == 3.70
+  expect mixed.price_of(1_000, :standard, "45x145") == 6.50
+  expect mixed.price_of(3_000, :standard, "90x90") == 34.70
+  expect mixed.price_of(3_001, :standard, "90x90") is none
+  expect mixed.price_of(400, :economy, "90x90") is none
+}
+
+// Reads the mixed yard file with this JSON in place of the name of its last entry's section.
+fn last_section(name: Str) -> Section? {
+  mixed = try json.try_decode<Yard>(samples.mixed_yard_file.replace(`"90x90"`, name))
+  copy (try mixed.stock.last()).section
+}
+
+test "a section's name is 1 to 32 letters, digits and hyphens, in either case" {
+  expect last_section(`"90X90-Treated"`) == Section("90x90-treated")
+  expect last_section("\"{"a".repeat(32)}\"") is not none
+  expect last_section("\"{"a".repeat(33)}\"") is none
+  expect last_section(each(`""`, `"90/90"`, `"90 90"`, `"90_90"`, `"90×90"`, "90")) is none
+}
+
+test "a grade can't be in one section twice, however its name is written" {
+  expect last_section(each(`"45x145"`, `"45X145"`, `"plain"`, `"PLAIN"`)) is none
 }
