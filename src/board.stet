@@ -39,7 +39,7 @@ pub fn Board.of_offcut(offcut: Offcut, kerf: Kerf) -> Board {
   claim result.grade == offcut.grade and result.length == offcut.length
   claim result.source == :offcut(offcut.id) and result.as_offcut() == offcut
 
-  Offcut { id, grade, length } = offcut
+  Offcut { id, grade, length, .. } = offcut
   Board { source: :offcut(id), grade, length, kerf, leftover: length }
 }
 

@@ -450,7 +450,7 @@ fn plan_and_take(pieces: [Piece], yard: Yard, edit rack: Rack) -> List<Board> {
     rack.places_left(id) == (old rack).places_left(id) + times_id_used(result, id)
   }
 
-  boards = planner.plan(pieces, rack.offcuts(), yard)
+  boards = planner.plan(pieces, rack.offcuts(plain), yard)
   offcuts = offcuts_in(boards)
   for done, offcut in offcuts {
     invariant every id: OffcutId {
@@ -489,7 +489,7 @@ fn put_away(take board: Board, sound: [Span], yard: Yard, edit rack: Rack) -> Us
     invariant rack.ids_given == old rack.ids_given + saved.size
     invariant every id: OffcutId { rack.places_left(id) == (old rack).places_left(id) }
 
-    if yard.is_worth_saving(length) { saved.push(rack.save(board.grade, length)) }
+    if yard.is_worth_saving(length) { saved.push(rack.save(board.grade, length, plain)) }
   }
 
   scrap = board.leftover - saved.sum(offcut => offcut.length)

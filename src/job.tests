@@ -11,12 +11,12 @@ fn accept(lengths: [Length], edit rack: Rack) -> Job {
 
 fn rack_of(lengths: [Length]) -> Rack {
   var rack = Rack()
-  for length in lengths { _ = rack.save(:standard, length) }
+  for length in lengths { _ = rack.save(:standard, length, plain) }
 
   rack
 }
 
-fn lengths_on(rack: Rack) -> List<Length> { rack.offcuts().map(offcut => offcut.length) }
+fn lengths_on(rack: Rack) -> List<Length> { rack.offcuts(plain).map(offcut => offcut.length) }
 
 fn numbers(pieces: [Piece]) -> List<Size> { pieces.map(piece => piece.number) }
 
@@ -73,17 +73,17 @@ test "a split returns an offcut that the new plan doesn't need, under its old nu
   expect lengths_on(rack).is_empty()
 
   // The split offcut is gone for good, and the one that was saved since is a closer fit.
-  _ = rack.save(:standard, 1_000)
+  _ = rack.save(:standard, 1_000, plain)
   job.report_split(1, [], edit rack)
   expect job.plan.map(board => board.source) == [:offcut(OffcutId(3)), :full]
-  expect rack.offcuts() == [Offcut { id: OffcutId(2), grade: :standard, length: 1_500 }]
+  expect rack.offcuts(plain) == [Offcut { id: OffcutId(2), grade: :standard, length: 1_500 }]
 }
 
 test "canceling before the first cut leaves the rack as it was" {
   var rack = rack_of([2_000, 1_500])
-  before = rack.offcuts()
+  before = rack.offcuts(plain)
   var job = accept([1_900, 1_000, 2_400], edit rack)
   job.cancel(1, edit rack)
   expect job.status() is :canceled and job.used.is_empty() and job.unfinished().size == 3
-  expect rack.offcuts() == before
+  expect rack.offcuts(plain) == before
 }

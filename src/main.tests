@@ -646,6 +646,50 @@ test "a yard file with a bad section, or a grade twice in one, is refused at sta
   })
 }
 
+const sectioned_offcuts = "SAVE 2000 select 45x145\nSAVE 2000 select\nSAVE 900 standard 90X90"
+const offcut_1 = "OFFCUT id=1 length=2000 grade=select section=45x145"
+const offcut_2 = "OFFCUT id=2 length=2000 grade=select"
+const offcut_3 = "OFFCUT id=3 length=900 grade=standard section=90x90"
+
+test "the sections share one run of ids, and RACK lists one section or all" {
+  with_mixed_server(() => {
+    expect send("a", sectioned_offcuts) == "{offcut_1}\nOK\n{offcut_2}\nOK\n{offcut_3}\nOK"
+    expect send("a", "RACK") == "{offcut_1}\n{offcut_2}\n{offcut_3}\nOK"
+    expect send("a", "RACK 0 plain") == "{offcut_2}\nOK"
+    expect send("a", "RACK 0 90X90") == "{offcut_3}\nOK"
+    expect send("a", "RACK 3 90x90") == "OK" and send("a", "RACK 0 oak") == "OK"
+    expect refusal("a", "RACK 0 90/90") == "section"
+  })
+}
+
+test "a section's offcuts are listed a hundred at a time, whatever lies between them" {
+  with_mixed_server(() => {
+    _ = send("a", "SAVE 900 select\nSAVE 900 select 90x90\n".repeat(101).trim_end())
+    expect send("a", "RACK 0 90x90").count("section=90x90") == 100
+    expect send("a", "RACK 200 90x90") == "OFFCUT id=202 length=900 grade=select section=90x90\nOK"
+  })
+}
+
+test "SAVE takes any grade, but only in a section of the yard file" {
+  with_mixed_server(() => {
+    expect refusal("a", "SAVE 500 standard 90x45") == "section"
+    expect refusal("a", "SAVE 500 standard 90/90") == "section"
+    expect refusal("a", "SAVE 500 standard 90x90 treated") == "arguments"
+    expect send("a", "SAVE 500 economy 90x90")
+      == "OFFCUT id=1 length=500 grade=economy section=90x90\nOK"
+  })
+}
+
+test "offcuts can be listed and discarded after their section has left the yard file" {
+  with_mixed_server(() => {
+    _ = send("a", sectioned_offcuts)
+    restart_with(samples.yard_file)
+    expect refusal("b", "SAVE 800 standard 90x90") == "section"
+    expect send("b", "RACK 0 90x90") == "{offcut_3}\nOK"
+    expect send("b", "DISCARD 3\nRACK 0 90x90") == "OK\nOK"
+  })
+}
+
 // ## Connections
 
 test "a bad request is told why, and the session goes on" {

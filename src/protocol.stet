@@ -3,7 +3,7 @@ import ./order { Count }
 import ./rack { OffcutId }
 import ./refusal { Refusal }
 import ./state { Ticket }
-import ./wood { Grade, Length, Span }
+import ./wood { Grade, Length, plain, Section, Span }
 
 pub type Request =
   | at_counter(CounterRequest)
@@ -15,8 +15,8 @@ pub type Request =
   | list_jobs(after: Ticket?)
   | help
   | prices
-  | list_rack(after: OffcutId?)
-  | save_offcut(length: Length, grade: Grade)
+  | list_rack(after: OffcutId?, section: Section?)
+  | save_offcut(length: Length, grade: Grade, section: Section)
   | discard_offcut(id: OffcutId)
 
 pub type CounterRequest =
@@ -49,8 +49,8 @@ table Command | usage: Str {
   jobs        | "JOBS [after]"
   help        | "HELP"
   prices      | "PRICES"
-  rack        | "RACK [after]"
-  save        | "SAVE length grade"
+  rack        | "RACK [after [section]]"
+  save        | "SAVE length grade [section]"
   discard     | "DISCARD offcut"
 }
 
@@ -80,9 +80,12 @@ pub fn parse(line: [u8]) -> Request {
     (:jobs, [after]) => :list_jobs(parse_ticket(after))
     (:help, []) => :help
     (:prices, []) => :prices
-    (:rack, []) => :list_rack(none)
-    (:rack, [after]) => :list_rack(OffcutId(parse_number(after)))
-    (:save, [length, grade]) => :save_offcut(parse_length(length), parse_grade(grade))
+    (:rack, []) => :list_rack(none, none)
+    (:rack, [after]) => :list_rack(OffcutId(parse_number(after)), none)
+    (:rack, [after, section]) => :list_rack(OffcutId(parse_number(after)), parse_section(section))
+    (:save, [length, grade]) => :save_offcut(parse_length(length), parse_grade(grade), plain)
+    (:save, [length, grade, section]) =>
+      :save_offcut(parse_length(length), parse_grade(grade), parse_section(section))
     (:discard, [id]) => :discard_offcut(OffcutId(parse_number(id)))
     else => fail Refusal.arguments
   }
@@ -101,5 +104,7 @@ fn parse_length(word: Str) -> Length {
 }
 
 fn parse_grade(word: Str) -> Grade { Grade.from_name(word.lower_ascii()) else fail Refusal.grade }
+
+fn parse_section(word: Str) -> Section { Section.read(word) else fail Refusal.section }
 
 fn parse_ticket(word: Str) -> Ticket { Ticket.of(word) else fail Refusal.ticket }

@@ -1,22 +1,34 @@
 // The offcut rack, which holds the saved offcuts that no job has claimed.
 import server/store
 import ./refusal { Refusal }
-import ./wood { Grade, Length }
+import ./wood { Grade, Length, plain, Section }
 
 // The number that's written on an offcut. They count from 1, and none is used twice.
 pub type OffcutId = distinct Int
 
-pub data Offcut { id: OffcutId, grade: Grade, length: Length }
+pub data Offcut { id: OffcutId, grade: Grade, length: Length, section: Section = plain }
 
-data Row { grade: Grade, length: Length }
+data Row { grade: Grade, length: Length, section: Section = plain }
 
-pub type Rack { rows: store.Table<OffcutId, Row> = store.Table(), pub readonly ids_given: Size = 0 }
+data RowIndexes { section: store.Index<Section> }
+
+RowIndexes is store.Indexes<OffcutId, Row> {
+  fn add_keys(edit self, _id: OffcutId, row: Row) { @section.add(row.section) }
+}
+
+pub type Rack {
+  rows: store.Table<OffcutId, Row, store.InMemory, RowIndexes> = store.Table(),
+  pub readonly ids_given: Size = 0,
+}
 
 pub Rack is store.Tables
 
-// The offcut is on the rack, with just that id, grade and length.
+// The offcut is on the rack, with just that id, grade, length and section.
 pub spec fn Rack.holds(self, offcut: Offcut) -> Bool {
-  @rows.row(offcut.id) is some(row) and row.grade == offcut.grade and row.length == offcut.length
+  @rows.row(offcut.id) is some(row)
+    and row.grade == offcut.grade
+    and row.length == offcut.length
+    and row.section == offcut.section
 }
 
 // How many places the id may be in besides the rack. That's 1 if it has been given out and isn't on
@@ -28,8 +40,8 @@ pub spec fn Rack.places_left(self, id: OffcutId) -> Int {
 pub fn Rack.new() -> Rack { Rack {} }
 
 // Numbers a new offcut, and puts it on the rack.
-pub fn Rack.save(edit self, grade: Grade, length: Length) -> Offcut {
-  claim result.grade == grade and result.length == length
+pub fn Rack.save(edit self, grade: Grade, length: Length, section: Section) -> Offcut {
+  claim result.grade == grade and result.length == length and result.section == section
 
   // Its id is above all that were given before.
   claim Int(result.id) == @ids_given and @ids_given == old @ids_given + 1
@@ -40,8 +52,8 @@ pub fn Rack.save(edit self, grade: Grade, length: Length) -> Offcut {
 
   @ids_given += 1
   id = OffcutId(@ids_given)
-  @rows.insert(id, Row { grade, length })
-  Offcut { id, grade, length }
+  @rows.insert(id, Row { grade, length, section })
+  Offcut { id, grade, length, section }
 }
 
 pub fn Rack.discard(edit self, id: OffcutId) {
@@ -56,7 +68,7 @@ pub fn Rack.discard(edit self, id: OffcutId) {
 
 // Takes an offcut off the rack for a job, so that no other job can be given it.
 pub fn Rack.hand_out(edit self, offcut: Offcut) {
-  require @rows.get(offcut.id) == Row { grade: offcut.grade, length: offcut.length }
+  require @rows.get(offcut.id) == Row.of_offcut(offcut)
   claim (old self).holds(offcut) and @ids_given == old @ids_given
   claim every other: Offcut {
     @holds(other) == ((old self).holds(other) and other != offcut)
@@ -72,7 +84,7 @@ pub fn Rack.put_back(edit self, offcut: Offcut) {
     @holds(other) == ((old self).holds(other) or other == offcut)
   }
 
-  @rows.insert(offcut.id, Row { grade: offcut.grade, length: offcut.length })
+  @rows.insert(offcut.id, Row.of_offcut(offcut))
 }
 
 pub fn Rack.has(self, id: OffcutId) -> Bool { @rows.has(id) }
@@ -94,15 +106,30 @@ pub fn Rack.is_new(self, before: Rack, id: OffcutId) -> Bool {
   before.ids_given < Int(id) <= @ids_given
 }
 
-pub fn Rack.offcuts(self) -> List<Offcut> {
-  claim every offcut: Offcut { result.count_of(offcut) == Int(@holds(offcut)) }
+// Returns one section's offcuts in the order of their ids, without reading any other's.
+pub fn Rack.offcuts(self, section: Section) -> List<Offcut> {
+  claim every offcut: Offcut {
+    result.count_of(offcut) == Int(@holds(offcut) and offcut.section == section)
+  }
 
-  @rows.all().map(row => row.value().with_id(row.key()))
+  @rows.all_with_key(it => it.section, section).map(row => row.value().with_id(row.key()))
 }
 
-// Returns the first `count` offcuts whose numbers are above `after`.
-pub fn Rack.page(self, after: OffcutId?, count: Size) -> List<Offcut> {
-  @rows.all().after(after).limit(count).map(row => row.value().with_id(row.key()))
+// Returns the first `count` offcuts whose numbers are above `after`, of one section or of them all.
+pub fn Rack.page(self, after: OffcutId?, count: Size, section: Section?) -> List<Offcut> {
+  rows = if section is some(one) {
+    @rows.all_with_key(it => it.section, one).after(after).limit(count).to_list()
+  } else {
+    @rows.all().after(after).limit(count).to_list()
+  }
+
+  rows.map(((id, row)) => row.with_id(id))
 }
 
-fn Row.with_id(self, id: OffcutId) -> Offcut { Offcut { id, grade: @grade, length: @length } }
+fn Row.of_offcut(offcut: Offcut) -> Row {
+  Row { grade: offcut.grade, length: offcut.length, section: offcut.section }
+}
+
+fn Row.with_id(self, id: OffcutId) -> Offcut {
+  Offcut { id, grade: @grade, length: @length, section: @section }
+}

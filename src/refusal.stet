@@ -6,6 +6,7 @@ pub table Refusal | explanation: Str {
   count           | "a count is a whole number from 1 to 1000"
   length          | "a length is a whole number of millimetres, from 1 to 100000"
   grade           | "the grades are economy, standard and select"
+  section         | "the sections are those in PRICES, named by up to 32 letters, digits and hyphens"
   ticket          | "a ticket is up to 64 letters, digits and hyphens"
   at_saw          | "that's for the counter, and this session is at the saw"
   at_counter      | "that's for the saw, and this session is at the counter"

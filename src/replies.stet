@@ -80,6 +80,7 @@ fn source(board: Board) -> Text {
 
 pub fn offcut(offcut: Offcut) -> Text {
   "OFFCUT id={offcut.id} length={offcut.length} grade={offcut.grade.name}"
+    + section_field(offcut.section)
 }
 
 fn section_field(section: Section) -> Text {

@@ -8,6 +8,7 @@ import ./rack { Rack }
 import ./refusal { Refusal }
 import ./replies
 import ./state { database, State, Ticket }
+import ./wood { plain }
 import ./yard { Yard }
 
 const page_size = 100
@@ -68,9 +69,14 @@ pub fn Session.run(edit self, request: Request, yard: Yard) -> List<Text> {
     }
     :help => protocol.help()
     :prices => replies.prices(yard)
-    :list_rack(after) => database.state().rack.page(after, page_size).map(replies.offcut)
-    :save_offcut(length, grade) => {
-      offcut = database.change(rules.no_caller(), (state, _) => state.rack.save(grade, length))
+    :list_rack(after, section) =>
+      database.state().rack.page(after, page_size, section).map(replies.offcut)
+    :save_offcut(length, grade, section) => {
+      if not yard.has_section(section) { fail Refusal.section }
+      offcut = database.change(rules.no_caller(), (state, _) => {
+        state.rack.save(grade, length, section)
+      })
+
       [replies.offcut(offcut)]
     }
     :discard_offcut(id) => {
@@ -117,7 +123,7 @@ fn run_at_counter(edit order: Order, request: CounterRequest) -> List<Text> {
     :list => replies.order(order)
     :quote => {
       order.mark_quoted()
-      boards = planner.plan(order.pieces(), database.state().rack.offcuts(), order.yard)
+      boards = planner.plan(order.pieces(), database.state().rack.offcuts(plain), order.yard)
       replies.plan(boards, 1, order.yard) + replies.order(order)
     }
   }

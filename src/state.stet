@@ -120,7 +120,7 @@ pub proof fn new_state_is_valid() { claim State {}.is_valid() }
 fn State.is_held(self, id: OffcutId) -> Bool { @jobs.count_by(it => it.held, id) > 0 }
 
 // Returns whether each offcut that the job held before a change, or saved in it, is now in the
-// job's plan, among the boards that it used or on the rack, with the same id, grade and length.
+// job's plan, among the boards that it used or on the rack, just as it was.
 fn loses_no_offcut(was: Job?, job: Job, rack: Rack) -> Bool {
   boards = newly_used(was, job)
   owed = (was?.held_offcuts() else []) + boards.flat_map(used => used.saved)

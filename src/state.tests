@@ -1,7 +1,7 @@
 // These tests break each rule in `State.rules` on purpose, which the commands never do.
 import ./rack { Offcut }
 import ./samples
-import ./wood { Grade, Length }
+import ./wood { Grade, Length, plain }
 import ./yard { Yard }
 
 fn two_pieces(length: Length) -> Order {
@@ -12,7 +12,7 @@ fn two_pieces(length: Length) -> Order {
 
 fn rack_with_offcut() -> Rack {
   var rack = Rack()
-  _ = rack.save(:standard, 2_000)
+  _ = rack.save(:standard, 2_000, plain)
   rack
 }
 
@@ -26,7 +26,7 @@ fn job_for(order: Order) -> Job {
 // Offcut 2 is on the rack, and offcut 3 was discarded.
 fn midway() -> State {
   var state = State { rack: rack_with_offcut() }
-  for _ in 0..2 { _ = state.rack.save(:economy, 700) }
+  for _ in 0..2 { _ = state.rack.save(:economy, 700, plain) }
 
   state.rack.discard(OffcutId(3))
   _ = state.accept("ann", two_pieces(500))
@@ -73,7 +73,7 @@ test "an offcut can't be in two places" {
   })
 
   expect not is_allowed(state => {
-    _ = state.rack.save(:standard, 2_000)
+    _ = state.rack.save(:standard, 2_000, plain)
     var other_rack = copy state.rack
     state.jobs.insert("bo", Job(two_pieces(600), edit other_rack))
   })
@@ -176,7 +176,7 @@ test "a report is allowed, but not if it brings back wood that's gone" (
 
 test "a leftover can't be saved under the id of an offcut that looks the same" {
   var before = midway(), stale_rack = copy before.rack
-  _ = before.rack.save(:standard, 994)
+  _ = before.rack.save(:standard, 994, plain)
   broken = broken_rule(before, state => {
     _ = state.edit_job("ann", (job, _) => job.finish_cut(2, edit stale_rack))
   })

@@ -23,6 +23,11 @@ fn has_distinct_grades(stock: [Stock]) -> Bool {
   )
 }
 
+// A yard with no stock names no section, so it has plain alone.
+pub fn Yard.has_section(self, section: Section) -> Bool {
+  if @stock.is_empty() { section == plain } else { @stock.any(stock => stock.section == section) }
+}
+
 // A piece is sold if a full board of its own grade and section is long enough. The yard sells no
 // other piece, even if an offcut would do, since it couldn't replace one that split.
 pub spec fn Yard.sells(self, length: Length, grade: Grade, section: Section) -> Bool {

@@ -53,3 +53,12 @@ test "a section's name is 1 to 32 letters, digits and hyphens, in either case" {
 test "a grade can't be in one section twice, however its name is written" {
   expect last_section(each(`"45x145"`, `"45X145"`, `"plain"`, `"PLAIN"`)) is none
 }
+
+test "a yard has the sections of its entries, or plain alone if it has no entries" {
+  mixed = samples.mixed_yard()
+  expect mixed.has_section(plain) and mixed.has_section("90x90") and not mixed.has_section("90x45")
+  expect not Yard { ..mixed, stock: mixed.stock[3..] }.has_section(plain)
+
+  bare = Yard { ..mixed, stock: [] }
+  expect bare.has_section(plain) and not bare.has_section("90x90")
+}
