@@ -2,7 +2,7 @@
 // claims hold for every plan, however that was made.
 import server/store
 import ./rack { Offcut, OffcutId }
-import ./wood { Grade, Kerf, Length, Piece, Span }
+import ./wood { Grade, Kerf, Length, Piece, plain, Section, Span }
 
 pub type Source = full | offcut(OffcutId)
 
@@ -16,12 +16,16 @@ pub type Board {
   pub readonly kerf: Kerf,
   pub readonly cuts: List<Cut> = [],
   pub readonly leftover: Span,
+  pub readonly section: Section = plain,
 }
   // Pieces, blade losses and the leftover add up to the board's length exactly.
   claim @cuts.sum(cut => cut.piece.length + cut.loss) + @leftover == @length
 
   // No piece comes from a lower grade than was ordered.
   claim every cut in @cuts { @grade.is_at_least(cut.piece.grade) }
+
+  // Nor from another section.
+  claim every cut in @cuts { cut.piece.section == @section }
 
   // No piece comes out short. Each cut allows for the whole blade, unless that runs off the end.
   claim every at, cut in @cuts {
@@ -30,27 +34,28 @@ pub type Board {
 
 pub Board is store.Row
 
-pub fn Board.full(grade: Grade, length: Length, kerf: Kerf) -> Board {
-  Board { source: :full, grade, length, kerf, leftover: length }
+pub fn Board.full(grade: Grade, length: Length, section: Section, kerf: Kerf) -> Board {
+  Board { source: :full, grade, length, kerf, leftover: length, section }
 }
 
 pub fn Board.of_offcut(offcut: Offcut, kerf: Kerf) -> Board {
   // The board is that offcut's wood, and would go back to the rack as the same offcut.
   claim result.grade == offcut.grade and result.length == offcut.length
+  claim result.section == offcut.section
   claim result.source == :offcut(offcut.id) and result.as_offcut() == offcut
 
-  Offcut { id, grade, length, .. } = offcut
-  Board { source: :offcut(id), grade, length, kerf, leftover: length }
+  Offcut { id, grade, length, section } = offcut
+  Board { source: :offcut(id), grade, length, kerf, leftover: length, section }
 }
 
 // Returns the offcut that this board was on the rack, or none for a full board.
 pub fn Board.as_offcut(self) -> Offcut? {
   :offcut(id) = @source else return none
-  Offcut { id, grade: @grade, length: @length }
+  Offcut { id, grade: @grade, length: @length, section: @section }
 }
 
 pub fn Board.has_room_for(self, piece: Piece) -> Bool {
-  @grade.is_at_least(piece.grade) and piece.length <= @leftover
+  @grade.is_at_least(piece.grade) and piece.length <= @leftover and piece.section == @section
 }
 
 pub fn Board.add(edit self, piece: Piece) {
@@ -87,6 +92,7 @@ pub spec fn Board.is_same_wood(self, other: Board) -> Bool {
     and @grade == other.grade
     and @length == other.length
     and @kerf == other.kerf
+    and @section == other.section
 }
 
 pub spec fn Board.times_cut(self, piece: Piece) -> Int { @cuts.count(cut => cut.piece == piece) }

@@ -5,7 +5,7 @@ import ./order { Order }
 import ./planner
 import ./rack { Offcut, OffcutId, Rack }
 import ./refusal { Refusal }
-import ./wood { Kerf, Piece, plain, Span }
+import ./wood { Kerf, Piece, Span }
 import ./yard { Money, Yard }
 
 // A board that has left the saw. It has just the cuts that were made.
@@ -19,6 +19,9 @@ pub type UsedBoard {
 
   // An offcut isn't passed off as better wood than it came from.
   claim every offcut in @saved { offcut.grade == @board.grade }
+
+  // Nor as wood of another section.
+  claim every offcut in @saved { offcut.section == @board.section }
 
 pub UsedBoard is store.Row
 
@@ -46,7 +49,9 @@ pub type Job {
   // Its own yard sells each planned piece, so a split can always be planned again.
   // allow(slow-guard): a job has at most 1,000 pieces, and a yard has a few lengths.
   claim every board in @plan {
-    every cut in board.cuts { @yard.sells(cut.piece.length, cut.piece.grade, plain) }
+    every cut in board.cuts {
+      @yard.sells(cut.piece.length, cut.piece.grade, cut.piece.section)
+    }
   }
 
   // allow(slow-guard): as above.
@@ -450,7 +455,7 @@ fn plan_and_take(pieces: [Piece], yard: Yard, edit rack: Rack) -> List<Board> {
     rack.places_left(id) == (old rack).places_left(id) + times_id_used(result, id)
   }
 
-  boards = planner.plan(pieces, rack.offcuts(plain), yard)
+  boards = planner.plan(pieces, rack, yard)
   offcuts = offcuts_in(boards)
   for done, offcut in offcuts {
     invariant every id: OffcutId {
@@ -489,7 +494,7 @@ fn put_away(take board: Board, sound: [Span], yard: Yard, edit rack: Rack) -> Us
     invariant rack.ids_given == old rack.ids_given + saved.size
     invariant every id: OffcutId { rack.places_left(id) == (old rack).places_left(id) }
 
-    if yard.is_worth_saving(length) { saved.push(rack.save(board.grade, length, plain)) }
+    if yard.is_worth_saving(length) { saved.push(rack.save(board.grade, length, board.section)) }
   }
 
   scrap = board.leftover - saved.sum(offcut => offcut.length)

@@ -1,10 +1,10 @@
 import ./rack { OffcutId }
 import ./samples
-import ./wood { Length }
+import ./wood { Length, plain }
 
 fn accept(lengths: [Length], edit rack: Rack) -> Job {
   var order = Order(samples.yard())
-  for length in lengths { _ = order.add(1, length, :standard) }
+  for length in lengths { _ = order.add(1, length, :standard, plain) }
 
   Job(order, edit rack)
 }

@@ -690,6 +690,74 @@ test "offcuts can be listed and discarded after their section has left the yard 
   })
 }
 
+const deck = """
+  ADD 2 1100 standard 90x90
+  ADD 2 1700 standard 45X145
+  ADD 1 400 standard
+  ADD 1 700 standard 90x90
+  """
+
+test "a mixed list has one total, and is planned a section at a time" {
+  with_mixed_server(() => {
+    _ = send("a", deck)
+    expect send("a", "QUOTE") == """
+      BOARD number=1 source=full grade=standard length=3000 pieces=1100,1100,700 blade=9 saved=0 scrap=91 section=90x90
+      BOARD number=2 source=full grade=standard length=3600 pieces=1700,1700 blade=6 saved=0 scrap=194 section=45x145
+      BOARD number=3 source=full grade=standard length=2400 pieces=400 blade=3 saved=1997 scrap=0
+      LINE number=1 count=2 length=1100 grade=standard price=26.08 section=90x90
+      LINE number=2 count=2 length=1700 grade=standard price=21.40 section=45x145
+      LINE number=3 count=1 length=400 grade=standard price=1.78
+      LINE number=4 count=1 length=700 grade=standard price=8.48 section=90x90
+      TOTAL price=57.74
+      OK
+      """
+
+    // The first line of 90x90 is now the last.
+    _ = send("a", "REMOVE 1\nQUOTE")
+    expect send("a", "ACCEPT deck").ends_with("remaining=3600 section=45x145\nOK saw")
+  })
+}
+
+test "a piece takes an offcut only of its own section, where a better grade may stand in" {
+  with_mixed_server(() => {
+    _ = send("a", "{sectioned_offcuts}\nADD 1 1500 standard 90x90")
+    _ = accept("a", "gate", "1 1500 standard 45x145")
+    expect send("b", "JOB gate") == """
+      BOARD number=1 source=full grade=standard length=2400 pieces=1500 blade=3 saved=897 scrap=0 section=90x90
+      BOARD number=2 source=offcut-1 grade=select length=2000 pieces=1500 blade=3 saved=497 scrap=0 section=45x145
+      JOB ticket=gate status=open price=27.10 finished=0 unfinished=2
+      OK
+      """
+    expect send("b", "RACK") == "{offcut_2}\n{offcut_3}\nOK"
+    expect send("b", "RACK 0 plain") == "{offcut_2}\nOK"
+    expect send("b", "RACK 0 90X90") == "{offcut_3}\nOK"
+    expect send("b", "RACK 0 45x145") == "OK"
+  })
+}
+
+test "a piece that its section doesn't sell is refused, and the quote stands" {
+  with_mixed_server(() => {
+    _ = send("a", "ADD 1 400 standard\nQUOTE")
+    expect refusal("a", "ADD 1 4000 standard 90x90") == "not_sold"
+    expect refusal("a", "ADD 1 400 economy 90x90") == "not_sold"
+    expect refusal("a", "ADD 1 400 standard 90x45") == "section"
+    expect refusal("a", "ADD 1000 400 standard 90x45") == "section"
+    expect refusal("a", "ADD 1 400 standard 90/90") == "section"
+    expect refusal("a", "ADD 1 400 standard 90x90 treated") == "arguments"
+    expect send("a", "ACCEPT ann").contains("price=1.78 finished=0 unfinished=1")
+  })
+}
+
+test "plain isn't a section of a yard file whose entries all name another" {
+  named = samples.mixed_yard_file.lines().filter(line => not line.contains("\{ \"grade"))
+  with_server(() => {
+    restart_with(named.join("\n"))
+    expect send("a", "PRICES").count("STOCK") == 3
+    expect refusal("a", "ADD 1 400 standard") == "section"
+    expect refusal("a", "SAVE 500 standard") == "section"
+  })
+}
+
 // ## Connections
 
 test "a bad request is told why, and the session goes on" {

@@ -1,13 +1,13 @@
 // A customer's list of pieces, as the counter enters it.
 import ./refusal { Refusal }
-import ./wood { Grade, Length, Piece, plain }
+import ./wood { Grade, Length, Piece, Section }
 import ./yard { Money, Yard }
 
 pub const max_pieces = 1_000
 
 pub type Count = Int where 1 <= it <= max_pieces
 
-pub data Line { count: Count, length: Length, grade: Grade, price: Money }
+pub data Line { count: Count, length: Length, grade: Grade, section: Section, price: Money }
 
 pub type Order {
   pub readonly yard: Yard,  // The one that prices the list, and that its job is planned for.
@@ -19,8 +19,9 @@ pub type Order {
 
   // The yard sells each line's piece, and the line costs its count times the price of one.
   claim every line in @lines {
-    @yard.sells(line.length, line.grade, plain)
-      and line.price.units == line.count * cents_for_one(@yard, line.length, line.grade)
+    @yard.sells(line.length, line.grade, line.section)
+      and line.price.units
+        == line.count * cents_for_one(@yard, line.length, line.grade, line.section)
   }
 
   claim every method { @yard == old @yard }
@@ -32,19 +33,23 @@ pub type Order {
 
 pub fn Order.new(yard: Yard) -> Order { Order { yard } }
 
-pub fn Order.add(edit self, count: Count, length: Length, grade: Grade) -> Line {
+pub fn Order.add(edit self, count: Count, length: Length, grade: Grade, section: Section) -> Line {
   claim succeeds
-    == (@yard.sells(length, grade, plain)
+    == (@yard.sells(length, grade, section)
       and (old @lines).sum(line => line.count) + count <= max_pieces)
   claim if succeeds {
-    result.count == count and result.length == length and result.grade == grade
+    result.count == count
+      and result.length == length
+      and result.grade == grade
+      and result.section == section
   }
 
   claim @lines == if succeeds { old @lines + [result] } else { old @lines }
 
-  each_price = @yard.price_of(length, grade, plain) else fail Refusal.not_sold
+  if not @yard.has_section(section) { fail Refusal.section }
+  each_price = @yard.price_of(length, grade, section) else fail Refusal.not_sold
   if @lines.sum(line => line.count) + count > max_pieces { fail Refusal.too_many }
-  line = Line { count, length, grade, price: each_price * count }
+  line = Line { count, length, grade, section, price: each_price * count }
   @lines.push(line)
   @is_quoted = false
   line
@@ -85,12 +90,12 @@ pub fn Order.total(self) -> Money {
 pub fn Order.pieces(self) -> List<Piece> {
   claim every at, piece in result { piece.number == at + 1 }
 
-  // There are as many pieces of each length and grade as the customer asked for.
-  claim every length: Length, grade: Grade {
-    made(result, length, grade) == wanted(@lines, length, grade)
+  // There are as many pieces of each length, grade and section as the customer asked for.
+  claim every length: Length, grade: Grade, section: Section {
+    made(result, length, grade, section) == wanted(@lines, length, grade, section)
   }
 
-  claim every piece in result { @yard.sells(piece.length, piece.grade, plain) }
+  claim every piece in result { @yard.sells(piece.length, piece.grade, piece.section) }
 
   // The customer pays for these pieces, each once, and for nothing else.
   claim cents_for_all(@yard, result) == @lines.sum(line => line.price.units)
@@ -102,32 +107,47 @@ pub fn Order.pieces(self) -> List<Piece> {
     for added in 0..line.count {
       invariant cents_for_all(@yard, pieces)
         == @lines[..done].sum(one => one.price.units)
-          + added * cents_for_one(@yard, line.length, line.grade)
-      invariant every length: Length, grade: Grade {
-        made(pieces, length, grade)
-          == wanted(@lines[..done], length, grade)
-            + if line.length == length and line.grade == grade { added } else { 0 }
+          + added * cents_for_one(@yard, line.length, line.grade, line.section)
+      invariant every length: Length, grade: Grade, section: Section {
+        made(pieces, length, grade, section)
+          == wanted(@lines[..done], length, grade, section)
+            + if line.length == length and line.grade == grade and line.section == section {
+              added
+            } else {
+              0
+            }
       }
 
-      pieces.push(Piece { number: pieces.size + 1, length: line.length, grade: line.grade })
+      pieces.push(Piece {
+        number: pieces.size + 1,
+        length: line.length,
+        grade: line.grade,
+        section: line.section,
+      })
     }
   }
 
   pieces
 }
 
-spec fn cents_for_one(yard: Yard, length: Length, grade: Grade) -> Int {
-  yard.price_of(length, grade, plain)?.units else 0
+spec fn cents_for_one(yard: Yard, length: Length, grade: Grade, section: Section) -> Int {
+  yard.price_of(length, grade, section)?.units else 0
 }
 
 spec fn cents_for_all(yard: Yard, pieces: [Piece]) -> Int {
-  pieces.sum(piece => cents_for_one(yard, piece.length, piece.grade))
+  pieces.sum(piece => cents_for_one(yard, piece.length, piece.grade, piece.section))
 }
 
-spec fn made(pieces: [Piece], length: Length, grade: Grade) -> Int {
-  pieces.count(piece => piece.length == length and piece.grade == grade)
+spec fn made(pieces: [Piece], length: Length, grade: Grade, section: Section) -> Int {
+  pieces.count(
+    piece => piece.length == length and piece.grade == grade and piece.section == section
+  )
 }
 
-spec fn wanted(lines: [Line], length: Length, grade: Grade) -> Int {
-  lines.sum(line => if line.length == length and line.grade == grade { line.count } else { 0 })
+spec fn wanted(lines: [Line], length: Length, grade: Grade, section: Section) -> Int {
+  lines.sum(line => if line.length == length and line.grade == grade and line.section == section {
+    line.count
+  } else {
+    0
+  })
 }

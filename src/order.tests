@@ -1,9 +1,10 @@
 import ./samples
+import ./wood { plain }
 
 test "each piece gets a number of its own" {
   var order = Order(samples.yard())
-  _ = order.add(2, 900, :select)
-  _ = order.add(1, 450, :economy)
+  _ = order.add(2, 900, :select, plain)
+  _ = order.add(1, 450, :economy, plain)
   expect order.pieces() == [
     Piece { number: 1, length: 900, grade: :select },
     Piece { number: 2, length: 900, grade: :select },
@@ -15,8 +16,8 @@ test "an order holds a thousand pieces, even at the highest prices" {
   stock = yard.Stock { grade: :select, per_metre: 1_000_000, lengths: [100_000] }
   dearest = Yard { ..samples.yard(), fee_per_piece: 1_000_000, stock: [stock] }
   var order = Order(dearest)
-  _ = order.add(999, 100_000, :select)
-  expect order.add(2, 100_000, :select) fails :too_many
-  _ = order.add(1, 100_000, :select)
+  _ = order.add(999, 100_000, :select, plain)
+  expect order.add(2, 100_000, :select, plain) fails :too_many
+  _ = order.add(1, 100_000, :select, plain)
   expect order.total() == 101_000_000_000
 }

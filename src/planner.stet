@@ -1,8 +1,8 @@
 // Chooses the board that each piece is cut from. It's greedy, so it may not find the very best
 // plan.
 import ./board { Board }
-import ./rack { Offcut }
-import ./wood { Grade, Kerf, Piece, plain }
+import ./rack { Offcut, Rack }
+import ./wood { Grade, Kerf, Piece, Section }
 import ./yard { Yard }
 
 pub spec fn times_cut(boards: [Board], piece: Piece) -> Int {
@@ -14,29 +14,60 @@ pub spec fn times_used(boards: [Board], offcut: Offcut) -> Int {
 }
 
 pub spec fn sells_all(yard: Yard, pieces: [Piece]) -> Bool {
-  every piece in pieces { yard.sells(piece.length, piece.grade, plain) }
+  every piece in pieces { yard.sells(piece.length, piece.grade, piece.section) }
 }
 
 // The board allows for this yard's blade, and if it's a full one, the yard has such boards.
 pub spec fn suits(yard: Yard, board: Board) -> Bool {
   board.kerf == yard.kerf
-    and (board.source is not :full or yard.stocks(board.length, board.grade, plain))
+    and (board.source is not :full or yard.stocks(board.length, board.grade, board.section))
 }
 
-// Returns the boards in the order to cut them in. Offcuts are used before any full board.
-pub fn plan(pieces: [Piece], offcuts: [Offcut], yard: Yard) -> List<Board> {
+// Returns the boards in the order to cut them in. Each section is planned alone, and they come in
+// the order of their first pieces. A plan's own pieces are in that order, so a replan keeps it.
+pub fn plan(pieces: [Piece], rack: Rack, yard: Yard) -> List<Board> {
   proved require sells_all(yard, pieces)
+
+  // The plan has exactly the pieces that were asked for.
+  claim every piece: Piece { times_cut(result, piece) == pieces.count_of(piece) }
+
+  // It uses only offcuts that are on the rack, and none of them twice.
+  claim every offcut: Offcut { times_used(result, offcut) <= Int(rack.holds(offcut)) }
+
+  claim every board in result { suits(yard, board) and not board.cuts.is_empty() }
+
+  var boards = List<Board>()
+  for section in sections_of(pieces) {
+    own = pieces.filter(piece => piece.section == section)
+    boards.append(plan_section(own, rack.offcuts(section), yard))
+  }
+
+  boards
+}
+
+// Returns the pieces' sections, each once, in the order of their first pieces.
+pub fn sections_of(pieces: [Piece]) -> List<Section> {
+  var sections = List<Section>()
+  for piece in pieces {
+    if not sections.has(piece.section) { sections.push(piece.section) }
+  }
+
+  sections
+}
+
+// Plans the pieces of one section. Offcuts are used before any full board.
+fn plan_section(pieces: [Piece], offcuts: [Offcut], yard: Yard) -> List<Board> {
+  proved require sells_all(yard, pieces)
+  proved require every piece in pieces {
+    every offcut in offcuts { offcut.section == piece.section }
+  }
 
   // A plan is always found.
   claim never panics
   claim terminates
 
-  // The plan has exactly the pieces that were asked for.
   claim every piece: Piece { times_cut(result, piece) == pieces.count_of(piece) }
-
-  // It uses only offcuts that it was offered, and none of them twice.
   claim every offcut: Offcut { times_used(result, offcut) <= offcuts.count_of(offcut) }
-
   claim every board in result { suits(yard, board) and not board.cuts.is_empty() }
 
   // The pieces that are hardest to place go first.
@@ -112,19 +143,24 @@ fn find_offcut(offcuts: [Offcut], piece: Piece) -> Size? {
 // Returns an empty full board that can take the first piece, in the length that leaves the smallest
 // share of itself over. Lower grades don't count, or good wood would be opened for their sake.
 fn best_full_board(waiting: [Piece], yard: Yard) -> Board {
-  proved require not waiting.is_empty() and yard.sells(waiting[0].length, waiting[0].grade, plain)
+  proved require not waiting.is_empty()
+    and yard.sells(waiting[0].length, waiting[0].grade, waiting[0].section)
   claim result.source is :full and suits(yard, result) and result.cuts.is_empty()
   claim result.has_room_for(waiting[0])
 
   first = waiting[0]
-  stock = yard.stock_for(first.length, first.grade, plain) else panic("the yard sells every piece")
+  stock = yard.stock_for(first.length, first.grade, first.section)
+    else panic("the yard sells every piece")
   same_grade = waiting.filter(piece => piece.grade == first.grade)
   long_enough = stock.lengths.filter(length => length >= first.length)
   length = long_enough.min_by(length => {
-    (share_left_over(Board.full(first.grade, length, yard.kerf), copy same_grade), length)
+    (
+      share_left_over(Board.full(first.grade, length, first.section, yard.kerf), copy same_grade),
+      length,
+    )
   }) else panic("the stock has a board that's long enough")
 
-  Board.full(first.grade, length, yard.kerf)
+  Board.full(first.grade, length, first.section, yard.kerf)
 }
 
 fn share_left_over(take board: Board, take pieces: List<Piece>) -> F64 {

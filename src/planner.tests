@@ -1,6 +1,5 @@
-import ./rack { OffcutId }
 import ./samples
-import ./wood { Length }
+import ./wood { Length, plain }
 
 fn pieces_of(sizes: [(Length, Grade)]) -> List<Piece> {
   List.filled_by(sizes.size, at => Piece {
@@ -10,15 +9,16 @@ fn pieces_of(sizes: [(Length, Grade)]) -> List<Piece> {
   })
 }
 
-fn offcuts_of(sizes: [(Length, Grade)]) -> List<Offcut> {
-  List.filled_by(sizes.size, at => {
-    Offcut { id: OffcutId(at + 1), length: sizes[at].0, grade: sizes[at].1 }
-  })
+fn rack_of(sizes: [(Length, Grade)]) -> Rack {
+  var rack = Rack()
+  for (length, grade) in sizes { _ = rack.save(grade, length, plain) }
+
+  rack
 }
 
 // Describes each board as its source, grade and length, and then the lengths of its pieces.
 fn layout(pieces: [(Length, Grade)], offcuts: [(Length, Grade)] = []) -> List<Text> {
-  plan(pieces_of(pieces), offcuts_of(offcuts), samples.yard()).map(board => {
+  plan(pieces_of(pieces), rack_of(offcuts), samples.yard()).map(board => {
     source = if board.source is :offcut(id) { "#{id}" } else { "full" }
     "{source} {board.grade.name} {board.length} {board.cuts.map(cut => cut.piece.length)}"
   })
@@ -56,10 +56,11 @@ test "a full board is never opened for a piece that an unused offcut could hold"
   wanted: List<(ShortLength, Grade)>,
   saved: List<(ShortLength, Grade)>,
 ) {
-  offcuts = offcuts_of(saved.map(((length, grade)) => (Length(length), grade)))
+  rack = rack_of(saved.map(((length, grade)) => (Length(length), grade)))
   pieces = pieces_of(wanted.map(((length, grade)) => (Length(length), grade)))
-  boards = plan(pieces, offcuts, samples.yard())
-  unused = offcuts.filter(offcut => not boards.any(board => board.source == :offcut(offcut.id)))
+  boards = plan(pieces, rack, samples.yard())
+  unused = rack.offcuts(plain)
+    .filter(offcut => not boards.any(board => board.source == :offcut(offcut.id)))
   for board in boards.filter(board => board.source is :full) {
     for cut in board.cuts {
       expect not unused.any(offcut => {
@@ -71,6 +72,37 @@ test "a full board is never opened for a piece that an unused offcut could hold"
 
 test "a large mixed order leaves under 3% of its boards over" {
   pieces = pieces_of(List.filled_by(200, at => (Length(300 + at * 739 % 2_000), Grade.standard)))
-  boards = plan(pieces, [], samples.yard())
+  boards = plan(pieces, Rack(), samples.yard())
   expect boards.sum(board => board.leftover) * 100 < boards.sum(board => board.length) * 3
+}
+
+type Kind = Int where 0 <= it <= 2
+
+const sections: List<Section> = [plain, "45x145", "90x90"]
+
+test "each section gets the plan that it would get alone, in the order of their first pieces" (
+  wanted: List<(ShortLength, Kind)>,
+  saved: List<(ShortLength, Grade, Kind)>,
+) {
+  pieces = List.filled_by(wanted.size, at => {
+    Piece {
+      number: at + 1,
+      length: wanted[at].0,
+      grade: :standard,
+      section: sections[wanted[at].1],
+    }
+  })
+
+  var rack = Rack()
+  for (length, grade, kind) in saved { _ = rack.save(grade, length, sections[kind]) }
+
+  yard = samples.mixed_yard()
+  in_order =
+    sections.sorted_by(section => pieces.find_where(piece => piece.section == section) else 0)
+  alone = in_order.flat_map(section => {
+    own_yard = Yard { ..yard, stock: yard.stock.filter(stock => stock.section == section) }
+    plan_section(pieces.filter(piece => piece.section == section), rack.offcuts(section), own_yard)
+  })
+
+  expect plan(pieces, rack, yard) == alone
 }

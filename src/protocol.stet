@@ -20,7 +20,7 @@ pub type Request =
   | discard_offcut(id: OffcutId)
 
 pub type CounterRequest =
-  | add(count: Count, length: Length, grade: Grade)
+  | add(count: Count, length: Length, grade: Grade, section: Section)
   | remove(line: Int)
   | clear
   | list
@@ -33,7 +33,7 @@ pub type SawRequest =
   | cancel(step: Int)
 
 table Command | usage: Str {
-  add         | "ADD count length grade"
+  add         | "ADD count length grade [section]"
   remove      | "REMOVE line"
   clear       | "CLEAR"
   list        | "LIST"
@@ -62,7 +62,10 @@ pub fn parse(line: [u8]) -> Request {
   command = Command.from_name(name.lower_ascii()) else fail Refusal.unknown
   match (command, words[1..]) {
     (:add, [count, length, grade]) =>
-      :at_counter(:add(parse_count(count), parse_length(length), parse_grade(grade)))
+      :at_counter(:add(parse_count(count), parse_length(length), parse_grade(grade), plain))
+    (:add, [count, length, grade, section]) => :at_counter(
+      :add(parse_count(count), parse_length(length), parse_grade(grade), parse_section(section))
+    )
     (:remove, [number]) => :at_counter(:remove(parse_number(number)))
     (:clear, []) => :at_counter(:clear)
     (:list, []) => :at_counter(:list)

@@ -24,7 +24,7 @@ pub fn order(order: Order) -> List<Text> {
 
 pub fn order_line(number: Int, line: Line) -> Text {
   "LINE number={number} count={line.count} length={line.length} grade={line.grade.name}"
-    + " price={line.price}"
+    + " price={line.price}{section_field(line.section)}"
 }
 
 pub fn plan(boards: [Board], first_number: Int, yard: Yard) -> List<Text> {
@@ -32,6 +32,7 @@ pub fn plan(boards: [Board], first_number: Int, yard: Yard) -> List<Text> {
     board = boards[at]
     saved = if yard.is_worth_saving(board.leftover) { board.leftover } else { 0 }
     "BOARD number={first_number + at} {layout(board)} saved={saved} scrap={board.leftover - saved}"
+      + section_field(board.section)
   })
 }
 
@@ -42,6 +43,7 @@ pub fn used_boards(boards: [UsedBoard], first_number: Int) -> List<Text> {
     saved = used.saved.sum(one => one.length)
     lines.push(
       "USED number={first_number + at} {layout(used.board)} saved={saved} scrap={used.scrap}"
+        + section_field(used.board.section)
     )
     lines.append(used.saved.map(offcut))
   }
@@ -64,6 +66,7 @@ pub fn instruction(job: Job, cut: Cut) -> Text {
   board = job.plan[0]
   "CUT step={job.step} piece={cut.piece.number} length={cut.piece.length} board={job.used.size + 1}"
     + " source={source(board)} grade={board.grade.name} remaining={job.wood_on_saw()}"
+    + section_field(board.section)
 }
 
 fn layout(board: Board) -> Text {

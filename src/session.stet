@@ -8,7 +8,6 @@ import ./rack { Rack }
 import ./refusal { Refusal }
 import ./replies
 import ./state { database, State, Ticket }
-import ./wood { plain }
 import ./yard { Yard }
 
 const page_size = 100
@@ -108,8 +107,8 @@ fn Session.follow(edit self, ticket: Ticket, take found: Job, yard: Yard) -> Lis
 
 fn run_at_counter(edit order: Order, request: CounterRequest) -> List<Text> {
   match request {
-    :add(count, length, grade) => {
-      line = order.add(count, length, grade)
+    :add(count, length, grade, section) => {
+      line = order.add(count, length, grade, section)
       [replies.order_line(order.lines.size, line)]
     }
     :remove(number) => {
@@ -123,7 +122,7 @@ fn run_at_counter(edit order: Order, request: CounterRequest) -> List<Text> {
     :list => replies.order(order)
     :quote => {
       order.mark_quoted()
-      boards = planner.plan(order.pieces(), database.state().rack.offcuts(plain), order.yard)
+      boards = planner.plan(order.pieces(), database.state().rack, order.yard)
       replies.plan(boards, 1, order.yard) + replies.order(order)
     }
   }

@@ -6,7 +6,7 @@ import ./yard { Yard }
 
 fn two_pieces(length: Length) -> Order {
   var order = Order(samples.yard())
-  _ = order.add(2, length, :standard)
+  _ = order.add(2, length, :standard, plain)
   order
 }
 
@@ -59,7 +59,7 @@ test "a job can't be removed, made dearer or started again" {
   expect not is_allowed(state => {
     dearer = Yard { ..samples.yard(), fee_per_piece: 1 }
     var order = Order(dearer)
-    _ = order.add(2, 500, :standard)
+    _ = order.add(2, 500, :standard, plain)
     var job = job_for(order)
     job.finish_cut(1, edit state.rack)
     state.jobs.put("ann", job)

@@ -33,7 +33,7 @@ pub Section is FromText {
 }
 
 // A piece of a customer's order. Its number tells it from others of the same length.
-pub data Piece { number: Size, length: Length, grade: Grade }
+pub data Piece { number: Size, length: Length, grade: Grade, section: Section = plain }
 
 pub fn Grade.is_at_least(self, other: Grade) -> Bool {
   claim result == (self == other or self is :select or other is :economy)
