@@ -1,3 +1,5 @@
+import ./samples { post }
+
 fn piece(length: Length, grade: Grade = :standard) -> Piece { Piece { number: 1, length, grade } }
 
 test "two halves don't fit on a board, because the blade takes some of it" {
@@ -21,7 +23,7 @@ test "a board takes pieces of its own grade or a lower one" {
 }
 
 test "a board takes no piece of another section" {
-  board = Board.full(:select, 2_400, "90x90", 3)
-  expect board.has_room_for(Piece { ..piece(100), section: "90x90" })
+  board = Board.full(:select, 2_400, post, 3)
+  expect board.has_room_for(Piece { ..piece(100), section: post })
   expect not board.has_room_for(piece(100))
 }

@@ -154,17 +154,17 @@ fn best_full_board(waiting: [Piece], yard: Yard) -> Board {
   same_grade = waiting.filter(piece => piece.grade == first.grade)
   long_enough = stock.lengths.filter(length => length >= first.length)
   length = long_enough.min_by(length => {
-    (
-      share_left_over(Board.full(first.grade, length, first.section, yard.kerf), copy same_grade),
-      length,
-    )
+    (share_left_over(Board.full(first.grade, length, first.section, yard.kerf), same_grade), length)
   }) else panic("the stock has a board that's long enough")
 
   Board.full(first.grade, length, first.section, yard.kerf)
 }
 
-fn share_left_over(take board: Board, take pieces: List<Piece>) -> F64 {
-  fill(edit board, edit pieces)
+fn share_left_over(take board: Board, pieces: [Piece]) -> F64 {
+  for piece in pieces {
+    if board.has_room_for(piece) { board.add(piece) }
+  }
+
   F64(board.leftover) / F64(board.length)
 }
 

@@ -78,7 +78,7 @@ test "a large mixed order leaves under 3% of its boards over" {
 
 type Kind = Int where 0 <= it <= 2
 
-const sections: List<Section> = [plain, "45x145", "90x90"]
+const sections: List<Section> = [plain, samples.joist, samples.post]
 
 test "each section gets the plan that it would get alone, in the order of their first pieces" (
   wanted: List<(ShortLength, Kind)>,

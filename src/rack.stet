@@ -1,7 +1,7 @@
 // The offcut rack, which holds the saved offcuts that no job has claimed.
 import server/store
 import ./refusal { Refusal }
-import ./wood { Grade, Length, plain, Section }
+import ./wood { Grade, Length, plain, Section, SectionName }
 
 // The number that's written on an offcut. They count from 1, and none is used twice.
 pub type OffcutId = distinct Int
@@ -10,10 +10,10 @@ pub data Offcut { id: OffcutId, grade: Grade, length: Length, section: Section =
 
 data Row { grade: Grade, length: Length, section: Section = plain }
 
-data RowIndexes { section: store.Index<Section> }
+data RowIndexes { section: store.Index<SectionName> }
 
 RowIndexes is store.Indexes<OffcutId, Row> {
-  fn add_keys(edit self, _id: OffcutId, row: Row) { @section.add(row.section) }
+  fn add_keys(edit self, _id: OffcutId, row: Row) { @section.add(row.section.name) }
 }
 
 pub type Rack {
@@ -106,19 +106,27 @@ pub fn Rack.is_new(self, before: Rack, id: OffcutId) -> Bool {
   before.ids_given < Int(id) <= @ids_given
 }
 
-// Returns one section's offcuts in the order of their ids, without reading any other's.
+// Returns one section's offcuts in the order of their ids.
 pub fn Rack.offcuts(self, section: Section) -> List<Offcut> {
   claim every offcut: Offcut {
     result.count_of(offcut) == Int(@holds(offcut) and offcut.section == section)
   }
 
-  @rows.all_with_key(it => it.section, section).map(row => row.value().with_id(row.key()))
+  // A row takes about ten times as long to reach through the index, so a section that has much of
+  // the rack is quicker to pick out of it all.
+  if @rows.count_by(it => it.section, section.name) > @rows.size() / 10 {
+    var offcuts = @rows.all().map(row => row.value().with_id(row.key()))
+    offcuts.retain(offcut => offcut.section == section)
+    return offcuts
+  }
+
+  @rows.all_with_key(it => it.section, section.name).map(row => row.value().with_id(row.key()))
 }
 
 // Returns the first `count` offcuts whose numbers are above `after`, of one section or of them all.
 pub fn Rack.page(self, after: OffcutId?, count: Size, section: Section?) -> List<Offcut> {
   rows = if section is some(one) {
-    @rows.all_with_key(it => it.section, one).after(after).limit(count).to_list()
+    @rows.all_with_key(it => it.section, one.name).after(after).limit(count).to_list()
   } else {
     @rows.all().after(after).limit(count).to_list()
   }

@@ -1,5 +1,6 @@
 // Values that several modules' tests share.
 import json
+import ./wood { Section }
 import ./yard { Yard }
 
 pub const yard_file = """
@@ -15,7 +16,9 @@ pub const yard_file = """
   }
   """
 
-// The yard of the ticket that asked for sections.
+pub const joist = Section.read("45x145") else panic("that's a good name")
+pub const post = Section.read("90x90") else panic("that's a good name")
+
 pub const mixed_yard_file = """
   \{
     "kerf": 3,

@@ -12,24 +12,33 @@ pub table Grade | rank: Int {
   select        | 3
 }
 
-// The name of a cross-section, such as 45x145. Wood of one section is no use for another.
-pub type Section = distinct Text where is_section(Str(it))
+// A cross-section, such as 45x145. Wood of one section is no use for another. Its name is padded
+// with zeros, and isn't a Text, so that copying a piece or an offcut allocates nothing.
+pub type Section { pub readonly name: SectionName }
 
-pub const plain: Section = "plain"  // The section of whatever names none.
+pub type SectionName = [u8; 32]
 
-fn is_section(name: Str) -> Bool {
-  1 <= name.size <= 32 and name.bytes.all(c => c is 'a'..='z' | '0'..='9' | '-')
-}
+// The section of whatever names none.
+pub const plain = Section.read("plain") else panic("that's a good name")
 
 pub Section is Shown {
-  fn text(self) -> Text { Text(self) }
+  fn text(self) -> Text { Text.from_latin1(@name.filter(c => c != 0)) }
 }
 
 pub Section is FromText {
   misfit = "must be 1 to 32 letters, digits and hyphens"
 
   // A name is read in either case.
-  fn read(name: Str) -> Section? { Section.of(name.lower_ascii()) }
+  fn read(text: Str) -> Section? {
+    name = text.lower_ascii().into_bytes()
+    if not (1 <= name.size <= 32 and name.all(c => c is 'a'..='z' | '0'..='9' | '-')) {
+      return none
+    }
+
+    var padded = [u8(0); 32]
+    padded[..name.size].copy_from(name)
+    Section { name: padded }
+  }
 }
 
 // A piece of a customer's order. Its number tells it from others of the same length.

@@ -1,4 +1,4 @@
-import ./samples
+import ./samples { joist, post }
 
 fn price(length: Length, grade: Grade) -> Money? { samples.yard().price_of(length, grade, plain) }
 
@@ -31,21 +31,21 @@ test "a yard file with an impossible value or a repeated grade is rejected" {
 test "a piece is priced and sold by the entry for its section and grade" {
   mixed = samples.mixed_yard()
   expect mixed.price_of(1_000, :standard, plain) == 3.70
-  expect mixed.price_of(1_000, :standard, "45x145") == 6.50
-  expect mixed.price_of(3_000, :standard, "90x90") == 34.70
-  expect mixed.price_of(3_001, :standard, "90x90") is none
-  expect mixed.price_of(400, :economy, "90x90") is none
+  expect mixed.price_of(1_000, :standard, joist) == 6.50
+  expect mixed.price_of(3_000, :standard, post) == 34.70
+  expect mixed.price_of(3_001, :standard, post) is none
+  expect mixed.price_of(400, :economy, post) is none
 }
 
 // Reads the mixed yard file with this JSON in place of the name of its last entry's section.
-fn last_section(name: Str) -> Section? {
+fn last_section(name: Str) -> Text? {
   mixed = try json.try_decode<Yard>(samples.mixed_yard_file.replace(`"90x90"`, name))
-  copy (try mixed.stock.last()).section
+  "{(try mixed.stock.last()).section}"
 }
 
 test "a section's name is 1 to 32 letters, digits and hyphens, in either case" {
-  expect last_section(`"90X90-Treated"`) == Section("90x90-treated")
-  expect last_section("\"{"a".repeat(32)}\"") is not none
+  expect last_section(`"90X90-Treated"`) == "90x90-treated"
+  expect last_section("\"{"a".repeat(32)}\"") == "a".repeat(32)
   expect last_section("\"{"a".repeat(33)}\"") is none
   expect last_section(each(`""`, `"90/90"`, `"90 90"`, `"90_90"`, `"90×90"`, "90")) is none
 }
@@ -56,9 +56,10 @@ test "a grade can't be in one section twice, however its name is written" {
 
 test "a yard has the sections of its entries, or plain alone if it has no entries" {
   mixed = samples.mixed_yard()
-  expect mixed.has_section(plain) and mixed.has_section("90x90") and not mixed.has_section("90x45")
+  expect mixed.has_section(plain) and mixed.has_section(post)
+  expect not samples.yard().has_section(post)
   expect not Yard { ..mixed, stock: mixed.stock[3..] }.has_section(plain)
 
   bare = Yard { ..mixed, stock: [] }
-  expect bare.has_section(plain) and not bare.has_section("90x90")
+  expect bare.has_section(plain) and not bare.has_section(post)
 }
