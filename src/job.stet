@@ -208,12 +208,7 @@ pub fn Job.unfinished(self) -> List<Piece> {
     result.count_of(piece) == @times_listed(piece) - @times_finished(piece)
   }
 
-  on_saw = @plan.first() else return @canceled
-  var pieces = List<Piece>()
-  add_pieces(edit pieces, on_saw.cuts[@cuts_made..])
-  for later in @plan[1..] { add_pieces(edit pieces, later.cuts) }
-
-  pieces
+  if @plan.is_empty() { @canceled } else { pieces_to_cut(@plan, @cuts_made) }
 }
 
 // Records that the next cut was made. After a board's last cut, its leftover is put away.
@@ -256,8 +251,8 @@ pub fn Job.finish_cut(edit self, step: Int, edit rack: Rack) {
 }
 
 // Records that the board on the saw split before its next cut was finished, and plans the
-// unfinished pieces again. `sound` has the lengths of good wood that are left of that board.
-// It's inline for the proof of `split_always_ends`.
+// unfinished pieces of its section again. `sound` has the lengths of good wood that are left of
+// that board. It's inline for the proof of `split_always_ends`.
 pub inline fn Job.report_split(edit self, step: Int, sound: [Span], edit rack: Rack) {
   claim succeeds
     == (step == old @step and old @status() is :open and sound.sum() <= (old self).wood_on_saw())
@@ -283,10 +278,11 @@ pub inline fn Job.report_split(edit self, step: Int, sound: [Span], edit rack: R
 
   @check_step(step)
   if sound.sum() > @wood_on_saw() { fail Refusal.too_much }
-  unfinished = @unfinished()
-  give_back(@plan[1..], edit rack)
+  end = boards_in_first_section(@plan)
+  unfinished = pieces_to_cut(@plan[..end], @cuts_made)
+  give_back(@plan[1..end], edit rack)
   @used.push(put_away(@plan[0].stopped_after(@cuts_made), sound, @yard, edit rack))
-  @plan = plan_and_take(unfinished, @yard, edit rack)
+  @plan = plan_and_take(unfinished, @yard, edit rack) + @plan[end..]
   @cuts_made = 0
   @step += 1
 }
@@ -379,6 +375,20 @@ pub fn Job.change_blade(edit self, kerf: Kerf, edit rack: Rack) {
 
 fn Job.check_step(self, step: Int) {
   if step != @step or @plan.is_empty() { fail Refusal.stale }
+}
+
+// A section's boards are together in a plan, so these are all of the one that's on the saw.
+fn boards_in_first_section(plan: [Board]) -> Size {
+  plan.find_where(board => board.section != plan[0].section) else plan.size
+}
+
+// Returns the pieces of these boards, but for the `cuts_made` that have been cut from the first.
+fn pieces_to_cut(boards: [Board], cuts_made: Size) -> List<Piece> {
+  var pieces = List<Piece>()
+  add_pieces(edit pieces, boards[0].cuts[cuts_made..])
+  for later in boards[1..] { add_pieces(edit pieces, later.cuts) }
+
+  pieces
 }
 
 fn add_pieces(edit pieces: List<Piece>, cuts: [Cut]) {

@@ -1,5 +1,5 @@
 import ./rack { OffcutId }
-import ./samples
+import ./samples { joist, post }
 import ./wood { Length, plain }
 
 fn accept(lengths: [Length], edit rack: Rack) -> Job {
@@ -86,4 +86,22 @@ test "canceling before the first cut leaves the rack as it was" {
   job.cancel(1, edit rack)
   expect job.status() is :canceled and job.used.is_empty() and job.unfinished().size == 3
   expect rack.offcuts(plain) == before
+}
+
+test "a split plans all of its section again, and leaves another's boards and offcuts alone" {
+  var rack = Rack(), order = Order(samples.mixed_yard())
+  _ = rack.save(:standard, 3_000, joist)
+  for section in [post, joist] { _ = order.add(2, 2_000, :standard, section) }
+
+  var job = Job(order, edit rack)
+  joists = copy job.plan[2..]
+  expect joists.map(board => board.source) == [:offcut(OffcutId(1)), :full]
+
+  // A new plan for either section would take these.
+  for section in [post, post, joist, joist] { _ = rack.save(:standard, 2_000, section) }
+
+  job.report_split(1, [], edit rack)
+  expect job.plan[..2].map(board => board.source) == [:offcut(OffcutId(2)), :offcut(OffcutId(3))]
+  expect job.plan[2..] == joists
+  expect rack.offcuts(joist).map(offcut => Int(offcut.id)) == [4, 5]
 }

@@ -758,6 +758,98 @@ test "plain isn't a section of a yard file whose entries all name another" {
   })
 }
 
+// Leaves the deck's first post cut, and its board split. Returns the reply to that SPLIT.
+fn split_deck() -> Text {
+  _ = send("a", "{deck}\nQUOTE")
+  _ = send("a", "ACCEPT deck")
+  _ = send("a", "DONE 1")
+  expect send("a", "SAVE 450 standard plain") == "OFFCUT id=1 length=450 grade=standard\nOK saw"
+  send("a", "SPLIT 2 1150 500")
+}
+
+const plain_450 = "OFFCUT id=1 length=450 grade=standard"
+const post_500 = "OFFCUT id=3 length=500 grade=standard section=90x90"
+
+test "a split plans only its own section again, and what's saved has that section" {
+  with_mixed_server(() => {
+    put_away = """
+      USED number=1 source=full grade=standard length=3000 pieces=1100 blade=3 saved=1650 scrap=247 section=90x90
+      OFFCUT id=2 length=1150 grade=standard section=90x90
+      {post_500}
+      """
+    expect split_deck() == """
+      {put_away}
+      JOB ticket=deck status=open price=57.74 finished=1 unfinished=5
+      CUT step=3 piece=2 length=1100 board=2 source=offcut-2 grade=standard remaining=1150 section=90x90
+      OK saw
+      """
+    expect send("b", "JOB deck") == """
+      {put_away}
+      BOARD number=2 source=offcut-2 grade=standard length=1150 pieces=1100 blade=3 saved=0 scrap=47 section=90x90
+      BOARD number=3 source=full grade=standard length=2400 pieces=700 blade=3 saved=1697 scrap=0 section=90x90
+      BOARD number=4 source=full grade=standard length=3600 pieces=1700,1700 blade=6 saved=0 scrap=194 section=45x145
+      BOARD number=5 source=full grade=standard length=2400 pieces=400 blade=3 saved=1997 scrap=0
+      JOB ticket=deck status=open price=57.74 finished=1 unfinished=5
+      OK
+      """
+    expect send("b", "RACK") == "{plain_450}\n{post_500}\nOK"
+  })
+}
+
+// Cuts the deck's second post too, and restarts with a 6 mm blade and no 90x90 in the yard file.
+fn drop_posts_midway() {
+  _ = split_deck()
+  _ = send("a", "DONE 3")
+  others = samples.mixed_yard_file.lines().filter(line => not line.contains("90x90")).join("\n")
+  restart_with(others.replace("[3600] },", "[3600] }").replace(`"kerf": 3`, `"kerf": 6`))
+}
+
+test "a change of blade plans every section in one step, and keeps their order" {
+  with_mixed_server(() => {
+    drop_posts_midway()
+
+    // The posts stay first, though the one that's left is last on the list.
+    expect send("b", "RESUME deck") == """
+      JOB ticket=deck status=open price=57.74 finished=2 unfinished=4
+      CUT step=5 piece=6 length=700 board=3 source=full grade=standard remaining=2400 section=90x90
+      OK saw
+      """
+    expect send("b", "JOB deck").ends_with("""
+      BOARD number=4 source=full grade=standard length=3600 pieces=1700,1700 blade=12 saved=0 scrap=188 section=45x145
+      BOARD number=5 source=offcut-1 grade=standard length=450 pieces=400 blade=6 saved=0 scrap=44
+      JOB ticket=deck status=open price=57.74 finished=2 unfinished=4
+      OK saw
+      """)
+  })
+}
+
+test "a job goes on after its section has left the yard file, and CANCEL frees every section" {
+  with_mixed_server(() => {
+    drop_posts_midway()
+    _ = send("b", "RESUME deck")
+    expect refusal("b", "SAVE 800 standard 90x90") == "section"
+    expect send("b", "RACK 0 90x90") == "{post_500}\nOK saw"
+    expect send("b", "SPLIT 5") == """
+      USED number=3 source=full grade=standard length=2400 pieces=none blade=0 saved=0 scrap=2400 section=90x90
+      JOB ticket=deck status=open price=57.74 finished=2 unfinished=4
+      CUT step=6 piece=6 length=700 board=4 source=full grade=standard remaining=2400 section=90x90
+      OK saw
+      """
+
+    post_1694 = "OFFCUT id=4 length=1694 grade=standard section=90x90"
+    expect send("b", "DONE 6") == """
+      USED number=4 source=full grade=standard length=2400 pieces=700 blade=6 saved=1694 scrap=0 section=90x90
+      {post_1694}
+      JOB ticket=deck status=open price=57.74 finished=3 unfinished=3
+      CUT step=7 piece=3 length=1700 board=5 source=full grade=standard remaining=3600 section=45x145
+      OK saw
+      """
+    expect send("b", "CANCEL 7")
+      == "JOB ticket=deck status=canceled price=57.74 finished=3 unfinished=3\nOK"
+    expect send("b", "RACK") == "{plain_450}\n{post_500}\n{post_1694}\nOK"
+  })
+}
+
 // ## Connections
 
 test "a bad request is told why, and the session goes on" {
