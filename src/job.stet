@@ -35,7 +35,7 @@ pub type Status = open | finished | canceled
 
 pub type Job {
   pub readonly price: Money,
-  pub readonly yard: Yard,  // As it was when the job was accepted, but for its blade.
+  pub readonly yard: Yard,  // Its own sections as they were when it was accepted, and its blade.
   pub readonly used: List<UsedBoard> = [],
   pub readonly plan: List<Board>,    // The first is on the saw. Their offcuts are off the rack.
   pub readonly cuts_made: Size = 0,  // On the first board of the plan.
@@ -138,7 +138,8 @@ spec fn Job.has_put_away(self, was: Job, count: Int, sound: [Span]) -> Bool {
 
 // Plans the order from the rack as it is now, and takes the offcuts that the plan needs.
 pub fn Job.new(order: Order, edit rack: Rack) -> Job {
-  claim result.price == order.total() and result.yard == order.yard
+  claim result.price == order.total()
+  claim result.yard == order.yard.only(planner.sections_of(order.pieces()))
   claim every piece: Piece {
     result.times_listed(piece) == order.pieces().count_of(piece)
       and result.times_finished(piece) == 0
@@ -154,8 +155,10 @@ pub fn Job.new(order: Order, edit rack: Rack) -> Job {
     rack.places_left(id) == (old rack).places_left(id) + result.times_held(id)
   }
 
-  plan = plan_and_take(order.pieces(), order.yard, edit rack)
-  Job { price: order.total(), yard: order.yard, plan }
+  pieces = order.pieces()
+  yard = order.yard.only(planner.sections_of(pieces))
+  plan = plan_and_take(pieces, yard, edit rack)
+  Job { price: order.total(), yard, plan }
 }
 
 pub fn Job.status(self) -> Status {

@@ -105,3 +105,14 @@ test "a split plans all of its section again, and leaves another's boards and of
   expect job.plan[2..] == joists
   expect rack.offcuts(joist).map(offcut => Int(offcut.id)) == [4, 5]
 }
+
+test "a job is the same whatever other sections the yard stocks" {
+  mixed = samples.mixed_yard()
+  jobs = [mixed, Yard { ..mixed, stock: mixed.stock[3..5] }].map(yard => {
+    var rack = Rack(), order = Order(yard)
+    _ = order.add(2, 2_000, :standard, joist)
+    Job(order, edit rack)
+  })
+
+  expect jobs[0] == jobs[1] and jobs[0].yard.stock.size == 2
+}

@@ -850,6 +850,39 @@ test "a job goes on after its section has left the yard file, and CANCEL frees e
   })
 }
 
+test "a list of a thousand pieces may have a hundred sections" {
+  set_time_limit(120s)
+  stock = List.filled_by(100, at => {
+    "\{\"section\": \"s{at + 1}\", \"grade\": \"standard\", \"per_metre\": 3.20, \"lengths\": [2400]}"
+  })
+
+  with_server(() => {
+    (saw, _) = samples.yard_file.cut('[')
+    restart_with("{saw}[{stock.join(",")}]}")
+    for at in 0..100 { _ = send("a", "ADD 10 400 standard s{100 - at}") }
+
+    expect refusal("a", "ADD 1 400 standard s1") == "too_many"
+    quote = send("a", "QUOTE")
+    expect quote.ends_with("TOTAL price=1780.00\nOK")
+
+    layout = "source=full grade=standard length=2400 pieces=400,400,400,400,400 blade=15 saved=385"
+    expect quote.lines().filter(line => line.starts_with("BOARD")).map(line => copy line)
+      == List.filled_by(200, at => "BOARD number={at + 1} {layout} scrap=0 section=s{100 - at / 2}")
+
+    _ = send("a", "ACCEPT all")
+    for step in 1..=1_000 { _ = send("a", "DONE {step}") }
+
+    labels = List.filled_by(200, at => {
+      "OFFCUT id={at + 1} length=385 grade=standard section=s{100 - at / 2}\n"
+    })
+
+    expect send("a", "RACK") == labels[..100].join("") + "OK"
+    expect send("a", "RACK 100") == labels[100..].join("") + "OK"
+    expect send("a", "RACK 200") == "OK"
+    expect send("a", "RACK 0 s1") == labels[198..].join("") + "OK"
+  })
+}
+
 // ## Connections
 
 test "a bad request is told why, and the session goes on" {

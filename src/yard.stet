@@ -28,6 +28,16 @@ pub fn Yard.has_section(self, section: Section) -> Bool {
   if @stock.is_empty() { section == plain } else { @stock.any(stock => stock.section == section) }
 }
 
+// Returns the yard without the stock of any other section.
+pub fn Yard.only(self, sections: [Section]) -> Yard {
+  Yard {
+    kerf: @kerf,
+    shortest_offcut: @shortest_offcut,
+    fee_per_piece: @fee_per_piece,
+    stock: @stock.filter(stock => sections.has(stock.section)),
+  }
+}
+
 // A piece is sold if a full board of its own grade and section is long enough. The yard sells no
 // other piece, even if an offcut would do, since it couldn't replace one that split.
 pub spec fn Yard.sells(self, length: Length, grade: Grade, section: Section) -> Bool {
