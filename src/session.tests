@@ -9,6 +9,7 @@ import ./main
 with scenarios
 
 const grades: List<Text> = ["economy", "standard", "select"]
+const sections: List<Text> = ["plain", "45x145", "90x90-treated"]
 const connections: List<Text> = ["left", "right", "clerk"]
 
 type Millimetres = Int where 1 <= it <= 5_000
@@ -16,18 +17,24 @@ type Blade = Int where 0 <= it <= 100
 type Cents = Int where 0 <= it <= 100_000_000
 type Few = Int where 1 <= it <= 3
 type Rank = Int where 0 <= it <= 2
+type Kind = Int where 0 <= it <= 2  // A place in `sections`.
 type Percent = Int where 0 <= it <= 100
 type Terminal = left | right
 
-// What a yard file says. It has a supply for each rank, and one with no lengths isn't sold.
-data Shop { kerf: Blade, shortest_offcut: Millimetres, fee: Cents, supplies: [Supply; 3] }
+// What a yard file says. Each section that's in it has a supply for each rank, and one with no
+// lengths isn't sold.
+data Shop { kerf: Blade, shortest_offcut: Millimetres, fee: Cents, supplies: [[Supply; 3]?; 3] }
 data Supply { per_metre: Cents, lengths: List<Millimetres> }
 
 const usual_shop = Shop {
   kerf: 3,
   shortest_offcut: 300,
   fee: 50,
-  supplies: [supply(200, [2_400]), supply(320, [3_000, 2_400, 4_800]), supply(545, [2_400])],
+  supplies: [
+    [supply(200, [2_400]), supply(320, [3_000, 2_400, 4_800]), supply(545, [2_400])],
+    [supply(410, [3_000]), supply(600, [3_600, 4_800]), supply(900, [3_600])],
+    [supply(0, []), supply(1_140, [2_400, 3_000]), supply(1_500, [2_000])],
+  ],
 }
 
 const odd_shops: List<Shop> = [
@@ -36,15 +43,17 @@ const odd_shops: List<Shop> = [
   // The blade takes nothing, and every leftover is saved.
   Shop { ..usual_shop, kerf: 0, shortest_offcut: 1, fee: 0 },
   // The blade often runs off the end of a board.
-  Shop { ..usual_shop, kerf: 100, shortest_offcut: 50, supplies: [supply(1, [400, 650]); 3] },
-  // No leftover is saved, and one grade isn't sold.
+  Shop { ..usual_shop, kerf: 100, shortest_offcut: 50, supplies: [[supply(1, [400, 650]); 3]; 3] },
+  // No leftover is saved, one grade isn't sold, and there's only plain.
   Shop {
     ..usual_shop,
     shortest_offcut: 5_000,
-    supplies: [supply(999, [5_000, 5_000]), supply(0, []), supply(0, [900])],
+    supplies: [[supply(999, [5_000, 5_000]), supply(0, []), supply(0, [900])], none, none],
   },
   // Boards are so short that exact fits and ties are common.
-  Shop { kerf: 1, shortest_offcut: 3, fee: 1, supplies: [supply(100_500, [12, 7]); 3] },
+  Shop { kerf: 1, shortest_offcut: 3, fee: 1, supplies: [[supply(100_500, [12, 7]); 3]; 3] },
+  // The blade differs, and plain has left the yard file.
+  Shop { ..usual_shop, kerf: 5, supplies: [none, usual_shop.supplies[1], usual_shop.supplies[2]] },
 ]
 
 fn supply(per_metre: Cents, lengths: [Millimetres]) -> Supply { Supply { per_metre, lengths } }
@@ -52,10 +61,15 @@ fn supply(per_metre: Cents, lengths: [Millimetres]) -> Supply { Supply { per_met
 fn money(cents: Int) -> Text { "{cents / 100}.{(cents % 100).zero_pad(2)}" }
 
 fn Shop.file(self) -> Text {
-  stock = List.filled_by(3, rank => {
-    Supply { per_metre, lengths } = @supplies[rank]
-    "\{\"grade\": \"{grades[rank]}\", \"per_metre\": {money(per_metre)}, \"lengths\": {lengths}}"
-  })
+  var stock = List<Text>()
+  for rank, grade in grades {
+    for kind, supplies in @supplies {
+      Supply { per_metre, lengths } = (supplies else continue)[rank]
+      section = if kind == 0 { "" } else { "\"section\": \"{sections[kind]}\", " }
+      prices = "\"per_metre\": {money(per_metre)}, \"lengths\": {lengths}"
+      stock.push("\{{section}\"grade\": \"{grade}\", {prices}}")
+    }
+  }
 
   """
     \{
@@ -67,23 +81,27 @@ fn Shop.file(self) -> Text {
     """
 }
 
+fn Shop.has(self, kind: Kind) -> Bool {
+  @supplies[kind] is not none or (kind == 0 and @supplies.all(supplies => supplies is none))
+}
+
 // Returns the line's price in cents, or none if it isn't sold.
 fn Shop.price(self, line: Wanted) -> Int? {
-  Supply { per_metre, lengths } = @supplies[line.rank]
+  Supply { per_metre, lengths } = (try @supplies[line.kind])[line.rank]
   if lengths.all(length => length < line.length) { return none }
   exact = per_metre * line.length
   line.count * (exact / 1_000 + Int(exact % 1_000 >= 500) + @fee)
 }
 
 // An idle terminal takes the order, and one that's at the saw makes the report.
-data Turn { terminal: Terminal, line: Wanted, second_line: Wanted, report: Report }
-data Wanted { count: Few, length: Millimetres, rank: Rank }
+data Turn { terminal: Terminal, lines: [Wanted; 3], report: Report }
+data Wanted { count: Few, length: Millimetres, rank: Rank, kind: Kind }
 type Report = done | done_twice | split(Percent, Percent) | cancel
 
 // A pick chooses among the day's yards, or the ids or open jobs that there are by then.
 type Event =
   | turn(Turn)
-  | save(length: Millimetres, rank: Rank)
+  | save(length: Millimetres, rank: Rank, kind: Kind)
   | discard(pick: u8)
   | resume(terminal: Terminal, pick: u8)
   | race(pick: u8, left: Report, right: Report)
@@ -91,14 +109,26 @@ type Event =
 
 type Stop = sigterm | kill | power_loss
 
-data Wood { length: Int, rank: Int }
+data Wood { length: Int, rank: Int, kind: Kind }
 data Record { kind: Text, words: List<Text>, fields: Map<Text, Text> }
 
 fn Record.text(self, name: Str) -> Text { @fields.get(name) else panic("no field {name}") }
 fn Record.int(self, name: Str) -> Int { @text(name).to_int() else panic("{name} isn't a number") }
 
 fn Record.wood(self, length_field: Str) -> Wood {
-  Wood { length: @int(length_field), rank: grades.find(@text("grade")) else panic("no such grade") }
+  rank = grades.find(@text("grade")) else panic("no such grade")
+  Wood { length: @int(length_field), rank, kind: @section() }
+}
+
+// Plain is never named in a reply.
+fn Record.section(self) -> Kind {
+  name = @fields.get("section") else return 0
+  1 + (sections[1..].find(name) else panic("no such section"))
+}
+
+// Nor is it in these requests, as it wasn't before there were sections.
+fn Wood.words(self) -> Text {
+  "{@length} {grades[@rank]}" + if @kind == 0 { "" } else { " {sections[@kind]}" }
 }
 
 fn ask(terminal: Str, request: Str) -> List<Record> {
@@ -123,7 +153,33 @@ fn refusal(reply: [Record]) -> Text? {
 data Bench { number: Int, length: Int, rest: Wood, pieces: Int = 0, sawdust: Int = 0 }
 
 // `shop` is the one that the job was accepted at, with the blade that it was last planned for.
-data Customer { shop: Shop, price: Text, owed: Map<Int, Wood>, cut: Record, bench: Bench? = none }
+// `kinds` has the section of each line of the list, and `plan` the boards that JOB last showed.
+data Customer {
+  shop: Shop,
+  price: Text,
+  kinds: List<Kind>,
+  owed: Map<Int, Wood>,
+  cut: Record,
+  plan: List<Record>,
+  bench: Bench? = none,
+}
+
+fn plan_of(ticket: Str) -> List<Record> {
+  ask("clerk", "JOB {ticket}").filter(record => record.kind == "BOARD")
+}
+
+// Returns all that a plan says about the boards of other sections, but for their numbers.
+fn other_boards(plan: [Record], kind: Kind) -> List<List<Text>> {
+  plan.filter(board => board.section() != kind).map(board => copy board.words[1..])
+}
+
+// The sections that are still owed come one after another, in the order of their first lines.
+fn Customer.check_sections(self) {
+  owed = @kinds.filter(kind => @owed.values().any(piece => piece.kind == kind))
+  planned = @plan.map(board => board.section())
+  expect Set.of(planned) == Set.of(owed) and @cut.section() == owed[0]
+  expect planned == planned.sorted_by(kind => owed.find(kind) else 0)
+}
 
 // A terminal that's at the saw, and the last instruction that it was given.
 data Seat { ticket: Text, cut: Record }
@@ -143,19 +199,20 @@ fn only(records: [Record], kind: Str) -> Record {
 }
 
 fn Model.take_order(edit self, terminal: Str, lines: [Wanted]) {
-  var owed = Map<Int, Wood>(), total = 0
+  var owed = Map<Int, Wood>(), kinds = List<Kind>(), total = 0
   for line in lines {
-    reply = ask(terminal, "ADD {line.count} {line.length} {grades[line.rank]}")
+    piece = Wood { length: line.length, rank: line.rank, kind: line.kind }
+    reply = ask(terminal, "ADD {line.count} {piece.words()}")
     cents = @shop.price(line) else {
-      expect refusal(reply) == "not_sold"
+      expect refusal(reply) == if @shop.has(line.kind) { "not_sold" } else { "section" }
       continue
     }
 
     expect only(reply, "LINE").text("price") == money(cents)
+    expect only(reply, "LINE").wood("length") == piece
     total += cents
-    for _ in 0..line.count {
-      owed[owed.size + 1] = Wood { length: line.length, rank: line.rank }
-    }
+    kinds.push(line.kind)
+    for _ in 0..line.count { owed[owed.size + 1] = piece }
   }
 
   quote = ask(terminal, "QUOTE")
@@ -170,7 +227,17 @@ fn Model.take_order(edit self, terminal: Str, lines: [Wanted]) {
   ticket = "t{@tickets}"
   accepted = ask(terminal, "ACCEPT {ticket}")
   expect only(accepted, "JOB").text("price") == price
-  @customers[ticket] = Customer { shop: @shop, price, owed, cut: only(accepted, "CUT") }
+  plan = plan_of(ticket)
+  expect plan == quote.filter(record => record.kind == "BOARD")
+  @customers[ticket] = Customer {
+    shop: @shop,
+    price,
+    kinds,
+    owed,
+    cut: only(accepted, "CUT"),
+    plan,
+  }
+
   @follow(terminal, ticket, accepted)
 }
 
@@ -184,7 +251,8 @@ fn Model.fetch(edit self, customer: Customer) -> Bench {
 
   source = customer.cut.text("source")
   if source == "full" {
-    expect customer.shop.supplies[wood.rank].lengths.any(length => length == wood.length)
+    supplies = customer.shop.supplies[wood.kind] else panic("that section wasn't sold")
+    expect supplies[wood.rank].lengths.any(length => length == wood.length)
   } else {
     expect @offcuts.swap_remove(source) == wood
   }
@@ -195,6 +263,7 @@ fn Model.fetch(edit self, customer: Customer) -> Bench {
 fn Model.put_away(edit self, shop: Shop, bench: Bench, sound: [Int], reply: [Record]) {
   kept = sound.filter(length => length >= shop.shortest_offcut)
   used = only(reply, "USED")
+  expect used.section() == bench.rest.kind
   expect used.int("length") == bench.length and used.int("blade") == bench.sawdust
   expect used.int("saved") == kept.sum() and used.int("scrap") == bench.rest.length - kept.sum()
   pieces = used.text("pieces").split(',').filter_map(word => word.to_int()).sum()
@@ -219,7 +288,8 @@ fn Model.write_on(edit self, label: Record) {
 fn Model.free_offcuts(self) -> Map<Text, Wood> {
   var free = copy @offcuts
   for ticket, customer in @customers {
-    boards = ask("clerk", "JOB {ticket}").filter(record => record.kind == "BOARD")
+    boards = plan_of(ticket)
+    expect boards == customer.plan
     for board in boards[Int(customer.bench is not none)..] {
       source = board.text("source")
       if source != "full" { expect free.swap_remove(source) == board.wood("length") }
@@ -229,19 +299,35 @@ fn Model.free_offcuts(self) -> Map<Text, Wood> {
   free
 }
 
-fn Model.check_rack(self) {
+fn list_rack(section: Str) -> Map<Text, Wood> {
   var listed = Map<Text, Wood>(), last_id = 0
   loop {
-    page = ask("clerk", "RACK {last_id}").filter(record => record.kind == "OFFCUT")
+    page = ask("clerk", "RACK {last_id} {section}").filter(record => record.kind == "OFFCUT")
     last_id = (page.last() else break).int("id")
     for record in page { listed["offcut-{record.int("id")}"] = record.wood("length") }
   }
 
-  expect listed == @free_offcuts()
+  listed
+}
+
+// The sections take turns to be listed alone.
+fn Model.check_rack(self) {
+  var free = @free_offcuts()
+  expect list_rack("") == free
+
+  kind = @last_id % 3
+  free.retain((_, wood) => wood.kind == kind)
+  expect list_rack(sections[kind]) == free
 }
 
 fn Model.save(edit self, wood: Wood) {
-  label = only(ask("clerk", "SAVE {wood.length} {grades[wood.rank]}"), "OFFCUT")
+  reply = ask("clerk", "SAVE {wood.words()}")
+  if not @shop.has(wood.kind) {
+    expect refusal(reply) == "section"
+    return
+  }
+
+  label = only(reply, "OFFCUT")
   expect label.wood("length") == wood
   @write_on(label)
 }
@@ -258,7 +344,7 @@ fn Model.discard(edit self, id: Int) {
 fn Model.cut(edit self, edit customer: Customer, reply: [Record]) {
   var bench = @fetch(customer)
   piece = customer.owed.swap_remove(customer.cut.int("piece")) else panic("that piece isn't owed")
-  expect customer.cut.int("length") == piece.length
+  expect customer.cut.int("length") == piece.length and bench.rest.kind == piece.kind
   expect bench.rest.rank >= piece.rank and bench.rest.length >= piece.length
 
   rest = max(bench.rest.length - piece.length - @shop.kerf, 0)
@@ -315,7 +401,10 @@ fn Model.carry_out(edit self, terminal: Str, ticket: Str, report: Report, reply:
   expect job.text("status") == status
   if status == "open" {
     expect only(reply, "CUT").int("step") == customer.cut.int("step") + 1
-    @customers[ticket] = Customer { ..customer, cut: only(reply, "CUT") }
+    plan = plan_of(ticket)
+    kind = customer.cut.section()
+    expect other_boards(plan, kind) == other_boards(customer.plan, kind)
+    @customers[ticket] = Customer { ..customer, cut: only(reply, "CUT"), plan }
   }
 
   @follow(terminal, ticket, reply)
@@ -332,6 +421,7 @@ fn Model.follow(edit self, terminal: Str, ticket: Str, reply: [Record]) {
   }
 
   expect only(reply, "CUT") == customer.cut
+  customer.check_sections()
   @seats[terminal] = Seat { ticket, cut: customer.cut }
 }
 
@@ -358,7 +448,7 @@ fn Model.take_turn(edit self, turn: Turn) {
   if @seats.get(terminal) is some(seat) {
     @report(terminal, seat, turn.report)
   } else {
-    @take_order(terminal, [turn.line, turn.second_line])
+    @take_order(terminal, turn.lines)
   }
 }
 
@@ -391,7 +481,7 @@ fn Model.change_blade(edit self, ticket: Str, replies: [List<Record>]) -> Bool {
   cut = only(reply, "CUT")
   expect cut.int("step") == customer.cut.int("step") + 1
   shop = Shop { ..customer.shop, kerf: @shop.kerf }
-  @customers[ticket] = Customer { ..customer, shop, cut, bench: none }
+  @customers[ticket] = Customer { ..customer, shop, cut, plan: plan_of(ticket), bench: none }
   customer.bench is not none
 }
 
@@ -440,7 +530,7 @@ fn run_day(shop: Shop, other: Shop, events: [Event]) {
     for event in events {
       match event {
         :turn(turn) => model.take_turn(turn)
-        :save(length, rank) => model.save(Wood { length, rank })
+        :save(length, rank, kind) => model.save(Wood { length, rank, kind })
         :discard(pick) => model.discard(model.last_id + 1 - pick % (model.last_id + 2))
         :resume(terminal, pick) => if model.open_ticket(pick) is some(ticket) {
           model.resume([terminal.name], ticket)
@@ -475,33 +565,42 @@ test "a short day at any yard agrees with the wood" (shop: Shop, other: Shop, ev
 test "a long day agrees with the wood" {
   set_time_limit(120s)
   var rng = random.new(each(1, 2, 3))
-  run_day(usual_shop, usual_shop, List.filled_by(500, _ => random_event(edit rng, 2_400)))
+  wares = Wares { longest: 2_400, kinds: each(1, 3) }
+  run_day(usual_shop, usual_shop, List.filled_by(500, _ => random_event(edit rng, wares)))
 }
 
 test "a long day at an odd yard agrees with the wood" {
   set_time_limit(120s)
   shop = each(odd_shops)
-  longest = shop.supplies[0].lengths.max() else panic("economy is sold")
+  stocked = shop.supplies.filter_map(supplies => copy supplies)
+  longest = stocked[0][0].lengths.max() else panic("economy is sold")
+  wares = Wares { longest, kinds: if stocked.size == 1 { 1 } else { 3 } }
   var rng = random.new(each(4, 5))
-  run_day(shop, usual_shop, List.filled_by(500, _ => random_event(edit rng, longest)))
+  run_day(shop, usual_shop, List.filled_by(500, _ => random_event(edit rng, wares)))
 }
 
-fn random_event(edit rng: random.Rng, longest: Millimetres) -> Event {
+// What a day's customers ask for. They use the first `kinds` sections.
+data Wares { longest: Millimetres, kinds: Few }
+
+fn random_event(edit rng: random.Rng, wares: Wares) -> Event {
   match rng.below(20) {
-    0 | 1 => :save(1 + rng.below(longest), rng.below(3))
+    0 | 1 => :save(1 + rng.below(wares.longest), rng.below(3), rng.below(wares.kinds))
     2 | 3 => :discard(u8(rng.below(12)))
     4 => :resume(random_terminal(edit rng), u8(rng.below(256)))
     5 => :race(u8(rng.below(256)), random_report(edit rng), random_report(edit rng))
     6 => :restart(Stop.all[rng.below(3)], u8(rng.below(2)))
-    else => :turn(random_turn(edit rng, longest))
+    else => :turn(random_turn(edit rng, wares))
   }
 }
 
-fn random_turn(edit rng: random.Rng, longest: Millimetres) -> Turn {
+fn random_turn(edit rng: random.Rng, wares: Wares) -> Turn {
   Turn {
     terminal: random_terminal(edit rng),
-    line: random_line(edit rng, longest),
-    second_line: random_line(edit rng, longest),
+    lines: [
+      random_line(edit rng, wares),
+      random_line(edit rng, wares),
+      random_line(edit rng, wares),
+    ],
     report: random_report(edit rng),
   }
 }
@@ -519,6 +618,11 @@ fn random_report(edit rng: random.Rng) -> Report {
   }
 }
 
-fn random_line(edit rng: random.Rng, longest: Millimetres) -> Wanted {
-  Wanted { count: 1 + rng.below(3), length: 1 + rng.below(longest), rank: rng.below(3) }
+fn random_line(edit rng: random.Rng, wares: Wares) -> Wanted {
+  Wanted {
+    count: 1 + rng.below(3),
+    length: 1 + rng.below(wares.longest),
+    rank: rng.below(3),
+    kind: rng.below(wares.kinds),
+  }
 }
