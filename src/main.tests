@@ -850,6 +850,31 @@ test "a job goes on after its section has left the yard file, and CANCEL frees e
   })
 }
 
+// A server from before there were sections wrote these journals. It was sent SAVE 1300 select,
+// SAVE 350 economy, ADD 3 1100 standard, QUOTE, ACCEPT old and DONE 1.
+const plain_data = embed "../test/plain_data/"
+
+test "data from before there were sections is all plain" {
+  with_yard_file(() => {
+    for (name, contents) in plain_data { write_file("data/{name}", contents) }
+
+    write_file("yard.json", samples.mixed_yard_file)
+    expect try_start("data")
+    expect send("a", "RESUME old") == """
+      JOB ticket=old status=open price=12.06 finished=1 unfinished=2
+      CUT step=2 piece=2 length=1100 board=2 source=full grade=standard remaining=2400
+      OK saw
+      """
+    expect send("a", "RACK 0 plain") == "OFFCUT id=2 length=350 grade=economy\nOK saw"
+    expect send("a", "SAVE 600 standard 90x90")
+      == "OFFCUT id=3 length=600 grade=standard section=90x90\nOK saw"
+
+    // A replan passes over the closer fit, which is a post.
+    _ = send("a", "SAVE 1100 standard 90x90\nSAVE 1200 standard")
+    expect send("a", "SPLIT 2").ends_with("source=offcut-5 grade=standard remaining=1200\nOK saw")
+  })
+}
+
 test "a list of a thousand pieces may have a hundred sections" {
   set_time_limit(120s)
   stock = List.filled_by(100, at => {
