@@ -1,7 +1,7 @@
 // Runs the built server at its largest sizes: a rack of 20,000 offcuts, an order of 1,000 pieces
 // that's cut to the end through splits, a kill and a change of blade, 100 terminals that race for
-// offcuts or to resume a job, and a job that gives back 1,000 offcuts. It also checks that a
-// refused start leaves the real disk alone.
+// offcuts or to resume a job, a job that gives back 1,000 offcuts, and one that has 100 sections.
+// It also checks that a refused start leaves the real disk alone.
 //
 // It starts in an empty folder, with the program's path in PROGRAM and a free port in PORT.
 import exec
@@ -142,6 +142,39 @@ fn cut(terminal: net.Conn, count: Int, edit finished: Set<Text>) -> Text {
   reply
 }
 
+// Returns one of 100 names of the greatest length.
+fn section(n: Int) -> Text { "{"x".repeat(30)}{(n % 100).zero_pad(2)}" }
+
+fn hundred_section_yard() -> List<u8> {
+  stock = List.filled_by(300, n => {
+    "\{\"section\": \"{section(n)}\", \"grade\": \"{grades[n % 3]}\","
+      + ` "per_metre": 3.20, "lengths": [2400, 3600]},`
+  })
+
+  yard_file.replace(`"stock": [`, "\"stock\": [{stock.join("\n")}")
+}
+
+// The list goes round the sections ten times, so each one's pieces are spread all through it.
+fn cut_hundred_sections(port: net.Port) {
+  terminal = net.connect("127.0.0.1", port)
+  for n in 0..1_000 {
+    _ = ask(terminal, "SAVE {300 + n * 37 % 1_200} {grades[n % 3]} {section(n)}")
+    _ = ask(terminal, "ADD 1 {200 + n * 739 % 3_400} {grades[n % 3]} {section(n)}")
+  }
+
+  _ = ask(terminal, "QUOTE")
+  var reply = ask(terminal, "ACCEPT mixed")
+  for n in 0..1_000 {
+    if n % 7 == 0 { reply = ask(terminal, "SPLIT {field(reply, "step")}") }
+    piece = field(reply, "piece").to_int() else panic("a piece has no number")
+    if field(reply, "section") != section(piece - 1) { panic("a piece is of the wrong section") }
+    if field(reply, "section") != section(n / 10) { panic("the sections are out of order") }
+    reply = ask(terminal, "DONE {field(reply, "step")}")
+  }
+
+  if field(reply, "status") != "finished" { panic("the mixed job didn't finish") }
+}
+
 fn main() {
   port = settings.port("PORT") else panic("PORT isn't set")
   io.save("yard.json", yard_file)
@@ -163,7 +196,7 @@ fn main() {
   hold_offcuts(port)
 
   _ = exec.stop(server, :kill, 10s)
-  io.save("yard.json", yard_file.replace(`"kerf": 3`, `"kerf": 6`))
+  io.save("yard.json", hundred_section_yard().replace(`"kerf": 3`, `"kerf": 6`))
   restarted = start(port)
   race_to_resume(port)
   saw = net.connect("127.0.0.1", port)
@@ -172,5 +205,6 @@ fn main() {
   if field(last, "price") != price { panic("the price changed") }
   if ask(saw, "JOB large").count("USED") < 20 { panic("the job's boards are missing") }
   if ask(saw, "JOBS held").count("status=open") != 100 { panic("the other jobs are missing") }
+  cut_hundred_sections(port)
   if exec.stop(restarted, :term, 10s) is not :exited(0) { panic("the server didn't stop cleanly") }
 }
