@@ -5,7 +5,7 @@ import ./order { Order }
 import ./planner
 import ./rack { Offcut, OffcutId, Rack }
 import ./refusal { Refusal }
-import ./wood { Kerf, Piece, Span }
+import ./wood { Kerf, Piece, Section, Span }
 import ./yard { Money, Yard }
 
 // A board that has left the saw. It has just the cuts that were made.
@@ -116,6 +116,10 @@ spec fn times_id_used(boards: [Board], id: OffcutId) -> Int {
 }
 
 pub spec fn Job.times_held(self, id: OffcutId) -> Int { times_id_used(@plan, id) }
+
+spec fn other_boards(boards: [Board], section: Section) -> List<Board> {
+  boards.filter(board => board.section != section)
+}
 
 // No id is in more places than it was, unless it's new.
 spec fn Job.keeps_ids(self, rack: Rack, was: Job, rack_was: Rack) -> Bool {
@@ -267,6 +271,14 @@ pub inline fn Job.report_split(edit self, step: Int, sound: [Span], edit rack: R
 
   claim if succeeds { @has_put_away(old self, old @cuts_made, sound) }
 
+  // Every other section keeps its boards exactly, and its offcuts stay where they were.
+  claim if succeeds {
+    section = (old @plan)[0].section
+    other_boards(@plan, section) == other_boards(old @plan, section) and every offcut: Offcut {
+      offcut.section == section or rack.holds(offcut) == (old rack).holds(offcut)
+    }
+  }
+
   claim @keeps_offcuts(rack, old self, old rack)
   claim @keeps_ids(rack, old self, old rack)
 
@@ -285,7 +297,15 @@ pub inline fn Job.report_split(edit self, step: Int, sound: [Span], edit rack: R
   unfinished = pieces_to_cut(@plan[..end], @cuts_made)
   give_back(@plan[1..end], edit rack)
   @used.push(put_away(@plan[0].stopped_after(@cuts_made), sound, @yard, edit rack))
-  @plan = plan_and_take(unfinished, @yard, edit rack) + @plan[end..]
+  replanned = plan_and_take(unfinished, @yard, edit rack)
+  spec section = @plan[0].section
+  prove every board in replanned { board.section == section }
+  proof section_then_rest(replanned, @plan[end..], section)
+  proof section_then_rest(@plan[..end], @plan[end..], section)
+  proof section_then_rest(@plan[1..end], @plan[end..], section)
+  prove @plan[..end] + @plan[end..] == @plan
+  prove @plan[1..end] + @plan[end..] == @plan[1..]
+  @plan = replanned + @plan[end..]
   @cuts_made = 0
   @step += 1
 }
@@ -382,11 +402,51 @@ fn Job.check_step(self, step: Int) {
 
 // A section's boards are together in a plan, so these are all of the one that's on the saw.
 fn boards_in_first_section(plan: [Board]) -> Size {
+  proved require not plan.is_empty()
+  claim 1 <= result <= plan.size
+  claim every board in plan[..result] { board.section == plan[0].section }
+
   plan.find_where(board => board.section != plan[0].section) else plan.size
+}
+
+// What a plan adds up to, if it begins with the `own` boards of one section.
+proof fn section_then_rest(own: [Board], later: [Board], section: Section) {
+  require every board in own { board.section == section }
+  claim other_boards(own + later, section) == other_boards(later, section)
+  claim every offcut: Offcut {
+    offcut.section == section or planner.times_used(own, offcut) == 0
+  }
+
+  claim every offcut: Offcut {
+    planner.times_used(own + later, offcut)
+      == planner.times_used(own, offcut) + planner.times_used(later, offcut)
+  }
+
+  claim every piece: Piece {
+    planner.times_cut(own + later, piece)
+      == planner.times_cut(own, piece) + planner.times_cut(later, piece)
+  }
+
+  claim every id: OffcutId {
+    times_id_used(own + later, id) == times_id_used(own, id) + times_id_used(later, id)
+  }
 }
 
 // Returns the pieces of these boards, but for the `cuts_made` that have been cut from the first.
 fn pieces_to_cut(boards: [Board], cuts_made: Size) -> List<Piece> {
+  proved require not boards.is_empty() and cuts_made <= boards[0].cuts.size
+  claim every piece: Piece {
+    result.count_of(piece)
+      == planner.times_cut(boards, piece)
+        - boards[0].cuts[..cuts_made].count(cut => cut.piece == piece)
+  }
+
+  claim every piece in result {
+    any board in boards {
+      any cut in board.cuts { cut.piece == piece }
+    }
+  }
+
   var pieces = List<Piece>()
   add_pieces(edit pieces, boards[0].cuts[cuts_made..])
   for later in boards[1..] { add_pieces(edit pieces, later.cuts) }
@@ -459,6 +519,12 @@ fn give_back(boards: [Board], edit rack: Rack) {
 
 fn plan_and_take(pieces: [Piece], yard: Yard, edit rack: Rack) -> List<Board> {
   proved require planner.sells_all(yard, pieces)
+  claim every piece: Piece { planner.times_cut(result, piece) == pieces.count_of(piece) }
+  claim every board in result { planner.suits(yard, board) and not board.cuts.is_empty() }
+  claim every board in result {
+    every cut in board.cuts { pieces.has(cut.piece) }
+  }
+
   claim rack.ids_given == old rack.ids_given
   claim every offcut: Offcut {
     Int(rack.holds(offcut)) + planner.times_used(result, offcut) == Int((old rack).holds(offcut))
@@ -524,6 +590,9 @@ pub fn split_always_ends(edit job: Job, step: Int, sound: [Span], edit rack: Rac
     store.panic_too_many_rows,
     store.panic_missing_row,
     store.panic_key_has_wrong_type,
+    store.panic_index_is_not_built,
+    store.panic_row_is_left_out,
+    store.RawIndexes.check_has_all_entries,
   ]
   claim terminates
 

@@ -1,5 +1,6 @@
 // Chooses the board that each piece is cut from. It's greedy, so it may not find the very best
 // plan.
+import server/store
 import ./board { Board }
 import ./rack { Offcut, Rack }
 import ./wood { Grade, Kerf, Piece, Section }
@@ -23,10 +24,27 @@ pub spec fn suits(yard: Yard, board: Board) -> Bool {
     and (board.source is not :full or yard.stocks(board.length, board.grade, board.section))
 }
 
+spec fn is_one_section(pieces: [Piece], offcuts: [Offcut]) -> Bool {
+  every piece in pieces {
+    every offcut in offcuts { offcut.section == piece.section }
+  }
+}
+
 // Returns the boards in the order to cut them in. Each section is planned alone, and they come in
 // the order of their first pieces. A plan's own pieces are in that order, so a replan keeps it.
 pub fn plan(pieces: [Piece], rack: Rack, yard: Yard) -> List<Board> {
   proved require sells_all(yard, pieces)
+
+  // A plan is always found, unless the store's table is damaged or has four billion rows.
+  claim never panics except [
+    store.panic_too_many_rows,
+    store.panic_missing_row,
+    store.panic_key_has_wrong_type,
+    store.panic_index_is_not_built,
+    store.panic_row_is_left_out,
+    store.RawIndexes.check_has_all_entries,
+  ]
+  claim terminates
 
   // The plan has exactly the pieces that were asked for.
   claim every piece: Piece { times_cut(result, piece) == pieces.count_of(piece) }
@@ -37,9 +55,35 @@ pub fn plan(pieces: [Piece], rack: Rack, yard: Yard) -> List<Board> {
   claim every board in result { suits(yard, board) and not board.cuts.is_empty() }
 
   var boards = List<Board>()
-  for section in sections_of(pieces) {
+  sections = sections_of(pieces)
+  for done, section in sections {
+    invariant every piece: Piece {
+      times_cut(boards, piece)
+        == if sections[..done].has(piece.section) { pieces.count_of(piece) } else { 0 }
+    }
+
+    invariant every offcut: Offcut {
+      times_used(boards, offcut) <= Int(rack.holds(offcut) and sections[..done].has(offcut.section))
+    }
+
+    prove sections.count_of(section) <= 1
+    prove not sections[..done].has(section)
     own = pieces.filter(piece => piece.section == section)
-    boards.append(plan_section(own, rack.offcuts(section), yard))
+    planned = plan_section(own, rack.offcuts(section), yard)
+    prove every offcut: Offcut {
+      times_used(planned, offcut) <= Int(rack.holds(offcut) and offcut.section == section)
+    }
+
+    prove every offcut: Offcut {
+      times_used(boards + planned, offcut)
+        == times_used(boards, offcut) + times_used(planned, offcut)
+    }
+
+    prove every other: Section {
+      sections[..done + 1].has(other) == (sections[..done].has(other) or other == section)
+    }
+
+    boards.append(planned)
   }
 
   boards
@@ -47,6 +91,10 @@ pub fn plan(pieces: [Piece], rack: Rack, yard: Yard) -> List<Board> {
 
 // Returns the pieces' sections, each once, in the order of their first pieces.
 pub fn sections_of(pieces: [Piece]) -> List<Section> {
+  claim every section: Section {
+    result.count_of(section) == Int(pieces.any(piece => piece.section == section))
+  }
+
   var sections = List<Section>()
   for piece in pieces {
     if not sections.has(piece.section) { sections.push(piece.section) }
@@ -58,11 +106,8 @@ pub fn sections_of(pieces: [Piece]) -> List<Section> {
 // Plans the pieces of one section. Offcuts are used before any full board.
 fn plan_section(pieces: [Piece], offcuts: [Offcut], yard: Yard) -> List<Board> {
   proved require sells_all(yard, pieces)
-  proved require every piece in pieces {
-    every offcut in offcuts { offcut.section == piece.section }
-  }
+  proved require is_one_section(pieces, offcuts)
 
-  // A plan is always found.
   claim never panics
   claim terminates
 
@@ -89,6 +134,7 @@ fn plan_section(pieces: [Piece], offcuts: [Offcut], yard: Yard) -> List<Board> {
 
 // Places the waiting pieces that fit on an offcut, and leaves the rest waiting.
 fn fill_offcuts(edit waiting: List<Piece>, offcuts: [Offcut], kerf: Kerf) -> List<Board> {
+  proved require is_one_section(waiting, offcuts)
   claim every piece: Piece {
     times_cut(result, piece) + waiting.count_of(piece) == (old waiting).count_of(piece)
   }

@@ -114,13 +114,42 @@ pub fn Rack.offcuts(self, section: Section) -> List<Offcut> {
 
   // A row takes about ten times as long to reach through the index, so a section that has much of
   // the rack is quicker to pick out of it all.
-  if @rows.count_by(it => it.section, section.name) > @rows.size() / 10 {
-    var offcuts = @rows.all().map(row => row.value().with_id(row.key()))
-    offcuts.retain(offcut => offcut.section == section)
-    return offcuts
+  if @rows.count_by(it => it.section, section.name) <= @rows.size() / 10 {
+    return @offcuts_by_index(section)
   }
 
-  @rows.all_with_key(it => it.section, section.name).map(row => row.value().with_id(row.key()))
+  var offcuts = @all_offcuts()
+  offcuts.retain(offcut => offcut.section == section)
+  offcuts
+}
+
+fn Rack.all_offcuts(self) -> List<Offcut> {
+  claim every offcut: Offcut { result.count_of(offcut) == Int(@holds(offcut)) }
+
+  @rows.all().map(row => row.value().with_id(row.key()))
+}
+
+fn Rack.offcuts_by_index(self, section: Section) -> List<Offcut> {
+  claim every offcut: Offcut {
+    result.count_of(offcut) == Int(@holds(offcut) and offcut.section == section)
+  }
+
+  ids = @rows.all_with_key(it => it.section, section.name).keys()
+  prove every id: OffcutId { ids.count_of(id) <= 1 }
+  prove every id: OffcutId {
+    ids.has(id) == (@rows.row(id) is some(row) and row.section == section)
+  }
+
+  var offcuts = List<Offcut>()
+  for done, id in ids {
+    invariant every offcut: Offcut {
+      offcuts.count_of(offcut) == if @holds(offcut) { ids[..done].count_of(offcut.id) } else { 0 }
+    }
+
+    offcuts.push(@get(id) else panic("the index has only the rack's ids"))
+  }
+
+  offcuts
 }
 
 // Returns the first `count` offcuts whose numbers are above `after`, of one section or of them all.

@@ -30,6 +30,11 @@ pub fn Yard.has_section(self, section: Section) -> Bool {
 
 // Returns the yard without the stock of any other section.
 pub fn Yard.only(self, sections: [Section]) -> Yard {
+  claim result.kerf == @kerf and result.shortest_offcut == @shortest_offcut
+  claim every stock: Stock {
+    result.stock.has(stock) == (@stock.has(stock) and sections.has(stock.section))
+  }
+
   Yard {
     kerf: @kerf,
     shortest_offcut: @shortest_offcut,
