@@ -298,6 +298,8 @@ pub inline fn Job.report_split(edit self, step: Int, sound: [Span], edit rack: R
   give_back(@plan[1..end], edit rack)
   @used.push(put_away(@plan[0].stopped_after(@cuts_made), sound, @yard, edit rack))
   replanned = plan_and_take(unfinished, @yard, edit rack)
+
+  // The old plan and the new are each some boards of this section, and then the same later ones.
   spec section = @plan[0].section
   prove every board in replanned { board.section == section }
   proof section_then_rest(replanned, @plan[end..], section)
@@ -305,6 +307,7 @@ pub inline fn Job.report_split(edit self, step: Int, sound: [Span], edit rack: R
   proof section_then_rest(@plan[1..end], @plan[end..], section)
   prove @plan[..end] + @plan[end..] == @plan
   prove @plan[1..end] + @plan[end..] == @plan[1..]
+
   @plan = replanned + @plan[end..]
   @cuts_made = 0
   @step += 1
@@ -343,6 +346,7 @@ pub fn Job.cancel(edit self, step: Int, edit rack: Rack) {
 
   @check_step(step)
   unfinished = @unfinished()
+  prove unfinished.count_of(@plan[0].cuts[@cuts_made].piece) > 0  // So the job counts as canceled.
   free_wood(@plan, @cuts_made, @yard, edit @used, edit rack)
   @canceled = unfinished
   @plan = []

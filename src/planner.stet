@@ -66,24 +66,9 @@ pub fn plan(pieces: [Piece], rack: Rack, yard: Yard) -> List<Board> {
       times_used(boards, offcut) <= Int(rack.holds(offcut) and sections[..done].has(offcut.section))
     }
 
-    prove sections.count_of(section) <= 1
     prove not sections[..done].has(section)
     own = pieces.filter(piece => piece.section == section)
-    planned = plan_section(own, rack.offcuts(section), yard)
-    prove every offcut: Offcut {
-      times_used(planned, offcut) <= Int(rack.holds(offcut) and offcut.section == section)
-    }
-
-    prove every offcut: Offcut {
-      times_used(boards + planned, offcut)
-        == times_used(boards, offcut) + times_used(planned, offcut)
-    }
-
-    prove every other: Section {
-      sections[..done + 1].has(other) == (sections[..done].has(other) or other == section)
-    }
-
-    boards.append(planned)
+    boards.append(plan_section(own, rack.offcuts(section), yard))
   }
 
   boards
