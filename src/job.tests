@@ -116,3 +116,29 @@ test "a job is the same whatever other sections the yard stocks" {
 
   expect jobs[0] == jobs[1] and jobs[0].yard.stock.size == 2
 }
+
+type Kind = Int where 0 <= it <= 2
+
+// Each list has its first section again at the end, so that may have only the last piece left.
+test "no replan changes the order of the sections, wherever in the job it comes" (
+  kinds: [Kind; 3],
+  is_split: Bool,
+) {
+  sections = (kinds[..] + [kinds[0]]).map(kind => [plain, joist, post][kind])
+  var rack = Rack(), order = Order(samples.mixed_yard())
+  for section in sections { _ = order.add(1, 1_100, :standard, section) }
+
+  var job = Job(order, edit rack)
+  while job.status() is :open {
+    if is_split {
+      job.report_split(job.step, [], edit rack)
+    } else {
+      job.change_blade(job.yard.kerf + 1, edit rack)
+    }
+
+    job.finish_cut(job.step, edit rack)
+  }
+
+  expect job.finished().map(piece => piece.section)
+    == sections.sorted_by(section => sections.find(section) else 0)
+}
