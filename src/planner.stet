@@ -133,6 +133,8 @@ fn fill_offcuts(edit waiting: List<Piece>, offcuts: [Offcut], kerf: Kerf) -> Lis
   var boards = List<Board>(), next = 0
   while next < waiting.size {
     decreases unused.size + waiting.size - next
+    invariant every piece in waiting { (old waiting).has(piece) }
+    invariant every offcut in unused { offcuts.has(offcut) }
     invariant every offcut: Offcut {
       times_used(boards, offcut) + unused.count_of(offcut) == offcuts.count_of(offcut)
     }
@@ -143,6 +145,7 @@ fn fill_offcuts(edit waiting: List<Piece>, offcuts: [Offcut], kerf: Kerf) -> Lis
     }
 
     // The pieces before `next` fit no offcut, so this leaves them where they are.
+    prove unused[found].section == waiting[next].section
     var board = Board.of_offcut(unused.remove(found), kerf)
     fill(edit board, edit waiting)
     boards.push(board)

@@ -1,7 +1,7 @@
 // The offcut rack, which holds the saved offcuts that no job has claimed.
 import server/store
 import ./refusal { Refusal }
-import ./wood { Grade, Length, plain, Section, SectionName }
+import ./wood { Grade, Length, plain, Section, SectionKey }
 
 // The number that's written on an offcut. They count from 1, and none is used twice.
 pub type OffcutId = distinct Int
@@ -10,10 +10,10 @@ pub data Offcut { id: OffcutId, grade: Grade, length: Length, section: Section =
 
 data Row { grade: Grade, length: Length, section: Section = plain }
 
-data RowIndexes { section: store.Index<SectionName> }
+data RowIndexes { section: store.Index<SectionKey> }
 
 RowIndexes is store.Indexes<OffcutId, Row> {
-  fn add_keys(edit self, _id: OffcutId, row: Row) { @section.add(row.section.name) }
+  fn add_keys(edit self, _id: OffcutId, row: Row) { @section.add(row.section.key()) }
 }
 
 pub type Rack {
@@ -114,7 +114,7 @@ pub fn Rack.offcuts(self, section: Section) -> List<Offcut> {
 
   // A row takes about ten times as long to reach through the index, so a section that has much of
   // the rack is quicker to pick out of it all.
-  if @rows.count_by(it => it.section, section.name) <= @rows.size() / 10 {
+  if @rows.count_by(it => it.section, section.key()) <= @rows.size() / 10 {
     return @offcuts_by_index(section)
   }
 
@@ -134,7 +134,7 @@ fn Rack.offcuts_by_index(self, section: Section) -> List<Offcut> {
     result.count_of(offcut) == Int(@holds(offcut) and offcut.section == section)
   }
 
-  ids = @rows.all_with_key(it => it.section, section.name).keys()
+  ids = @rows.all_with_key(it => it.section, section.key()).keys()
   prove every id: OffcutId { ids.count_of(id) <= 1 }
   prove every id: OffcutId {
     ids.has(id) == (@rows.row(id) is some(row) and row.section == section)
@@ -155,7 +155,7 @@ fn Rack.offcuts_by_index(self, section: Section) -> List<Offcut> {
 // Returns the first `count` offcuts whose numbers are above `after`, of one section or of them all.
 pub fn Rack.page(self, after: OffcutId?, count: Size, section: Section?) -> List<Offcut> {
   rows = if section is some(one) {
-    @rows.all_with_key(it => it.section, one.name).after(after).limit(count).to_list()
+    @rows.all_with_key(it => it.section, one.key()).after(after).limit(count).to_list()
   } else {
     @rows.all().after(after).limit(count).to_list()
   }

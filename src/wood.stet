@@ -13,16 +13,16 @@ pub table Grade | rank: Int {
 }
 
 // A cross-section, such as 45x145. Wood of one section is no use for another. Its name is padded
-// with zeros, and isn't a Text, so that copying a piece or an offcut allocates nothing.
-pub type Section { pub readonly name: SectionName }
+// with zeros, and isn't a Text, so that copying a piece or an offcut allocates nothing. Plain has
+// none, so that it takes next to no room in the store.
+pub type Section { name: [u8; 32]? }
 
-pub type SectionName = [u8; 32]
-
-// The section of whatever names none.
-pub const plain = Section.read("plain") else panic("that's a good name")
+pub const plain = Section { name: none }  // The section of whatever names none.
 
 pub Section is Shown {
-  fn text(self) -> Text { Text.from_latin1(@name.filter(c => c != 0)) }
+  fn text(self) -> Text {
+    if @name is some(name) { Text.from_latin1(name.filter(c => c != 0)) } else { "plain" }
+  }
 }
 
 pub Section is FromText {
@@ -31,6 +31,7 @@ pub Section is FromText {
   // A name is read in either case.
   fn read(text: Str) -> Section? {
     name = text.lower_ascii().into_bytes()
+    if name == "plain" { return plain }
     if not (1 <= name.size <= 32 and name.all(c => c is 'a'..='z' | '0'..='9' | '-')) {
       return none
     }
@@ -40,6 +41,11 @@ pub Section is FromText {
     Section { name: padded }
   }
 }
+
+// What an index knows a section by, since its keys can't be optional.
+pub type SectionKey = (Bool, [u8; 32])
+
+pub fn Section.key(self) -> SectionKey { (@name is none, @name else [0; 32]) }
 
 // A piece of a customer's order. Its number tells it from others of the same length.
 pub data Piece { number: Size, length: Length, grade: Grade, section: Section = plain }
