@@ -25,9 +25,9 @@ There are none.
 14. A split in one section never disturbs the plan for another.
 
 ## Other rules
-- The price doesn't depend on the plan. A piece costs its length at the rate of the section and grade
-  that were ordered, plus a fee. So luck on the rack changes nobody's bill, a better grade is free,
-  and the yard bears waste and splits. A replan doesn't lower the price either.
+- The price doesn't depend on the plan. A piece costs its length at the rate of the section and
+  grade that were ordered, plus a fee. So luck on the rack changes nobody's bill, a better grade is
+  free, and the yard bears waste and splits. A replan doesn't lower the price either.
 - Full boards aren't counted. Every length in the yard file is taken to be in stock.
 - Wood has a section, a grade and a length. A section's name is 1 to 32 letters, digits and hyphens.
   Where a stock entry, `ADD`, `SAVE` or data from before sections names none, it's `plain`.

@@ -14,8 +14,11 @@ place can't give out offcut ids from 1 again. There's no need to set `DATA_THERE
 first start's log says.
 
 Edit [yard.json](yard.json) for your yard. It has the blade's width (`kerf`), the shortest leftover
-that's worth saving, the fee for each piece, and each grade's price and board lengths. Lengths are
-whole millimetres. The grades are `economy`, `standard` and `select`, from lowest to highest.
+that's worth saving, the fee for each piece, and the stock. Each stock entry has the price and board
+lengths of one grade in one section. Lengths are whole millimetres. The grades are `economy`,
+`standard` and `select`, from lowest to highest. A `section` is a cross-section, such as `45x145` or
+`90x90-treated`, named by 1 to 32 letters, digits and hyphens in either case. An entry without one
+is in the section `plain`.
 
 There's no sign-in, so listen only where the yard's own terminals can reach.
 
@@ -63,6 +66,45 @@ Connect with any line client, such as `nc 127.0.0.1 7000`. What you type is mark
 `remaining`. `USED` is a board that has left the saw. For each `OFFCUT` after it, write the id on
 the wood and put it on the rack.
 
+## A mixed order
+One list may have several sections, and still has one price and one job. Name the section after the
+grade. A record ends with its section, unless that's `plain`. This is at a new yard:
+
+    > ADD 2 1100 standard 90x90
+    LINE number=1 count=2 length=1100 grade=standard price=26.08 section=90x90
+    OK
+    > ADD 2 1700 standard 45x145
+    LINE number=2 count=2 length=1700 grade=standard price=21.40 section=45x145
+    OK
+    > ADD 1 400 standard
+    LINE number=3 count=1 length=400 grade=standard price=1.78
+    OK
+    > ADD 1 700 standard 90x90
+    LINE number=4 count=1 length=700 grade=standard price=8.48 section=90x90
+    OK
+    > QUOTE
+    BOARD number=1 source=full grade=standard length=3000 pieces=1100,1100,700 blade=9 saved=0 scrap=91 section=90x90
+    BOARD number=2 source=full grade=standard length=3600 pieces=1700,1700 blade=6 saved=0 scrap=194 section=45x145
+    BOARD number=3 source=full grade=standard length=2400 pieces=400 blade=3 saved=1997 scrap=0
+    LINE number=1 count=2 length=1100 grade=standard price=26.08 section=90x90
+    LINE number=2 count=2 length=1700 grade=standard price=21.40 section=45x145
+    LINE number=3 count=1 length=400 grade=standard price=1.78
+    LINE number=4 count=1 length=700 grade=standard price=8.48 section=90x90
+    TOTAL price=57.74
+    OK
+    > ACCEPT deck
+    JOB ticket=deck status=open price=57.74 finished=0 unfinished=6
+    CUT step=1 piece=1 length=1100 board=1 source=full grade=standard remaining=3000 section=90x90
+    OK saw
+
+Each section is planned from its own boards and offcuts. The operator finishes one before starting
+the next, in the order of their first lines. A `SPLIT` plans only its own section again, so wood
+that has been fetched for the others is still right. Offcuts share one run of ids, and
+`RACK 0 90x90` lists one section's.
+
+If you take a section out of the yard file, `ADD` and `SAVE` refuse it with `ERR section`. Its open
+jobs can still be finished, and its offcuts stay on the rack.
+
 ## The protocol
 A request is one line. Its reply is some records, and then `OK`, or `OK saw` while the session is at
 the saw. A refusal is one line, `ERR word explanation`, and [src/refusal.stet](src/refusal.stet)
@@ -70,7 +112,7 @@ lists the words.
 
 | At the counter | |
 |-|-|
-| `ADD count length grade` | Adds a line to the list, which holds up to 1,000 pieces |
+| `ADD count length grade [section]` | Adds a line to the list, which holds up to 1,000 pieces |
 | `REMOVE line`, `CLEAR`, `LIST` | Removes a line, empties the list, or shows it |
 | `QUOTE` | Shows the plan and the price |
 | `ACCEPT ticket` | Makes the quoted list a job with that name, and goes to the saw |
@@ -86,8 +128,8 @@ lists the words.
 |-|-|
 | `RESUME ticket` | Goes to the saw for a job, and drops any list that wasn't accepted. After a change of blade, it plans the job again |
 | `JOB ticket` | Shows all of a job's boards |
-| `JOBS [after]`, `RACK [after]` | Lists 100 open jobs or free offcuts. Pass the last ticket or id for more |
-| `SAVE length grade`, `DISCARD offcut` | Puts an offcut on the rack, or takes one off |
+| `JOBS [after]`, `RACK [after [section]]` | Lists 100 open jobs or free offcuts. Pass the last ticket or id for more. With a section, it lists only that one's |
+| `SAVE length grade [section]`, `DISCARD offcut` | Puts an offcut on the rack, or takes one off |
 | `PRICES`, `HELP` | Shows the yard file, or the commands |
 
 After `ERR unsure` or a lost reply, look with `JOB`, and label any `OFFCUT` that you missed, since
@@ -99,8 +141,9 @@ and allow for a slow disk: `RACK` shows an offcut only once it's saved.
 Report every cut that has been made, since one that wasn't reported will be asked for again. Then
 change `kerf` in the yard file, and restart the server.
 
-The first `RESUME` of each open job plans its unfinished pieces again for the new blade, from the
-rack as it then is. Until then, `JOB` shows the old plan. Ended jobs never change.
+The first `RESUME` of each open job plans the unfinished pieces of all its sections again for the
+new blade, from the rack as it then is. Until then, `JOB` shows the old plan. Ended jobs never
+change.
 - A board that was begun leaves the saw, with the rest of it as one sound length. The reply begins
   with its `USED` and any `OFFCUT`, so label that first: the next cut may be from it.
 - A board that wasn't begun isn't used up, and an uncut offcut keeps its id.
@@ -116,6 +159,9 @@ To take one, stop the server with SIGTERM or Ctrl-C, copy the whole folder, and 
 the copy on another disk.
 
     cp -a data OTHER_DISK/data-monday
+
+Take one before you upgrade from a server that had no sections. Its data opens as it is, and is all
+`plain`, but that server can't read what this one saves.
 
 To restore one, stop the server, set aside what's left of the folder, and put the copy in its place.
 Then start without `--new`.
@@ -133,7 +179,7 @@ So after a restore, or if you think a file was cut short, do this in order befor
    there at that length.
 4. `DISCARD` each offcut in `RACK` that you can't find with that id and length. If what's left of
    it still bears the id, cross that out.
-5. Measure each offcut that has no id, `SAVE` it, and write its new id on it.
+5. Measure each offcut that has no id, `SAVE` it in its section, and write its new id on it.
 6. Enter the pieces that customers are still owed under new tickets, including those of jobs that
    the server has forgotten. They're quoted afresh, so charge the price that was first accepted.
 
@@ -141,14 +187,14 @@ So after a restore, or if you think a file was cut short, do this in order befor
 Every job stays in memory, even after it has ended. Once three quarters of the memory limit is in
 use, changes get `ERR not_saved`, even a report from the saw. That limit is `STET_MEMORY` in the
 environment, as in `STET_MEMORY=2G`, or else the container's or the machine's. To go on, raise it
-and restart. In one trial, 64 MB filled up at about 265,000 finished jobs, each of five boards with
-one piece on each.
+and restart. In one trial, 64 MB filled up at about 265,000 finished jobs, each of five plain boards
+with one piece on each. In a named section it was about 80,000.
 
 ## How sure it is
 ### Proved
 **Prices**
-- A piece costs its length at its grade's rate, to the nearest cent, plus the fee. A line costs its
-  count times that, and the list's total pays for exactly the pieces on it.
+- A piece costs its length at the rate for its section and grade, to the nearest cent, plus the fee.
+  A line costs its count times that, and the list's total pays for exactly the pieces on it.
 - `ACCEPT` takes only a list that hasn't changed since `QUOTE`, and the price that it saves is the
   `TOTAL` that `QUOTE` gave. No command changes a saved price, or removes a job.
 
@@ -157,23 +203,24 @@ one piece on each.
   of the job's blade, unless the board ends first. Each full board in a job's plan is one that its
   yard stocks.
 - A cut is given only from a plan for the blade that the server is running with.
-- No piece is on a board of a lower grade than was ordered.
+- No piece is on a board of a lower grade than was ordered, or of another section.
 - A job starts with exactly the pieces on the list. No report or change of blade gains or loses one,
   or makes a finished one unfinished. The next cut fits the wood on the saw and is never a finished
   piece, and a job is called finished only when all of them are.
 - A report counts only if it names the job's current step, and a refused one leaves the job alone.
 - A plan is always found. A split is planned again unless its step is wrong, the job has ended, or
   it claims more sound wood than there was.
+- A split leaves every other section's boards exactly as they were, and its offcuts where they were.
 - A change of blade takes one step, and leaves the job open with the same board lengths and shortest
   offcut. It puts away the board that was begun, with its old losses, and uses up no other. It does
   nothing to a job that has that blade already, and nothing changes a job that has ended.
 
 **Offcuts**
 - When a board leaves the saw, the offcuts that are saved are exactly its sound lengths that are
-  long enough, in its grade, and the rest of its leftover is scrap. Each goes on the rack, or
-  straight into the job's new plan.
+  long enough, in its grade and section, and the rest of its leftover is scrap. Each goes on the
+  rack, or straight into the job's new plan.
 - A job takes only the offcuts that its plan uses. One that it gives up uncut, by a split, a cancel
-  or a change of blade, goes back on the rack with the same id, grade and length.
+  or a change of blade, goes back on the rack with the same id, grade, length and section.
 - A new offcut's id is above all earlier ones. No command leaves an id in two places, whether
   that's the rack and a job, two jobs, or two boards of one job.
 
@@ -184,8 +231,9 @@ one piece on each.
   added later. The one about the server's blade is proved of every cut that a session gives. The
   others are about a list, a job, its three reports and a change of blade. That a session is given
   the yard file's blade, passes a report to the right job, and saves the result, is only tested.
-- They take the store's word that rows are saved and read back unchanged, and suppose that memory
-  doesn't run out. A split that has been planned can still get `ERR not_saved`.
+- They take the store's word that rows are saved and read back unchanged, and that its index by
+  section is sound. They suppose that memory doesn't run out. A split that has been planned can
+  still get `ERR not_saved`.
 - That a change of blade can't panic is only tested.
 - That an id is in one place is proved of an empty store and of each change to it. Nothing checks it
   of the data at startup. The proof that a split can't panic relies on it.
@@ -198,7 +246,11 @@ A change is refused if it would:
 - give an old id to other wood, or bring back an offcut that has been cut up.
 
 ### Only tested
-- That requests are read and replies are written correctly, and that the yard file is.
+- That requests are read and replies are written correctly, and that the yard file is. That
+  includes the names of sections, and refusing one that isn't in the file.
+- That each section gets the plan that it would get alone, and that the sections are cut one after
+  another in the order of the list, whatever is planned again.
+- That data from before there were sections opens as `plain`.
 - That the checks above let every fair change through.
 - That the server starts an empty yard only with `--new`, and that a refused start changes nothing.
 - That confirmed changes survive crashes, disk faults and races, and that a backup opens.
@@ -206,6 +258,6 @@ A change is refused if it would:
 
 [src/session.tests](src/session.tests) runs random days through the server against a model of the
 wood, which works out each price and compares the rack after every event. The days have many yards,
-`SAVE` and `DISCARD`, two terminals on one job, and restarts that may change the yard file and
-the blade.
+mixed lists, `SAVE` and `DISCARD`, two terminals on one job, and restarts that may change the yard
+file and the blade.
 [test/run.stet](test/run.stet) runs the built server at its largest sizes.
