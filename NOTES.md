@@ -1,7 +1,10 @@
 # Notes
 
 ## Open questions
-There are none.
+- When can a job "do without" a length? `OUT` gets `ERR needed` unless each unfinished piece still
+  has a full board of its own section and grade that's long enough. An offcut that would hold the
+  piece doesn't count: if it split, rule 9 or rule 15 would have to break. Nor does a full board of a
+  better grade, since none is opened for a lower grade's piece. Should the yard give one away here?
 
 ## Rules that must always hold
 1. Every millimetre of a board is accounted for: its pieces, blade losses and leftovers add up to
@@ -23,12 +26,17 @@ There are none.
 12. A change of blade never repeats a finished piece, loses an offcut or changes the price.
 13. I never get a piece from another section than I ordered, and wood never changes its section.
 14. A split in one section never disturbs the plan for another.
+15. Once a job has taken my word that a length is out, it never sends me for that length again.
+16. A board that wasn't there is never recorded as used or as scrap.
 
 ## Other rules
 - The price doesn't depend on the plan. A piece costs its length at the rate of the section and
   grade that were ordered, plus a fee. So luck on the rack changes nobody's bill, a better grade is
   free, and the yard bears waste and splits. A replan doesn't lower the price either.
-- Full boards aren't counted. Every length in the yard file is taken to be in stock.
+- Full boards aren't counted. Every length in the yard file is taken to be in stock, until an `OUT`
+  says otherwise for one job, in one section and grade. Nothing brings it back for that job, not
+  even a delivery. An offcut of just that length may still be used.
+- A refused `OUT` isn't remembered, so after `ERR needed` the job still asks for that board.
 - Wood has a section, a grade and a length. A section's name is 1 to 32 letters, digits and hyphens.
   Where a stock entry, `ADD`, `SAVE` or data from before sections names none, it's `plain`.
 - The yard's sections are those of its stock entries, even ones with no lengths. So `plain` isn't
@@ -38,7 +46,7 @@ There are none.
   `not_sold` and `too_many`. `SAVE` takes any grade. `RACK` takes any well-formed name.
 - Each section of a job gets the plan that it would get alone. They're cut one after another, in the
   order of their first lines on the accepted list, and no replan changes that order.
-- A `SPLIT` plans only its own section again. A change of blade plans them all, in one step.
+- `SPLIT` and `OUT` plan only their own section again. A change of blade plans them all, in one step.
 - If a section leaves the yard file, its open jobs go on. Its offcuts stay on the rack, where those
   jobs can use them, and `RACK` and `DISCARD` still reach them.
 - Sections that a job doesn't use make it no slower to cut, and no larger to keep.
@@ -61,8 +69,8 @@ There are none.
   for a better piece.
 - A quote holds no offcuts. `ACCEPT` plans again from the rack as it then is, so the boards may
   differ from the quote's, though the price won't.
-- A job keeps the boards and shortest offcut that it was accepted with, even if the yard file
-  changes. That file is read only at startup.
+- A job keeps the shortest offcut that it was accepted with, and those of its board lengths that
+  haven't run out, even if the yard file changes. That file is read only at startup.
 - A job isn't planned again if its old blade is back in the yard file by the time it's resumed.
 - `SAVE` takes any length, even one that's under the shortest offcut.
 - Pieces are numbered from 1 in the order of the list. `REMOVE` moves the later lines up.
