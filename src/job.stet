@@ -35,7 +35,7 @@ pub type Status = open | finished | canceled
 
 pub type Job {
   pub readonly price: Money,
-  pub readonly yard: Yard,  // Its own sections as they were when it was accepted, and its blade.
+  pub readonly yard: Yard,  // Its own sections as accepted, less what has run out, and its blade.
   pub readonly used: List<UsedBoard> = [],
   pub readonly plan: List<Board>,    // The first is on the saw. Their offcuts are off the rack.
   pub readonly cuts_made: Size = 0,  // On the first board of the plan.
@@ -57,10 +57,9 @@ pub type Job {
   // allow(slow-guard): as above.
   claim every board in @plan { planner.suits(@yard, board) }
 
-  // Nothing changes the accepted price, or anything but the blade of the yard that it was for.
-  claim every method {
-    @price == old @price and @yard == Yard { ..old @yard, kerf: @yard.kerf }
-  }
+  // Nothing changes the accepted price. Its yard may get another blade or lose lengths, and that's
+  // all, so a length that has run out never comes back.
+  claim every method { @price == old @price and @yard.is_reduced_from(old @yard) }
 
   // A job that has ended never changes.
   claim every method {
@@ -313,6 +312,29 @@ pub inline fn Job.report_split(edit self, step: Int, sound: [Span], edit rack: R
   @step += 1
 }
 
+// Records that there are no more full boards like the one that the next cut asks for, and plans the
+// unfinished pieces of its section again without them.
+pub fn Job.report_out(edit self, step: Int, edit rack: Rack) {
+  @check_step(step)
+  Board { source, length, grade, section, .. } = @plan[0]
+  if source is not :full or @cuts_made > 0 { fail Refusal.not_full }
+
+  yard = @yard.without(length, grade, section)
+  own = @plan.filter(board => board.section == section)
+  unfinished = pieces_to_cut(own, 0)
+
+  // An offcut won't do in place of a full board, since nothing could replace it if it split.
+  if unfinished.any(piece => yard.stock_for(piece.length, piece.grade, piece.section) is none) {
+    fail Refusal.needed
+  }
+
+  give_back(own, edit rack)
+  others = @plan.filter(board => board.section != section)
+  @plan = plan_and_take(unfinished, yard, edit rack) + others
+  @yard = yard
+  @step += 1
+}
+
 // Gives up the unfinished pieces, and frees the wood that they would have come from.
 pub fn Job.cancel(edit self, step: Int, edit rack: Rack) {
   claim succeeds == (step == old @step and old @status() is :open)
@@ -360,6 +382,7 @@ pub fn Job.needs_new_plan(self, kerf: Kerf) -> Bool { @status() is :open and @ya
 // Frees the job's wood as `cancel` does, and plans the unfinished pieces again for this blade.
 pub fn Job.change_blade(edit self, kerf: Kerf, edit rack: Rack) {
   claim every board in @plan { board.kerf == kerf }
+  claim @yard == Yard { ..old @yard, kerf: @yard.kerf }
 
   // It takes a step if the job is open and had another blade, and otherwise does nothing.
   claim if old @status() is :open and old @yard.kerf != kerf {

@@ -106,6 +106,54 @@ test "a split plans all of its section again, and leaves another's boards and of
   expect rack.offcuts(joist).map(offcut => Int(offcut.id)) == [4, 5]
 }
 
+fn board_lengths(job: Job) -> List<Length> { job.plan.map(board => board.length) }
+
+test "a length that has run out stays out through a split and a change of blade" {
+  var rack = Rack()
+  var job = accept([1_200, 1_200], edit rack)
+  expect board_lengths(job) == [3_000]
+
+  job.report_out(1, edit rack)
+  expect board_lengths(job) == [2_400, 2_400] and job.used.is_empty()
+  job.report_split(2, [], edit rack)
+  expect board_lengths(job) == [2_400, 2_400]
+  job.change_blade(6, edit rack)
+  expect board_lengths(job) == [2_400, 2_400]
+}
+
+test "an offcut of the length that has run out may still be used" {
+  var rack = Rack()
+  var job = accept([1_200, 1_200], edit rack)
+  offcut = rack.save(:standard, 3_000, plain)
+  job.report_out(1, edit rack)
+  expect job.held_offcuts() == [offcut] and job.plan.size == 1
+}
+
+test "a length is needed even if an offcut would do, so that a split can still be planned" {
+  var rack = Rack()
+  var job = accept([4_000], edit rack)
+  _ = rack.save(:standard, 4_100, plain)
+  before = copy job
+  expect job.report_out(1, edit rack) fails :needed
+  expect job == before and lengths_on(rack) == [4_100]
+}
+
+test "a length is needed even if a better grade has a board that would do" {
+  var rack = Rack(), order = Order(samples.yard())
+  _ = order.add(1, 2_000, :economy, plain)
+  var job = Job(order, edit rack)
+  expect job.report_out(1, edit rack) fails :needed
+}
+
+test "a length isn't needed for a piece that's finished" {
+  var rack = Rack()
+  var job = accept([4_700, 1_590, 1_590, 1_590], edit rack)
+  expect board_lengths(job) == [4_800, 4_800]
+  job.finish_cut(1, edit rack)
+  job.report_out(2, edit rack)
+  expect board_lengths(job) == [2_400, 2_400, 2_400] and job.used.size == 1
+}
+
 test "a job is the same whatever other sections the yard stocks" {
   mixed = samples.mixed_yard()
   jobs = [mixed, Yard { ..mixed, stock: mixed.stock[3..5] }].map(yard => {

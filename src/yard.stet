@@ -43,6 +43,17 @@ pub fn Yard.only(self, sections: [Section]) -> Yard {
   }
 }
 
+// Returns the yard without its full boards of this length, grade and section.
+pub fn Yard.without(self, length: Length, grade: Grade, section: Section) -> Yard {
+  stock = @stock.map(one => if one.grade == grade and one.section == section {
+    Stock { ..one, lengths: one.lengths.filter(full => full != length) }
+  } else {
+    one
+  })
+
+  Yard { ..self, stock }
+}
+
 // A piece is sold if a full board of its own grade and section is long enough. The yard sells no
 // other piece, even if an offcut would do, since it couldn't replace one that split.
 pub spec fn Yard.sells(self, length: Length, grade: Grade, section: Section) -> Bool {
@@ -57,6 +68,18 @@ pub spec fn Yard.stocks(self, length: Length, grade: Grade, section: Section) ->
   any stock in @stock {
     stock.grade == grade and stock.section == section and stock.lengths.has(length)
   }
+}
+
+// It's the `earlier` yard, but for its blade and any lengths that it has lost.
+pub spec fn Yard.is_reduced_from(self, earlier: Yard) -> Bool {
+  @shortest_offcut == earlier.shortest_offcut
+    and @fee_per_piece == earlier.fee_per_piece
+    and @stock.size == earlier.stock.size
+    and every at, stock in @stock {
+      was = earlier.stock[at]
+      stock == Stock { ..was, lengths: stock.lengths }
+        and every length in stock.lengths { was.lengths.has(length) }
+    }
 }
 
 // Returns the full boards of the piece's grade and section, if one of them is long enough for it.

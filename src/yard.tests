@@ -63,3 +63,11 @@ test "a yard has the sections of its entries, or plain alone if it has no entrie
   bare = Yard { ..mixed, stock: [] }
   expect bare.has_section(plain) and not bare.has_section(post)
 }
+
+test "a length that has run out is gone from its own entry alone, even if it was listed twice" {
+  stock = [(Grade.standard, plain), (Grade.select, plain), (Grade.standard, joist)].map(
+    ((grade, section)) => Stock { grade, per_metre: 1, lengths: [3_600, 2_400, 3_600], section }
+  )
+  yard = Yard { ..samples.yard(), stock }.without(3_600, :standard, plain)
+  expect yard.stock[0].lengths == [2_400] and yard.stock[1..] == stock[1..]
+}
