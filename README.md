@@ -121,6 +121,7 @@ lists the words.
 |-|-|
 | `DONE step` | Reports that the piece is cut |
 | `SPLIT step [length ...]` | Reports that the board split before the piece was cut, and the sound lengths that are left of it. With none, it also serves for an offcut that can't be found |
+| `OUT step` | Reports that there are no more full boards like the one that `CUT` asks for |
 | `CANCEL step` | Gives up the unfinished pieces, and frees their wood |
 | `NEXT`, `LEAVE` | Repeats the instruction, or goes back to the counter and leaves the job open |
 

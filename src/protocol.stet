@@ -30,6 +30,7 @@ pub type SawRequest =
   | next
   | done(step: Int)
   | split(step: Int, sound: List<Span>)
+  | out(step: Int)
   | cancel(step: Int)
 
 table Command | usage: Str {
@@ -43,6 +44,7 @@ table Command | usage: Str {
   next        | "NEXT"
   done        | "DONE step"
   split       | "SPLIT step [length ...]"
+  out         | "OUT step"
   cancel      | "CANCEL step"
   leave       | "LEAVE"
   job         | "JOB ticket"
@@ -76,6 +78,7 @@ pub fn parse(line: [u8]) -> Request {
     (:done, [step]) => :at_saw(:done(parse_number(step)))
     (:split, [step, ..]) =>
       :at_saw(:split(parse_number(step), words[2..].map(word => Span(parse_length(word)))))
+    (:out, [step]) => :at_saw(:out(parse_number(step)))
     (:cancel, [step]) => :at_saw(:cancel(parse_number(step)))
     (:leave, []) => :leave
     (:job, [ticket]) => :show_job(parse_ticket(ticket))

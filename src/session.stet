@@ -134,6 +134,7 @@ fn run_at_saw(ticket: Ticket, request: SawRequest) -> (Job, List<Text>) {
     :next => (database.state().job(ticket), [])
     :done(step) => report(ticket, (job, rack) => job.finish_cut(step, edit rack))
     :split(step, sound) => report(ticket, (job, rack) => job.report_split(step, sound, edit rack))
+    :out(step) => report(ticket, (job, rack) => job.report_out(step, edit rack))
     :cancel(step) => report(ticket, (job, rack) => job.cancel(step, edit rack))
   }
 }
