@@ -93,10 +93,22 @@ fn Shop.price(self, line: Wanted) -> Int? {
   line.count * (exact / 1_000 + Int(exact % 1_000 >= 500) + @fee)
 }
 
+fn Shop.without(self, board: Wood) -> Shop {
+  var shop = copy self
+  edit supplies = shop.supplies[board.kind] else panic("that section wasn't sold")
+  supplies[board.rank].lengths.retain(length => length != board.length)
+  shop
+}
+
+// Returns the lengths of the full boards in this wood's section and grade.
+fn Shop.lengths(self, wood: Wood) -> List<Millimetres> {
+  (@supplies[wood.kind] else panic("that section wasn't sold"))[wood.rank].lengths
+}
+
 // An idle terminal takes the order, and one that's at the saw makes the report.
 data Turn { terminal: Terminal, lines: [Wanted; 3], report: Report }
 data Wanted { count: Few, length: Millimetres, rank: Rank, kind: Kind }
-type Report = done | done_twice | split(Percent, Percent) | cancel
+type Report = done | done_twice | split(Percent, Percent) | out | cancel
 
 // A pick chooses among the day's yards, or the ids or open jobs that there are by then.
 type Event =
@@ -152,7 +164,8 @@ fn refusal(reply: [Record]) -> Text? {
 // The board on a saw.
 data Bench { number: Int, length: Int, rest: Wood, pieces: Int = 0, sawdust: Int = 0 }
 
-// `shop` is the one that the job was accepted at, with the blade that it was last planned for.
+// `shop` is the one that the job was accepted at, with the blade that it was last planned for, and
+// without the lengths that have run out.
 // `kinds` has the section of each line of the list, and `plan` the boards that JOB last showed.
 data Customer {
   shop: Shop,
@@ -179,6 +192,22 @@ fn Customer.check_sections(self) {
   planned = @plan.map(board => board.section())
   expect Set.of(planned) == Set.of(owed) and @cut.section() == owed[0]
   expect planned == planned.sorted_by(kind => owed.find(kind) else 0)
+}
+
+fn Customer.check_full_boards(self) {
+  for board in @plan.filter(board => board.text("source") == "full") {
+    wood = board.wood("length")
+    expect @shop.lengths(wood).any(length => length == wood.length)
+  }
+}
+
+// Returns the refusal that this report on the job's current step has to get, if any.
+fn Customer.refusal_of(self, report: Report) -> Text? {
+  if report is not :out { return none }
+  if @cut.text("source") != "full" or @bench is not none { return "not_full" }
+  shop = @shop.without(@cut.wood("remaining"))
+  is_needed = @owed.values().any(piece => shop.lengths(piece).all(length => length < piece.length))
+  if is_needed { "needed" } else { none }
 }
 
 // A terminal that's at the saw, and the last instruction that it was given.
@@ -251,8 +280,7 @@ fn Model.fetch(edit self, customer: Customer) -> Bench {
 
   source = customer.cut.text("source")
   if source == "full" {
-    supplies = customer.shop.supplies[wood.kind] else panic("that section wasn't sold")
-    expect supplies[wood.rank].lengths.any(length => length == wood.length)
+    expect customer.shop.lengths(wood).any(length => length == wood.length)
   } else {
     expect @offcuts.swap_remove(source) == wood
   }
@@ -369,6 +397,7 @@ fn Report.request(self, cut: Record) -> Text {
     :done | :done_twice => "DONE {step}"
     :split(first, second) =>
       "SPLIT {step} {sound_lengths(cut, first, second).map(length => "{length}").join(" ")}"
+    :out => "OUT {step}"
     :cancel => "CANCEL {step}"
   }
 }
@@ -382,6 +411,11 @@ fn Model.carry_out(edit self, terminal: Str, ticket: Str, report: Report, reply:
       bench = @fetch(customer)
       @put_away(customer.shop, bench, sound_lengths(customer.cut, first, second), reply)
       customer.bench = none
+    }
+    :out => {
+      expect reply.map(record => copy record.kind) == ["JOB", "CUT", "OK"]
+      expect only(reply, "CUT").int("board") == customer.cut.int("board")
+      customer.shop = customer.shop.without(customer.cut.wood("remaining"))
     }
     :cancel => if customer.bench is some(bench) {
       @put_away(customer.shop, bench, [bench.rest.length], reply)
@@ -422,6 +456,7 @@ fn Model.follow(edit self, terminal: Str, ticket: Str, reply: [Record]) {
 
   expect only(reply, "CUT") == customer.cut
   customer.check_sections()
+  customer.check_full_boards()
   @seats[terminal] = Seat { ticket, cut: customer.cut }
 }
 
@@ -433,6 +468,11 @@ fn Model.report(edit self, terminal: Str, seat: Seat, report: Report) {
   if @customers.get(seat.ticket)?.cut != seat.cut {
     expect refusal(reply) == "stale"
     @follow(terminal, seat.ticket, ask(terminal, "NEXT"))
+    return
+  }
+
+  if @customers[seat.ticket].refusal_of(report) is some(reason) {
+    expect refusal(reply) == reason
     return
   }
 
@@ -485,14 +525,24 @@ fn Model.change_blade(edit self, ticket: Str, replies: [List<Record>]) -> Bool {
   customer.bench is not none
 }
 
-// Two terminals report on the job's step at the same time, and just one of the reports counts.
+// Two terminals report on the job's step at the same time, and just one of the reports counts,
+// unless both have to be refused.
 fn Model.race(edit self, ticket: Str, reports: [(Terminal, Report)]) {
   @resume(reports.map(((terminal, _)) => terminal.name), ticket)
 
   cut = @customers[ticket].cut
   replies = tasks.map(reports, ((terminal, report)) => ask(terminal.name, report.request(cut)))
-  expect replies.count(reply => refusal(reply) == "stale") == reports.size - 1
-  winner = replies.find_where(reply => refusal(reply) is none) else panic("no report counted")
+  refusals = replies.map(reply => refusal(reply))
+  if_first = reports.map(((_, report)) => @customers[ticket].refusal_of(report))
+  winner = refusals.find_where(reason => reason is none) else {
+    expect refusals == if_first
+    return
+  }
+
+  // The other was stale, unless it came first and had to be refused.
+  expect refusals.count(reason => reason is none) == 1 and if_first[winner] is none
+  for at, reason in refusals { expect reason == "stale" or reason == if_first[at] }
+
   @carry_out(reports[winner].0.name, ticket, reports[winner].1, replies[winner])
 }
 
@@ -610,10 +660,11 @@ fn random_terminal(edit rng: random.Rng) -> Terminal {
 }
 
 fn random_report(edit rng: random.Rng) -> Report {
-  match rng.below(10) {
+  match rng.below(13) {
     0 => :cancel
     1 => :done_twice
     2..=4 => :split(rng.below(101), rng.below(101))
+    5..=7 => :out
     else => :done
   }
 }
