@@ -1,6 +1,7 @@
 // Runs the built server at its largest sizes: a rack of 20,000 offcuts, an order of 1,000 pieces
 // that's cut to the end through splits, a kill and a change of blade, 100 terminals that race for
-// offcuts or to resume a job, a job that gives back 1,000 offcuts, and one that has 100 sections.
+// offcuts or to resume a job, a job that gives back 1,000 offcuts, one that runs out of three
+// lengths, and one that has 100 sections.
 // It also checks that a refused start leaves the real disk alone.
 //
 // It starts in an empty folder, with the program's path in PROGRAM and a free port in PORT.
@@ -130,6 +131,27 @@ fn race_to_resume(port: net.Port) {
   if whole_offcuts(clerk) != before { panic("the offcuts aren't as they were") }
 }
 
+// Leaves a job of 1,000 pieces with only boards of 3000. Its last plan takes 500 new offcuts.
+fn run_out_of_lengths(port: net.Port) {
+  terminal = net.connect("127.0.0.1", port)
+  for request in ["ADD 1000 1700 standard", "QUOTE", "ACCEPT bays", "OUT 1", "OUT 2"] {
+    _ = ask(terminal, request)
+  }
+
+  for _ in 0..500 { _ = ask(terminal, "SAVE 1700 standard") }
+
+  _ = ask(terminal, "OUT 3")
+}
+
+fn check_lengths_are_out(port: net.Port) {
+  terminal = net.connect("127.0.0.1", port)
+  _ = ask(terminal, "RESUME bays")
+  job = ask(terminal, "JOB bays")
+  if job.contains("USED") { panic("a missing board was recorded") }
+  if job.count("source=offcut") != 500 { panic("the job didn't take the new offcuts") }
+  if job.count("length=3000") != 500 { panic("the job asks for a length that's out") }
+}
+
 // Cuts `count` pieces, with a split before every fiftieth, and returns the last reply.
 fn cut(terminal: net.Conn, count: Int, edit finished: Set<Text>) -> Text {
   var reply = ask(terminal, "RESUME large")
@@ -183,6 +205,8 @@ fn main() {
   fill_rack(port)
   race_for_offcuts(port)
   give_back_offcuts(port)
+  run_out_of_lengths(port)
+  check_lengths_are_out(port)
 
   counter = net.connect("127.0.0.1", port)
   for n in 0..1_000 {
@@ -199,6 +223,7 @@ fn main() {
   io.save("yard.json", hundred_section_yard().replace(`"kerf": 3`, `"kerf": 6`))
   restarted = start(port)
   race_to_resume(port)
+  check_lengths_are_out(port)
   saw = net.connect("127.0.0.1", port)
   last = cut(saw, 500, edit finished)
   if field(last, "status") != "finished" { panic("the job didn't finish") }
