@@ -120,6 +120,26 @@ spec fn other_boards(boards: [Board], section: Section) -> List<Board> {
   boards.filter(board => board.section != section)
 }
 
+// Every section but the one that was on the saw keeps its boards exactly, and its offcuts stay
+// where they were.
+spec fn Job.keeps_other_sections(self, rack: Rack, was: Job, rack_was: Rack) -> Bool {
+  section = was.plan.first()?.section else return false
+  other_boards(@plan, section) == other_boards(was.plan, section) and every offcut: Offcut {
+    offcut.section == section or rack.holds(offcut) == rack_was.holds(offcut)
+  }
+}
+
+// Each planned piece of the board's grade and section fits a full board of another length.
+spec fn Job.can_do_without(self, missing: Board) -> Bool {
+  every board in @plan {
+    every cut in board.cuts {
+      if cut.piece.grade == missing.grade and cut.piece.section == missing.section {
+        @yard.has_another_board_for(cut.piece, missing.length)
+      }
+    }
+  }
+}
+
 // No id is in more places than it was, unless it's new.
 spec fn Job.keeps_ids(self, rack: Rack, was: Job, rack_was: Rack) -> Bool {
   every id: OffcutId {
@@ -270,14 +290,7 @@ pub inline fn Job.report_split(edit self, step: Int, sound: [Span], edit rack: R
 
   claim if succeeds { @has_put_away(old self, old @cuts_made, sound) }
 
-  // Every other section keeps its boards exactly, and its offcuts stay where they were.
-  claim if succeeds {
-    section = (old @plan)[0].section
-    other_boards(@plan, section) == other_boards(old @plan, section) and every offcut: Offcut {
-      offcut.section == section or rack.holds(offcut) == (old rack).holds(offcut)
-    }
-  }
-
+  claim if succeeds { @keeps_other_sections(rack, old self, old rack) }
   claim @keeps_offcuts(rack, old self, old rack)
   claim @keeps_ids(rack, old self, old rack)
 
@@ -315,6 +328,38 @@ pub inline fn Job.report_split(edit self, step: Int, sound: [Span], edit rack: R
 // Records that there are no more full boards like the one that the next cut asks for, and plans the
 // unfinished pieces of its section again without them.
 pub fn Job.report_out(edit self, step: Int, edit rack: Rack) {
+  claim if step != old @step or old @status() is not :open {
+    fails :stale
+  } else if (old @plan)[0].source is not :full or old @cuts_made > 0 {
+    fails :not_full
+  } else if (old self).can_do_without((old @plan)[0]) {
+    succeeds
+  } else {
+    fails :needed
+  }
+
+  claim if succeeds {
+    @step == step + 1 and @status() is :open
+  } else {
+    identical(self, old self) and identical(rack, old rack)
+  }
+
+  // The board that wasn't there isn't recorded as used or as scrap, and no piece is finished.
+  claim @used == old @used
+  claim every piece: Piece { @times_finished(piece) == (old self).times_finished(piece) }
+
+  // The job loses just that length, and no board of its new plan is like the missing one.
+  claim @yard.kerf == old @yard.kerf
+  claim if succeeds {
+    missing = (old @plan)[0]
+    @yard.lacks_just(old @yard, missing.length, missing.grade, missing.section)
+      and every board in @plan { not board.is_same_wood(missing) }
+  }
+
+  claim if succeeds { @keeps_other_sections(rack, old self, old rack) }
+  claim @keeps_offcuts(rack, old self, old rack)
+  claim @keeps_ids(rack, old self, old rack)
+
   @check_step(step)
   Board { source, length, grade, section, .. } = @plan[0]
   if source is not :full or @cuts_made > 0 { fail Refusal.not_full }
@@ -322,6 +367,7 @@ pub fn Job.report_out(edit self, step: Int, edit rack: Rack) {
   yard = @yard.without(length, grade, section)
   own = @plan.filter(board => board.section == section)
   unfinished = pieces_to_cut(own, 0)
+  proof needs_only_own_section(self, yard, own, unfinished)
 
   // An offcut won't do in place of a full board, since nothing could replace it if it split.
   if unfinished.any(piece => yard.stock_for(piece.length, piece.grade, piece.section) is none) {
@@ -330,7 +376,33 @@ pub fn Job.report_out(edit self, step: Int, edit rack: Rack) {
 
   give_back(own, edit rack)
   others = @plan.filter(board => board.section != section)
-  @plan = plan_and_take(unfinished, yard, edit rack) + others
+  replanned = plan_and_take(unfinished, yard, edit rack)
+
+  proof section_and_others(@plan, section)
+  spec next = own[0].cuts[0].piece
+  prove unfinished.count_of(next) > 0
+  prove planner.times_cut(replanned, next) > 0  // So the job is still open.
+  prove every board in replanned {
+    unfinished.has(board.cuts[0].piece) and board.section == section
+  }
+
+  proof section_then_rest(replanned, others, section)
+  proof section_then_rest(own, others, section)
+  prove every board in others { planner.suits(yard, board) }
+  prove every board in others {
+    every cut in board.cuts {
+      yard.sells(cut.piece.length, cut.piece.grade, cut.piece.section)
+    }
+  }
+
+  prove every board in replanned {
+    every cut in board.cuts {
+      unfinished.has(cut.piece) and yard.sells(cut.piece.length, cut.piece.grade, cut.piece.section)
+    }
+  }
+
+  prove every board in replanned + others { replanned.has(board) or others.has(board) }
+  @plan = replanned + others
   @yard = yard
   @step += 1
 }
@@ -457,6 +529,63 @@ proof fn section_then_rest(own: [Board], later: [Board], section: Section) {
   claim every id: OffcutId {
     times_id_used(own + later, id) == times_id_used(own, id) + times_id_used(later, id)
   }
+}
+
+// A plan adds up to one section's boards and the others, wherever they are in it.
+proof fn section_and_others(plan: [Board], section: Section) {
+  spec own = plan.filter(board => board.section == section)
+  spec others = other_boards(plan, section)
+  claim other_boards(others, section) == others
+  claim every offcut: Offcut {
+    planner.times_used(plan, offcut)
+      == planner.times_used(own, offcut) + planner.times_used(others, offcut)
+  }
+
+  claim every piece: Piece {
+    planner.times_cut(plan, piece)
+      == planner.times_cut(own, piece) + planner.times_cut(others, piece)
+  }
+
+  claim every id: OffcutId {
+    times_id_used(plan, id) == times_id_used(own, id) + times_id_used(others, id)
+  }
+}
+
+// To tell whether a job can do without its first board, it's enough to try that section's `pieces`
+// against the `yard` that would be left.
+proof fn needs_only_own_section(job: Job, yard: Yard, own: [Board], pieces: [Piece]) {
+  require not job.plan.is_empty()
+
+  spec missing = job.plan[0]
+
+  require yard == job.yard.without(missing.length, missing.grade, missing.section)
+  require own == job.plan.filter(board => board.section == missing.section)
+  require every piece: Piece { pieces.count_of(piece) == planner.times_cut(own, piece) }
+
+  claim every piece in pieces { piece.section == missing.section }
+  claim job.can_do_without(missing) == planner.sells_all(yard, pieces)
+
+  prove every board in own { board.section == missing.section and job.plan.has(board) }
+  prove every piece in pieces {
+    any board in own {
+      any cut in board.cuts { cut.piece == piece }
+    }
+  }
+
+  prove every piece in pieces { piece.section == missing.section }
+  prove planner.sells_all(job.yard, pieces)
+  prove every board in own {
+    every cut in board.cuts { pieces.has(cut.piece) }
+  }
+
+  prove every board in job.plan { board.section != missing.section or own.has(board) }
+  prove every board in job.plan {
+    every cut in board.cuts {
+      cut.piece.section != missing.section or pieces.has(cut.piece)
+    }
+  }
+
+  prove if job.can_do_without(missing) { planner.sells_all(yard, pieces) }
 }
 
 // Returns the pieces of these boards, but for the `cuts_made` that have been cut from the first.

@@ -95,6 +95,7 @@ pub State is saved_state.Stored {
 
     if not tx.skips_proof {
       proved require if before.is_valid() { after.is_valid() }
+      proved require after.brings_back_no_length(before)
     }
   }
 }
@@ -113,6 +114,16 @@ spec fn State.is_valid(self) -> Bool {
 
 spec fn State.times_held(self, ticket: Ticket, id: OffcutId) -> Int {
   if @jobs.row(ticket) is some(job) { job.times_held(id) } else { 0 }
+}
+
+// A job's plan has only the full boards of its own yard, so one that has run out is never asked
+// for again.
+spec fn State.brings_back_no_length(self, before: State) -> Bool {
+  every ticket: Ticket {
+    if before.jobs.row(ticket) is some(was) {
+      @jobs.row(ticket) is some(job) and job.yard.is_reduced_from(was.yard)
+    }
+  }
 }
 
 pub proof fn new_state_is_valid() { claim State {}.is_valid() }

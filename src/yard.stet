@@ -1,6 +1,6 @@
 // The yard's blade, standard boards and prices, which its owner writes in a JSON file.
 import json { Json }
-import ./wood { Grade, Kerf, Length, plain, Section, Span }
+import ./wood { Grade, Kerf, Length, Piece, plain, Section, Span }
 
 pub type Money = Decimal(2)
 pub type Rate = Money where 0 <= it <= 1_000_000
@@ -45,6 +45,17 @@ pub fn Yard.only(self, sections: [Section]) -> Yard {
 
 // Returns the yard without its full boards of this length, grade and section.
 pub fn Yard.without(self, length: Length, grade: Grade, section: Section) -> Yard {
+  claim result.kerf == @kerf and result.is_reduced_from(self)
+  claim result.lacks_just(self, length, grade, section)
+  claim every piece: Piece {
+    result.sells(piece.length, piece.grade, piece.section)
+      == if piece.grade == grade and piece.section == section {
+        @has_another_board_for(piece, length)
+      } else {
+        @sells(piece.length, piece.grade, piece.section)
+      }
+  }
+
   stock = @stock.map(one => if one.grade == grade and one.section == section {
     Stock { ..one, lengths: one.lengths.filter(full => full != length) }
   } else {
@@ -64,6 +75,15 @@ pub spec fn Yard.sells(self, length: Length, grade: Grade, section: Section) -> 
   }
 }
 
+// The piece fits a full board of its own grade and section that isn't of the `missing` length.
+pub spec fn Yard.has_another_board_for(self, piece: Piece, missing: Length) -> Bool {
+  any stock in @stock {
+    stock.grade == piece.grade
+      and stock.section == piece.section
+      and any full in stock.lengths { full != missing and full >= piece.length }
+  }
+}
+
 pub spec fn Yard.stocks(self, length: Length, grade: Grade, section: Section) -> Bool {
   any stock in @stock {
     stock.grade == grade and stock.section == section and stock.lengths.has(length)
@@ -80,6 +100,21 @@ pub spec fn Yard.is_reduced_from(self, earlier: Yard) -> Bool {
       stock == Stock { ..was, lengths: stock.lengths }
         and every length in stock.lengths { was.lengths.has(length) }
     }
+}
+
+// It has exactly the full boards of the `earlier` yard, but for these.
+pub spec fn Yard.lacks_just(
+  self,
+  earlier: Yard,
+  length: Length,
+  grade: Grade,
+  section: Section,
+) -> Bool {
+  every its_length: Length, its_grade: Grade, its_section: Section {
+    @stocks(its_length, its_grade, its_section)
+      == (earlier.stocks(its_length, its_grade, its_section)
+        and not (its_length == length and its_grade == grade and its_section == section))
+  }
 }
 
 // Returns the full boards of the piece's grade and section, if one of them is long enough for it.
