@@ -327,7 +327,7 @@ pub inline fn Job.report_split(edit self, step: Int, sound: [Span], edit rack: R
 
 // Records that there are no more full boards like the one that the next cut asks for, and plans the
 // unfinished pieces of its section again without them.
-pub fn Job.report_out(edit self, step: Int, edit rack: Rack) {
+pub inline fn Job.report_out(edit self, step: Int, edit rack: Rack) {
   claim if step != old @step or old @status() is not :open {
     fails :stale
   } else if (old @plan)[0].source is not :full or old @cuts_made > 0 {
@@ -374,11 +374,12 @@ pub fn Job.report_out(edit self, step: Int, edit rack: Rack) {
     fail Refusal.needed
   }
 
+  proof section_and_others(@plan, section)
+  prove every id: OffcutId { times_id_used(own, id) <= times_id_used(@plan, id) }
   give_back(own, edit rack)
   others = @plan.filter(board => board.section != section)
   replanned = plan_and_take(unfinished, yard, edit rack)
 
-  proof section_and_others(@plan, section)
   spec next = own[0].cuts[0].piece
   prove unfinished.count_of(next) > 0
   prove planner.times_cut(replanned, next) > 0  // So the job is still open.
@@ -753,4 +754,21 @@ pub fn split_always_ends(edit job: Job, step: Int, sound: [Span], edit rack: Rac
   claim terminates
 
   job.report_split(step, sound, edit rack)
+}
+
+// The same, for a length that has run out.
+pub fn out_always_ends(edit job: Job, step: Int, edit rack: Rack) {
+  proved require every id: OffcutId { job.times_held(id) <= rack.places_left(id) }
+  proved require job.step < 1 << 50
+  claim never panics except [
+    store.panic_too_many_rows,
+    store.panic_missing_row,
+    store.panic_key_has_wrong_type,
+    store.panic_index_is_not_built,
+    store.panic_row_is_left_out,
+    store.RawIndexes.check_has_all_entries,
+  ]
+  claim terminates
+
+  job.report_out(step, edit rack)
 }
