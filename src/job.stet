@@ -320,13 +320,18 @@ pub inline fn Job.report_split(edit self, step: Int, sound: [Span], edit rack: R
   prove @plan[..end] + @plan[end..] == @plan
   prove @plan[1..end] + @plan[end..] == @plan[1..]
 
+  // This makes the claim about the waiting offcuts quicker to prove.
+  prove every board in @plan[1..] {
+    if board.as_offcut() is some(offcut) { planner.times_used(@plan[1..], offcut) > 0 }
+  }
+
   @plan = replanned + @plan[end..]
   @cuts_made = 0
   @step += 1
 }
 
 // Records that there are no more full boards like the one that the next cut asks for, and plans the
-// unfinished pieces of its section again without them.
+// unfinished pieces of its section again without them. It's inline for `out_always_ends`.
 pub inline fn Job.report_out(edit self, step: Int, edit rack: Rack) {
   claim if step != old @step or old @status() is not :open {
     fails :stale
@@ -573,20 +578,11 @@ proof fn needs_only_own_section(job: Job, yard: Yard, own: [Board], pieces: [Pie
     }
   }
 
-  prove every piece in pieces { piece.section == missing.section }
-  prove planner.sells_all(job.yard, pieces)
   prove every board in own {
     every cut in board.cuts { pieces.has(cut.piece) }
   }
 
   prove every board in job.plan { board.section != missing.section or own.has(board) }
-  prove every board in job.plan {
-    every cut in board.cuts {
-      cut.piece.section != missing.section or pieces.has(cut.piece)
-    }
-  }
-
-  prove if job.can_do_without(missing) { planner.sells_all(yard, pieces) }
 }
 
 // Returns the pieces of these boards, but for the `cuts_made` that have been cut from the first.
