@@ -385,29 +385,10 @@ pub inline fn Job.report_out(edit self, step: Int, edit rack: Rack) {
   others = @plan.filter(board => board.section != section)
   replanned = plan_and_take(unfinished, yard, edit rack)
 
-  spec next = own[0].cuts[0].piece
-  prove unfinished.count_of(next) > 0
-  prove planner.times_cut(replanned, next) > 0  // So the job is still open.
-  prove every board in replanned {
-    unfinished.has(board.cuts[0].piece) and board.section == section
-  }
-
+  proof new_boards_then_others(self, yard, unfinished, replanned)
   proof section_then_rest(replanned, others, section)
   proof section_then_rest(own, others, section)
-  prove every board in others { planner.suits(yard, board) }
-  prove every board in others {
-    every cut in board.cuts {
-      yard.sells(cut.piece.length, cut.piece.grade, cut.piece.section)
-    }
-  }
 
-  prove every board in replanned {
-    every cut in board.cuts {
-      unfinished.has(cut.piece) and yard.sells(cut.piece.length, cut.piece.grade, cut.piece.section)
-    }
-  }
-
-  prove every board in replanned + others { replanned.has(board) or others.has(board) }
   @plan = replanned + others
   @yard = yard
   @step += 1
@@ -568,7 +549,7 @@ proof fn needs_only_own_section(job: Job, yard: Yard, own: [Board], pieces: [Pie
   require own == job.plan.filter(board => board.section == missing.section)
   require every piece: Piece { pieces.count_of(piece) == planner.times_cut(own, piece) }
 
-  claim every piece in pieces { piece.section == missing.section }
+  claim not pieces.is_empty() and every piece in pieces { piece.section == missing.section }
   claim job.can_do_without(missing) == planner.sells_all(yard, pieces)
 
   prove every board in own { board.section == missing.section and job.plan.has(board) }
@@ -583,6 +564,39 @@ proof fn needs_only_own_section(job: Job, yard: Yard, own: [Board], pieces: [Pie
   }
 
   prove every board in job.plan { board.section != missing.section or own.has(board) }
+}
+
+// New `boards` for those pieces, and then the other sections' boards, are a plan for that yard.
+proof fn new_boards_then_others(job: Job, yard: Yard, pieces: [Piece], boards: [Board]) {
+  require not job.plan.is_empty()
+
+  spec missing = job.plan[0]
+  spec others = other_boards(job.plan, missing.section)
+
+  require yard == job.yard.without(missing.length, missing.grade, missing.section)
+  require not pieces.is_empty() and every piece in pieces { piece.section == missing.section }
+  require planner.sells_all(yard, pieces)
+  require every piece: Piece { planner.times_cut(boards, piece) == pieces.count_of(piece) }
+  require every board in boards { planner.suits(yard, board) and not board.cuts.is_empty() }
+  require every board in boards {
+    every cut in board.cuts { pieces.has(cut.piece) }
+  }
+
+  claim not boards.is_empty() and every board in boards { board.section == missing.section }
+  claim every board in boards + others { planner.suits(yard, board) }
+  claim every board in boards + others {
+    every cut in board.cuts {
+      yard.sells(cut.piece.length, cut.piece.grade, cut.piece.section)
+    }
+  }
+
+  prove planner.times_cut(boards, pieces[0]) > 0
+
+  prove every board in boards {
+    every cut in board.cuts {
+      yard.sells(cut.piece.length, cut.piece.grade, cut.piece.section)
+    }
+  }
 }
 
 // Returns the pieces of these boards, but for the `cuts_made` that have been cut from the first.
