@@ -2,8 +2,8 @@
 
 A TCP server that turns a customer's list of lumber lengths into a quote and a cutting plan, and
 then guides the saw operator through it, one cut at a time. It uses saved offcuts before full
-boards, allows for the blade, and plans again when a board splits. The rack and the jobs are saved
-to disk.
+boards, allows for the blade, and plans again when a board splits or a length runs out. The rack and
+the jobs are saved to disk.
 
     stet build
     tmp/main --listen 127.0.0.1:7000 --yard yard.json --data data --new
@@ -121,7 +121,7 @@ lists the words.
 |-|-|
 | `DONE step` | Reports that the piece is cut |
 | `SPLIT step [length ...]` | Reports that the board split before the piece was cut, and the sound lengths that are left of it. With none, it also serves for an offcut that can't be found |
-| `OUT step` | Reports that there are no more full boards like the one that `CUT` asks for |
+| `OUT step` | Reports that there are no more full boards like the one that `CUT` asks for, and plans again without them |
 | `CANCEL step` | Gives up the unfinished pieces, and frees their wood |
 | `NEXT`, `LEAVE` | Repeats the instruction, or goes back to the counter and leaves the job open |
 
@@ -134,9 +134,33 @@ lists the words.
 | `PRICES`, `HELP` | Shows the yard file, or the commands |
 
 After `ERR unsure` or a lost reply, look with `JOB`, and label any `OFFCUT` that you missed, since
-`RESUME` and `NEXT` don't repeat those. It's safe to send `ACCEPT`, `RESUME`, `DONE`, `SPLIT` or
-`CANCEL` again, since a ticket or a step is taken only once. `SAVE` isn't, so look at `RACK` first,
-and allow for a slow disk: `RACK` shows an offcut only once it's saved.
+`RESUME` and `NEXT` don't repeat those. It's safe to send `ACCEPT`, `RESUME`, `DONE`, `SPLIT`, `OUT`
+or `CANCEL` again, since a ticket or a step is taken only once. `SAVE` isn't, so look at `RACK`
+first, and allow for a slow disk: `RACK` shows an offcut only once it's saved.
+
+## When a length runs out
+If `CUT` asks for a full board and that bay is empty, send `OUT`. A `SPLIT` would book the board as
+scrap, and ask for another. This is at a new yard, after `ADD 2 1700 standard` and `QUOTE`:
+
+    > ACCEPT shed
+    JOB ticket=shed status=open price=11.88 finished=0 unfinished=2
+    CUT step=1 piece=1 length=1700 board=1 source=full grade=standard remaining=3600
+    OK saw
+    > OUT 1
+    JOB ticket=shed status=open price=11.88 finished=0 unfinished=2
+    CUT step=2 piece=1 length=1700 board=1 source=full grade=standard remaining=2400
+    OK saw
+
+The unfinished pieces of that section are planned again, from the rack as it then is and the job's
+other lengths. The missing board isn't recorded, and takes no number. The length stays out for the
+rest of the job, in that section and grade alone. `PRICES`, quotes and other jobs don't change.
+
+It's refused in these cases, in this order, and then nothing changes:
+- `ERR stale` if that isn't the job's current step.
+- `ERR not_full` if the board is an offcut, or a piece has been cut from it.
+- `ERR needed` if an unfinished piece would have no full board of its own section and grade that's
+  long enough. An offcut doesn't count, since nothing could replace it if it split. `LEAVE` the job
+  until a delivery, or `CANCEL` it.
 
 ## Changing the blade
 Report every cut that has been made, since one that wasn't reported will be asked for again. Then
@@ -149,7 +173,8 @@ change.
   with its `USED` and any `OFFCUT`, so label that first: the next cut may be from it.
 - A board that wasn't begun isn't used up, and an uncut offcut keeps its id.
 - The step goes up by one, so a report on the old instruction is `stale`.
-- The job keeps its price, and the board lengths and shortest offcut that it was accepted with.
+- The job keeps its price, and the board lengths and shortest offcut that it was accepted with. A
+  length that has run out stays out.
 
 ## Backups
 **A file that's cut short after a crash can't be told from the crash itself.** The server may start
@@ -211,33 +236,41 @@ with one piece on each. In a named section it was about 80,000.
 - A report counts only if it names the job's current step, and a refused one leaves the job alone.
 - A plan is always found. A split is planned again unless its step is wrong, the job has ended, or
   it claims more sound wood than there was.
-- A split leaves every other section's boards exactly as they were, and its offcuts where they were.
+- A split or an `OUT` leaves every other section's boards exactly as they were, and its offcuts
+  where they were.
 - A change of blade takes one step, and leaves the job open with the same board lengths and shortest
   offcut. It puts away the board that was begun, with its old losses, and uses up no other. It does
   nothing to a job that has that blade already, and nothing changes a job that has ended.
+
+**Lengths that run out**
+- An `OUT` takes from the job just the length of the board that was asked for, in that section and
+  grade. No command gives a job a length back, so no later plan has such a full board.
+- It takes one step and leaves the job open. It records no board as used, and so no scrap.
+- It gets each of its three refusals in exactly the cases above, and otherwise is planned again. A
+  refused one leaves the job and the rack alone.
 
 **Offcuts**
 - When a board leaves the saw, the offcuts that are saved are exactly its sound lengths that are
   long enough, in its grade and section, and the rest of its leftover is scrap. Each goes on the
   rack, or straight into the job's new plan.
-- A job takes only the offcuts that its plan uses. One that it gives up uncut, by a split, a cancel
-  or a change of blade, goes back on the rack with the same id, grade, length and section.
+- A job takes only the offcuts that its plan uses. One that it gives up uncut, by a split, an `OUT`,
+  a cancel or a change of blade, goes back on the rack with the same id, grade, length and section.
 - A new offcut's id is above all earlier ones. No command leaves an id in two places, whether
   that's the rack and a job, two jobs, or two boards of one job.
 
 ### Where the proofs stop
 - They begin at a parsed request, and end at the job and the rack that are handed to the store.
   The only line of a reply that they cover is `TOTAL`.
-- The two rules that begin "No command" are proved of every change, so they cover commands that are
-  added later. The one about the server's blade is proved of every cut that a session gives. The
-  others are about a list, a job, its three reports and a change of blade. That a session is given
+- The three rules that begin "No command" are proved of every change, so they cover commands that
+  are added later. The one about the server's blade is proved of every cut that a session gives. The
+  others are about a list, a job, its four reports and a change of blade. That a session is given
   the yard file's blade, passes a report to the right job, and saves the result, is only tested.
 - They take the store's word that rows are saved and read back unchanged, and that its index by
   section is sound. They suppose that memory doesn't run out. A split that has been planned can
   still get `ERR not_saved`.
 - That a change of blade can't panic is only tested.
 - That an id is in one place is proved of an empty store and of each change to it. Nothing checks it
-  of the data at startup. The proof that a split can't panic relies on it.
+  of the data at startup. The proofs that a split and an `OUT` can't panic rely on it.
 
 ### Checked on every save
 A change is refused if it would:
@@ -259,6 +292,6 @@ A change is refused if it would:
 
 [src/session.tests](src/session.tests) runs random days through the server against a model of the
 wood, which works out each price and compares the rack after every event. The days have many yards,
-mixed lists, `SAVE` and `DISCARD`, two terminals on one job, and restarts that may change the yard
-file and the blade.
+mixed lists, `SAVE` and `DISCARD`, lengths that run out, two terminals on one job, and restarts that
+may change the yard file and the blade.
 [test/run.stet](test/run.stet) runs the built server at its largest sizes.
