@@ -226,16 +226,16 @@ with one piece on each. In a named section it was about 80,000.
 
 **Boards and pieces**
 - A board's pieces, blade losses and leftover add up to its length. Every cut allows for the whole
-  of the job's blade, unless the board ends first. Each full board in a job's plan is one that its
-  yard stocks.
+  of the job's blade, unless the board ends first. Each full board in a job's plan was in the yard
+  file when the job was accepted.
 - A cut is given only from a plan for the blade that the server is running with.
 - No piece is on a board of a lower grade than was ordered, or of another section.
 - A job starts with exactly the pieces on the list. No report or change of blade gains or loses one,
   or makes a finished one unfinished. The next cut fits the wood on the saw and is never a finished
   piece, and a job is called finished only when all of them are.
 - A report counts only if it names the job's current step, and a refused one leaves the job alone.
-- A plan is always found. A split is planned again unless its step is wrong, the job has ended, or
-  it claims more sound wood than there was.
+- The planner always finds a plan for the pieces that it's given. A `SPLIT` is refused only if its
+  step is wrong, the job has ended, or it reports more sound wood than there was.
 - A split or an `OUT` leaves every other section's boards exactly as they were, and its offcuts
   where they were.
 - A change of blade takes one step, and leaves the job open with the same board lengths and shortest
@@ -245,9 +245,9 @@ with one piece on each. In a named section it was about 80,000.
 **Lengths that run out**
 - An `OUT` takes from the job just the length of the board that was asked for, in that section and
   grade. No command gives a job a length back, so no later plan has such a full board.
-- It takes one step and leaves the job open. It records no board as used, and so no scrap.
-- It gets each of its three refusals in exactly the cases above, and otherwise is planned again. A
-  refused one leaves the job and the rack alone.
+- An `OUT` takes one step and leaves the job open. It records no board as used, and so no scrap.
+- An `OUT` is refused in exactly the three cases under "When a length runs out". A refused one
+  leaves the job and the rack alone.
 
 **Offcuts**
 - When a board leaves the saw, the offcuts that are saved are exactly its sound lengths that are
@@ -259,18 +259,19 @@ with one piece on each. In a named section it was about 80,000.
   that's the rack and a job, two jobs, or two boards of one job.
 
 ### Where the proofs stop
-- They begin at a parsed request, and end at the job and the rack that are handed to the store.
-  The only line of a reply that they cover is `TOTAL`.
-- The three rules that begin "No command" are proved of every change, so they cover commands that
-  are added later. The one about the server's blade is proved of every cut that a session gives. The
-  others are about a list, a job, its four reports and a change of blade. That a session is given
-  the yard file's blade, passes a report to the right job, and saves the result, is only tested.
-- They take the store's word that rows are saved and read back unchanged, and that its index by
-  section is sound. They suppose that memory doesn't run out. A split that has been planned can
-  still get `ERR not_saved`.
-- That a change of blade can't panic is only tested.
-- That an id is in one place is proved of an empty store and of each change to it. Nothing checks it
-  of the data at startup. The proofs that a split and an `OUT` can't panic rely on it.
+- They count a canceled piece as still part of its job. That `ACCEPT` and `SPLIT` leave the job
+  open, and never cancel it, is only tested.
+- Most are about one list or one job. It's only tested that a command is carried out on the right
+  one, with the values that were typed and those in the yard file, and that a report is then saved.
+  The three rules that begin "No command" are proved of every change, even by a command that's added
+  later.
+- The only line of a reply that they cover is `TOTAL`.
+- Planning, `SPLIT` and `OUT` are proved not to panic, which is to stop on an error in the program.
+  For the rest, including `ACCEPT`, `DONE`, `CANCEL` and a change of blade, that's only tested.
+- They suppose that the store gives back just what was saved, and that memory doesn't run out. So a
+  report that passes the rules above can still get `ERR not_saved`.
+- They suppose that the data has no id in two places when the server starts. That's proved of a new
+  yard and of each change to it, but nothing checks it at startup.
 
 ### Checked on every save
 A change is refused if it would:
