@@ -48,3 +48,59 @@ for a new yard with the sample yard file.
    the ticket asks, but a mistaken `OUT` lasts just as long.
 7. **Anyone who can reach the port can cancel any job,** or discard any offcut. A cancel can't be
    undone, and the job keeps its whole price.
+
+## 2027-01-07, second review, at d8c0412
+**One bug, in the backup commands that README.md gives.** I found none in the server's own answers.
+The inputs below are for a new yard with the sample yard file.
+
+### Bug: a backup that's taken again under its name restores the first one, with no warning
+Use the commands under Backups on two Mondays, stopping the server for each copy.
+1. Send `SAVE 1000 select`. Run `cp -a data OTHER_DISK/data-monday`.
+2. Send `SAVE 2000 standard`, which gets id 2, and `ADD 1 4000 standard`, `QUOTE` and `ACCEPT beam`.
+   Run the same `cp` again.
+3. Restore by `mv data data-damaged` and `cp -a OTHER_DISK/data-monday data`, and start the server.
+
+**The right answer:** `RACK` has offcuts 1 and 2, and `beam` is open. Both were confirmed before the
+last backup, and README.md says only that what happened after the backup is forgotten.
+
+**What happened:** every command succeeded, and the server started with nothing unusual in its log.
+`RACK` had only offcut 1, `JOB beam` got `ERR no_job`, and `SAVE 700 economy` got id 2 again. After
+three backups it was still the first that came back. The newest copy isn't destroyed: it's in
+`data/data`, and opens from there. But nothing tells the owner, and the steps that follow a restore
+would have them cross out good ids. It takes a name that's used twice, as `data-monday` invites.
+
+### What I tried
+All of it was against the built server, where the last review didn't look.
+- Sixteen terminals on many jobs and one rack, with `SAVE` and `DISCARD` among the reports: 530,000
+  requests and 15,000 jobs, through 30 restarts, changes of blade, rewrites of the journal and
+  failing writes. After each restart I checked every board, id and price, and all the pages of
+  `RACK` and `JOBS`.
+- Upgrades from three earlier builds, killed or stopped with jobs half cut, at 24 yards. Every job
+  and offcut read the same afterwards, and each open job then finished at its price.
+- Syncs that took up to 40 s or failed, while two terminals reported one step, and SIGTERM during
+  one. A second server that waits for the folder, with another blade.
+- Partial copies of six folders, with every subset of their files, and with journals cut short. None
+  started an empty yard. Only the known case lost data, a file that's cut short after a kill.
+- A restart at the same limit after memory had filled, 3,000 large quotes sent at once, 2,000 splits
+  in one job, 1,000 sections, 19 more yard files, odd folder names, CRLF and half-closed clients.
+- 1,500 small orders against the best possible plan. The planner opened 3% more wood overall, and
+  60% more at worst, in the kind of case that NOTES.md gives.
+
+### For the owner to decide
+These could hurt a user, though none breaks a rule as it's written.
+
+1. **A canceled job no longer shows what the customer is owed.** Send `ADD 1 4000 standard`,
+   `ADD 2 1100 standard 90x90`, `QUOTE`, `ACCEPT a` and `CANCEL 1`. `JOB a` gives `unfinished=3`,
+   with no lengths, grades or sections. Yet refunds are left to the counter, and a restore has you
+   cancel jobs in step 3 and enter their pieces again in step 6. Should `JOB` list them?
+2. **One empty bay stops all of a job.** With that same list, `OUT 1` gets `ERR needed`. The 90x90
+   pieces are in stock, but can't be cut until the 4800 comes. Should a job be able to skip ahead?
+3. **A job can wait for a length that the yard has dropped.** Send `ADD 1 4000 standard`, `QUOTE` and
+   `ACCEPT a`. Replace 4800 by 5400 in the yard file, and restart. `RESUME a` still asks for a 4800,
+   and `OUT 1` gets `ERR needed`, which says to wait for a delivery. Should new lengths count?
+4. **After `ERR unsure`, `RACK` can miss an offcut that appears later.** With the disk's syncs and
+   truncations failing, `SAVE 2000 standard` got `ERR unsure`, and ten seconds later `RACK` was
+   empty. After a restart it had offcut 1, an id that nobody was told. README.md does say to look at
+   `RACK` before saving again, but that look has to come after the disk has recovered.
+5. **`RESUME` of an ended job drops the counter's list.** The session stays at the counter, the reply
+   doesn't mention it, and `LIST` is then empty. A clerk who meant `JOB` has to type it all again.
