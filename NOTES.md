@@ -28,6 +28,8 @@
 14. A split in one section never disturbs the plan for another.
 15. Once a job has taken my word that a length is out, it never sends me for that length again.
 16. A board that wasn't there is never recorded as used or as scrap.
+17. A restore gives me exactly the yard that I last backed up under that name, or fails plainly.
+    Neither a backup nor a restore destroys a good backup, or data that was set aside.
 
 ## Other rules
 - The price doesn't depend on the plan. A piece costs its length at the rate of the section and

@@ -181,19 +181,32 @@ change.
 without the changes that were cut off, and give out their ids again. After a clean stop it does
 notice, and refuses to start. Nothing takes backups for you.
 
-To take one, stop the server with SIGTERM or Ctrl-C, copy the whole folder, and start it again. Keep
-the copy on another disk.
+To take one, stop the server with SIGTERM or Ctrl-C, run this with today's date, and start the
+server again. Keep the backup on another disk.
 
-    cp -a data OTHER_DISK/data-monday
+    sh backup.sh take data OTHER_DISK/data-2027-01-04.tgz
+
+It refuses a name that's taken, so no backup is ever replaced. Remove old ones yourself.
 
 Take one before you upgrade from a server that had no sections. Its data opens as it is, and is all
 `plain`, but that server can't read what this one saves.
 
-To restore one, stop the server, set aside what's left of the folder, and put the copy in its place.
-Then start without `--new`.
+To restore one, stop the server and run this. What's left of `data` is kept beside it, under a new
+name each time that begins `data-set-aside-`.
 
-    mv data data-damaged
-    cp -a OTHER_DISK/data-monday data
+    sh backup.sh restore OTHER_DISK/data-2027-01-04.tgz data
+
+**Start the server only if that says `Restored`,** and without `--new`. In a script, join the two
+commands with `&&`.
+
+Both are safe to repeat. Each does what it says, or else gives the reason, ends with `FAILED` and
+exits with an error. They refuse while the server is running, and a restore refuses a backup that's
+been altered or cut short. If a crash interrupts one, run it again, and remove anything that it left
+with `.unfinished-` in its name. [backup.sh](backup.sh) needs Linux, with GNU's tar and coreutils.
+
+`restore` also takes a folder that was copied by `cp -a`, though it can't tell whether that's whole.
+If you copied to one name twice, the newest copy is inside the first, as in `data-monday/data`. It
+refuses the outer one, so name the inner one.
 
 All that happened after the backup is forgotten, and ids that were given since will be given again.
 So after a restore, or if you think a file was cut short, do this in order before any other work:
@@ -288,7 +301,9 @@ A change is refused if it would:
 - That data from before there were sections opens as `plain`.
 - That the checks above let every fair change through.
 - That the server starts an empty yard only with `--new`, and that a refused start changes nothing.
-- That confirmed changes survive crashes, disk faults and races, and that a backup opens.
+- That confirmed changes survive crashes, disk faults and races.
+- That a restore gives the yard that was backed up or fails, and that neither command destroys a
+  backup or what was set aside.
 - The planner's thrift. It's greedy, and may use more wood than the best plan would.
 
 [src/session.tests](src/session.tests) runs random days through the server against a model of the
@@ -296,3 +311,4 @@ wood, which works out each price and compares the rack after every event. The da
 mixed lists, `SAVE` and `DISCARD`, lengths that run out, two terminals on one job, and restarts that
 may change the yard file and the blade.
 [test/run.stet](test/run.stet) runs the built server at its largest sizes.
+[test/backups.stet](test/backups.stet) runs the commands under Backups, as they're written here.

@@ -10,6 +10,7 @@ import settings
 import ./built_server { ask, start, yard_file }
 
 const readme = embed "../README.md"
+const backup_script = embed "../backup.sh"
 
 // The indented blocks under Backups. The first takes one, and the second restores it.
 fn readme_commands() -> List<Text> {
@@ -74,6 +75,23 @@ fn back_up_on_two_mondays(port: net.Port) {
   }
 }
 
+// The owner has backups that were made by cp, and some have a later copy inside them.
+fn restore_copied_folders(port: net.Port) {
+  copy_folder = exec.any_shell("sh", "cp -a data OTHER_DISK/monday")
+  first = visit(port, ["SAVE 1000 select"], ["--new"])
+  _ = exec.output(copy_folder)
+  _ = visit(port, ["SAVE 700 economy"])
+  if not restore("monday") or visit(port, ["RACK"]) != first { panic("a copy wasn't restored") }
+
+  _ = visit(port, ["SAVE 2000 standard", "ADD 1 4000 standard", "QUOTE", "ACCEPT beam"])
+  _ = exec.output(copy_folder)
+  _ = visit(port, ["SAVE 700 economy"])
+  if restore("monday") { panic("the outer copy was restored") }
+  if not restore("monday/data") or visit(port, ["RACK", "JOBS"]) != second_monday {
+    panic("the inner copy wasn't restored")
+  }
+}
+
 // What the owner has been told. A yard is known by its rack, and no two saves are alike.
 data Owner {
   port: net.Port,
@@ -121,17 +139,13 @@ fn Owner.restore(edit self, name: Str, trouble: Trouble) {
   if found != @yard { panic("after a restore of {name}, the yard is wrong") }
 }
 
-// Cuts a backup short or alters a byte of it. If it's a folder, that's done to its journals.
+// Cuts a backup short, or alters a byte of it.
 fn Owner.damage(edit self, name: Str, is_cut_short: Bool) {
   if not @backups.has(name) or not @damaged.add(name) { return }
-  is_folder = io.stat("OTHER_DISK/{name}")?.kind == :folder
-  files: List<Text> = if is_folder { ["{name}/state.0", "{name}/state.1"] } else { [name] }
-  for file in files {
-    var contents = io.read("OTHER_DISK/{file}")
-    middle = contents.size / 2
-    if is_cut_short { contents.truncate(middle) } else { contents[middle] = ~contents[middle] }
-    io.save("OTHER_DISK/{file}", contents)
-  }
+  var contents = io.read("OTHER_DISK/{name}")
+  middle = contents.size / 2
+  if is_cut_short { contents.truncate(middle) } else { contents[middle] = ~contents[middle] }
+  io.save("OTHER_DISK/{name}", contents)
 }
 
 // Every good backup still restores, and every yard that a restore replaced still opens.
@@ -180,8 +194,11 @@ fn clear_up() {
 fn main() {
   port = settings.port("PORT") else panic("PORT isn't set")
   io.save("yard.json", yard_file)
-  io.make_folders("OTHER_DISK")
-  run_weeks(port)
+  io.save("backup.sh", backup_script)
   clear_up()
   back_up_on_two_mondays(port)
+  clear_up()
+  restore_copied_folders(port)
+  clear_up()
+  run_weeks(port)
 }
