@@ -1057,6 +1057,71 @@ test "whatever fails, an OUT is saved whole or not at all, and sending it again 
   })
 }
 
+// ## An offcut that can't be found
+
+const replanned_without_offcut = """
+  JOB ticket=a status=open price=6.58 finished=0 unfinished=1
+  CUT step=2 piece=1 length=1900 board=1 source=full grade=standard remaining=2400
+  OK saw
+  """
+
+fn accept_on_offcut() {
+  _ = send("a", "SAVE 2000 standard")
+  expect accept("a", "a", "1 1900 standard").contains("source=offcut-1")
+}
+
+test "OUT gives up an offcut for good, and records no scrap" {
+  with_mixed_server(() => {
+    accept_on_offcut()
+    expect send("a", "OUT 1") == replanned_without_offcut
+    expect refusal("a", "OUT 1") == "stale"
+
+    start([])
+    expect send("b", "RACK") == "OK" and refusal("b", "DISCARD 1") == "no_offcut"
+    _ = send("b", "RESUME a\nDONE 2")
+    expect send("b", "JOB a") == """
+      USED number=1 source=full grade=standard length=2400 pieces=1900 blade=3 saved=497 scrap=0
+      OFFCUT id=2 length=497 grade=standard
+      JOB ticket=a status=finished price=6.58 finished=1 unfinished=0
+      OK
+      """
+  })
+}
+
+test "no other offcut is lost with one that can't be found" {
+  with_mixed_server(() => {
+    _ = send("a", "SAVE 2000 standard\nSAVE 2000 standard\nSAVE 1200 standard 90x90")
+    _ = send("a", "ADD 2 900 standard")
+    expect accept("a", "b", "1 1100 standard 90x90").contains("source=offcut-1")
+    _ = send("a", "OUT 1")
+    expect send("a", "JOB b") == """
+      BOARD number=1 source=offcut-2 grade=standard length=2000 pieces=900,900 blade=6 saved=0 scrap=194
+      BOARD number=2 source=offcut-3 grade=standard length=1200 pieces=1100 blade=3 saved=0 scrap=97 section=90x90
+      JOB ticket=b status=open price=19.80 finished=0 unfinished=3
+      OK saw
+      """
+
+    _ = send("a", "DONE 2")
+    expect refusal("a", "OUT 3") == "not_full"
+    _ = send("a", "CANCEL 3")
+    expect send("a", "RACK") == """
+      OFFCUT id=3 length=1200 grade=standard section=90x90
+      OFFCUT id=4 length=1097 grade=standard
+      OK
+      """
+  })
+}
+
+test "a missing offcut doesn't put full boards of its length out" {
+  with_mixed_server(() => {
+    _ = send("a", "SAVE 4800 standard")
+    expect accept("a", "c", "1 4000 standard").contains("source=offcut-1")
+    expect send("a", "OUT 1")
+      .contains("CUT step=2 piece=1 length=4000 board=1 source=full grade=standard remaining=4800")
+    expect refusal("a", "OUT 2") == "needed"
+  })
+}
+
 // ## Connections
 
 test "a bad request is told why, and the session goes on" {
