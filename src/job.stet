@@ -335,9 +335,9 @@ pub inline fn Job.report_split(edit self, step: Int, sound: [Span], edit rack: R
 pub inline fn Job.report_out(edit self, step: Int, edit rack: Rack) {
   claim if step != old @step or old @status() is not :open {
     fails :stale
-  } else if (old @plan)[0].source is not :full or old @cuts_made > 0 {
+  } else if old @cuts_made > 0 {
     fails :not_full
-  } else if (old self).can_do_without((old @plan)[0]) {
+  } else if (old @plan)[0].source is :offcut(_) or (old self).can_do_without((old @plan)[0]) {
     succeeds
   } else {
     fails :needed
@@ -353,16 +353,36 @@ pub inline fn Job.report_out(edit self, step: Int, edit rack: Rack) {
   claim @used == old @used
   claim every piece: Piece { @times_finished(piece) == (old self).times_finished(piece) }
 
-  // The job loses just that length, and no board of its new plan is like the missing one.
+  // If it was a full board, the job loses just that length, and its new plan has no such board. If
+  // it was an offcut, the job loses no length.
   claim @yard.kerf == old @yard.kerf
   claim if succeeds {
     missing = (old @plan)[0]
-    @yard.lacks_just(old @yard, missing.length, missing.grade, missing.section)
-      and every board in @plan { not board.is_same_wood(missing) }
+    if missing.source is :full {
+      @yard.lacks_just(old @yard, missing.length, missing.grade, missing.section)
+        and every board in @plan { not board.is_same_wood(missing) }
+    } else {
+      @yard == old @yard
+    }
+  }
+
+  // A missing offcut's id was in one place, as `State.is_valid` says, and now it's in none.
+  claim if succeeds and (old @plan)[0].source is :offcut(id) {
+    if (old self).times_held(id) <= (old rack).places_left(id) {
+      @times_held(id) == 0 and not rack.has(id)
+    }
+  }
+
+  // No other offcut is lost with it.
+  claim rack.ids_given == old rack.ids_given
+  claim if succeeds {
+    every offcut: Offcut {
+      @balance(rack, offcut)
+        == (old self).balance(old rack, offcut) - Int((old @plan)[0].as_offcut() == offcut)
+    }
   }
 
   claim if succeeds { @keeps_other_sections(rack, old self, old rack) }
-  claim @keeps_offcuts(rack, old self, old rack)
   claim @keeps_ids(rack, old self, old rack)
 
   @check_step(step)

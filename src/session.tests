@@ -204,7 +204,8 @@ fn Customer.check_full_boards(self) {
 // Returns the refusal that this report on the job's current step has to get, if any.
 fn Customer.refusal_of(self, report: Report) -> Text? {
   if report is not :out { return none }
-  if @cut.text("source") != "full" or @bench is not none { return "not_full" }
+  if @bench is not none { return "not_full" }
+  if @cut.text("source") != "full" { return none }
   shop = @shop.without(@cut.wood("remaining"))
   is_needed = @owed.values().any(piece => shop.lengths(piece).all(length => length < piece.length))
   if is_needed { "needed" } else { none }
@@ -415,7 +416,12 @@ fn Model.carry_out(edit self, terminal: Str, ticket: Str, report: Report, reply:
     :out => {
       expect reply.map(record => copy record.kind) == ["JOB", "CUT", "OK"]
       expect only(reply, "CUT").int("board") == customer.cut.int("board")
-      customer.shop = customer.shop.without(customer.cut.wood("remaining"))
+      (source, missing) = (customer.cut.text("source"), customer.cut.wood("remaining"))
+      if source == "full" {
+        customer.shop = customer.shop.without(missing)
+      } else {
+        expect @offcuts.swap_remove(source) == missing
+      }
     }
     :cancel => if customer.bench is some(bench) {
       @put_away(customer.shop, bench, [bench.rest.length], reply)
