@@ -16,7 +16,7 @@
 5. An offcut is never promised to two jobs, or twice to one.
 6. What the server has confirmed survives a crash, and a report that's sent twice counts once.
 7. No offcut goes missing. Sound wood that's long enough is saved, and an offcut that a job gives up
-   returns to the rack as it was.
+   returns to the rack as it was, unless I've reported that it isn't there.
 8. An id that's written on an offcut is never given to other wood, in any section. After a restore,
    or a file that was cut short, that takes the steps under Backups in README.md.
 9. A split can always be planned again.
@@ -27,7 +27,8 @@
 13. I never get a piece from another section than I ordered, and wood never changes its section.
 14. A split in one section never disturbs the plan for another.
 15. Once a job has taken my word that a length is out, it never sends me for that length again.
-16. A board that wasn't there is never recorded as used or as scrap.
+16. Wood that I report as not there is never recorded as used or as scrap, and no other offcut is
+    lost with it.
 17. A restore gives me exactly the yard that I last backed up under that name, or fails plainly.
     Neither a backup nor a restore destroys a good backup, or data that was set aside.
 
@@ -38,6 +39,8 @@
 - Full boards aren't counted. Every length in the yard file is taken to be in stock, until an `OUT`
   says otherwise for one job, in one section and grade. Nothing brings it back for that job, not
   even a delivery. An offcut of just that length may still be used.
+- What a split or a change of blade saves from a board is a new offcut, so `OUT` takes it until a
+  piece is cut from it. `JOB` still shows its `OFFCUT` after the board that it was saved from.
 - A refused `OUT` isn't remembered, so after `ERR needed` the job still asks for that board.
 - Wood has a section, a grade and a length. A section's name is 1 to 32 letters, digits and hyphens.
   Where a stock entry, `ADD`, `SAVE` or data from before sections names none, it's `plain`.

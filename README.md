@@ -2,8 +2,8 @@
 
 A TCP server that turns a customer's list of lumber lengths into a quote and a cutting plan, and
 then guides the saw operator through it, one cut at a time. It uses saved offcuts before full
-boards, allows for the blade, and plans again when a board splits or a length runs out. The rack and
-the jobs are saved to disk.
+boards, allows for the blade, and plans again when a board splits or isn't there. The rack and the
+jobs are saved to disk.
 
     stet build
     tmp/main --listen 127.0.0.1:7000 --yard yard.json --data data --new
@@ -120,8 +120,8 @@ lists the words.
 | At the saw | |
 |-|-|
 | `DONE step` | Reports that the piece is cut |
-| `SPLIT step [length ...]` | Reports that the board split before the piece was cut, and the sound lengths that are left of it. With none, it also serves for an offcut that can't be found |
-| `OUT step` | Reports that there are no more full boards like the one that `CUT` asks for, and plans again without them |
+| `SPLIT step [length ...]` | Reports that the board split before the piece was cut, and the sound lengths that are left of it |
+| `OUT step` | Reports that the offcut that `CUT` asks for can't be found, or that there are no more such full boards, and plans again |
 | `CANCEL step` | Gives up the unfinished pieces, and frees their wood |
 | `NEXT`, `LEAVE` | Repeats the instruction, or goes back to the counter and leaves the job open |
 
@@ -138,9 +138,9 @@ After `ERR unsure` or a lost reply, look with `JOB`, and label any `OFFCUT` that
 or `CANCEL` again, since a ticket or a step is taken only once. `SAVE` isn't, so look at `RACK`
 first, and allow for a slow disk: `RACK` shows an offcut only once it's saved.
 
-## When a length runs out
-If `CUT` asks for a full board and that bay is empty, send `OUT`. A `SPLIT` would book the board as
-scrap, and ask for another. This is at a new yard, after `ADD 2 1700 standard` and `QUOTE`:
+## When the wood isn't there
+If `CUT` asks for a full board whose bay is empty, or for an offcut that you can't find, send `OUT`.
+A `SPLIT` would book it as scrap. This is at a new yard, after `ADD 2 1700 standard` and `QUOTE`:
 
     > ACCEPT shed
     JOB ticket=shed status=open price=11.88 finished=0 unfinished=2
@@ -151,13 +151,17 @@ scrap, and ask for another. This is at a new yard, after `ADD 2 1700 standard` a
     CUT step=2 piece=1 length=1700 board=1 source=full grade=standard remaining=2400
     OK saw
 
-The unfinished pieces of that section are planned again, from the rack as it then is and the job's
-other lengths. The missing board isn't recorded, and takes no number. The length stays out for the
-rest of the job, in that section and grade alone. `PRICES`, quotes and other jobs don't change.
+The unfinished pieces of that section are planned again, from the rack as it then is. The missing
+board isn't recorded, and takes no number.
+- **A full board's length** stays out for the rest of the job, in that section and grade alone, even
+  after a delivery. `PRICES`, quotes and other jobs don't change.
+- **An offcut** is gone for good, as if it had been discarded, and no length runs out. If it turns
+  up, cross out its old id, measure it, `SAVE` it in its grade and section, and write the new id on
+  it.
 
 It's refused in these cases, in this order, and then nothing changes:
 - `ERR stale` if that isn't the job's current step.
-- `ERR not_full` if the board is an offcut, or a piece has been cut from it.
+- `ERR not_full` if a piece has been cut from the board.
 - `ERR needed` if an unfinished piece would have no full board of its own section and grade that's
   long enough. An offcut doesn't count, since nothing could replace it if it split. `LEAVE` the job
   until a delivery, or `CANCEL` it.
@@ -255,11 +259,13 @@ with one piece on each. In a named section it was about 80,000.
   offcut. It puts away the board that was begun, with its old losses, and uses up no other. It does
   nothing to a job that has that blade already, and nothing changes a job that has ended.
 
-**Lengths that run out**
-- An `OUT` takes from the job just the length of the board that was asked for, in that section and
-  grade. No command gives a job a length back, so no later plan has such a full board.
+**Wood that isn't there**
+- An `OUT` of a full board takes from the job just that length, in that section and grade. No
+  command gives a job a length back, so no later plan has such a full board.
+- An `OUT` of an offcut takes no length from the job. That offcut is then neither in its plan nor on
+  the rack, and no other is lost.
 - An `OUT` takes one step and leaves the job open. It records no board as used, and so no scrap.
-- An `OUT` is refused in exactly the three cases under "When a length runs out". A refused one
+- An `OUT` is refused in exactly the three cases under "When the wood isn't there". A refused one
   leaves the job and the rack alone.
 
 **Offcuts**
@@ -267,7 +273,8 @@ with one piece on each. In a named section it was about 80,000.
   long enough, in its grade and section, and the rest of its leftover is scrap. Each goes on the
   rack, or straight into the job's new plan.
 - A job takes only the offcuts that its plan uses. One that it gives up uncut, by a split, an `OUT`,
-  a cancel or a change of blade, goes back on the rack with the same id, grade, length and section.
+  a cancel or a change of blade, goes back on the rack with the same id, grade, length and section,
+  unless it's the one that was reported missing.
 - A new offcut's id is above all earlier ones. No command leaves an id in two places, whether
   that's the rack and a job, two jobs, or two boards of one job.
 
@@ -290,8 +297,9 @@ with one piece on each. In a named section it was about 80,000.
 A change is refused if it would:
 - alter a job's price, or undo one of its finished pieces;
 - leave an offcut with two jobs, or with a job and on the rack;
-- lose or alter an offcut that a job held, saved or took from the rack;
-- give an old id to other wood, or bring back an offcut that has been cut up.
+- lose or alter an offcut that a job held, saved or took from the rack, but for the one that an
+  `OUT` reports;
+- give an old id to other wood, or bring back an offcut that has been cut up or reported missing.
 
 ### Only tested
 - That requests are read and replies are written correctly, and that the yard file is. That
@@ -308,7 +316,7 @@ A change is refused if it would:
 
 [src/session.tests](src/session.tests) runs random days through the server against a model of the
 wood, which works out each price and compares the rack after every event. The days have many yards,
-mixed lists, `SAVE` and `DISCARD`, lengths that run out, two terminals on one job, and restarts that
-may change the yard file and the blade.
+mixed lists, `SAVE` and `DISCARD`, wood that isn't there, two terminals on one job, and restarts
+that may change the yard file and the blade.
 [test/run.stet](test/run.stet) runs the built server at its largest sizes.
 [test/backups.stet](test/backups.stet) runs the commands under Backups, as they're written here.

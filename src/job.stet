@@ -330,8 +330,9 @@ pub inline fn Job.report_split(edit self, step: Int, sound: [Span], edit rack: R
   @step += 1
 }
 
-// Records that there are no more full boards like the one that the next cut asks for, and plans the
-// unfinished pieces of its section again without them. It's inline for `out_always_ends`.
+// Records that the board that the next cut asks for isn't there, and plans the unfinished pieces of
+// its section again. An offcut is gone for good, and a full board's length is out for this job.
+// It's inline for `out_always_ends`.
 pub inline fn Job.report_out(edit self, step: Int, edit rack: Rack) {
   claim if step != old @step or old @status() is not :open {
     fails :stale
@@ -386,10 +387,10 @@ pub inline fn Job.report_out(edit self, step: Int, edit rack: Rack) {
   claim @keeps_ids(rack, old self, old rack)
 
   @check_step(step)
-  Board { source, length, grade, section, .. } = @plan[0]
-  if source is not :full or @cuts_made > 0 { fail Refusal.not_full }
+  if @cuts_made > 0 { fail Refusal.not_full }
 
-  yard = @yard.without(length, grade, section)
+  section = @plan[0].section
+  yard = @yard_without(@plan[0])
   own = @plan.filter(board => board.section == section)
   unfinished = pieces_to_cut(own, 0)
   proof needs_only_own_section(self, yard, own, unfinished)
@@ -401,7 +402,8 @@ pub inline fn Job.report_out(edit self, step: Int, edit rack: Rack) {
 
   proof section_and_others(@plan, section)
   prove every id: OffcutId { times_id_used(own, id) <= times_id_used(@plan, id) }
-  give_back(own, edit rack)
+  proof first_then_rest(@plan, own)
+  give_back(own[1..], edit rack)
   others = @plan.filter(board => board.section != section)
   replanned = plan_and_take(unfinished, yard, edit rack)
 
@@ -506,6 +508,12 @@ fn Job.check_step(self, step: Int) {
   if step != @step or @plan.is_empty() { fail Refusal.stale }
 }
 
+// A missing offcut says nothing about the full boards.
+fn Job.yard_without(self, missing: Board) -> Yard {
+  if missing.source is :offcut(_) { return @yard }
+  @yard.without(missing.length, missing.grade, missing.section)
+}
+
 // A section's boards are together in a plan, so these are all of the one that's on the saw.
 fn boards_in_first_section(plan: [Board]) -> Size {
   proved require not plan.is_empty()
@@ -558,6 +566,20 @@ proof fn section_and_others(plan: [Board], section: Section) {
   }
 }
 
+// The `own` boards of a plan's first section add up to its first board and the rest of them.
+proof fn first_then_rest(plan: [Board], own: [Board]) {
+  require not plan.is_empty() and own == plan.filter(board => board.section == plan[0].section)
+  claim own.first() == plan[0]
+  claim every offcut: Offcut {
+    planner.times_used(own, offcut)
+      == Int(plan[0].as_offcut() == offcut) + planner.times_used(own[1..], offcut)
+  }
+
+  claim every id: OffcutId {
+    times_id_used(own, id) == Int(plan[0].source == :offcut(id)) + times_id_used(own[1..], id)
+  }
+}
+
 // To tell whether a job can do without its first board, it's enough to try that section's `pieces`
 // against the `yard` that would be left.
 proof fn needs_only_own_section(job: Job, yard: Yard, own: [Board], pieces: [Piece]) {
@@ -565,12 +587,13 @@ proof fn needs_only_own_section(job: Job, yard: Yard, own: [Board], pieces: [Pie
 
   spec missing = job.plan[0]
 
-  require yard == job.yard.without(missing.length, missing.grade, missing.section)
+  require yard == job.yard_without(missing)
   require own == job.plan.filter(board => board.section == missing.section)
   require every piece: Piece { pieces.count_of(piece) == planner.times_cut(own, piece) }
 
   claim not pieces.is_empty() and every piece in pieces { piece.section == missing.section }
-  claim job.can_do_without(missing) == planner.sells_all(yard, pieces)
+  claim planner.sells_all(yard, pieces)
+    == (missing.source is :offcut(_) or job.can_do_without(missing))
 
   prove every board in own { board.section == missing.section and job.plan.has(board) }
   prove every piece in pieces {
@@ -593,7 +616,7 @@ proof fn new_boards_then_others(job: Job, yard: Yard, pieces: [Piece], boards: [
   spec missing = job.plan[0]
   spec others = other_boards(job.plan, missing.section)
 
-  require yard == job.yard.without(missing.length, missing.grade, missing.section)
+  require yard == job.yard_without(missing)
   require not pieces.is_empty() and every piece in pieces { piece.section == missing.section }
   require planner.sells_all(yard, pieces)
   require every piece: Piece { planner.times_cut(boards, piece) == pieces.count_of(piece) }
@@ -786,7 +809,7 @@ pub fn split_always_ends(edit job: Job, step: Int, sound: [Span], edit rack: Rac
   job.report_split(step, sound, edit rack)
 }
 
-// The same, for a length that has run out.
+// The same, for a board that isn't there.
 pub fn out_always_ends(edit job: Job, step: Int, edit rack: Rack) {
   proved require every id: OffcutId { job.times_held(id) <= rack.places_left(id) }
   proved require job.step < 1 << 50

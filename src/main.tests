@@ -985,7 +985,9 @@ test "OUT plans from the rack as it is, and leaves that length in other grades a
       OK saw
       """
     expect send("a", "RACK") == "OFFCUT id=2 length=1800 grade=select section=45x145\nOK saw"
-    expect refusal("a", "OUT 2") == "not_full"
+
+    // The length is still out when that offcut turns out to be missing too.
+    expect send("a", "OUT 2").ends_with("source=full grade=select remaining=2400\nOK saw")
   })
 }
 
@@ -1025,9 +1027,11 @@ test "a job that an earlier server accepted can run out of a length" {
 
 test "stale and not_full come before needed" {
   with_mixed_server(() => {
-    _ = send("a", "SAVE 4800 standard")
-    expect accept("a", "beam", "1 4000 standard").contains("source=offcut-1")
-    expect refusal("a", "OUT 2") == "stale" and refusal("a", "OUT 1") == "not_full"
+    _ = send("a", "ADD 1 500 standard")
+    _ = accept("a", "beam", "2 4000 standard")
+    expect refusal("a", "OUT 2") == "stale" and refusal("a", "OUT 1") == "needed"
+    expect send("a", "DONE 1").contains("board=1 source=full grade=standard remaining=797")
+    expect refusal("a", "OUT 1") == "stale" and refusal("a", "OUT 2") == "not_full"
   })
 }
 
@@ -1119,6 +1123,38 @@ test "a missing offcut doesn't put full boards of its length out" {
     expect send("a", "OUT 1")
       .contains("CUT step=2 piece=1 length=4000 board=1 source=full grade=standard remaining=4800")
     expect refusal("a", "OUT 2") == "needed"
+  })
+}
+
+test "an offcut that the job itself saved can be missing, and its board's record stands" {
+  with_server(() => {
+    change_blade_midway()
+    expect send("b", "RESUME bo").ends_with(resumed_midway)
+    expect send("b", "OUT 4").contains("CUT step=5 piece=3 length=400 board=2 source=full ")
+    expect send("b", "JOB bo").starts_with("{put_away_midway}\nBOARD number=2 ")
+    expect send("b", "RACK") == "OK saw"
+  })
+}
+
+test "when two terminals can't find an offcut, the job loses only that one" {
+  with_mixed_server(() => {
+    accept_on_offcut()
+    _ = send("b", "SAVE 2000 standard\nRESUME a")
+    answers = simulate(only: [], () => tasks.map(["a", "b"], name => refusal(name, "OUT 1")))
+    expect answers.count(answer => answer == "stale") == 1
+    expect send("a", "NEXT").contains("CUT step=2 piece=1 length=1900 board=1 source=offcut-2 ")
+  })
+}
+
+test "whatever fails, a missing offcut is either still held or gone" {
+  with_mixed_server(() => {
+    accept_on_offcut()
+    was_confirmed = simulate(() => send("a", "OUT 1")).ends_with("OK saw")
+
+    was_saved = send("b", "RESUME a") == replanned_without_offcut
+    expect was_saved or not was_confirmed
+    expect send("b", "RACK") == "OK saw"
+    expect refusal("b", "OUT 1") == if was_saved { "stale" } else { replanned_without_offcut }
   })
 }
 

@@ -19,7 +19,7 @@ pub table Refusal | explanation: Str {
   no_job          | "no job has that ticket"
   stale           | "that isn't the job's current step, so ask for NEXT"
   too_much        | "the sound lengths add up to more than was left of the board"
-  not_full        | "the board is an offcut, or a piece has been cut from it"
+  not_full        | "a piece has been cut from that board"
   needed          | "the job can't do without that length, so LEAVE it until a delivery, or CANCEL"
   no_offcut       | "that offcut isn't on the rack"
   too_long        | "the line is too long"

@@ -3,7 +3,7 @@ import server/saved_state
 import server/store
 import ./job { Job, Status, UsedBoard }
 import ./order { Order }
-import ./rack { OffcutId, Rack }
+import ./rack { Offcut, OffcutId, Rack }
 import ./refusal { Refusal }
 
 // A job's name. The counter chooses it, so that a repeated ACCEPT can't make a second job.
@@ -88,9 +88,14 @@ pub State is saved_state.Stored {
       now is some(job) and newly_used(was, job).all(used => retires_id(used, before, after))
     })
 
+    missing_are_retired = after.jobs.all_changes(before.jobs, (_, was, now) => {
+      missing = reported_missing(was, now else return false) else return true
+      not after.has_offcut(missing.id)
+    })
+
     tx.guard_rule(
       "an old id is never given to other wood",
-      racked_are_known and held_are_known and used_are_retired,
+      racked_are_known and held_are_known and used_are_retired and missing_are_retired,
     )
 
     if not tx.skips_proof {
@@ -130,18 +135,35 @@ pub proof fn new_state_is_valid() { claim State {}.is_valid() }
 
 fn State.is_held(self, id: OffcutId) -> Bool { @jobs.count_by(it => it.held, id) > 0 }
 
+fn State.has_offcut(self, id: OffcutId) -> Bool { @rack.has(id) or @is_held(id) }
+
 // Returns whether each offcut that the job held before a change, or saved in it, is now in the
-// job's plan, among the boards that it used or on the rack, just as it was.
+// job's plan, among the boards that it used or on the rack, just as it was, or else was reported
+// missing.
 fn loses_no_offcut(was: Job?, job: Job, rack: Rack) -> Bool {
   boards = newly_used(was, job)
   owed = (was?.held_offcuts() else []) + boards.flat_map(used => used.saved)
   kept = Set.of(job.held_offcuts() + boards.filter_map(used => used.board.as_offcut()))
-  owed.all(offcut => kept.has(offcut) or rack.get(offcut.id) == offcut)
+  missing = reported_missing(was, job)
+  owed.all(offcut => kept.has(offcut) or rack.get(offcut.id) == offcut or offcut == missing)
+}
+
+// Returns the offcut that the operator was sent for, if the change was an OUT. No other change
+// takes a step and leaves the job open with the same blade, having neither cut a piece nor used a
+// board.
+fn reported_missing(was: Job?, job: Job) -> Offcut? {
+  some(before) = was else return none
+  is_out = job.step == before.step + 1
+    and job.status() is :open
+    and job.yard.kerf == before.yard.kerf
+    and job.cuts_made == before.cuts_made
+    and job.used.size == before.used.size
+  if is_out { before.plan.first()?.as_offcut() } else { none }
 }
 
 // Returns whether the id that was on the board is gone with it, and what was saved has new ids.
 fn retires_id(used: UsedBoard, before: State, after: State) -> Bool {
-  is_still_about = used.board.source is :offcut(id) and (after.rack.has(id) or after.is_held(id))
+  is_still_about = used.board.source is :offcut(id) and after.has_offcut(id)
   not is_still_about and used.saved.all(offcut => after.rack.is_new(before.rack, offcut.id))
 }
 

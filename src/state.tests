@@ -184,6 +184,55 @@ test "a leftover can't be saved under the id of an offcut that looks the same" {
   expect broken == reused
 }
 
+// Returns a State in which Ann's job holds offcuts 1 and 2, and has cut neither.
+fn holding_two() -> State {
+  var state = State { rack: rack_with_offcut() }
+  _ = state.rack.save(:standard, 2_000, plain)
+  _ = state.accept("ann", two_pieces(1_500))
+
+  // A new plan would take these instead.
+  for _ in 0..2 { _ = state.rack.save(:standard, 1_500, plain) }
+
+  state
+}
+
+fn State.report_out(edit self) {
+  _ = @edit_job("ann", (job, rack) => job.report_out(1, edit rack))
+}
+
+test "an OUT may lose the offcut that was asked for, and no other" {
+  expect broken_rule(holding_two(), state => state.report_out()) is none
+
+  broken = broken_rule(holding_two(), state => {
+    state.report_out()
+    state.rack.discard(OffcutId(2))
+  })
+
+  expect broken == lost
+}
+
+test "a cancel or a change of blade can't lose the offcut that was asked for" {
+  is_cancel = each(false, true)
+  broken = broken_rule(holding_two(), state => {
+    _ = state.edit_job("ann", (job, rack) => {
+      if is_cancel { job.cancel(1, edit rack) } else { job.change_blade(6, edit rack) }
+    })
+
+    state.rack.discard(OffcutId(1))
+  })
+
+  expect broken == lost
+}
+
+test "an offcut that was reported missing can't return to the rack" {
+  broken = broken_rule(holding_two(), state => {
+    state.report_out()
+    state.rack.put_back(Offcut { id: OffcutId(1), grade: :standard, length: 2_000 })
+  })
+
+  expect broken == reused
+}
+
 test "the ids can't start again" {
   var before = State { rack: rack_with_offcut() }
   before.rack.discard(OffcutId(1))

@@ -60,18 +60,19 @@ fn whole_rack(terminal: net.Conn) -> Text {
   listing
 }
 
-// Each piece takes an offcut of its own. The split loses one, and all the rest have to come back.
-fn give_back_offcuts(port: net.Port) {
+// Each piece takes an offcut of its own. The report loses one, and all the rest have to come back.
+fn give_back_offcuts(port: net.Port, report: Str, boards_used: Int) {
   terminal = net.connect("127.0.0.1", port)
   before = whole_rack(terminal)
   for request in ["ADD 1000 700 economy", "QUOTE"] { _ = ask(terminal, request) }
 
-  split_id = field(ask(terminal, "ACCEPT whim"), "source").trim_prefix("offcut-")
-  _ = ask(terminal, "SPLIT 1")
-  if ask(terminal, "JOB whim").count("source=offcut") != 1_001 { panic("the job is too small") }
+  lost_id = field(ask(terminal, "ACCEPT whim-{report}"), "source").trim_prefix("offcut-")
+  _ = ask(terminal, "{report} 1")
+  boards = ask(terminal, "JOB whim-{report}").count("source=offcut")
+  if boards != 1_000 + boards_used { panic("the job has {boards} offcuts") }
   _ = ask(terminal, "CANCEL 2")
 
-  expected = offcut_lines(before).filter(line => field(line, "id") != split_id)
+  expected = offcut_lines(before).filter(line => field(line, "id") != lost_id)
   if offcut_lines(whole_rack(terminal)) != expected { panic("the rack isn't as it was") }
 }
 
@@ -172,7 +173,8 @@ fn main() {
   server = start(port, ["--new"])
   fill_rack(port)
   race_for_offcuts(port)
-  give_back_offcuts(port)
+  give_back_offcuts(port, "SPLIT", boards_used: 1)
+  give_back_offcuts(port, "OUT", boards_used: 0)
   run_out_of_lengths(port)
   check_lengths_are_out(port)
 
