@@ -1009,8 +1009,11 @@ test "a job that needs the length can be canceled, and records no board" {
     _ = send("b", "RESUME beam")
     expect refusal("a", "OUT 1") == "needed"
     _ = send("a", "CANCEL 1")
-    expect send("a", "JOB beam")
-      == "JOB ticket=beam status=canceled price=13.30 finished=0 unfinished=1\nOK"
+    expect send("a", "JOB beam") == """
+      UNCUT piece=1 length=4000 grade=standard
+      JOB ticket=beam status=canceled price=13.30 finished=0 unfinished=1
+      OK
+      """
     expect refusal("b", "OUT 2") == "stale"
   })
 }
@@ -1155,6 +1158,29 @@ test "whatever fails, a missing offcut is either still held or gone" {
     expect was_saved or not was_confirmed
     expect send("b", "RACK") == "OK saw"
     expect refusal("b", "OUT 1") == if was_saved { "stale" } else { replanned_without_offcut }
+  })
+}
+
+// ## Ended jobs
+
+test "JOB shows a canceled job's uncut pieces as they were ordered, and no other reply does" {
+  with_mixed_server(() => {
+    _ = send("a", "SAVE 1300 select\nADD 1 500 economy\nADD 2 1100 standard 90x90")
+    _ = accept("a", "d", "1 700 standard")
+    _ = send("a", "DONE 1")
+    summary = "JOB ticket=d status=canceled price=30.37 finished=1 unfinished=3\nOK"
+    expect send("a", "CANCEL 2") == summary
+
+    if each(false, true) { start([]) }
+    expect send("b", "JOB d") == """
+      USED number=1 source=offcut-1 grade=select length=1300 pieces=700 blade=3 saved=597 scrap=0
+      OFFCUT id=2 length=597 grade=select
+      UNCUT piece=1 length=500 grade=economy
+      UNCUT piece=2 length=1100 grade=standard section=90x90
+      UNCUT piece=3 length=1100 grade=standard section=90x90
+      {summary}
+      """
+    expect send("b", "RESUME d") == summary
   })
 }
 
