@@ -145,6 +145,7 @@ fn Wood.words(self) -> Text {
 
 fn ask(terminal: Str, request: Str) -> List<Record> {
   reply = write_bytes(terminal, "{request}\n", 10s).bytes().utf8_lossy()
+  expect request.starts_with("JOB ") or not reply.contains("UNCUT")
   reply.lines().map(line => {
     words = line.words().list()
     var fields = Map<Text, Text>()
@@ -179,6 +180,16 @@ data Customer {
 
 fn plan_of(ticket: Str) -> List<Record> {
   ask("clerk", "JOB {ticket}").filter(record => record.kind == "BOARD")
+}
+
+// JOB shows just these pieces as uncut, as they were ordered, by rising number and just before its
+// JOB line.
+fn check_uncut(ticket: Str, pieces: Map<Int, Wood>) {
+  reply = ask("clerk", "JOB {ticket}")
+  uncut = reply.filter(record => record.kind == "UNCUT")
+  expect uncut.map(record => (record.int("piece"), record.wood("length")))
+    == pieces.keys().sorted().map(number => (number, pieces[number]))
+  expect reply.last_items(uncut.size + 2) == uncut + [only(reply, "JOB"), only(reply, "OK")]
 }
 
 // Returns all that a plan says about the boards of other sections, but for their numbers.
@@ -216,9 +227,10 @@ data Seat { ticket: Text, cut: Record }
 
 data Model {
   shop: Shop,
-  offcuts: Map<Text, Wood> = Map(),        // Every whole offcut, whether or not a job holds it.
-  customers: Map<Text, Customer> = Map(),  // Those whose jobs are open, by ticket.
-  seats: Map<Text, Seat> = Map(),          // By terminal.
+  offcuts: Map<Text, Wood> = Map(),          // Every whole offcut, whether or not a job holds it.
+  customers: Map<Text, Customer> = Map(),    // Those whose jobs are open, by ticket.
+  seats: Map<Text, Seat> = Map(),            // By terminal.
+  uncut: Map<Text, Map<Int, Wood>> = Map(),  // What each ended job still owed, by ticket.
   tickets: Int = 0,
   last_id: Int = 0,
 }
@@ -445,6 +457,9 @@ fn Model.carry_out(edit self, terminal: Str, ticket: Str, report: Report, reply:
     kind = customer.cut.section()
     expect other_boards(plan, kind) == other_boards(customer.plan, kind)
     @customers[ticket] = Customer { ..customer, cut: only(reply, "CUT"), plan }
+  } else {
+    check_uncut(ticket, customer.owed)
+    @uncut[ticket] = customer.owed
   }
 
   @follow(terminal, ticket, reply)
@@ -600,7 +615,10 @@ fn run_day(shop: Shop, other: Shop, events: [Event]) {
       model.check_rack()
     }
 
+    for ticket, pieces in model.uncut { check_uncut(ticket, pieces) }
+
     for ticket in model.customers.keys() {
+      check_uncut(ticket, Map())
       model.resume(["left"], ticket)
       while model.seats.get("left") is some(seat) { model.report("left", seat, :done) }
     }
