@@ -31,6 +31,7 @@
     lost with it.
 17. A restore gives me exactly the yard that I last backed up under that name, or fails plainly.
     Neither a backup nor a restore destroys a good backup, or data that was set aside.
+18. A canceled job's finished and `UNCUT` pieces are exactly those that I ordered.
 
 ## Other rules
 - The price doesn't depend on the plan. A piece costs its length at the rate of the section and

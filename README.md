@@ -128,7 +128,7 @@ lists the words.
 | Anywhere | |
 |-|-|
 | `RESUME ticket` | Goes to the saw for a job, and drops any list that wasn't accepted. After a change of blade, it plans the job again |
-| `JOB ticket` | Shows all of a job's boards |
+| `JOB ticket` | Shows all of a job's boards, and a canceled job's unfinished pieces |
 | `JOBS [after]`, `RACK [after [section]]` | Lists 100 open jobs or free offcuts. Pass the last ticket or id for more. With a section, it lists only that one's |
 | `SAVE length grade [section]`, `DISCARD offcut` | Puts an offcut on the rack, or takes one off |
 | `PRICES`, `HELP` | Shows the yard file, or the commands |
@@ -165,6 +165,16 @@ It's refused in these cases, in this order, and then nothing changes:
 - `ERR needed` if an unfinished piece would have no full board of its own section and grade that's
   long enough. An offcut doesn't count, since nothing could replace it if it split. `LEAVE` the job
   until a delivery, or `CANCEL` it.
+
+## A canceled job
+`JOB` lists what the customer is still owed, for you to refund or enter again. Each piece has the
+grade that was ordered. This is at a new yard, where a job was canceled before its first cut:
+
+    > JOB porch
+    UNCUT piece=1 length=4000 grade=standard
+    UNCUT piece=2 length=1100 grade=standard section=90x90
+    JOB ticket=porch status=canceled price=26.34 finished=0 unfinished=2
+    OK
 
 ## Changing the blade
 Report every cut that has been made, since one that wasn't reported will be asked for again. Then
@@ -224,7 +234,8 @@ So after a restore, or if you think a file was cut short, do this in order befor
    it still bears the id, cross that out.
 5. Measure each offcut that has no id, `SAVE` it in its section, and write its new id on it.
 6. Enter the pieces that customers are still owed under new tickets, including those of jobs that
-   the server has forgotten. They're quoted afresh, so charge the price that was first accepted.
+   the server has forgotten. A canceled job's are its `UNCUT` pieces, less any that were cut after
+   the backup. They're quoted afresh, so charge the price that was first accepted.
 
 ## Memory
 Every job stays in memory, even after it has ended. Once three quarters of the memory limit is in
@@ -250,6 +261,8 @@ with one piece on each. In a named section it was about 80,000.
 - A job starts with exactly the pieces on the list. No report or change of blade gains or loses one,
   or makes a finished one unfinished. The next cut fits the wood on the saw and is never a finished
   piece, and a job is called finished only when all of them are.
+- A canceled job's finished and uncut pieces are exactly those that were ordered. No other job has
+  uncut ones. Writing them as `UNCUT` lines, and their order, are only tested.
 - A report counts only if it names the job's current step, and a refused one leaves the job alone.
 - The planner always finds a plan for the pieces that it's given. A `SPLIT` is refused only if its
   step is wrong, the job has ended, or it reports more sound wood than there was.

@@ -237,6 +237,20 @@ pub fn Job.unfinished(self) -> List<Piece> {
   if @plan.is_empty() { @canceled } else { pieces_to_cut(@plan, @cuts_made) }
 }
 
+// Returns the pieces that a cancel gave up, by rising number.
+pub fn Job.uncut(self) -> List<Piece> {
+  // A canceled job's finished and uncut pieces are exactly those that were ordered.
+  claim if @status() is :canceled {
+    every piece: Piece {
+      @times_finished(piece) + result.count_of(piece) == @times_listed(piece)
+    }
+  } else {
+    result.is_empty()
+  }
+
+  @canceled.sorted_by(piece => piece.number)
+}
+
 // Records that the next cut was made. After a board's last cut, its leftover is put away.
 pub fn Job.finish_cut(edit self, step: Int, edit rack: Rack) {
   // A report counts exactly when it's for the current step, so a repeat of it doesn't.

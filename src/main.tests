@@ -1168,13 +1168,16 @@ test "JOB shows a canceled job's uncut pieces as they were ordered, and no other
     _ = send("a", "SAVE 1300 select\nADD 1 500 economy\nADD 2 1100 standard 90x90")
     _ = accept("a", "d", "1 700 standard")
     _ = send("a", "DONE 1")
+    put_away = """
+      USED number=1 source=offcut-1 grade=select length=1300 pieces=700 blade=3 saved=597 scrap=0
+      OFFCUT id=2 length=597 grade=select
+      """
     summary = "JOB ticket=d status=canceled price=30.37 finished=1 unfinished=3\nOK"
-    expect send("a", "CANCEL 2") == summary
+    expect send("a", "CANCEL 2") == "{put_away}\n{summary}"
 
     if each(false, true) { start([]) }
     expect send("b", "JOB d") == """
-      USED number=1 source=offcut-1 grade=select length=1300 pieces=700 blade=3 saved=597 scrap=0
-      OFFCUT id=2 length=597 grade=select
+      {put_away}
       UNCUT piece=1 length=500 grade=economy
       UNCUT piece=2 length=1100 grade=standard section=90x90
       UNCUT piece=3 length=1100 grade=standard section=90x90

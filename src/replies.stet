@@ -4,7 +4,7 @@ import ./job { Job, UsedBoard }
 import ./order { Line, Order }
 import ./rack { Offcut }
 import ./state { Ticket }
-import ./wood { Length, plain, Section }
+import ./wood { Length, Piece, plain, Section }
 import ./yard { Yard }
 
 pub fn prices(yard: Yard) -> List<Text> {
@@ -54,7 +54,13 @@ pub fn used_boards(boards: [UsedBoard], first_number: Int) -> List<Text> {
 pub fn job_in_full(ticket: Ticket, job: Job) -> List<Text> {
   used_boards(job.used, 1)
     + plan(job.plan, job.used.size + 1, job.yard)
+    + job.uncut().map(uncut_piece)
     + [job_summary(ticket, job)]
+}
+
+fn uncut_piece(piece: Piece) -> Text {
+  "UNCUT piece={piece.number} length={piece.length} grade={piece.grade.name}"
+    + section_field(piece.section)
 }
 
 pub fn job_summary(ticket: Ticket, job: Job) -> Text {

@@ -71,6 +71,7 @@ fn give_back_offcuts(port: net.Port, report: Str, boards_used: Int) {
   boards = ask(terminal, "JOB whim-{report}").count("source=offcut")
   if boards != 1_000 + boards_used { panic("the job has {boards} offcuts") }
   _ = ask(terminal, "CANCEL 2")
+  if ask(terminal, "JOB whim-{report}").count("UNCUT") != 1_000 { panic("a piece isn't shown") }
 
   expected = offcut_lines(before).filter(line => field(line, "id") != lost_id)
   if offcut_lines(whole_rack(terminal)) != expected { panic("the rack isn't as it was") }
