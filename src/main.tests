@@ -1187,6 +1187,35 @@ test "JOB shows a canceled job's uncut pieces as they were ordered, and no other
   })
 }
 
+test "RESUME of an ended job leaves the counter's list as it was, quoted or not" {
+  (report, outcome) = each(
+    ("DONE 1", "status=finished price=1.78 finished=1 unfinished=0"),
+    ("CANCEL 1", "status=canceled price=1.78 finished=0 unfinished=1"),
+  )
+  with_mixed_server(() => {
+    _ = accept("a", "e", "1 400 standard")
+    _ = send("a", "{report}\nADD 2 900 select")
+    expect send("a", "RESUME e") == "JOB ticket=e {outcome}\nOK"
+    expect send("a", "LIST")
+      == "LINE number=1 count=2 length=900 grade=select price=10.82\nTOTAL price=10.82\nOK"
+    expect refusal("a", "ACCEPT f") == "not_quoted"
+
+    _ = send("a", "QUOTE\nRESUME e")
+    expect send("a", "ACCEPT f").starts_with("JOB ticket=f status=open price=10.82 ")
+  })
+}
+
+test "RESUME of an open job drops the list, and at the saw an ended job leads to an empty one" {
+  with_server(() => {
+    _ = accept("a", "open", "1 400 standard")
+    _ = accept("b", "ended", "1 400 standard")
+    _ = send("b", "DONE 1\nADD 2 900 select")
+    expect send("b", "RESUME open").ends_with("OK saw")
+    expect send("b", "RESUME ended").ends_with("unfinished=0\nOK")
+    expect send("b", "LIST") == "TOTAL price=0.00\nOK"
+  })
+}
+
 // ## Connections
 
 test "a bad request is told why, and the session goes on" {
