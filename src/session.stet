@@ -29,6 +29,12 @@ pub fn Session.run(edit self, request: Request, yard: Yard) -> List<Text> {
     }
   }
 
+  // Only the counter's own commands change its list or its quote, and only going to the saw drops
+  // them.
+  claim if old self is :counter(_) and request is not :at_counter(_) {
+    self == old self or (succeeds and self is :saw(_) and request is :accept(_) | :resume(_))
+  }
+
   // What's accepted is that list, under the ticket that was asked for.
   claim before State.accept(_, ticket, order) {
     request == :accept(ticket) and old self == :counter(order)
