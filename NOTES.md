@@ -81,7 +81,8 @@
 - `SAVE` takes any length, even one that's under the shortest offcut.
 - Pieces are numbered from 1 in the order of the list. `REMOVE` moves the later lines up.
 - Several terminals may be at the saw for one job. They're all given the same cut, and the first
-  report on it counts. When a job ends, a session goes back to the counter with an empty list.
+  report on it counts. When a job ends, a session goes back to the counter with an empty list. So
+  does one at the saw that resumes an ended job.
 - A canceled job keeps its price. Any refund is up to the counter.
 - A ticket can never be used again, even after its job has ended.
 - If memory or the disk fills up, changes get `ERR not_saved`. So does a `RESUME` that has to plan

@@ -127,7 +127,7 @@ lists the words.
 
 | Anywhere | |
 |-|-|
-| `RESUME ticket` | Goes to the saw for a job, and drops any list that wasn't accepted. After a change of blade, it plans the job again |
+| `RESUME ticket` | Goes to the saw for an open job, and drops any list that wasn't accepted. After a change of blade, it plans the job again. For an ended job it gives just the `JOB` line, and the counter keeps its list and quote |
 | `JOB ticket` | Shows all of a job's boards, and a canceled job's unfinished pieces |
 | `JOBS [after]`, `RACK [after [section]]` | Lists 100 open jobs or free offcuts. Pass the last ticket or id for more. With a section, it lists only that one's |
 | `SAVE length grade [section]`, `DISCARD offcut` | Puts an offcut on the rack, or takes one off |
@@ -251,6 +251,8 @@ with one piece on each. In a named section it was about 80,000.
   A line costs its count times that, and the list's total pays for exactly the pieces on it.
 - `ACCEPT` takes only a list that hasn't changed since `QUOTE`, and the price that it saves is the
   `TOTAL` that `QUOTE` gave. No command changes a saved price, or removes a job.
+- Only the counter's own commands change its list or its quote. Any other leaves both as they were,
+  unless it's an `ACCEPT` or a `RESUME` that goes to the saw.
 
 **Boards and pieces**
 - A board's pieces, blade losses and leftover add up to its length. Every cut allows for the whole

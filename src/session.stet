@@ -91,9 +91,9 @@ pub fn Session.run(edit self, request: Request, yard: Yard) -> List<Text> {
   }
 }
 
-// Goes to the saw and gives the job's next cut, or goes back to the counter if there's none. A job
-// that was planned for another blade is planned again first. Only RESUME can find one, since the
-// blade changes only at a restart.
+// Goes to the saw and gives the job's next cut. If there's none, it stays at the counter or goes
+// back there. A job that was planned for another blade is planned again first. Only RESUME can find
+// one, since the blade changes only at a restart.
 fn Session.follow(edit self, ticket: Ticket, take found: Job, yard: Yard) -> List<Text> {
   (job, lines) = if found.needs_new_plan(yard.kerf) {
     report(ticket, (job, rack) => job.change_blade(yard.kerf, edit rack))
@@ -103,7 +103,7 @@ fn Session.follow(edit self, ticket: Ticket, take found: Job, yard: Yard) -> Lis
 
   summary = replies.job_summary(ticket, job)
   cut = job.next_cut() else {
-    self = new(yard)
+    if self is :saw(_) { self = new(yard) }
     return lines + [summary]
   }
 
