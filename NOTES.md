@@ -85,8 +85,8 @@
   does one at the saw that resumes an ended job.
 - A canceled job keeps its price. Any refund is up to the counter.
 - A ticket can never be used again, even after its job has ended.
-- If memory or the disk fills up, changes get `ERR not_saved`. So does a `RESUME` that has to plan
-  for a new blade, and the session then stays where it was.
+- If the disk fills up, changes get `ERR not_saved`, as they may if memory does. So does a `RESUME`
+  that has to plan for a new blade, and the session then stays where it was.
 - Commands, grades and sections may be in either case, and a section is shown in lower case. Tickets
   that differ in case are different.
 - A list that wasn't accepted is lost with its connection. The server closes a connection after two

@@ -133,10 +133,16 @@ lists the words.
 | `SAVE length grade [section]`, `DISCARD offcut` | Puts an offcut on the rack, or takes one off |
 | `PRICES`, `HELP` | Shows the yard file, or the commands |
 
-After `ERR unsure` or a lost reply, look with `JOB`, and label any `OFFCUT` that you missed, since
-`RESUME` and `NEXT` don't repeat those. It's safe to send `ACCEPT`, `RESUME`, `DONE`, `SPLIT`, `OUT`
-or `CANCEL` again, since a ticket or a step is taken only once. `SAVE` isn't, so look at `RACK`
-first, and allow for a slow disk: `RACK` shows an offcut only once it's saved.
+## When a change may not have been saved
+**After `ERR unsure`, trust `RACK` and `JOB` only once you've mended the disk and restarted the
+server.** Until that restart they can leave out a change that it brings back, however long you wait,
+and even if the disk seems well again. A change that got no reply may have been unsure too, so the
+same rule applies to it.
+
+Send a `SAVE` again only if its offcut isn't there after the restart, in `RACK` or in a job that has
+taken it meanwhile. It's safe at any time to send `ACCEPT`, `RESUME`, `DONE`, `SPLIT`, `OUT` or
+`CANCEL` again, since a ticket or a step is taken only once. Then look with `JOB`, and label any
+`OFFCUT` that you missed, since `RESUME` and `NEXT` don't repeat those.
 
 ## When the wood isn't there
 If `CUT` asks for a full board whose bay is empty, or for an offcut that you can't find, send `OUT`.
@@ -239,10 +245,16 @@ So after a restore, or if you think a file was cut short, do this in order befor
 
 ## Memory
 Every job stays in memory, even after it has ended. Once three quarters of the memory limit is in
-use, changes get `ERR not_saved`, even a report from the saw. That limit is `STET_MEMORY` in the
-environment, as in `STET_MEMORY=2G`, or else the container's or the machine's. To go on, raise it
-and restart. In one trial, 64 MB filled up at about 265,000 finished jobs, each of five plain boards
-with one piece on each. In a named section it was about 80,000.
+use, a terminal may see either of these, even while small requests still work:
+- `ERR not_saved` for a change, even a report from the saw. Nothing was changed.
+- Its connection closes with no reply, and any list that wasn't accepted is lost. That can happen to
+  any request, even one that only looks, and most often to those on large jobs, such as `DONE` and
+  `JOBS`. If it was a change, treat it as `ERR unsure`.
+
+That limit is `STET_MEMORY` in the environment, as in `STET_MEMORY=2G`, or else the container's or
+the machine's. To go on, raise it and restart. In one trial, 64 MB filled up at about 265,000
+finished jobs, each of five plain boards with one piece on each. In a named section it was about
+80,000.
 
 ## How sure it is
 ### Proved
@@ -324,7 +336,8 @@ A change is refused if it would:
 - That data from before there were sections opens as `plain`.
 - That the checks above let every fair change through.
 - That the server starts an empty yard only with `--new`, and that a refused start changes nothing.
-- That confirmed changes survive crashes, disk faults and races.
+- That confirmed changes survive crashes, disk faults and races, and that a restart settles one that
+  was unsure.
 - That a restore gives the yard that was backed up or fails, and that neither command destroys a
   backup or what was set aside.
 - The planner's thrift. It's greedy, and may use more wood than the best plan would.

@@ -1304,3 +1304,24 @@ test "a change that can't be saved is refused, and isn't seen" {
     expect send("a", "RACK") == "OK"
   })
 }
+
+test "after ERR unsure, what RACK and JOB show after a restart stands" {
+  request = each("SAVE 2000 standard", "DISCARD 1", "DONE 1", "SPLIT 1 900", "OUT 1", "CANCEL 1")
+  with_server(() => {
+    _ = send("a", "SAVE 500 select")
+    _ = accept("a", "ann", "1 1000 standard")
+    set_disk_fault(:error)
+    expect refusal("a", request) == "unsure"
+
+    if each(false, true) { kill() } else { send_sigterm() }
+    set_disk_fault(:ok)
+    start([])
+    settled = send("b", "RACK\nJOB ann")
+    expect settled.contains("JOB ticket=ann ")
+
+    wait(1m)
+    power_loss()
+    start([])
+    expect send("c", "RACK\nJOB ann") == settled
+  })
+}
