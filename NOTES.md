@@ -1,10 +1,7 @@
 # Notes
 
 ## Open questions
-- When can a job "do without" a length? `OUT` gets `ERR needed` unless each unfinished piece still
-  has a full board of its own section and grade that's long enough. An offcut that would hold the
-  piece doesn't count: if it split, rule 9 or rule 15 would have to break. Nor does a full board of a
-  better grade, since none is opened for a lower grade's piece. Should the yard give one away here?
+None.
 
 ## Rules that must always hold
 1. Every millimetre of a board is accounted for: its pieces, blade losses and leftovers add up to

@@ -169,8 +169,15 @@ It's refused in these cases, in this order, and then nothing changes:
 - `ERR stale` if that isn't the job's current step.
 - `ERR not_full` if a piece has been cut from the board.
 - `ERR needed` if an unfinished piece would have no full board of its own section and grade that's
-  long enough. An offcut doesn't count, since nothing could replace it if it split. `LEAVE` the job
-  until a delivery, or `CANCEL` it.
+  long enough. A missing offcut never gets this.
+
+`ERR needed` holds up the whole job. No offcut, better grade or length that's new in the yard file
+lifts it. Either `LEAVE` the job until a delivery, or go on like this:
+1. `CANCEL` the job, and list its `UNCUT` pieces with `JOB`.
+2. Enter those under a new ticket, which is planned from the rack and the yard file as they now are.
+   It doesn't know what has run out, so look at its `QUOTE`, and give any piece that still needs the
+   missing board a ticket of its own.
+3. Charge only the price that was first accepted, whatever the new quote says.
 
 ## A canceled job
 `JOB` lists what the customer is still owed, for you to refund or enter again. Each piece has the

@@ -1,4 +1,5 @@
 # Reviews
+The owner has settled every question below, and the bug is mended. README.md says what holds today.
 
 ## 2027-01-07, at 0a78210
 **No bug found.**

@@ -1018,6 +1018,19 @@ test "a job that needs the length can be canceled, and records no board" {
   })
 }
 
+test "a new length doesn't lift ERR needed, but serves the uncut pieces under a new ticket" {
+  with_mixed_server(() => {
+    _ = accept("a", "beam", "1 4000 standard")
+    restart_with(samples.mixed_yard_file.replace("4800", "5400"))
+    _ = send("b", "RESUME beam")
+    expect refusal("b", "OUT 1") == "needed"
+
+    _ = send("b", "CANCEL 1")
+    expect send("b", "JOB beam").starts_with("UNCUT piece=1 length=4000 grade=standard\n")
+    expect accept("b", "beam-2", "1 4000 standard").ends_with("remaining=5400\nOK saw")
+  })
+}
+
 test "a job that an earlier server accepted can run out of a length" {
   with_yard_file(() => {
     for (name, contents) in plain_data { write_file("data/{name}", contents) }
