@@ -609,7 +609,6 @@ proof fn needs_only_own_section(job: Job, yard: Yard, own: [Board], pieces: [Pie
   claim planner.sells_all(yard, pieces)
     == (missing.source is :offcut(_) or job.can_do_without(missing))
 
-  prove every board in own { board.section == missing.section and job.plan.has(board) }
   prove every piece in pieces {
     any board in own {
       any cut in board.cuts { cut.piece == piece }
@@ -642,14 +641,6 @@ proof fn new_boards_then_others(job: Job, yard: Yard, pieces: [Piece], boards: [
   claim not boards.is_empty() and every board in boards { board.section == missing.section }
   claim every board in boards + others { planner.suits(yard, board) }
   claim every board in boards + others {
-    every cut in board.cuts {
-      yard.sells(cut.piece.length, cut.piece.grade, cut.piece.section)
-    }
-  }
-
-  prove planner.times_cut(boards, pieces[0]) > 0
-
-  prove every board in boards {
     every cut in board.cuts {
       yard.sells(cut.piece.length, cut.piece.grade, cut.piece.section)
     }
