@@ -235,6 +235,23 @@ test "only a list that hasn't changed since its quote can be accepted" {
   })
 }
 
+test "a quote outlasts a taken ticket, and ACCEPT plans from the rack as it then is" {
+  with_mixed_server(() => {
+    _ = accept("a", "d", "1 400 standard")
+    _ = send("a", "CANCEL 1")
+    quote = send("a", "ADD 1 900 select\nQUOTE")
+    expect quote.contains("source=full") and quote.ends_with("TOTAL price=5.41\nOK")
+    expect refusal("a", "ACCEPT d") == "exists"
+
+    _ = send("a", "SAVE 950 select")
+    expect send("a", "ACCEPT e") == """
+      JOB ticket=e status=open price=5.41 finished=0 unfinished=1
+      CUT step=1 piece=1 length=900 board=1 source=offcut-1 grade=select remaining=950
+      OK saw
+      """
+  })
+}
+
 // ## The saw
 
 // Enters one line, has it quoted and accepts it. Returns the reply to ACCEPT.
@@ -264,6 +281,31 @@ test "an accepted job is given one cut at a time, and then the session is back a
       """
     expect send("a", "LIST") == "TOTAL price=0.00\nOK"
     expect accept("a", "ann", "2 1000 standard").starts_with("ERR exists")
+  })
+}
+
+test "SAVE takes a length under the shortest offcut, and a piece that needs no sawing pays the fee" {
+  with_mixed_server(() => {
+    _ = send("a", "SAVE 120 standard")
+    _ = accept("a", "a", "1 120 economy")
+    expect send("a", "DONE 1") == """
+      USED number=1 source=offcut-1 grade=standard length=120 pieces=120 blade=0 saved=0 scrap=0
+      JOB ticket=a status=finished price=0.75 finished=1 unfinished=0
+      OK
+      """
+  })
+}
+
+test "a split's short end is scrap, even if the piece would fit it" {
+  with_mixed_server(() => {
+    _ = accept("a", "b", "1 200 standard")
+    expect send("a", "SPLIT 1 299") == """
+      USED number=1 source=full grade=standard length=2400 pieces=none blade=0 saved=0 scrap=2400
+      JOB ticket=b status=open price=1.14 finished=0 unfinished=1
+      CUT step=2 piece=1 length=200 board=2 source=full grade=standard remaining=2400
+      OK saw
+      """
+    expect send("a", "RACK") == "OK saw"
   })
 }
 
@@ -343,6 +385,21 @@ test "another terminal resumes a job at its next cut, even after a power failure
   })
 }
 
+test "RESUME goes from one job to another at the saw, and a refused one stays with the first" {
+  with_mixed_server(() => {
+    _ = accept("a", "f", "1 400 standard")
+    _ = send("a", "LEAVE")
+    first_cut = accept("a", "g", "1 500 standard")
+    expect first_cut.starts_with("JOB ticket=g ") and first_cut.contains("CUT step=1 ")
+    expect refusal("a", "RESUME nobody") == "no_job"
+    expect send("a", "NEXT") == first_cut
+
+    _ = send("a", "RESUME f")
+    expect send("a", "DONE 1").contains("JOB ticket=f status=finished ")
+    expect send("a", "JOBS") == "JOB ticket=g status=open price=2.10 finished=0 unfinished=1\nOK"
+  })
+}
+
 test "when two counters accept quotes for the same offcut, one gets it and both keep their price" {
   with_server(() => {
     _ = send("a", "SAVE 1000 standard")
@@ -377,6 +434,24 @@ test "any terminal can list the open jobs, and see all of a job's boards" {
       OK
       """
     expect refusal("a", "JOB di") == "no_job" and refusal("a", "JOB d/i") == "ticket"
+  })
+}
+
+test "tickets that differ in case are different, and one has at most 64 characters" {
+  with_mixed_server(() => {
+    for (ticket, line) in [("ann", "1 400 standard"), ("Ann", "1 500 standard")] {
+      _ = accept("a", ticket, line)
+      _ = send("a", "LEAVE")
+    }
+
+    expect send("a", "JOBS") == """
+      JOB ticket=Ann status=open price=2.10 finished=0 unfinished=1
+      JOB ticket=ann status=open price=1.78 finished=0 unfinished=1
+      OK
+      """
+    expect refusal("a", "JOB ANN") == "no_job"
+    expect refusal("a", "JOB {"a".repeat(64)}") == "no_job"
+    expect refusal("a", "JOB {"a".repeat(65)}") == "ticket"
   })
 }
 
@@ -1149,6 +1224,22 @@ test "an offcut that the job itself saved can be missing, and its board's record
     expect send("b", "OUT 4").contains("CUT step=5 piece=3 length=400 board=2 source=full ")
     expect send("b", "JOB bo").starts_with("{put_away_midway}\nBOARD number=2 ")
     expect send("b", "RACK") == "OK saw"
+  })
+}
+
+test "a missing offcut that turns up gets a new id, and the job doesn't change" {
+  with_mixed_server(() => {
+    _ = accept("a", "c", "1 1000 standard")
+    expect send("a", "SPLIT 1 1200").contains(" board=2 source=offcut-1 ")
+    _ = send("a", "OUT 2")
+    expect send("a", "SAVE 1200 standard") == "OFFCUT id=2 length=1200 grade=standard\nOK saw"
+    expect send("a", "JOB c") == """
+      USED number=1 source=full grade=standard length=2400 pieces=none blade=0 saved=1200 scrap=1200
+      OFFCUT id=1 length=1200 grade=standard
+      BOARD number=2 source=full grade=standard length=2400 pieces=1000 blade=3 saved=1397 scrap=0
+      JOB ticket=c status=open price=3.70 finished=0 unfinished=1
+      OK saw
+      """
   })
 }
 
