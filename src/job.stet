@@ -319,27 +319,8 @@ pub inline fn Job.report_split(edit self, step: Int, sound: [Span], edit rack: R
 
   @check_step(step)
   if sound.sum() > @wood_on_saw() { fail Refusal.too_much }
-  end = boards_in_first_section(@plan)
-  unfinished = pieces_to_cut(@plan[..end], @cuts_made)
-  give_back(@plan[1..end], edit rack)
   @used.push(put_away(@plan[0].stopped_after(@cuts_made), sound, @yard, edit rack))
-  replanned = plan_and_take(unfinished, @yard, edit rack)
-
-  // The old plan and the new are each some boards of this section, and then the same later ones.
-  spec section = @plan[0].section
-  prove every board in replanned { board.section == section }
-  proof section_then_rest(replanned, @plan[end..], section)
-  proof section_then_rest(@plan[..end], @plan[end..], section)
-  proof section_then_rest(@plan[1..end], @plan[end..], section)
-  prove @plan[..end] + @plan[end..] == @plan
-  prove @plan[1..end] + @plan[end..] == @plan[1..]
-
-  // This makes the claim about the waiting offcuts quicker to prove.
-  prove every board in @plan[1..] {
-    if board.as_offcut() is some(offcut) { planner.times_used(@plan[1..], offcut) > 0 }
-  }
-
-  @plan = replanned + @plan[end..]
+  replan_section(edit @plan, @cuts_made, @yard, edit rack)
   @cuts_made = 0
   @step += 1
 }
@@ -403,29 +384,12 @@ pub inline fn Job.report_out(edit self, step: Int, edit rack: Rack) {
   @check_step(step)
   if @cuts_made > 0 { fail Refusal.not_full }
 
-  section = @plan[0].section
   yard = @yard_without(@plan[0])
-  own = @plan.filter(board => board.section == section)
-  unfinished = pieces_to_cut(own, 0)
-  proof needs_only_own_section(self, yard, own, unfinished)
 
   // An offcut won't do in place of a full board, since nothing could replace it if it split.
-  if unfinished.any(piece => yard.stock_for(piece.length, piece.grade, piece.section) is none) {
-    fail Refusal.needed
-  }
+  if not sells_section(yard, @plan, @plan[0].section) { fail Refusal.needed }
 
-  proof section_and_others(@plan, section)
-  prove every id: OffcutId { times_id_used(own, id) <= times_id_used(@plan, id) }
-  proof first_then_rest(@plan, own)
-  give_back(own[1..], edit rack)
-  others = @plan.filter(board => board.section != section)
-  replanned = plan_and_take(unfinished, yard, edit rack)
-
-  proof new_boards_then_others(self, yard, unfinished, replanned)
-  proof section_then_rest(replanned, others, section)
-  proof section_then_rest(own, others, section)
-
-  @plan = replanned + others
+  replan_section(edit @plan, 0, yard, edit rack)
   @yard = yard
   @step += 1
 }
@@ -528,13 +492,116 @@ fn Job.yard_without(self, missing: Board) -> Yard {
   @yard.without(missing.length, missing.grade, missing.section)
 }
 
-// A section's boards are together in a plan, so these are all of the one that's on the saw.
-fn boards_in_first_section(plan: [Board]) -> Size {
-  proved require not plan.is_empty()
-  claim 1 <= result <= plan.size
-  claim every board in plan[..result] { board.section == plan[0].section }
+// Returns whether the yard sells each of the plan's pieces in this section.
+fn sells_section(yard: Yard, plan: [Board], section: Section) -> Bool {
+  claim result == every board in plan { board.section != section or sells_pieces(yard, board) }
 
-  plan.find_where(board => board.section != plan[0].section) else plan.size
+  plan.all(
+    board => board.section != section or board.cuts.all(cut => {
+      yard.stock_for(cut.piece.length, cut.piece.grade, cut.piece.section) is not none
+    })
+  )
+}
+
+spec fn sells_pieces(yard: Yard, board: Board) -> Bool {
+  every cut in board.cuts {
+    yard.sells(cut.piece.length, cut.piece.grade, cut.piece.section)
+  }
+}
+
+// Drops the plan's first board, from which `cuts_made` pieces have been cut, and plans the
+// unfinished pieces of its section again. That section's other offcuts go back to the rack first.
+inline fn replan_section(edit plan: List<Board>, cuts_made: Size, yard: Yard, edit rack: Rack) {
+  proved require not plan.is_empty() and cuts_made < plan[0].cuts.size
+  proved require every board in plan { sells_pieces(yard, board) and not board.cuts.is_empty() }
+  proved require every board in plan {
+    board.section == plan[0].section or planner.suits(yard, board)
+  }
+
+  spec dropped = (old plan)[0]
+
+  // It's now a plan for this yard, with just the pieces that were unfinished.
+  claim not plan.is_empty()
+  claim every board in plan {
+    sells_pieces(yard, board) and not board.cuts.is_empty() and planner.suits(yard, board)
+  }
+
+  claim every piece: Piece {
+    planner.times_cut(plan, piece)
+      == planner.times_cut(old plan, piece)
+        - dropped.cuts[..cuts_made].count(cut => cut.piece == piece)
+  }
+
+  // Each offcut but the dropped one is still in the plan or on the rack.
+  claim rack.ids_given == old rack.ids_given
+  claim every offcut: Offcut {
+    Int(rack.holds(offcut)) + planner.times_used(plan, offcut)
+      == Int((old rack).holds(offcut)) + planner.times_used((old plan)[1..], offcut)
+  }
+
+  claim every id: OffcutId {
+    rack.places_left(id) - times_id_used(plan, id)
+      == (old rack).places_left(id) - times_id_used((old plan)[1..], id)
+  }
+
+  // The other sections' boards and offcuts are where they were.
+  claim other_boards(plan, dropped.section) == other_boards(old plan, dropped.section)
+  claim every offcut: Offcut {
+    offcut.section == dropped.section or rack.holds(offcut) == (old rack).holds(offcut)
+  }
+
+  own = take_first_section(edit plan)
+  unfinished = pieces_to_cut(own, cuts_made)
+  give_back(own[1..], edit rack)
+  replanned = plan_and_take(unfinished, yard, edit rack)
+
+  spec next = own[0].cuts[cuts_made].piece
+  prove unfinished.count_of(next) > 0
+  prove planner.times_cut(replanned, next) > 0
+  prove every piece in unfinished { piece.section == dropped.section }
+  prove every board in replanned { board.section == board.cuts[0].piece.section }
+  prove every board in replanned { board.section == dropped.section }
+  proof section_then_rest(own[1..], plan, dropped.section)
+  proof section_then_rest(replanned, plan, dropped.section)
+
+  plan = replanned + plan.take()
+}
+
+// Moves the boards of its first section out of the plan. Filters would copy each board and its
+// cuts.
+fn take_first_section(edit plan: List<Board>) -> List<Board> {
+  proved require not plan.is_empty()
+
+  spec first = (old plan)[0]
+
+  claim not result.is_empty() and result[0] == first
+  claim every board in result { board.section == first.section and (old plan).has(board) }
+  claim plan == other_boards(old plan, first.section) and plan == other_boards(plan, first.section)
+  claim add_up_to(result, plan, old plan)
+
+  section = copy plan[0].section
+  var own = List<Board>()
+  for board in take plan.take() {
+    if board.section == section { own.push(board) } else { plan.push(board) }
+  }
+
+  prove own == (old plan).filter(board => board.section == section)
+  own
+}
+
+// Between them, `own` and `others` have just the pieces and offcuts of `plan`.
+spec fn add_up_to(own: [Board], others: [Board], plan: [Board]) -> Bool {
+  (every piece: Piece {
+    planner.times_cut(plan, piece)
+      == planner.times_cut(own, piece) + planner.times_cut(others, piece)
+  })
+    and (every offcut: Offcut {
+      planner.times_used(plan, offcut)
+        == planner.times_used(own, offcut) + planner.times_used(others, offcut)
+    })
+    and every id: OffcutId {
+      times_id_used(plan, id) == times_id_used(own, id) + times_id_used(others, id)
+    }
 }
 
 // What a plan adds up to, if it begins with the `own` boards of one section.
@@ -545,106 +612,7 @@ proof fn section_then_rest(own: [Board], later: [Board], section: Section) {
     offcut.section == section or planner.times_used(own, offcut) == 0
   }
 
-  claim every offcut: Offcut {
-    planner.times_used(own + later, offcut)
-      == planner.times_used(own, offcut) + planner.times_used(later, offcut)
-  }
-
-  claim every piece: Piece {
-    planner.times_cut(own + later, piece)
-      == planner.times_cut(own, piece) + planner.times_cut(later, piece)
-  }
-
-  claim every id: OffcutId {
-    times_id_used(own + later, id) == times_id_used(own, id) + times_id_used(later, id)
-  }
-}
-
-// A plan adds up to one section's boards and the others, wherever they are in it.
-proof fn section_and_others(plan: [Board], section: Section) {
-  spec own = plan.filter(board => board.section == section)
-  spec others = other_boards(plan, section)
-  claim other_boards(others, section) == others
-  claim every offcut: Offcut {
-    planner.times_used(plan, offcut)
-      == planner.times_used(own, offcut) + planner.times_used(others, offcut)
-  }
-
-  claim every piece: Piece {
-    planner.times_cut(plan, piece)
-      == planner.times_cut(own, piece) + planner.times_cut(others, piece)
-  }
-
-  claim every id: OffcutId {
-    times_id_used(plan, id) == times_id_used(own, id) + times_id_used(others, id)
-  }
-}
-
-// The `own` boards of a plan's first section add up to its first board and the rest of them.
-proof fn first_then_rest(plan: [Board], own: [Board]) {
-  require not plan.is_empty() and own == plan.filter(board => board.section == plan[0].section)
-  claim own.first() == plan[0]
-  claim every offcut: Offcut {
-    planner.times_used(own, offcut)
-      == Int(plan[0].as_offcut() == offcut) + planner.times_used(own[1..], offcut)
-  }
-
-  claim every id: OffcutId {
-    times_id_used(own, id) == Int(plan[0].source == :offcut(id)) + times_id_used(own[1..], id)
-  }
-}
-
-// To tell whether a job can do without its first board, it's enough to try that section's `pieces`
-// against the `yard` that would be left.
-proof fn needs_only_own_section(job: Job, yard: Yard, own: [Board], pieces: [Piece]) {
-  require not job.plan.is_empty()
-
-  spec missing = job.plan[0]
-
-  require yard == job.yard_without(missing)
-  require own == job.plan.filter(board => board.section == missing.section)
-  require every piece: Piece { pieces.count_of(piece) == planner.times_cut(own, piece) }
-
-  claim not pieces.is_empty() and every piece in pieces { piece.section == missing.section }
-  claim planner.sells_all(yard, pieces)
-    == (missing.source is :offcut(_) or job.can_do_without(missing))
-
-  prove every piece in pieces {
-    any board in own {
-      any cut in board.cuts { cut.piece == piece }
-    }
-  }
-
-  prove every board in own {
-    every cut in board.cuts { pieces.has(cut.piece) }
-  }
-
-  prove every board in job.plan { board.section != missing.section or own.has(board) }
-}
-
-// New `boards` for those pieces, and then the other sections' boards, are a plan for that yard.
-proof fn new_boards_then_others(job: Job, yard: Yard, pieces: [Piece], boards: [Board]) {
-  require not job.plan.is_empty()
-
-  spec missing = job.plan[0]
-  spec others = other_boards(job.plan, missing.section)
-
-  require yard == job.yard_without(missing)
-  require not pieces.is_empty() and every piece in pieces { piece.section == missing.section }
-  require planner.sells_all(yard, pieces)
-  require every piece: Piece { planner.times_cut(boards, piece) == pieces.count_of(piece) }
-  require every board in boards { planner.suits(yard, board) and not board.cuts.is_empty() }
-  require every board in boards {
-    every cut in board.cuts { pieces.has(cut.piece) }
-  }
-
-  claim not boards.is_empty() and every board in boards { board.section == missing.section }
-  claim every board in boards + others { planner.suits(yard, board) }
-  claim every board in boards + others {
-    every cut in board.cuts {
-      yard.sells(cut.piece.length, cut.piece.grade, cut.piece.section)
-    }
-  }
+  claim add_up_to(own, later, own + later)
 }
 
 // Returns the pieces of these boards, but for the `cuts_made` that have been cut from the first.
