@@ -7,29 +7,7 @@ import ./rack { Offcut, OffcutId, Rack }
 import ./refusal { Refusal }
 import ./wood { Kerf, Piece, Section, Span }
 import ./yard { Money, Yard }
-
-// A board that has left the saw. It has just the cuts that were made.
-pub type UsedBoard {
-  pub readonly board: Board,
-  pub readonly saved: List<Offcut>,
-  pub readonly scrap: Span,
-}
-  // What was left of it went to the rack or the bin, to the millimetre.
-  claim @saved.sum(offcut => offcut.length) + @scrap == @board.leftover
-
-  // An offcut isn't passed off as better wood than it came from.
-  claim every offcut in @saved { offcut.grade == @board.grade }
-
-  // Nor as wood of another section.
-  claim every offcut in @saved { offcut.section == @board.section }
-
-pub UsedBoard is store.Row
-
-// Its offcuts are exactly the sound lengths that are long enough.
-spec fn UsedBoard.saves(self, sound: [Span], yard: Yard) -> Bool {
-  @saved.map(offcut => Span(offcut.length))
-    == sound.filter(length => length >= yard.shortest_offcut)
-}
+import ./offcuts { offcuts_in, UsedBoard }
 
 pub type Status = open | finished | canceled
 
@@ -110,11 +88,7 @@ spec fn Job.keeps_offcuts(self, rack: Rack, was: Job, rack_was: Rack) -> Bool {
     and every offcut: Offcut { @balance(rack, offcut) == was.balance(rack_was, offcut) }
 }
 
-spec fn times_id_used(boards: [Board], id: OffcutId) -> Int {
-  boards.count(board => board.source == :offcut(id))
-}
-
-pub spec fn Job.times_held(self, id: OffcutId) -> Int { times_id_used(@plan, id) }
+pub spec fn Job.times_held(self, id: OffcutId) -> Int { planner.times_id_used(@plan, id) }
 
 spec fn other_boards(boards: [Board], section: Section) -> List<Board> {
   boards.filter(board => board.section != section)
@@ -180,7 +154,7 @@ pub fn Job.new(order: Order, edit rack: Rack) -> Job {
 
   pieces = order.pieces()
   yard = order.yard.only(planner.sections_of(pieces))
-  plan = plan_and_take(pieces, yard, edit rack)
+  plan = offcuts.plan_and_take(pieces, yard, edit rack)
   Job { price: order.total(), yard, plan }
 }
 
@@ -286,7 +260,7 @@ pub fn Job.finish_cut(edit self, step: Int, edit rack: Rack) {
   }
 
   board = @plan.remove(0)
-  @used.push(put_away(board, [board.leftover], @yard, edit rack))
+  @used.push(offcuts.put_away(board, [board.leftover], @yard, edit rack))
   @cuts_made = 0
 }
 
@@ -319,7 +293,7 @@ pub inline fn Job.report_split(edit self, step: Int, sound: [Span], edit rack: R
 
   @check_step(step)
   if sound.sum() > @wood_on_saw() { fail Refusal.too_much }
-  @used.push(put_away(@plan[0].stopped_after(@cuts_made), sound, @yard, edit rack))
+  @used.push(offcuts.put_away(@plan[0].stopped_after(@cuts_made), sound, @yard, edit rack))
   replan_section(edit @plan, @cuts_made, @yard, edit rack)
   @cuts_made = 0
   @step += 1
@@ -428,7 +402,7 @@ pub fn Job.cancel(edit self, step: Int, edit rack: Rack) {
   @check_step(step)
   unfinished = @unfinished()
   prove unfinished.count_of(@plan[0].cuts[@cuts_made].piece) > 0  // So the job counts as canceled.
-  free_wood(@plan, @cuts_made, @yard, edit @used, edit rack)
+  offcuts.free_wood(@plan, @cuts_made, @yard, edit @used, edit rack)
   @canceled = unfinished
   @plan = []
   @cuts_made = 0
@@ -474,9 +448,9 @@ pub fn Job.change_blade(edit self, kerf: Kerf, edit rack: Rack) {
   unfinished = @unfinished()
   spec next = @plan[0].cuts[@cuts_made].piece
   prove unfinished.count_of(next) > 0
-  free_wood(@plan, @cuts_made, @yard, edit @used, edit rack)
+  offcuts.free_wood(@plan, @cuts_made, @yard, edit @used, edit rack)
   @yard.kerf = kerf
-  @plan = plan_and_take(unfinished, @yard, edit rack)
+  @plan = offcuts.plan_and_take(unfinished, @yard, edit rack)
   prove planner.times_cut(@plan, next) > 0  // So the job is still open.
   @cuts_made = 0
   @step += 1
@@ -540,8 +514,8 @@ inline fn replan_section(edit plan: List<Board>, cuts_made: Size, yard: Yard, ed
   }
 
   claim every id: OffcutId {
-    rack.places_left(id) - times_id_used(plan, id)
-      == (old rack).places_left(id) - times_id_used((old plan)[1..], id)
+    rack.places_left(id) - planner.times_id_used(plan, id)
+      == (old rack).places_left(id) - planner.times_id_used((old plan)[1..], id)
   }
 
   // The other sections' boards and offcuts are where they were.
@@ -552,8 +526,8 @@ inline fn replan_section(edit plan: List<Board>, cuts_made: Size, yard: Yard, ed
 
   own = take_first_section(edit plan)
   unfinished = pieces_to_cut(own, cuts_made)
-  give_back(own[1..], edit rack)
-  replanned = plan_and_take(unfinished, yard, edit rack)
+  offcuts.give_back(own[1..], edit rack)
+  replanned = offcuts.plan_and_take(unfinished, yard, edit rack)
 
   spec next = own[0].cuts[cuts_made].piece
   prove unfinished.count_of(next) > 0
@@ -600,7 +574,8 @@ spec fn add_up_to(own: [Board], others: [Board], plan: [Board]) -> Bool {
         == planner.times_used(own, offcut) + planner.times_used(others, offcut)
     })
     and every id: OffcutId {
-      times_id_used(plan, id) == times_id_used(own, id) + times_id_used(others, id)
+      planner.times_id_used(plan, id)
+        == planner.times_id_used(own, id) + planner.times_id_used(others, id)
     }
 }
 
@@ -643,124 +618,6 @@ fn add_pieces(edit pieces: List<Piece>, cuts: [Cut]) {
   }
 
   for cut in cuts { pieces.push(cut.piece) }
-}
-
-fn offcuts_in(boards: [Board]) -> List<Offcut> {
-  claim every offcut: Offcut {
-    result.count_of(offcut) == planner.times_used(boards, offcut)
-  }
-
-  claim every id: OffcutId {
-    result.count(offcut => offcut.id == id) == times_id_used(boards, id)
-  }
-
-  boards.filter_map(board => board.as_offcut())
-}
-
-// Gives up a plan's boards. If the first was begun, it's put away with all the rest of it as one
-// sound length. The others are still whole.
-fn free_wood(
-  plan: [Board],
-  cuts_made: Size,
-  yard: Yard,
-  edit used: List<UsedBoard>,
-  edit rack: Rack,
-) {
-  first_whole_board = if cuts_made == 0 { 0 } else { 1 }
-  give_back(plan[first_whole_board..], edit rack)
-  if cuts_made > 0 {
-    board = plan[0].stopped_after(cuts_made)
-    used.push(put_away(board, [board.leftover], yard, edit rack))
-  }
-}
-
-// Returns the offcuts among these uncut boards to the rack.
-fn give_back(boards: [Board], edit rack: Rack) {
-  claim rack.ids_given == old rack.ids_given
-  claim every offcut: Offcut {
-    Int(rack.holds(offcut)) == Int((old rack).holds(offcut)) + planner.times_used(boards, offcut)
-  }
-
-  claim every id: OffcutId {
-    rack.places_left(id) == (old rack).places_left(id) - times_id_used(boards, id)
-  }
-
-  offcuts = offcuts_in(boards)
-  for done, offcut in offcuts {
-    invariant every id: OffcutId {
-      rack.places_left(id)
-        == (old rack).places_left(id) - offcuts[..done].count(one => one.id == id)
-    }
-
-    invariant every other: Offcut {
-      Int(rack.holds(other)) == Int((old rack).holds(other)) + offcuts[..done].count_of(other)
-    }
-
-    rack.put_back(offcut)
-  }
-}
-
-fn plan_and_take(pieces: [Piece], yard: Yard, edit rack: Rack) -> List<Board> {
-  proved require planner.sells_all(yard, pieces)
-  claim every piece: Piece { planner.times_cut(result, piece) == pieces.count_of(piece) }
-  claim every board in result { planner.suits(yard, board) and not board.cuts.is_empty() }
-  claim every board in result {
-    every cut in board.cuts { pieces.has(cut.piece) }
-  }
-
-  claim rack.ids_given == old rack.ids_given
-  claim every offcut: Offcut {
-    Int(rack.holds(offcut)) + planner.times_used(result, offcut) == Int((old rack).holds(offcut))
-  }
-
-  claim every id: OffcutId {
-    rack.places_left(id) == (old rack).places_left(id) + times_id_used(result, id)
-  }
-
-  boards = planner.plan(pieces, rack, yard)
-  offcuts = offcuts_in(boards)
-  for done, offcut in offcuts {
-    invariant every id: OffcutId {
-      rack.places_left(id)
-        == (old rack).places_left(id) + offcuts[..done].count(one => one.id == id)
-    }
-
-    invariant every other: Offcut {
-      Int(rack.holds(other)) + offcuts[..done].count_of(other) == Int((old rack).holds(other))
-    }
-
-    // allow(slow-guard): it's one lookup for each offcut.
-    rack.hand_out(offcut)
-  }
-
-  boards
-}
-
-// Saves the sound parts of a board's leftover that are long enough. The rest is scrap.
-fn put_away(take board: Board, sound: [Span], yard: Yard, edit rack: Rack) -> UsedBoard {
-  proved require sound.sum() <= board.leftover
-  claim result.board == board and result.saves(sound, yard)
-
-  // They get the next ids, and go on the rack.
-  claim rack.ids_given == old rack.ids_given + result.saved.size
-  claim every at, offcut in result.saved { Int(offcut.id) == old rack.ids_given + at + 1 }
-  claim every offcut: Offcut {
-    Int(rack.holds(offcut)) == Int((old rack).holds(offcut)) + result.saved.count_of(offcut)
-  }
-
-  claim every id: OffcutId { rack.places_left(id) == (old rack).places_left(id) }
-
-  var saved = List<Offcut>()
-  for at, length in sound {
-    invariant saved.size <= at and saved.sum(offcut => offcut.length) <= sound[..at].sum()
-    invariant rack.ids_given == old rack.ids_given + saved.size
-    invariant every id: OffcutId { rack.places_left(id) == (old rack).places_left(id) }
-
-    if yard.is_worth_saving(length) { saved.push(rack.save(board.grade, length, board.section)) }
-  }
-
-  scrap = board.leftover - saved.sum(offcut => offcut.length)
-  UsedBoard { board, saved, scrap }
 }
 
 // Nothing calls this. It's here to prove that a split can't panic or hang in a valid state, as

@@ -2,7 +2,7 @@
 // plan.
 import server/store
 import ./board { Board }
-import ./rack { Offcut, Rack }
+import ./rack { Offcut, OffcutId, Rack }
 import ./wood { Grade, Kerf, Piece, Section }
 import ./yard { Yard }
 
@@ -12,6 +12,10 @@ pub spec fn times_cut(boards: [Board], piece: Piece) -> Int {
 
 pub spec fn times_used(boards: [Board], offcut: Offcut) -> Int {
   boards.count(board => board.as_offcut() == offcut)
+}
+
+pub spec fn times_id_used(boards: [Board], id: OffcutId) -> Int {
+  boards.count(board => board.source == :offcut(id))
 }
 
 pub spec fn sells_all(yard: Yard, pieces: [Piece]) -> Bool {

@@ -1,6 +1,7 @@
 // The lines that replies are made of. Each is a word in capitals, and then `name=value` fields.
 import ./board { Board, Cut }
-import ./job { Job, UsedBoard }
+import ./job { Job }
+import ./offcuts { UsedBoard }
 import ./order { Line, Order }
 import ./rack { Offcut }
 import ./state { Ticket }

@@ -1,7 +1,8 @@
 // The saved data, and the rules that every change to it has to follow.
 import server/saved_state
 import server/store
-import ./job { Job, Status, UsedBoard }
+import ./job { Job, Status }
+import ./offcuts { UsedBoard }
 import ./order { Order }
 import ./rack { Offcut, OffcutId, Rack }
 import ./refusal { Refusal }
