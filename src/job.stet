@@ -2,9 +2,10 @@
 import server/store
 import ./board { Board, Cut }
 import ./order { Order }
-import ./planner
+import ./planner { add_pieces, pieces_to_cut }
 import ./rack { Offcut, OffcutId, Rack }
 import ./refusal { Refusal }
+import ./replan { other_boards, replan_section, sells_section }
 import ./wood { Kerf, Piece, Section, Span }
 import ./yard { Money, Yard }
 import ./offcuts { offcuts_in, UsedBoard }
@@ -89,10 +90,6 @@ spec fn Job.keeps_offcuts(self, rack: Rack, was: Job, rack_was: Rack) -> Bool {
 }
 
 pub spec fn Job.times_held(self, id: OffcutId) -> Int { planner.times_id_used(@plan, id) }
-
-spec fn other_boards(boards: [Board], section: Section) -> List<Board> {
-  boards.filter(board => board.section != section)
-}
 
 // Every section but the one that was on the saw keeps its boards exactly, and its offcuts stay
 // where they were.
@@ -464,160 +461,6 @@ fn Job.check_step(self, step: Int) {
 fn Job.yard_without(self, missing: Board) -> Yard {
   if missing.source is :offcut(_) { return @yard }
   @yard.without(missing.length, missing.grade, missing.section)
-}
-
-// Returns whether the yard sells each of the plan's pieces in this section.
-fn sells_section(yard: Yard, plan: [Board], section: Section) -> Bool {
-  claim result == every board in plan { board.section != section or sells_pieces(yard, board) }
-
-  plan.all(
-    board => board.section != section or board.cuts.all(cut => {
-      yard.stock_for(cut.piece.length, cut.piece.grade, cut.piece.section) is not none
-    })
-  )
-}
-
-spec fn sells_pieces(yard: Yard, board: Board) -> Bool {
-  every cut in board.cuts {
-    yard.sells(cut.piece.length, cut.piece.grade, cut.piece.section)
-  }
-}
-
-// Drops the plan's first board, from which `cuts_made` pieces have been cut, and plans the
-// unfinished pieces of its section again. That section's other offcuts go back to the rack first.
-inline fn replan_section(edit plan: List<Board>, cuts_made: Size, yard: Yard, edit rack: Rack) {
-  proved require not plan.is_empty() and cuts_made < plan[0].cuts.size
-  proved require every board in plan { sells_pieces(yard, board) and not board.cuts.is_empty() }
-  proved require every board in plan {
-    board.section == plan[0].section or planner.suits(yard, board)
-  }
-
-  spec dropped = (old plan)[0]
-
-  // It's now a plan for this yard, with just the pieces that were unfinished.
-  claim not plan.is_empty()
-  claim every board in plan {
-    sells_pieces(yard, board) and not board.cuts.is_empty() and planner.suits(yard, board)
-  }
-
-  claim every piece: Piece {
-    planner.times_cut(plan, piece)
-      == planner.times_cut(old plan, piece)
-        - dropped.cuts[..cuts_made].count(cut => cut.piece == piece)
-  }
-
-  // Each offcut but the dropped one is still in the plan or on the rack.
-  claim rack.ids_given == old rack.ids_given
-  claim every offcut: Offcut {
-    Int(rack.holds(offcut)) + planner.times_used(plan, offcut)
-      == Int((old rack).holds(offcut)) + planner.times_used((old plan)[1..], offcut)
-  }
-
-  claim every id: OffcutId {
-    rack.places_left(id) - planner.times_id_used(plan, id)
-      == (old rack).places_left(id) - planner.times_id_used((old plan)[1..], id)
-  }
-
-  // The other sections' boards and offcuts are where they were.
-  claim other_boards(plan, dropped.section) == other_boards(old plan, dropped.section)
-  claim every offcut: Offcut {
-    offcut.section == dropped.section or rack.holds(offcut) == (old rack).holds(offcut)
-  }
-
-  own = take_first_section(edit plan)
-  unfinished = pieces_to_cut(own, cuts_made)
-  offcuts.give_back(own[1..], edit rack)
-  replanned = offcuts.plan_and_take(unfinished, yard, edit rack)
-
-  spec next = own[0].cuts[cuts_made].piece
-  prove unfinished.count_of(next) > 0
-  prove planner.times_cut(replanned, next) > 0
-  prove every piece in unfinished { piece.section == dropped.section }
-  prove every board in replanned { board.section == board.cuts[0].piece.section }
-  prove every board in replanned { board.section == dropped.section }
-  proof section_then_rest(own[1..], plan, dropped.section)
-  proof section_then_rest(replanned, plan, dropped.section)
-
-  plan = replanned + plan.take()
-}
-
-// Moves the boards of its first section out of the plan. Filters would copy each board and its
-// cuts.
-fn take_first_section(edit plan: List<Board>) -> List<Board> {
-  proved require not plan.is_empty()
-
-  spec first = (old plan)[0]
-
-  claim not result.is_empty() and result[0] == first
-  claim every board in result { board.section == first.section and (old plan).has(board) }
-  claim plan == other_boards(old plan, first.section) and plan == other_boards(plan, first.section)
-  claim add_up_to(result, plan, old plan)
-
-  section = copy plan[0].section
-  var own = List<Board>()
-  for board in take plan.take() {
-    if board.section == section { own.push(board) } else { plan.push(board) }
-  }
-
-  prove own == (old plan).filter(board => board.section == section)
-  own
-}
-
-// Between them, `own` and `others` have just the pieces and offcuts of `plan`.
-spec fn add_up_to(own: [Board], others: [Board], plan: [Board]) -> Bool {
-  (every piece: Piece {
-    planner.times_cut(plan, piece)
-      == planner.times_cut(own, piece) + planner.times_cut(others, piece)
-  })
-    and (every offcut: Offcut {
-      planner.times_used(plan, offcut)
-        == planner.times_used(own, offcut) + planner.times_used(others, offcut)
-    })
-    and every id: OffcutId {
-      planner.times_id_used(plan, id)
-        == planner.times_id_used(own, id) + planner.times_id_used(others, id)
-    }
-}
-
-// What a plan adds up to, if it begins with the `own` boards of one section.
-proof fn section_then_rest(own: [Board], later: [Board], section: Section) {
-  require every board in own { board.section == section }
-  claim other_boards(own + later, section) == other_boards(later, section)
-  claim every offcut: Offcut {
-    offcut.section == section or planner.times_used(own, offcut) == 0
-  }
-
-  claim add_up_to(own, later, own + later)
-}
-
-// Returns the pieces of these boards, but for the `cuts_made` that have been cut from the first.
-fn pieces_to_cut(boards: [Board], cuts_made: Size) -> List<Piece> {
-  proved require not boards.is_empty() and cuts_made <= boards[0].cuts.size
-  claim every piece: Piece {
-    result.count_of(piece)
-      == planner.times_cut(boards, piece)
-        - boards[0].cuts[..cuts_made].count(cut => cut.piece == piece)
-  }
-
-  claim every piece in result {
-    any board in boards {
-      any cut in board.cuts { cut.piece == piece }
-    }
-  }
-
-  var pieces = List<Piece>()
-  add_pieces(edit pieces, boards[0].cuts[cuts_made..])
-  for later in boards[1..] { add_pieces(edit pieces, later.cuts) }
-
-  pieces
-}
-
-fn add_pieces(edit pieces: List<Piece>, cuts: [Cut]) {
-  claim every piece: Piece {
-    pieces.count_of(piece) == (old pieces).count_of(piece) + cuts.count(cut => cut.piece == piece)
-  }
-
-  for cut in cuts { pieces.push(cut.piece) }
 }
 
 // Nothing calls this. It's here to prove that a split can't panic or hang in a valid state, as

@@ -1,7 +1,7 @@
 // Chooses the board that each piece is cut from. It's greedy, so it may not find the very best
 // plan.
 import server/store
-import ./board { Board }
+import ./board { Board, Cut }
 import ./rack { Offcut, OffcutId, Rack }
 import ./wood { Grade, Kerf, Piece, Section }
 import ./yard { Yard }
@@ -90,6 +90,35 @@ pub fn sections_of(pieces: [Piece]) -> List<Section> {
   }
 
   sections
+}
+
+// Returns the pieces of these boards, but for the `cuts_made` that have been cut from the first.
+pub fn pieces_to_cut(boards: [Board], cuts_made: Size) -> List<Piece> {
+  proved require not boards.is_empty() and cuts_made <= boards[0].cuts.size
+  claim every piece: Piece {
+    result.count_of(piece)
+      == times_cut(boards, piece) - boards[0].cuts[..cuts_made].count(cut => cut.piece == piece)
+  }
+
+  claim every piece in result {
+    any board in boards {
+      any cut in board.cuts { cut.piece == piece }
+    }
+  }
+
+  var pieces = List<Piece>()
+  add_pieces(edit pieces, boards[0].cuts[cuts_made..])
+  for later in boards[1..] { add_pieces(edit pieces, later.cuts) }
+
+  pieces
+}
+
+pub fn add_pieces(edit pieces: List<Piece>, cuts: [Cut]) {
+  claim every piece: Piece {
+    pieces.count_of(piece) == (old pieces).count_of(piece) + cuts.count(cut => cut.piece == piece)
+  }
+
+  for cut in cuts { pieces.push(cut.piece) }
 }
 
 // Plans the pieces of one section. Offcuts are used before any full board.
