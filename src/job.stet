@@ -263,7 +263,7 @@ pub fn Job.finish_cut(edit self, step: Int, edit rack: Rack) {
 
 // Records that the board on the saw split before its next cut was finished, and plans the
 // unfinished pieces of its section again. `sound` has the lengths of good wood that are left of
-// that board. It's inline for the proof of `split_always_ends`.
+// that board. It's inline for the proof in always_ends.stet.
 pub inline fn Job.report_split(edit self, step: Int, sound: [Span], edit rack: Rack) {
   claim succeeds
     == (step == old @step and old @status() is :open and sound.sum() <= (old self).wood_on_saw())
@@ -298,7 +298,7 @@ pub inline fn Job.report_split(edit self, step: Int, sound: [Span], edit rack: R
 
 // Records that the board that the next cut asks for isn't there, and plans the unfinished pieces of
 // its section again. An offcut is gone for good, and a full board's length is out for this job.
-// It's inline for `out_always_ends`.
+// It's inline for the proof in always_ends.stet.
 pub inline fn Job.report_out(edit self, step: Int, edit rack: Rack) {
   claim if step != old @step or old @status() is not :open {
     fails :stale
@@ -461,40 +461,4 @@ fn Job.check_step(self, step: Int) {
 fn Job.yard_without(self, missing: Board) -> Yard {
   if missing.source is :offcut(_) { return @yard }
   @yard.without(missing.length, missing.grade, missing.section)
-}
-
-// Nothing calls this. It's here to prove that a split can't panic or hang in a valid state, as
-// `State.is_valid` describes it, so that `report_split`'s claims say how every report ends. It
-// leaves out the store's own panics, for a damaged table or a walk over four billion rows.
-pub fn split_always_ends(edit job: Job, step: Int, sound: [Span], edit rack: Rack) {
-  proved require every id: OffcutId { job.times_held(id) <= rack.places_left(id) }
-  proved require job.step < 1 << 50 and rack.ids_given < 1 << 50 and sound.size <= 1_024
-  claim never panics except [
-    store.panic_too_many_rows,
-    store.panic_missing_row,
-    store.panic_key_has_wrong_type,
-    store.panic_index_is_not_built,
-    store.panic_row_is_left_out,
-    store.RawIndexes.check_has_all_entries,
-  ]
-  claim terminates
-
-  job.report_split(step, sound, edit rack)
-}
-
-// The same, for a board that isn't there.
-pub fn out_always_ends(edit job: Job, step: Int, edit rack: Rack) {
-  proved require every id: OffcutId { job.times_held(id) <= rack.places_left(id) }
-  proved require job.step < 1 << 50
-  claim never panics except [
-    store.panic_too_many_rows,
-    store.panic_missing_row,
-    store.panic_key_has_wrong_type,
-    store.panic_index_is_not_built,
-    store.panic_row_is_left_out,
-    store.RawIndexes.check_has_all_entries,
-  ]
-  claim terminates
-
-  job.report_out(step, edit rack)
 }

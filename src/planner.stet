@@ -1,6 +1,5 @@
 // Chooses the board that each piece is cut from. It's greedy, so it may not find the very best
 // plan.
-import server/store
 import ./board { Board, Cut }
 import ./rack { Offcut, OffcutId, Rack }
 import ./wood { Grade, Kerf, Piece, Section }
@@ -39,15 +38,7 @@ spec fn is_one_section(pieces: [Piece], offcuts: [Offcut]) -> Bool {
 pub fn plan(pieces: [Piece], rack: Rack, yard: Yard) -> List<Board> {
   proved require sells_all(yard, pieces)
 
-  // A plan is always found, unless the store's table is damaged or has four billion rows.
-  claim never panics except [
-    store.panic_too_many_rows,
-    store.panic_missing_row,
-    store.panic_key_has_wrong_type,
-    store.panic_index_is_not_built,
-    store.panic_row_is_left_out,
-    store.RawIndexes.check_has_all_entries,
-  ]
+  // A plan is always found. That this can't panic is claimed in always_ends.stet.
   claim terminates
 
   // The plan has exactly the pieces that were asked for.

@@ -30,6 +30,7 @@ pub fn sells_section(yard: Yard, plan: [Board], section: Section) -> Bool {
 
 // Drops the plan's first board, from which `cuts_made` pieces have been cut, and plans the
 // unfinished pieces of its section again. That section's other offcuts go back to the rack first.
+// It's inline for the proof in always_ends.stet.
 pub inline fn replan_section(edit plan: List<Board>, cuts_made: Size, yard: Yard, edit rack: Rack) {
   proved require not plan.is_empty() and cuts_made < plan[0].cuts.size
   proved require every board in plan { sells_pieces(yard, board) and not board.cuts.is_empty() }
