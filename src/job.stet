@@ -19,9 +19,9 @@ pub type Job {
   pub readonly plan: List<Board>,    // The first is on the saw. Their offcuts are off the rack.
   pub readonly cuts_made: Size = 0,  // On the first board of the plan.
   pub readonly step: Size = 1,       // Reports name this. They and new blades advance it.
-  canceled: List<Piece> = [],
+  uncut: List<Piece> = [],           // The unfinished pieces that a cancel gave up.
 }
-  claim @plan.is_empty() or @canceled.is_empty()
+  claim @plan.is_empty() or @uncut.is_empty()
   claim every board in @plan { not board.cuts.is_empty() }
   claim if @plan.is_empty() { @cuts_made == 0 } else { @cuts_made < @plan[0].cuts.size }
 
@@ -56,7 +56,7 @@ pub type Job {
     }
   }
 
-pub Job is store.Row
+pub Job is store.Row { uncut as "canceled" }  // Saved data has the field's first name.
 
 spec fn Job.times_finished(self, piece: Piece) -> Int {
   on_saw = if @plan.is_empty() {
@@ -68,11 +68,11 @@ spec fn Job.times_finished(self, piece: Piece) -> Int {
   @used.sum(used => used.board.times_cut(piece)) + on_saw
 }
 
-// Counts the piece whether it's finished, planned or canceled.
+// Counts the piece whether it's finished, planned or uncut.
 spec fn Job.times_listed(self, piece: Piece) -> Int {
   @used.sum(used => used.board.times_cut(piece))
     + planner.times_cut(@plan, piece)
-    + @canceled.count_of(piece)
+    + @uncut.count_of(piece)
 }
 
 // Counts the offcut on the rack, in the job's plan and among the boards that it has used, less the
@@ -163,7 +163,7 @@ pub fn Job.status(self) -> Status {
     every piece: Piece { @times_finished(piece) == @times_listed(piece) }
   }
 
-  if not @plan.is_empty() { :open } else if @canceled.is_empty() { :finished } else { :canceled }
+  if not @plan.is_empty() { :open } else if @uncut.is_empty() { :finished } else { :canceled }
 }
 
 pub fn Job.next_cut(self) -> Cut? {
@@ -200,16 +200,16 @@ pub fn Job.finished(self) -> List<Piece> {
   pieces
 }
 
+// Returns the pieces that are still planned, or else those that a cancel left uncut.
 pub fn Job.unfinished(self) -> List<Piece> {
   claim every piece: Piece {
     result.count_of(piece) == @times_listed(piece) - @times_finished(piece)
   }
 
-  if @plan.is_empty() { @canceled } else { pieces_to_cut(@plan, @cuts_made) }
+  if @plan.is_empty() { @uncut } else { pieces_to_cut(@plan, @cuts_made) }
 }
 
-// Returns the pieces that a cancel gave up, by rising number.
-pub fn Job.uncut(self) -> List<Piece> {
+pub fn Job.uncut_by_number(self) -> List<Piece> {
   // A canceled job's finished and uncut pieces are exactly those that were ordered.
   claim if @status() is :canceled {
     every piece: Piece {
@@ -219,7 +219,7 @@ pub fn Job.uncut(self) -> List<Piece> {
     result.is_empty()
   }
 
-  @canceled.sorted_by(piece => piece.number)
+  @uncut.sorted_by(piece => piece.number)
 }
 
 // Records that the next cut was made. After a board's last cut, its leftover is put away.
@@ -387,7 +387,7 @@ pub fn Job.cancel(edit self, step: Int, edit rack: Rack) {
   claim @keeps_offcuts(rack, old self, old rack)
   claim @keeps_ids(rack, old self, old rack)
 
-  // Every offcut that hadn't been cut is back on the rack as it was.
+  // Every offcut that was still whole is back on the rack as it was.
   claim if succeeds {
     every at, board in old @plan {
       if board.as_offcut() is some(offcut) and (at > 0 or old @cuts_made == 0) {
@@ -400,7 +400,7 @@ pub fn Job.cancel(edit self, step: Int, edit rack: Rack) {
   unfinished = @unfinished()
   prove unfinished.count_of(@plan[0].cuts[@cuts_made].piece) > 0  // So the job counts as canceled.
   offcuts.free_wood(@plan, @cuts_made, @yard, edit @used, edit rack)
-  @canceled = unfinished
+  @uncut = unfinished
   @plan = []
   @cuts_made = 0
   @step += 1
@@ -434,7 +434,7 @@ pub fn Job.change_blade(edit self, kerf: Kerf, edit rack: Rack) {
   claim @keeps_offcuts(rack, old self, old rack)
   claim @keeps_ids(rack, old self, old rack)
 
-  // Every offcut that hadn't been cut is in the new plan, or back on the rack as it was.
+  // Every offcut that was still whole is in the new plan, or back on the rack as it was.
   claim every at, board in old @plan {
     if board.as_offcut() is some(offcut) and (at > 0 or old @cuts_made == 0) {
       rack.holds(offcut) or planner.times_used(@plan, offcut) > 0

@@ -110,6 +110,24 @@ test "data from before there was a --new opens without it" {
   })
 }
 
+// This server's name for a job's `uncut` pieces was `canceled`. It was sent ADD 1 4000 standard,
+// ADD 1 1100 standard 90x90, QUOTE, ACCEPT porch and CANCEL 1.
+const before_uncut_field = embed "../test/old_journals/before_uncut_field/"
+
+test "a job that an earlier server canceled still has its uncut pieces" {
+  with_yard_file(() => {
+    for (name, contents) in before_uncut_field { write_file("data/{name}", contents) }
+
+    expect try_start("data")
+    expect send("a", "JOB porch") == """
+      UNCUT piece=1 length=4000 grade=standard
+      UNCUT piece=2 length=1100 grade=standard section=90x90
+      JOB ticket=porch status=canceled price=26.34 finished=0 unfinished=2
+      OK
+      """
+  })
+}
+
 type Fate = kept | emptied | lost
 
 fn Fate.befall(self, path: Str) {

@@ -59,7 +59,7 @@ pub fn free_wood(
   }
 }
 
-// Returns the offcuts among these uncut boards to the rack.
+// Returns the offcuts among these whole boards to the rack.
 pub fn give_back(boards: [Board], edit rack: Rack) {
   claim rack.ids_given == old rack.ids_given
   claim every offcut: Offcut {

@@ -55,7 +55,7 @@ pub fn used_boards(boards: [UsedBoard], first_number: Int) -> List<Text> {
 pub fn job_in_full(ticket: Ticket, job: Job) -> List<Text> {
   used_boards(job.used, 1)
     + plan(job.plan, job.used.size + 1, job.yard)
-    + job.uncut().map(uncut_piece)
+    + job.uncut_by_number().map(uncut_piece)
     + [job_summary(ticket, job)]
 }
 
