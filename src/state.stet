@@ -35,69 +35,20 @@ pub State is store.Tables
 pub State is saved_state.Stored {
   // This runs after every change, and nothing is saved if a rule is broken.
   fn rules(before: State, after: State, edit tx: saved_state.Tx) {
-    prices_stand = after.jobs.all_changes(before.jobs, (_, was, now) => {
-      was is none or now?.price == was?.price
-    })
-
-    kept_prices = tx.keeps_rule("a job is never removed, and its price never changes", prices_stand)
+    kept_prices = tx.keeps_rule(
+      "a job is never removed, and its price never changes",
+      prices_stand(before, after),
+    )
     proved require kept_prices
 
-    pieces_stay_finished = after.jobs.all_changes(before.jobs, (_, was, now) => {
-      finished = was?.finished() else return true
-      now is some(job) and job.finished().first_items(finished.size) == finished
-    })
-
-    tx.guard_rule("a finished piece stays finished", pieces_stay_finished)
-
-    held_are_off_rack = after.jobs.all_changes(before.jobs, (_, _, now) => {
-      (now?.held_offcuts() else []).all(offcut => not after.rack.has(offcut.id))
-    })
-
-    racked_are_free = after.rack.all_added(before.rack, id => not after.is_held(id))
-    tx.guard_rule(
-      "an offcut that a job holds isn't on the rack",
-      held_are_off_rack and racked_are_free,
-    )
-
-    jobs_lose_none = after.jobs.all_changes(before.jobs, (_, was, now) => {
-      now is some(job) and loses_no_offcut(was, job, after.rack)
-    })
-
-    // A change that leaves the jobs alone may discard an offcut.
-    jobs_are_unchanged = after.jobs.all_changes(before.jobs, (_, _, _) => false)
-    taken_are_held =
-      after.rack.all_removed(before.rack, id => jobs_are_unchanged or after.is_held(id))
-    tx.guard_rule("a job never loses an offcut", jobs_lose_none and taken_are_held)
+    tx.guard_rule("a finished piece stays finished", pieces_stay_finished(before, after))
+    tx.guard_rule("an offcut that a job holds isn't on the rack", held_are_off_rack(before, after))
+    tx.guard_rule("a job never loses an offcut", jobs_lose_none(before, after))
 
     kept_ids = tx.keeps_rule("ids only go up", after.rack.ids_given >= before.rack.ids_given)
     proved require kept_ids
 
-    racked_are_known = after.rack.all_added(before.rack, id => {
-      after.rack.is_new(before.rack, id) or before.is_held(id)
-    })
-
-    held_are_known = after.jobs.all_changes(before.jobs, (_, was, now) => {
-      held_before = Set.of(was?.held_offcuts() else [])
-      (now?.held_offcuts() else []).all(offcut => {
-        held_before.has(offcut)
-          or before.rack.get(offcut.id) == offcut
-          or after.rack.is_new(before.rack, offcut.id)
-      })
-    })
-
-    used_are_retired = after.jobs.all_changes(before.jobs, (_, was, now) => {
-      now is some(job) and newly_used(was, job).all(used => retires_id(used, before, after))
-    })
-
-    missing_are_retired = after.jobs.all_changes(before.jobs, (_, was, now) => {
-      missing = reported_missing(was, now else return false) else return true
-      not after.has_offcut(missing.id)
-    })
-
-    tx.guard_rule(
-      "an old id is never given to other wood",
-      racked_are_known and held_are_known and used_are_retired and missing_are_retired,
-    )
+    tx.guard_rule("an old id is never given to other wood", reuses_no_id(before, after))
 
     if not tx.skips_proof {
       proved require if before.is_valid() { after.is_valid() }
@@ -105,6 +56,102 @@ pub State is saved_state.Stored {
     }
   }
 }
+
+fn prices_stand(before: State, after: State) -> Bool {
+  after.jobs.all_changes(before.jobs, (_, was, now) => was is none or now?.price == was?.price)
+}
+
+fn pieces_stay_finished(before: State, after: State) -> Bool {
+  after.jobs.all_changes(before.jobs, (_, was, now) => {
+    finished = was?.finished() else return true
+    now is some(job) and job.finished().first_items(finished.size) == finished
+  })
+}
+
+fn held_are_off_rack(before: State, after: State) -> Bool {
+  jobs_hold_none_racked = after.jobs.all_changes(before.jobs, (_, _, now) => {
+    (now?.held_offcuts() else []).all(offcut => not after.rack.has(offcut.id))
+  })
+
+  jobs_hold_none_racked and after.rack.all_added(before.rack, id => not after.is_held(id))
+}
+
+fn jobs_lose_none(before: State, after: State) -> Bool {
+  owed_are_kept = after.jobs.all_changes(before.jobs, (_, was, now) => {
+    now is some(job) and loses_no_offcut(was, job, after.rack)
+  })
+
+  // A change that leaves the jobs alone may discard an offcut.
+  jobs_are_unchanged = after.jobs.all_changes(before.jobs, (_, _, _) => false)
+  taken_are_held =
+    after.rack.all_removed(before.rack, id => jobs_are_unchanged or after.is_held(id))
+  owed_are_kept and taken_are_held
+}
+
+// Returns whether each offcut that the job held before a change, or saved in it, is now in the
+// job's plan, among the boards that it used or on the rack, just as it was, or else was reported
+// missing.
+fn loses_no_offcut(was: Job?, job: Job, rack: Rack) -> Bool {
+  boards = newly_used(was, job)
+  owed = (was?.held_offcuts() else []) + boards.flat_map(used => used.saved)
+  kept = Set.of(job.held_offcuts() + boards.filter_map(used => used.board.as_offcut()))
+  missing = reported_missing(was, job)
+  owed.all(offcut => kept.has(offcut) or rack.get(offcut.id) == offcut or offcut == missing)
+}
+
+// Returns the offcut that the operator was sent for, if the change was an OUT. No other change
+// takes a step and leaves the job open with the same blade, having neither cut a piece nor used a
+// board.
+fn reported_missing(was: Job?, job: Job) -> Offcut? {
+  some(before) = was else return none
+  is_out = job.step == before.step + 1
+    and job.status() is :open
+    and job.yard.kerf == before.yard.kerf
+    and job.cuts_made == before.cuts_made
+    and job.used.size == before.used.size
+  if is_out { before.plan.first()?.as_offcut() } else { none }
+}
+
+fn reuses_no_id(before: State, after: State) -> Bool {
+  racked_are_known = after.rack.all_added(before.rack, id => {
+    after.rack.is_new(before.rack, id) or before.is_held(id)
+  })
+
+  held_are_known = after.jobs.all_changes(before.jobs, (_, was, now) => {
+    held_before = Set.of(was?.held_offcuts() else [])
+    (now?.held_offcuts() else []).all(offcut => {
+      held_before.has(offcut)
+        or before.rack.get(offcut.id) == offcut
+        or after.rack.is_new(before.rack, offcut.id)
+    })
+  })
+
+  used_are_retired = after.jobs.all_changes(before.jobs, (_, was, now) => {
+    now is some(job) and newly_used(was, job).all(used => retires_id(used, before, after))
+  })
+
+  missing_are_retired = after.jobs.all_changes(before.jobs, (_, was, now) => {
+    missing = reported_missing(was, now else return false) else return true
+    not after.has_offcut(missing.id)
+  })
+
+  racked_are_known and held_are_known and used_are_retired and missing_are_retired
+}
+
+// Returns whether the id that was on the board is gone with it, and what was saved has new ids.
+fn retires_id(used: UsedBoard, before: State, after: State) -> Bool {
+  is_still_about = used.board.source is :offcut(id) and after.has_offcut(id)
+  not is_still_about and used.saved.all(offcut => after.rack.is_new(before.rack, offcut.id))
+}
+
+// Returns the boards that left the saw in a change.
+fn newly_used(was: Job?, job: Job) -> [UsedBoard] {
+  job.used[min(was?.used.size else 0, job.used.size)..]
+}
+
+fn State.is_held(self, id: OffcutId) -> Bool { @jobs.count_by(it => it.held, id) > 0 }
+
+fn State.has_offcut(self, id: OffcutId) -> Bool { @rack.has(id) or @is_held(id) }
 
 // Each id is in one place at most, which is the rack or one board of one job's plan. An id that
 // hasn't been given out yet is in none.
@@ -133,45 +180,6 @@ spec fn State.brings_back_no_length(self, before: State) -> Bool {
 }
 
 pub proof fn new_state_is_valid() { claim State {}.is_valid() }
-
-fn State.is_held(self, id: OffcutId) -> Bool { @jobs.count_by(it => it.held, id) > 0 }
-
-fn State.has_offcut(self, id: OffcutId) -> Bool { @rack.has(id) or @is_held(id) }
-
-// Returns whether each offcut that the job held before a change, or saved in it, is now in the
-// job's plan, among the boards that it used or on the rack, just as it was, or else was reported
-// missing.
-fn loses_no_offcut(was: Job?, job: Job, rack: Rack) -> Bool {
-  boards = newly_used(was, job)
-  owed = (was?.held_offcuts() else []) + boards.flat_map(used => used.saved)
-  kept = Set.of(job.held_offcuts() + boards.filter_map(used => used.board.as_offcut()))
-  missing = reported_missing(was, job)
-  owed.all(offcut => kept.has(offcut) or rack.get(offcut.id) == offcut or offcut == missing)
-}
-
-// Returns the offcut that the operator was sent for, if the change was an OUT. No other change
-// takes a step and leaves the job open with the same blade, having neither cut a piece nor used a
-// board.
-fn reported_missing(was: Job?, job: Job) -> Offcut? {
-  some(before) = was else return none
-  is_out = job.step == before.step + 1
-    and job.status() is :open
-    and job.yard.kerf == before.yard.kerf
-    and job.cuts_made == before.cuts_made
-    and job.used.size == before.used.size
-  if is_out { before.plan.first()?.as_offcut() } else { none }
-}
-
-// Returns whether the id that was on the board is gone with it, and what was saved has new ids.
-fn retires_id(used: UsedBoard, before: State, after: State) -> Bool {
-  is_still_about = used.board.source is :offcut(id) and after.has_offcut(id)
-  not is_still_about and used.saved.all(offcut => after.rack.is_new(before.rack, offcut.id))
-}
-
-// Returns the boards that left the saw in a change.
-fn newly_used(was: Job?, job: Job) -> [UsedBoard] {
-  job.used[min(was?.used.size else 0, job.used.size)..]
-}
 
 pub const database = saved_state.Database<State>.new()
 
