@@ -6,6 +6,7 @@ import ./planner { add_pieces, pieces_to_cut }
 import ./rack { Offcut, OffcutId, Rack }
 import ./refusal { Refusal }
 import ./replan { other_boards, replan_section, sells_section }
+import ./state { looks_like_out }
 import ./wood { Kerf, Piece, Section, Span }
 import ./yard { Money, Yard }
 import ./offcuts { offcuts_in, UsedBoard }
@@ -55,6 +56,10 @@ pub type Job {
         and @times_listed(piece) == (old self).times_listed(piece)
     }
   }
+
+  // If you add a command, it mustn't look like an OUT. `State.rules` would let it lose the offcut
+  // that the next cut was to come from, and would refuse to save it if it kept that offcut.
+  claim every method except [report_out] { not looks_like_out(old self, self) }
 
 pub Job is store.Row { uncut as "canceled" }  // Saved data has the field's first name.
 
@@ -315,6 +320,9 @@ pub inline fn Job.report_out(edit self, step: Int, edit rack: Rack) {
   } else {
     identical(self, old self) and identical(rack, old rack)
   }
+
+  // `State.rules` knows it for an OUT.
+  claim succeeds == looks_like_out(old self, self)
 
   // The board that wasn't there isn't recorded as used or as scrap, and no piece is finished.
   claim @used == old @used

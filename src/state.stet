@@ -43,7 +43,10 @@ pub State is saved_state.Stored {
 
     tx.guard_rule("a finished piece stays finished", pieces_stay_finished(before, after))
     tx.guard_rule("an offcut that a job holds isn't on the rack", held_are_off_rack(before, after))
-    tx.guard_rule("a job never loses an offcut", jobs_lose_none(before, after))
+    tx.guard_rule(
+      "a job loses just the offcut that's reported missing",
+      loses_just_missing(before, after),
+    )
 
     kept_ids = tx.keeps_rule("ids only go up", after.rack.ids_given >= before.rack.ids_given)
     proved require kept_ids
@@ -76,40 +79,48 @@ fn held_are_off_rack(before: State, after: State) -> Bool {
   jobs_hold_none_racked and after.rack.all_added(before.rack, id => not after.is_held(id))
 }
 
-fn jobs_lose_none(before: State, after: State) -> Bool {
-  owed_are_kept = after.jobs.all_changes(before.jobs, (_, was, now) => {
-    now is some(job) and loses_no_offcut(was, job, after.rack)
+fn loses_just_missing(before: State, after: State) -> Bool {
+  held_are_accounted_for = after.jobs.all_changes(before.jobs, (_, was, now) => {
+    now is some(job) and accounts_for_offcuts(was, job, after)
   })
 
   // A change that leaves the jobs alone may discard an offcut.
   jobs_are_unchanged = after.jobs.all_changes(before.jobs, (_, _, _) => false)
   taken_are_held =
     after.rack.all_removed(before.rack, id => jobs_are_unchanged or after.is_held(id))
-  owed_are_kept and taken_are_held
+  held_are_accounted_for and taken_are_held
 }
 
 // Returns whether each offcut that the job held before a change, or saved in it, is now in the
-// job's plan, among the boards that it used or on the rack, just as it was, or else was reported
-// missing.
-fn loses_no_offcut(was: Job?, job: Job, rack: Rack) -> Bool {
+// job's plan, among the boards that it used or on the rack, just as it was. The one that an OUT
+// reports has to be gone instead.
+fn accounts_for_offcuts(was: Job?, job: Job, after: State) -> Bool {
   boards = newly_used(was, job)
   owed = (was?.held_offcuts() else []) + boards.flat_map(used => used.saved)
   kept = Set.of(job.held_offcuts() + boards.filter_map(used => used.board.as_offcut()))
   missing = reported_missing(was, job)
-  owed.all(offcut => kept.has(offcut) or rack.get(offcut.id) == offcut or offcut == missing)
+  owed.all(offcut => if offcut == missing {
+    not after.has_offcut(offcut.id)
+  } else {
+    kept.has(offcut) or after.rack.get(offcut.id) == offcut
+  })
 }
 
-// Returns the offcut that the operator was sent for, if the change was an OUT. No other change
-// takes a step and leaves the job open with the same blade, having neither cut a piece nor used a
-// board.
+// Returns the offcut that the operator was sent for, if the change was an OUT.
 fn reported_missing(was: Job?, job: Job) -> Offcut? {
   some(before) = was else return none
-  is_out = job.step == before.step + 1
-    and job.status() is :open
-    and job.yard.kerf == before.yard.kerf
-    and job.cuts_made == before.cuts_made
-    and job.used.size == before.used.size
-  if is_out { before.plan.first()?.as_offcut() } else { none }
+  if looks_like_out(before, job) { before.plan.first()?.as_offcut() } else { none }
+}
+
+// The rules aren't told which command ran, so that a faulty one can't excuse itself. They know an
+// OUT as a step that leaves the job open with the same blade, having neither cut a piece nor used a
+// board. Job's claims say that every OUT looks like this, and that no other command does.
+pub fn looks_like_out(was: Job, now: Job) -> Bool {
+  now.step == was.step + 1
+    and now.status() is :open
+    and now.yard.kerf == was.yard.kerf
+    and now.cuts_made == was.cuts_made
+    and now.used.size == was.used.size
 }
 
 fn reuses_no_id(before: State, after: State) -> Bool {
@@ -130,12 +141,7 @@ fn reuses_no_id(before: State, after: State) -> Bool {
     now is some(job) and newly_used(was, job).all(used => retires_id(used, before, after))
   })
 
-  missing_are_retired = after.jobs.all_changes(before.jobs, (_, was, now) => {
-    missing = reported_missing(was, now else return false) else return true
-    not after.has_offcut(missing.id)
-  })
-
-  racked_are_known and held_are_known and used_are_retired and missing_are_retired
+  racked_are_known and held_are_known and used_are_retired
 }
 
 // Returns whether the id that was on the board is gone with it, and what was saved has new ids.

@@ -79,7 +79,7 @@ test "an offcut can't be in two places" {
   })
 }
 
-const lost = "a job never loses an offcut"
+const loss_rule = "a job loses just the offcut that's reported missing"
 
 test "an offcut that a job saves has to reach the rack" {
   broken = broken_rule(midway(), state => {
@@ -87,7 +87,7 @@ test "an offcut that a job saves has to reach the rack" {
     state.rack.discard(OffcutId(4))
   })
 
-  expect broken == lost
+  expect broken == loss_rule
 }
 
 test "an offcut that a job gives up has to return to the rack as it was" {
@@ -95,9 +95,9 @@ test "an offcut that a job gives up has to return to the rack as it was" {
   _ = before.accept("ann", two_pieces(500))
   (returned, expected): (Offcut?, Text?) = each(
     (Offcut { id: OffcutId(1), grade: :standard, length: 2_000 }, none),
-    (Offcut { id: OffcutId(1), grade: :standard, length: 1_999 }, lost),
-    (Offcut { id: OffcutId(1), grade: :select, length: 2_000 }, lost),
-    (none, lost),
+    (Offcut { id: OffcutId(1), grade: :standard, length: 1_999 }, loss_rule),
+    (Offcut { id: OffcutId(1), grade: :select, length: 2_000 }, loss_rule),
+    (none, loss_rule),
   )
   broken = broken_rule(before, state => {
     _ = state.edit_job("ann", (job, rack) => job.cancel(1, edit rack))
@@ -114,10 +114,10 @@ test "a job can't take an offcut off the rack without holding it" {
     state.rack.discard(OffcutId(2))
   })
 
-  expect broken == lost
+  expect broken == loss_rule
 }
 
-const reused = "an old id is never given to other wood"
+const reuse_rule = "an old id is never given to other wood"
 
 test "the rack can't get an offcut under a discarded id, one that's in use or one that's not given yet" {
   id = OffcutId(each(2, 3, 4))
@@ -126,13 +126,14 @@ test "the rack can't get an offcut under a discarded id, one that's in use or on
     state.rack.put_back(Offcut { id, grade: :select, length: 900 })
   })
 
-  expect broken == reused
+  expect broken == reuse_rule
 }
 
 test "a job can't hold an offcut that wasn't on the rack" {
   var before = State { rack: rack_with_offcut() }
   before.rack.discard(OffcutId(1))
-  expect broken_rule(before, state => state.jobs.insert("bo", job_for(two_pieces(600)))) == reused
+  expect broken_rule(before, state => state.jobs.insert("bo", job_for(two_pieces(600))))
+    == reuse_rule
 }
 
 test "an offcut that has been cut up can't return to the rack under its id" {
@@ -141,7 +142,7 @@ test "an offcut that has been cut up can't return to the rack under its id" {
     state.rack.put_back(Offcut { id: OffcutId(1), grade: :standard, length: 994 })
   })
 
-  expect broken == reused
+  expect broken == reuse_rule
 }
 
 type Report = done | split(sound: Length) | cancel
@@ -181,7 +182,7 @@ test "a leftover can't be saved under the id of an offcut that looks the same" {
     _ = state.edit_job("ann", (job, _) => job.finish_cut(2, edit stale_rack))
   })
 
-  expect broken == reused
+  expect broken == reuse_rule
 }
 
 // Returns a State in which Ann's job holds offcuts 1 and 2, and has cut neither.
@@ -208,7 +209,7 @@ test "an OUT may lose the offcut that was asked for, and no other" {
     state.rack.discard(OffcutId(2))
   })
 
-  expect broken == lost
+  expect broken == loss_rule
 }
 
 test "a cancel or a change of blade can't lose the offcut that was asked for" {
@@ -221,7 +222,7 @@ test "a cancel or a change of blade can't lose the offcut that was asked for" {
     state.rack.discard(OffcutId(1))
   })
 
-  expect broken == lost
+  expect broken == loss_rule
 }
 
 test "an offcut that was reported missing can't return to the rack" {
@@ -230,7 +231,7 @@ test "an offcut that was reported missing can't return to the rack" {
     state.rack.put_back(Offcut { id: OffcutId(1), grade: :standard, length: 2_000 })
   })
 
-  expect broken == reused
+  expect broken == loss_rule
 }
 
 test "the ids can't start again" {
