@@ -3,7 +3,7 @@ import ./samples { joist, post }
 import ./wood { Length, plain }
 
 fn accept(lengths: [Length], edit rack: Rack) -> Job {
-  var order = Order(samples.yard())
+  var order = Order(samples.plain_yard())
   for length in lengths { _ = order.add(1, length, :standard, plain) }
 
   Job(order, edit rack)
@@ -139,7 +139,7 @@ test "a length is needed even if an offcut would do, so that a split can still b
 }
 
 test "a length is needed even if a better grade has a board that would do" {
-  var rack = Rack(), order = Order(samples.yard())
+  var rack = Rack(), order = Order(samples.plain_yard())
   _ = order.add(1, 2_000, :economy, plain)
   var job = Job(order, edit rack)
   expect job.report_out(1, edit rack) fails :needed

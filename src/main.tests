@@ -2,14 +2,14 @@
 import tasks
 import server/scenarios { kill, power_loss, send_sigterm, set_disk_fault, start, start_command }
 import server/scenarios { read_file_bytes, remove_file, wait, write_bytes, write_file }
-import ./samples
+import ./samples { mixed_yard_file, plain_yard_file, with_blade }
 
 with scenarios
 
 const arguments: List<Text> = ["--listen", "127.0.0.1:8090", "--yard", "yard.json"]
 
 fn with_yard_file(scenario: fn()) {
-  scenarios.run(main, autostart: false, files: [("yard.json", samples.yard_file)], scenario)
+  scenarios.run(main, autostart: false, files: [("yard.json", plain_yard_file)], scenario)
 }
 
 // The server is started twice, so that any later start, as after a crash, is without --new.
@@ -328,7 +328,7 @@ test "a split's short end is scrap, even if the piece would fit it" {
 }
 
 test "a split is replanned at the accepted price, even if the yard has since dropped the grade" {
-  dearer = samples.yard_file.replace("0.50", "9.00").replace("[3000, 2400, 4800]", "[]")
+  dearer = plain_yard_file.replace("0.50", "9.00").replace("[3000, 2400, 4800]", "[]")
   with_server(() => {
     _ = accept("a", "ann", "2 1000 standard")
     _ = send("a", "DONE 1")
@@ -563,14 +563,10 @@ test "the rack is listed a hundred offcuts at a time" {
 
 // ## A change of blade
 
-fn yard_with_blade(kerf: Int) -> Text {
-  samples.yard_file.replace("\"kerf\": 3", "\"kerf\": {kerf}")
-}
-
 test "after a wider blade is fitted, a job isn't given a board that its pieces no longer fit" {
   with_server(() => {
     expect accept("a", "ann", "2 1198 standard").contains("remaining=2400")
-    restart_with(yard_with_blade(6))
+    restart_with(with_blade(plain_yard_file, 6))
     expect send("b", "RESUME ann") == """
       JOB ticket=ann status=open price=8.66 finished=0 unfinished=2
       CUT step=2 piece=1 length=1198 board=1 source=full grade=standard remaining=3000
@@ -590,7 +586,7 @@ fn change_blade_midway() {
   _ = accept("a", "bo", "4 400 standard")
   _ = send("a", "DONE 1")
   _ = send("a", "DONE 2")
-  restart_with(yard_with_blade(6))
+  restart_with(with_blade(plain_yard_file, 6))
 }
 
 const put_away_midway = """
@@ -612,7 +608,7 @@ test "a board that was begun is put away with its old losses, once, and the rest
     expect send("c", "RESUME bo") == resumed_midway
 
     kill()
-    restart_with(yard_with_blade(6).replace("3.20", "9.00").replace("0.50", "2.00"))
+    restart_with(with_blade(plain_yard_file, 6).replace("3.20", "9.00").replace("0.50", "2.00"))
     expect send("d", "RESUME bo") == resumed_midway
     expect send("d", "DONE 4").contains(" remaining=1188\n")
     finished = "JOB ticket=bo status=finished price=7.12 finished=4 unfinished=0\nOK"
@@ -623,7 +619,7 @@ test "a board that was begun is put away with its old losses, once, and the rest
       """
 
     record = send("d", "JOB bo\nRACK")
-    restart_with(samples.yard_file)
+    restart_with(plain_yard_file)
     expect send("e", "RESUME bo") == finished
     expect send("e", "JOB bo\nRACK") == record
   })
@@ -634,7 +630,7 @@ test "an offcut that wasn't begun keeps its id through a change of blade" {
     _ = send("a", "SAVE 803 standard")
     _ = accept("a", "cy", "2 400 standard")
     expect send("a", "JOB cy").contains("source=offcut-1 grade=standard length=803 pieces=400,400 ")
-    restart_with(yard_with_blade(6))
+    restart_with(with_blade(plain_yard_file, 6))
     expect send("b", "RESUME cy").starts_with("JOB ticket=cy status=open price=3.56 ")
     expect send("b", "JOB cy") == """
       BOARD number=1 source=offcut-1 grade=standard length=803 pieces=400 blade=6 saved=397 scrap=0
@@ -649,7 +645,9 @@ test "an offcut that wasn't begun keeps its id through a change of blade" {
 test "a job follows a narrower blade, and keeps its board lengths and shortest offcut" {
   with_server(() => {
     _ = accept("a", "di", "1 4000 standard")
-    restart_with(yard_with_blade(2).replace(": 300,", ": 1000,").replace(", 4800]", "]"))
+    restart_with(
+      with_blade(plain_yard_file, 2).replace(": 300,", ": 1000,").replace(", 4800]", "]")
+    )
     expect send("b", "PRICES").contains("kerf=2 shortest_offcut=1000 ")
     expect refusal("b", "ADD 1 4000 standard") == "not_sold"
     expect send("b", "RESUME di").contains("price=13.30 finished=0 unfinished=1\nCUT step=2 ")
@@ -665,7 +663,7 @@ test "a job follows a narrower blade, and keeps its board lengths and shortest o
 test "a job is left alone if its blade is back before it's resumed, even on a full disk" {
   with_server(() => {
     change_blade_midway()
-    restart_with(samples.yard_file)
+    restart_with(plain_yard_file)
     set_disk_fault(:full, optional: true)
     expect send("b", "RESUME bo").contains("CUT step=3 piece=3 length=400 board=1 ")
   })
@@ -710,7 +708,7 @@ test "whatever fails, a change of blade is saved whole before any terminal is gi
 
 fn with_mixed_server(scenario: fn()) {
   with_server(() => {
-    restart_with(samples.mixed_yard_file)
+    restart_with(mixed_yard_file)
     scenario()
   })
 }
@@ -733,7 +731,7 @@ test "PRICES shows each entry's section, unless it's plain" {
 test "a yard file with a bad section, or a grade twice in one, is refused at startup" {
   (name, reason) = each(("90/90", "letters, digits and hyphens"), ("90X90", "a grade twice"))
   with_yard_file(() => {
-    write_file("yard.json", samples.mixed_yard_file.replace("45x145", name))
+    write_file("yard.json", mixed_yard_file.replace("45x145", name))
     server = start_command("{arguments.join(" ")} --new")
     expect server.wait_for_exit(1s) == 2 and server.stderr().contains(reason)
   })
@@ -776,7 +774,7 @@ test "SAVE takes any grade, but only in a section of the yard file" {
 test "offcuts can be listed and discarded after their section has left the yard file" {
   with_mixed_server(() => {
     _ = send("a", sectioned_offcuts)
-    restart_with(samples.yard_file)
+    restart_with(plain_yard_file)
     expect refusal("b", "SAVE 800 standard 90x90") == "section"
     expect send("b", "RACK 0 90x90") == "{offcut_3}\nOK"
     expect send("b", "DISCARD 3\nRACK 0 90x90") == "OK\nOK"
@@ -842,7 +840,7 @@ test "a piece that its section doesn't sell is refused, and the quote stands" {
 }
 
 test "plain isn't a section of a yard file whose entries all name another" {
-  named = samples.mixed_yard_file.lines().filter(line => not line.contains("\{ \"grade"))
+  named = mixed_yard_file.lines().filter(line => not line.contains("\{ \"grade"))
   with_server(() => {
     restart_with(named.join("\n"))
     expect send("a", "PRICES").count("STOCK") == 3
@@ -893,8 +891,8 @@ test "a split plans only its own section again, and what's saved has that sectio
 fn drop_posts_midway() {
   _ = split_deck()
   _ = send("a", "DONE 3")
-  others = samples.mixed_yard_file.lines().filter(line => not line.contains("90x90")).join("\n")
-  restart_with(others.replace("[3600] },", "[3600] }").replace(`"kerf": 3`, `"kerf": 6`))
+  others = mixed_yard_file.lines().filter(line => not line.contains("90x90")).join("\n")
+  restart_with(with_blade(others.replace("[3600] },", "[3600] }"), 6))
 }
 
 test "a change of blade plans every section in one step, and keeps their order" {
@@ -951,7 +949,7 @@ test "data from before there were sections is all plain" {
   with_yard_file(() => {
     for (name, contents) in plain_data { write_file("data/{name}", contents) }
 
-    write_file("yard.json", samples.mixed_yard_file)
+    write_file("yard.json", mixed_yard_file)
     expect try_start("data")
     expect send("a", "RESUME old") == """
       JOB ticket=old status=open price=12.06 finished=1 unfinished=2
@@ -975,7 +973,7 @@ test "a list of a thousand pieces may have a hundred sections" {
   })
 
   with_server(() => {
-    (saw, _) = samples.yard_file.cut('[')
+    (saw, _) = plain_yard_file.cut('[')
     restart_with("{saw}[{stock.join(",")}]}")
     for at in 0..100 { _ = send("a", "ADD 10 400 standard s{100 - at}") }
 
@@ -1035,7 +1033,7 @@ test "a length stays out through a restart and a change of blade, and for that j
     _ = send("a", "OUT 1")
     expect accept("b", "gate", "2 1700 standard").contains("remaining=3600")
 
-    restart_with(samples.mixed_yard_file.replace(`"kerf": 3`, `"kerf": 6`))
+    restart_with(with_blade(mixed_yard_file, 6))
     expect send("c", "RESUME shed") == shed_replanned.replace("step=2", "step=3")
     expect send("c", "JOB shed").count("length=2400 pieces=1700 blade=6 saved=694 scrap=0") == 2
 
@@ -1114,7 +1112,7 @@ test "a job that needs the length can be canceled, and records no board" {
 test "a new length doesn't lift ERR needed, but serves the uncut pieces under a new ticket" {
   with_mixed_server(() => {
     _ = accept("a", "beam", "1 4000 standard")
-    restart_with(samples.mixed_yard_file.replace("4800", "5400"))
+    restart_with(mixed_yard_file.replace("4800", "5400"))
     _ = send("b", "RESUME beam")
     expect refusal("b", "OUT 1") == "needed"
 

@@ -18,7 +18,7 @@ fn rack_of(sizes: [(Length, Grade)]) -> Rack {
 
 // Describes each board as its source, grade and length, and then the lengths of its pieces.
 fn layout(pieces: [(Length, Grade)], offcuts: [(Length, Grade)] = []) -> List<Text> {
-  plan(pieces_of(pieces), rack_of(offcuts), samples.yard()).map(board => {
+  plan(pieces_of(pieces), rack_of(offcuts), samples.plain_yard()).map(board => {
     source = if board.source is :offcut(id) { "#{id}" } else { "full" }
     "{source} {board.grade.name} {board.length} {board.cuts.map(cut => cut.piece.length)}"
   })
@@ -58,7 +58,7 @@ test "a full board is never opened for a piece that an unused offcut could hold"
 ) {
   rack = rack_of(saved.map(((length, grade)) => (Length(length), grade)))
   pieces = pieces_of(wanted.map(((length, grade)) => (Length(length), grade)))
-  boards = plan(pieces, rack, samples.yard())
+  boards = plan(pieces, rack, samples.plain_yard())
   unused = rack.offcuts(plain)
     .filter(offcut => not boards.any(board => board.source == :offcut(offcut.id)))
   for board in boards.filter(board => board.source is :full) {
@@ -72,7 +72,7 @@ test "a full board is never opened for a piece that an unused offcut could hold"
 
 test "a large mixed order leaves under 3% of its boards over" {
   pieces = pieces_of(List.filled_by(200, at => (Length(300 + at * 739 % 2_000), Grade.standard)))
-  boards = plan(pieces, Rack(), samples.yard())
+  boards = plan(pieces, Rack(), samples.plain_yard())
   expect boards.sum(board => board.leftover) * 100 < boards.sum(board => board.length) * 3
 }
 

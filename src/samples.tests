@@ -3,7 +3,8 @@ import json
 import ./wood { Section }
 import ./yard { Yard }
 
-pub const yard_file = """
+// A smaller yard with no sections, whose lengths aren't in order.
+pub const plain_yard_file = """
   \{
     "kerf": 3,
     "shortest_offcut": 300,
@@ -16,27 +17,20 @@ pub const yard_file = """
   }
   """
 
+// The yard that README.md and the scripts use, which has three sections.
+pub const mixed_yard_file: Str = embed "../yard.json"
+
 pub const joist = Section.read("45x145") else panic("that's a good name")
 pub const post = Section.read("90x90") else panic("that's a good name")
 
-pub const mixed_yard_file = """
-  \{
-    "kerf": 3,
-    "shortest_offcut": 300,
-    "fee_per_piece": 0.50,
-    "stock": [
-      \{ "grade": "economy", "per_metre": 2.10, "lengths": [2400, 3000, 3600] },
-      \{ "grade": "standard", "per_metre": 3.20, "lengths": [2400, 3000, 3600, 4800] },
-      \{ "grade": "select", "per_metre": 5.45, "lengths": [2400, 3600] },
-      \{ "section": "45x145", "grade": "standard", "per_metre": 6.00, "lengths": [3600, 4800] },
-      \{ "section": "45x145", "grade": "select", "per_metre": 9.00, "lengths": [3600] },
-      \{ "section": "90x90", "grade": "standard", "per_metre": 11.40, "lengths": [2400, 3000] }
-    ]
-  }
-  """
+// Returns either yard file with another blade.
+pub fn with_blade(yard_file: Str, kerf: Int) -> Text {
+  expect yard_file.contains(`"kerf": 3,`)
+  yard_file.replace(`"kerf": 3,`, "\"kerf\": {kerf},")
+}
 
-pub fn yard() -> Yard {
-  json.try_decode<Yard>(yard_file) else panic("the sample is valid")
+pub fn plain_yard() -> Yard {
+  json.try_decode<Yard>(plain_yard_file) else panic("the sample is valid")
 }
 
 pub fn mixed_yard() -> Yard {

@@ -5,7 +5,7 @@ import ./wood { Grade, Length, plain }
 import ./yard { Yard }
 
 fn two_pieces(length: Length) -> Order {
-  var order = Order(samples.yard())
+  var order = Order(samples.plain_yard())
   _ = order.add(2, length, :standard, plain)
   order
 }
@@ -57,7 +57,7 @@ test "a job can't be removed, made dearer or started again" {
   expect not is_allowed(state => state.jobs.remove("ann"))
   expect not is_allowed(state => state.jobs.put("ann", job_for(two_pieces(500))))
   expect not is_allowed(state => {
-    dearer = Yard { ..samples.yard(), fee_per_piece: 1 }
+    dearer = Yard { ..samples.plain_yard(), fee_per_piece: 1 }
     var order = Order(dearer)
     _ = order.add(2, 500, :standard, plain)
     var job = job_for(order)

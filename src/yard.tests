@@ -1,6 +1,8 @@
 import ./samples { joist, post }
 
-fn price(length: Length, grade: Grade) -> Money? { samples.yard().price_of(length, grade, plain) }
+fn price(length: Length, grade: Grade) -> Money? {
+  samples.plain_yard().price_of(length, grade, plain)
+}
 
 test "a piece costs its length at its grade's rate, to the nearest cent, plus the fee" {
   expect price(1_000, :standard) == 3.70
@@ -13,7 +15,7 @@ test "a piece costs its length at its grade's rate, to the nearest cent, plus th
 test "a piece is sold only if a full board of its own grade is long enough" {
   expect price(2_400, :economy) == 5.30
   expect price(2_401, :economy) is none
-  expect Yard { ..samples.yard(), stock: [] }.price_of(1, :select, plain) is none
+  expect Yard { ..samples.plain_yard(), stock: [] }.price_of(1, :select, plain) is none
 }
 
 test "a yard file with an impossible value or a repeated grade is rejected" {
@@ -25,7 +27,7 @@ test "a yard file with an impossible value or a repeated grade is rejected" {
     ("economy", "select"),
     ("economy", "oak"),
   )
-  expect json.try_decode<Yard>(samples.yard_file.replace(good, bad)) is none
+  expect json.try_decode<Yard>(samples.plain_yard_file.replace(good, bad)) is none
 }
 
 test "a piece is priced and sold by the entry for its section and grade" {
@@ -57,7 +59,7 @@ test "a grade can't be in one section twice, however its name is written" {
 test "a yard has the sections of its entries, or plain alone if it has no entries" {
   mixed = samples.mixed_yard()
   expect mixed.has_section(plain) and mixed.has_section(post)
-  expect not samples.yard().has_section(post)
+  expect not samples.plain_yard().has_section(post)
   expect not Yard { ..mixed, stock: mixed.stock[3..] }.has_section(plain)
 
   bare = Yard { ..mixed, stock: [] }
@@ -68,6 +70,6 @@ test "a length that has run out is gone from its own entry alone, even if it was
   stock = [(Grade.standard, plain), (Grade.select, plain), (Grade.standard, joist)].map(
     ((grade, section)) => Stock { grade, per_metre: 1, lengths: [3_600, 2_400, 3_600], section }
   )
-  yard = Yard { ..samples.yard(), stock }.without(3_600, :standard, plain)
+  yard = Yard { ..samples.plain_yard(), stock }.without(3_600, :standard, plain)
   expect yard.stock[0].lengths == [2_400] and yard.stock[1..] == stock[1..]
 }
