@@ -3,56 +3,15 @@ import tasks
 import server/scenarios { kill, power_loss, send_sigterm, set_disk_fault, start, start_command }
 import server/scenarios { read_file_bytes, remove_file, wait, write_bytes, write_file }
 import ./samples { mixed_yard_file, plain_yard_file, with_blade }
+import ./scenes/harness { accept, arguments, journals, other_files, refusal, restart_with, send }
+import ./scenes/harness { try_start, with_mixed_server, with_plain_server, with_yard_file }
 
 with scenarios
 
-const arguments: List<Text> = ["--listen", "127.0.0.1:8090", "--yard", "yard.json"]
-
-fn with_yard_file(scenario: fn()) {
-  scenarios.run(main, autostart: false, files: [("yard.json", plain_yard_file)], scenario)
-}
-
-// The server is started twice, so that any later start, as after a crash, is without --new.
-fn with_server(scenario: fn()) {
-  with_yard_file(() => {
-    start(arguments + ["--new"])
-    start(arguments)
-    scenario()
-  })
-}
-
-fn restart_with(yard_file: Str) {
-  write_file("yard.json", yard_file)
-  start(arguments)
-}
-
-// Sends a request on the named connection, which stays open. Returns the reply, which is empty if
-// there wasn't one.
-fn send(terminal: Str, request: Str) -> Text {
-  write_bytes(terminal, "{request}\n", 10s).bytes().utf8_lossy().trim_end()
-}
-
-// Returns the word after ERR, or else the whole reply.
-fn refusal(terminal: Str, request: Str) -> Text {
-  reply = send(terminal, request)
-  ["ERR", reason, ..] = reply.words().list() else return reply
-  reason
-}
-
 // ## Starting
 
-// Starts the server with these options too. Returns whether it's serving, and otherwise checks that
-// it was refused.
-fn try_start(folder: Str, options: Str = "") -> Bool {
-  server = start_command("{arguments.join(" ")} --data {folder} {options}")
-  exit_code = server.wait_for_exit(1s) else return true
-  expect exit_code != 0 and server.stdout() == ""
-  expect server.stderr().contains(folder) and server.stderr().contains("--new")
-  false
-}
-
 test "a start in the wrong place is refused, so an id isn't given again" {
-  with_server(() => {
+  with_plain_server(() => {
     expect send("a", "SAVE 1300 select") == "OFFCUT id=1 length=1300 grade=select\nOK"
     send_sigterm()
     expect not try_start("elsewhere")
@@ -69,7 +28,7 @@ test "a folder with no data is started only with --new" {
 }
 
 test "a second start with --new is refused, and leaves the data alone" {
-  with_server(() => {
+  with_plain_server(() => {
     _ = send("a", "SAVE 1300 select")
     if each(false, true) { kill() } else { send_sigterm() }
 
@@ -138,13 +97,9 @@ fn Fate.befall(self, path: Str) {
   }
 }
 
-// The store writes to its two journals in turn, and changes over at a start that follows a change.
-const journals: List<Text> = ["data/state.0", "data/state.1"]
-const other_files: List<Text> = ["data/state.end", "data/state.repeats", "data/state.room"]
-
 test "whichever of its files are lost, the server goes on from its last id or doesn't serve" {
   set_time_limit(120s)
-  with_server(() => {
+  with_plain_server(() => {
     _ = send("a", "SAVE 1300 select")
     if each(false, true) { start([]) }
     if each(false, true) { kill() } else { send_sigterm() }
@@ -165,7 +120,7 @@ test "whichever of its files are lost, the server goes on from its last id or do
 }
 
 test "a copy of a stopped server's folder restores the yard, unless it was cut short" {
-  with_server(() => {
+  with_plain_server(() => {
     _ = send("a", "SAVE 1300 select")
     send_sigterm()
     for path in journals + other_files {
@@ -196,7 +151,7 @@ test "a copy of a stopped server's folder restores the yard, unless it was cut s
 // ## The counter
 
 test "PRICES shows the yard file" {
-  with_server(() => {
+  with_plain_server(() => {
     expect send("a", "PRICES") == """
       SAW kerf=3 shortest_offcut=300 fee=0.50
       STOCK grade=economy per_metre=2.00 lengths=2400
@@ -208,7 +163,7 @@ test "PRICES shows the yard file" {
 }
 
 test "each terminal enters and corrects its own list" {
-  with_server(() => {
+  with_plain_server(() => {
     expect send("a", "ADD 2 1000 standard")
       == "LINE number=1 count=2 length=1000 grade=standard price=7.40\nOK"
     _ = send("a", "ADD 1 500 economy\nADD 1 1000 select")
@@ -227,7 +182,7 @@ test "each terminal enters and corrects its own list" {
 }
 
 test "a quote shows the plan and the price, and takes nothing from the rack" {
-  with_server(() => {
+  with_plain_server(() => {
     expect refusal("a", "QUOTE") == "empty"
     _ = send("a", "SAVE 1302 select\nADD 2 1000 standard\nADD 1 2097 economy")
     expect send("a", "QUOTE") == """
@@ -244,7 +199,7 @@ test "a quote shows the plan and the price, and takes nothing from the rack" {
 }
 
 test "only a list that hasn't changed since its quote can be accepted" {
-  with_server(() => {
+  with_plain_server(() => {
     expect refusal("a", "ACCEPT ann") == "not_quoted"
     _ = send("a", "ADD 1 500 economy\nADD 1 600 economy\nQUOTE")
     _ = send("a", each("ADD 1 700 economy", "REMOVE 1", "CLEAR"))
@@ -272,14 +227,8 @@ test "a quote outlasts a taken ticket, and ACCEPT plans from the rack as it then
 
 // ## The saw
 
-// Enters one line, has it quoted and accepts it. Returns the reply to ACCEPT.
-fn accept(terminal: Str, ticket: Str, line: Str) -> Text {
-  _ = send(terminal, "ADD {line}\nQUOTE")
-  send(terminal, "ACCEPT {ticket}")
-}
-
 test "an accepted job is given one cut at a time, and then the session is back at the counter" {
-  with_server(() => {
+  with_plain_server(() => {
     expect accept("a", "ann", "2 1000 standard") == """
       JOB ticket=ann status=open price=7.40 finished=0 unfinished=2
       CUT step=1 piece=1 length=1000 board=1 source=full grade=standard remaining=2400
@@ -329,7 +278,7 @@ test "a split's short end is scrap, even if the piece would fit it" {
 
 test "a split is replanned at the accepted price, even if the yard has since dropped the grade" {
   dearer = plain_yard_file.replace("0.50", "9.00").replace("[3000, 2400, 4800]", "[]")
-  with_server(() => {
+  with_plain_server(() => {
     _ = accept("a", "ann", "2 1000 standard")
     _ = send("a", "DONE 1")
     restart_with(dearer)
@@ -348,7 +297,7 @@ test "a split is replanned at the accepted price, even if the yard has since dro
 }
 
 test "canceling partway saves the rest of the board, and other terminals can't go on" {
-  with_server(() => {
+  with_plain_server(() => {
     _ = send("a", "SAVE 2100 standard\nSAVE 1100 standard")
     _ = send("a", "ADD 1 1500 standard\nADD 1 500 standard")
     _ = accept("a", "ann", "1 1000 standard")
@@ -368,7 +317,7 @@ test "canceling partway saves the rest of the board, and other terminals can't g
 }
 
 test "when two terminals report on the same step, only one report counts" {
-  with_server(() => {
+  with_plain_server(() => {
     _ = accept("a", "ann", "3 500 standard")
     _ = send("b", "RESUME ann")
     reports = [("a", "DONE 1"), ("b", each("DONE 1", "SPLIT 1"))]
@@ -379,7 +328,7 @@ test "when two terminals report on the same step, only one report counts" {
 }
 
 test "each mode refuses the other's commands" {
-  with_server(() => {
+  with_plain_server(() => {
     for request in ["NEXT", "DONE 1", "LEAVE"] { expect refusal("a", request) == "at_counter" }
 
     _ = accept("a", "ann", "1 1000 standard")
@@ -393,7 +342,7 @@ test "each mode refuses the other's commands" {
 }
 
 test "another terminal resumes a job at its next cut, even after a power failure" {
-  with_server(() => {
+  with_plain_server(() => {
     _ = accept("a", "ann", "2 1000 standard")
     next_cut = send("a", "DONE 1")
     power_loss()
@@ -419,7 +368,7 @@ test "RESUME goes from one job to another at the saw, and a refused one stays wi
 }
 
 test "when two counters accept quotes for the same offcut, one gets it and both keep their price" {
-  with_server(() => {
+  with_plain_server(() => {
     _ = send("a", "SAVE 1000 standard")
     terminals = ["a", "b"]
     for terminal in terminals {
@@ -435,7 +384,7 @@ test "when two counters accept quotes for the same offcut, one gets it and both 
 }
 
 test "any terminal can list the open jobs, and see all of a job's boards" {
-  with_server(() => {
+  with_plain_server(() => {
     for ticket in ["cy", "ann", "bo"] { _ = accept(ticket, ticket, "2 2000 economy") }
 
     _ = send("bo", "CANCEL 1")
@@ -476,7 +425,7 @@ test "tickets that differ in case are different, and one has at most 64 characte
 // This runs many times, each with a different fault inside `simulate`: a crash, a power loss, a
 // full disk or a failed sync, at each write and sync in turn.
 test "whatever fails, a report is saved whole or not at all, and sending it again is safe" {
-  with_server(() => {
+  with_plain_server(() => {
     _ = accept("a", "ann", "2 2000 economy")
     report = each("DONE 1", "SPLIT 1 397")
     was_confirmed = simulate(() => send("a", report)).ends_with("OK saw")
@@ -492,7 +441,7 @@ test "whatever fails, a report is saved whole or not at all, and sending it agai
 }
 
 test "whatever fails, an offcut is either on the rack or held by the job that was accepted" {
-  with_server(() => {
+  with_plain_server(() => {
     _ = send("a", "SAVE 900 select\nADD 1 800 select\nQUOTE")
     was_confirmed = simulate(() => send("a", "ACCEPT ann")).ends_with("OK saw")
 
@@ -503,7 +452,7 @@ test "whatever fails, an offcut is either on the rack or held by the job that wa
 }
 
 test "whatever fails, a canceled job's offcuts are either still held or all back on the rack" {
-  with_server(() => {
+  with_plain_server(() => {
     _ = send("a", "SAVE 900 select\nSAVE 950 select")
     whole_rack = send("a", "RACK")
     _ = accept("a", "ann", "2 800 select")
@@ -518,7 +467,7 @@ test "whatever fails, a canceled job's offcuts are either still held or all back
 // ## The rack
 
 test "whatever fails, an id that was given out isn't given again" {
-  with_server(() => {
+  with_plain_server(() => {
     was_confirmed = simulate(() => send("a", "SAVE 900 select")).starts_with("OFFCUT id=1 ")
 
     was_saved = send("b", "DISCARD 1") == "OK"
@@ -528,7 +477,7 @@ test "whatever fails, an id that was given out isn't given again" {
 }
 
 test "an offcut that's discarded as a job is accepted goes to one or the other" {
-  with_server(() => {
+  with_plain_server(() => {
     _ = send("a", "SAVE 900 select\nADD 1 800 select\nQUOTE")
     requests = [("a", "ACCEPT ann"), ("b", "DISCARD 1")]
     answers = simulate(only: [], () => tasks.map(requests, ((name, line)) => refusal(name, line)))
@@ -540,7 +489,7 @@ test "an offcut that's discarded as a job is accepted goes to one or the other" 
 }
 
 test "the rack survives a power failure, and an offcut's number isn't used again" {
-  with_server(() => {
+  with_plain_server(() => {
     expect send("a", "SAVE 900 select") == "OFFCUT id=1 length=900 grade=select\nOK"
     expect send("a", "save  450 Economy\r") == "OFFCUT id=2 length=450 grade=economy\nOK"
     expect send("b", "DISCARD 2") == "OK"
@@ -554,7 +503,7 @@ test "the rack survives a power failure, and an offcut's number isn't used again
 }
 
 test "the rack is listed a hundred offcuts at a time" {
-  with_server(() => {
+  with_plain_server(() => {
     _ = send("a", "SAVE 900 select\n".repeat(101).trim_end())
     expect send("a", "RACK").count("OFFCUT") == 100
     expect send("a", "RACK 100") == "OFFCUT id=101 length=900 grade=select\nOK"
@@ -564,7 +513,7 @@ test "the rack is listed a hundred offcuts at a time" {
 // ## A change of blade
 
 test "after a wider blade is fitted, a job isn't given a board that its pieces no longer fit" {
-  with_server(() => {
+  with_plain_server(() => {
     expect accept("a", "ann", "2 1198 standard").contains("remaining=2400")
     restart_with(with_blade(plain_yard_file, 6))
     expect send("b", "RESUME ann") == """
@@ -601,7 +550,7 @@ const resumed_midway = """
   """
 
 test "a board that was begun is put away with its old losses, once, and the rest get the new" {
-  with_server(() => {
+  with_plain_server(() => {
     change_blade_midway()
     expect send("b", "JOB bo").contains("pieces=400,400,400,400 blade=12 saved=788 ")
     expect send("b", "RESUME bo") == "{put_away_midway}\n{resumed_midway}"
@@ -626,7 +575,7 @@ test "a board that was begun is put away with its old losses, once, and the rest
 }
 
 test "an offcut that wasn't begun keeps its id through a change of blade" {
-  with_server(() => {
+  with_plain_server(() => {
     _ = send("a", "SAVE 803 standard")
     _ = accept("a", "cy", "2 400 standard")
     expect send("a", "JOB cy").contains("source=offcut-1 grade=standard length=803 pieces=400,400 ")
@@ -643,7 +592,7 @@ test "an offcut that wasn't begun keeps its id through a change of blade" {
 }
 
 test "a job follows a narrower blade, and keeps its board lengths and shortest offcut" {
-  with_server(() => {
+  with_plain_server(() => {
     _ = accept("a", "di", "1 4000 standard")
     restart_with(
       with_blade(plain_yard_file, 2).replace(": 300,", ": 1000,").replace(", 4800]", "]")
@@ -661,7 +610,7 @@ test "a job follows a narrower blade, and keeps its board lengths and shortest o
 }
 
 test "a job is left alone if its blade is back before it's resumed, even on a full disk" {
-  with_server(() => {
+  with_plain_server(() => {
     change_blade_midway()
     restart_with(plain_yard_file)
     set_disk_fault(:full, optional: true)
@@ -670,7 +619,7 @@ test "a job is left alone if its blade is back before it's resumed, even on a fu
 }
 
 test "no cut is given if the new plan can't be saved" {
-  with_server(() => {
+  with_plain_server(() => {
     change_blade_midway()
     set_disk_fault(:full)
     expect refusal("b", "RESUME bo") == "not_saved"
@@ -679,7 +628,7 @@ test "no cut is given if the new plan can't be saved" {
 }
 
 test "when several terminals resume a job at once, its blade is changed once" {
-  with_server(() => {
+  with_plain_server(() => {
     change_blade_midway()
     terminals = ["b", "c", "d"]
     answers = simulate(only: [], () => tasks.map(terminals, name => send(name, "RESUME bo")))
@@ -689,7 +638,7 @@ test "when several terminals resume a job at once, its blade is changed once" {
 }
 
 test "whatever fails, a change of blade is saved whole before any terminal is given its cut" {
-  with_server(() => {
+  with_plain_server(() => {
     change_blade_midway()
     terminals = ["b", "c"]
     answers = simulate(() => tasks.map(terminals, name => send(name, "RESUME bo")))
@@ -705,13 +654,6 @@ test "whatever fails, a change of blade is saved whole before any terminal is gi
 }
 
 // ## Sections
-
-fn with_mixed_server(scenario: fn()) {
-  with_server(() => {
-    restart_with(mixed_yard_file)
-    scenario()
-  })
-}
 
 test "PRICES shows each entry's section, unless it's plain" {
   with_mixed_server(() => {
@@ -841,7 +783,7 @@ test "a piece that its section doesn't sell is refused, and the quote stands" {
 
 test "plain isn't a section of a yard file whose entries all name another" {
   named = mixed_yard_file.lines().filter(line => not line.contains("\{ \"grade"))
-  with_server(() => {
+  with_plain_server(() => {
     restart_with(named.join("\n"))
     expect send("a", "PRICES").count("STOCK") == 3
     expect refusal("a", "ADD 1 400 standard") == "section"
@@ -972,7 +914,7 @@ test "a list of a thousand pieces may have a hundred sections" {
     "\{\"section\": \"s{at + 1}\", \"grade\": \"standard\", \"per_metre\": 3.20, \"lengths\": [2400]}"
   })
 
-  with_server(() => {
+  with_plain_server(() => {
     (saw, _) = plain_yard_file.cut('[')
     restart_with("{saw}[{stock.join(",")}]}")
     for at in 0..100 { _ = send("a", "ADD 10 400 standard s{100 - at}") }
@@ -1234,7 +1176,7 @@ test "a missing offcut doesn't put full boards of its length out" {
 }
 
 test "an offcut that the job itself saved can be missing, and its board's record stands" {
-  with_server(() => {
+  with_plain_server(() => {
     change_blade_midway()
     expect send("b", "RESUME bo").ends_with(resumed_midway)
     expect send("b", "OUT 4").contains("CUT step=5 piece=3 length=400 board=2 source=full ")
@@ -1326,7 +1268,7 @@ test "RESUME of an ended job leaves the counter's list as it was, quoted or not"
 }
 
 test "RESUME of an open job drops the list, and at the saw an ended job leads to an empty one" {
-  with_server(() => {
+  with_plain_server(() => {
     _ = accept("a", "open", "1 400 standard")
     _ = accept("b", "ended", "1 400 standard")
     _ = send("b", "DONE 1\nADD 2 900 select")
@@ -1339,7 +1281,7 @@ test "RESUME of an open job drops the list, and at the saw an ended job leads to
 // ## Connections
 
 test "a bad request is told why, and the session goes on" {
-  with_server(() => {
+  with_plain_server(() => {
     for (request, reason) in [
       ("SAVE 900", "arguments"),
       ("SAVE 0 select", "length"),
@@ -1359,7 +1301,7 @@ test "a bad request is told why, and the session goes on" {
 }
 
 test "a connection is closed if it doesn't begin with a command, or sends too long a line" {
-  with_server(() => {
+  with_plain_server(() => {
     stranger = write_bytes("stranger", "HELO\nSAVE 900 select\n", 1s)
     expect stranger.bytes().starts_with("ERR unknown") and stranger.is_closed()
 
@@ -1371,7 +1313,7 @@ test "a connection is closed if it doesn't begin with a command, or sends too lo
 
 // Some terminals send each key as it's typed.
 test "a clerk who stops partway through a line keeps the list" {
-  with_server(() => {
+  with_plain_server(() => {
     _ = send("a", "ADD 1 500 select")
     _ = write_bytes("a", "ADD 2 ", 1s)
     wait(1m)
@@ -1389,10 +1331,10 @@ test "replies don't depend on how the keys are spaced, if no silence lasts two h
   bursts: [(Minutes, u8); 4],
 ) {
   var expected = ""
-  with_server(() => expected = write_bytes("a", typed, 1s).bytes().utf8_lossy())
+  with_plain_server(() => expected = write_bytes("a", typed, 1s).bytes().utf8_lossy())
   expect expected.contains("CUT step=2 ")
 
-  with_server(() => {
+  with_plain_server(() => {
     var replies = write_bytes("a", "", 1s).bytes().utf8_lossy(), sent = 0
     for (minutes, keys) in bursts {
       wait(1m * minutes, jumps: 4)
@@ -1407,7 +1349,7 @@ test "replies don't depend on how the keys are spaced, if no silence lasts two h
 }
 
 test "a connection is closed after two silent hours, and its unfinished line isn't run" {
-  with_server(() => {
+  with_plain_server(() => {
     _ = write_bytes("a", each("RACK\n", "RACK\nSAVE 900 select"), 1s)
     wait(119m)
     expect not write_bytes("a", "", 1s).is_closed()
@@ -1418,7 +1360,7 @@ test "a connection is closed after two silent hours, and its unfinished line isn
 }
 
 test "a change that can't be saved is refused, and isn't seen" {
-  with_server(() => {
+  with_plain_server(() => {
     set_disk_fault(:full)
     expect refusal("a", "SAVE 900 select") == "not_saved"
     expect send("a", "RACK") == "OK"
@@ -1427,7 +1369,7 @@ test "a change that can't be saved is refused, and isn't seen" {
 
 test "after ERR unsure, what RACK and JOB show after a restart stands" {
   request = each("SAVE 2000 standard", "DISCARD 1", "DONE 1", "SPLIT 1 900", "OUT 1", "CANCEL 1")
-  with_server(() => {
+  with_plain_server(() => {
     _ = send("a", "SAVE 500 select")
     _ = accept("a", "ann", "1 1000 standard")
     set_disk_fault(:error)
