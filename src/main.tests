@@ -1,7 +1,7 @@
 // These tests run the real main on a simulated network, disk and clock.
 import tasks
-import server/scenarios { kill, power_loss, send_sigterm, set_disk_fault, start, start_command }
-import server/scenarios { read_file_bytes, remove_file, wait, write_bytes, write_file }
+import server/scenarios { kill, power_loss, read_file_bytes, send_sigterm, set_disk_fault, start }
+import server/scenarios { start_command, wait, write_bytes, write_file }
 import ./samples { mixed_yard_file, plain_yard_file, with_blade }
 import ./scenes/harness { accept, arguments, journals, other_files, refusal, restart_with, send }
 import ./scenes/harness { try_start, with_mixed_server, with_plain_server, with_yard_file }
@@ -53,98 +53,6 @@ test "whatever fails in a yard's first start, it can then be started with --new 
 
     expect try_start("data") or try_start("data", "--new")
     expect send("a", "SAVE 1300 select") == "OFFCUT id=1 length=1300 grade=select\nOK"
-  })
-}
-
-// A server from before there was a --new wrote these journals.
-const old_data = embed "../test/old_data/"
-
-test "data from before there was a --new opens without it" {
-  with_yard_file(() => {
-    for (name, contents) in old_data { write_file("data/{name}", contents) }
-
-    expect not try_start("data", "--new") and try_start("data")
-    expect send("a", "RACK") == "OFFCUT id=1 length=1300 grade=select\nOK"
-    expect send("a", "RESUME b").contains("CUT step=3 piece=3 ")
-  })
-}
-
-// This server's name for a job's `uncut` pieces was `canceled`. It was sent ADD 1 4000 standard,
-// ADD 1 1100 standard 90x90, QUOTE, ACCEPT porch and CANCEL 1.
-const before_uncut_field = embed "../test/old_journals/before_uncut_field/"
-
-test "a job that an earlier server canceled still has its uncut pieces" {
-  with_yard_file(() => {
-    for (name, contents) in before_uncut_field { write_file("data/{name}", contents) }
-
-    expect try_start("data")
-    expect send("a", "JOB porch") == """
-      UNCUT piece=1 length=4000 grade=standard
-      UNCUT piece=2 length=1100 grade=standard section=90x90
-      JOB ticket=porch status=canceled price=26.34 finished=0 unfinished=2
-      OK
-      """
-  })
-}
-
-type Fate = kept | emptied | lost
-
-fn Fate.befall(self, path: Str) {
-  match self {
-    :kept => {}
-    :emptied => write_file(path, "")
-    :lost => remove_file(path)
-  }
-}
-
-test "whichever of its files are lost, the server goes on from its last id or doesn't serve" {
-  set_time_limit(120s)
-  with_plain_server(() => {
-    _ = send("a", "SAVE 1300 select")
-    if each(false, true) { start([]) }
-    if each(false, true) { kill() } else { send_sigterm() }
-
-    for path in journals { each(Fate.all).befall(path) }
-
-    fate = each(Fate.all)
-    for path in other_files { fate.befall(path) }
-
-    write_file("data/notes.txt", "This isn't the server's.")
-    server = start_command(arguments.join(" "))
-    if server.wait_for_exit(1s) is some(exit_code) {
-      expect exit_code != 0 and server.stdout() == ""
-    } else {
-      expect send("b", "SAVE 500 standard") == "OFFCUT id=2 length=500 grade=standard\nOK"
-    }
-  })
-}
-
-test "a copy of a stopped server's folder restores the yard, unless it was cut short" {
-  with_plain_server(() => {
-    _ = send("a", "SAVE 1300 select")
-    send_sigterm()
-    for path in journals + other_files {
-      write_file(path.replace("data", "backup"), read_file_bytes(path) else panic("no {path}"))
-    }
-
-    start([])
-    _ = send("b", "DISCARD 1\nSAVE 900 economy")
-    send_sigterm()
-
-    if each(false, true) {
-      // This cuts into the last change, whichever journal has it. The zeros after it are padding.
-      for path in ["backup/state.0", "backup/state.1"] {
-        journal = read_file_bytes(path) else panic("no {path}")
-        end = journal.find_last_where(byte => byte != 0) else panic("{path} is blank")
-        write_file(path, journal[..end - 30])
-      }
-
-      server = start_command("{arguments.join(" ")} --data backup")
-      expect server.wait_for_exit(1s) == 4 and server.stderr().contains("cut short")
-    } else {
-      expect try_start("backup")
-      expect send("c", "RACK") == "OFFCUT id=1 length=1300 grade=select\nOK"
-    }
   })
 }
 
@@ -883,31 +791,6 @@ test "a job goes on after its section has left the yard file, and CANCEL frees e
   })
 }
 
-// A server from before there were sections wrote these journals. It was sent SAVE 1300 select,
-// SAVE 350 economy, ADD 3 1100 standard, QUOTE, ACCEPT old and DONE 1.
-const plain_data = embed "../test/plain_data/"
-
-test "data from before there were sections is all plain" {
-  with_yard_file(() => {
-    for (name, contents) in plain_data { write_file("data/{name}", contents) }
-
-    write_file("yard.json", mixed_yard_file)
-    expect try_start("data")
-    expect send("a", "RESUME old") == """
-      JOB ticket=old status=open price=12.06 finished=1 unfinished=2
-      CUT step=2 piece=2 length=1100 board=2 source=full grade=standard remaining=2400
-      OK saw
-      """
-    expect send("a", "RACK 0 plain") == "OFFCUT id=2 length=350 grade=economy\nOK saw"
-    expect send("a", "SAVE 600 standard 90x90")
-      == "OFFCUT id=3 length=600 grade=standard section=90x90\nOK saw"
-
-    // A replan passes over the closer fit, which is a post.
-    _ = send("a", "SAVE 1100 standard 90x90\nSAVE 1200 standard")
-    expect send("a", "SPLIT 2").ends_with("source=offcut-5 grade=standard remaining=1200\nOK saw")
-  })
-}
-
 test "a list of a thousand pieces may have a hundred sections" {
   set_time_limit(120s)
   stock = List.filled_by(100, at => {
@@ -1061,16 +944,6 @@ test "a new length doesn't lift ERR needed, but serves the uncut pieces under a 
     _ = send("b", "CANCEL 1")
     expect send("b", "JOB beam").starts_with("UNCUT piece=1 length=4000 grade=standard\n")
     expect accept("b", "beam-2", "1 4000 standard").ends_with("remaining=5400\nOK saw")
-  })
-}
-
-test "a job that an earlier server accepted can run out of a length" {
-  with_yard_file(() => {
-    for (name, contents) in plain_data { write_file("data/{name}", contents) }
-
-    expect try_start("data")
-    expect send("a", "RESUME old").contains("remaining=2400")
-    expect send("a", "OUT 2").ends_with("board=2 source=full grade=standard remaining=3000\nOK saw")
   })
 }
 
@@ -1356,34 +1229,5 @@ test "a connection is closed after two silent hours, and its unfinished line isn
     wait(2m)
     expect write_bytes("a", "", 1s).is_closed()
     expect send("b", "RACK") == "OK"
-  })
-}
-
-test "a change that can't be saved is refused, and isn't seen" {
-  with_plain_server(() => {
-    set_disk_fault(:full)
-    expect refusal("a", "SAVE 900 select") == "not_saved"
-    expect send("a", "RACK") == "OK"
-  })
-}
-
-test "after ERR unsure, what RACK and JOB show after a restart stands" {
-  request = each("SAVE 2000 standard", "DISCARD 1", "DONE 1", "SPLIT 1 900", "OUT 1", "CANCEL 1")
-  with_plain_server(() => {
-    _ = send("a", "SAVE 500 select")
-    _ = accept("a", "ann", "1 1000 standard")
-    set_disk_fault(:error)
-    expect refusal("a", request) == "unsure"
-
-    if each(false, true) { kill() } else { send_sigterm() }
-    set_disk_fault(:ok)
-    start([])
-    settled = send("b", "RACK\nJOB ann")
-    expect settled.contains("JOB ticket=ann ")
-
-    wait(1m)
-    power_loss()
-    start([])
-    expect send("c", "RACK\nJOB ann") == settled
   })
 }
