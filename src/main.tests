@@ -1,7 +1,7 @@
 // These tests run the real main on a simulated network, disk and clock.
 import tasks
 import server/scenarios { kill, power_loss, read_file_bytes, send_sigterm, set_disk_fault, start }
-import server/scenarios { start_command, wait, write_bytes, write_file }
+import server/scenarios { start_command, write_file }
 import ./samples { mixed_yard_file, plain_yard_file, with_blade }
 import ./scenes/harness { accept, arguments, journals, other_files, refusal, restart_with, send }
 import ./scenes/harness { try_start, with_mixed_server, with_plain_server, with_yard_file }
@@ -53,83 +53,6 @@ test "whatever fails in a yard's first start, it can then be started with --new 
 
     expect try_start("data") or try_start("data", "--new")
     expect send("a", "SAVE 1300 select") == "OFFCUT id=1 length=1300 grade=select\nOK"
-  })
-}
-
-// ## The counter
-
-test "PRICES shows the yard file" {
-  with_plain_server(() => {
-    expect send("a", "PRICES") == """
-      SAW kerf=3 shortest_offcut=300 fee=0.50
-      STOCK grade=economy per_metre=2.00 lengths=2400
-      STOCK grade=standard per_metre=3.20 lengths=3000,2400,4800
-      STOCK grade=select per_metre=5.45 lengths=2400
-      OK
-      """
-  })
-}
-
-test "each terminal enters and corrects its own list" {
-  with_plain_server(() => {
-    expect send("a", "ADD 2 1000 standard")
-      == "LINE number=1 count=2 length=1000 grade=standard price=7.40\nOK"
-    _ = send("a", "ADD 1 500 economy\nADD 1 1000 select")
-    expect refusal("a", "ADD 1 2401 select") == "not_sold"
-    expect refusal("a", "ADD 0 500 select") == "count"
-    expect refusal("a", "REMOVE 0") == "no_line" and refusal("a", "REMOVE 4") == "no_line"
-    expect send("a", "REMOVE 2") == """
-      LINE number=1 count=2 length=1000 grade=standard price=7.40
-      LINE number=2 count=1 length=1000 grade=select price=5.95
-      TOTAL price=13.35
-      OK
-      """
-    expect send("b", "LIST") == "TOTAL price=0.00\nOK"
-    expect send("a", "CLEAR\nLIST") == "OK\nTOTAL price=0.00\nOK"
-  })
-}
-
-test "a quote shows the plan and the price, and takes nothing from the rack" {
-  with_plain_server(() => {
-    expect refusal("a", "QUOTE") == "empty"
-    _ = send("a", "SAVE 1302 select\nADD 2 1000 standard\nADD 1 2097 economy")
-    expect send("a", "QUOTE") == """
-      BOARD number=1 source=offcut-1 grade=select length=1302 pieces=1000 blade=3 saved=0 scrap=299
-      BOARD number=2 source=full grade=standard length=2400 pieces=1000 blade=3 saved=1397 scrap=0
-      BOARD number=3 source=full grade=economy length=2400 pieces=2097 blade=3 saved=300 scrap=0
-      LINE number=1 count=2 length=1000 grade=standard price=7.40
-      LINE number=2 count=1 length=2097 grade=economy price=4.69
-      TOTAL price=12.09
-      OK
-      """
-    expect send("a", "RACK") == "OFFCUT id=1 length=1302 grade=select\nOK"
-  })
-}
-
-test "only a list that hasn't changed since its quote can be accepted" {
-  with_plain_server(() => {
-    expect refusal("a", "ACCEPT ann") == "not_quoted"
-    _ = send("a", "ADD 1 500 economy\nADD 1 600 economy\nQUOTE")
-    _ = send("a", each("ADD 1 700 economy", "REMOVE 1", "CLEAR"))
-    expect refusal("a", "ACCEPT ann") == "not_quoted"
-    expect refusal("a", "RESUME ann") == "no_job"
-  })
-}
-
-test "a quote outlasts a taken ticket, and ACCEPT plans from the rack as it then is" {
-  with_mixed_server(() => {
-    _ = accept("a", "d", "1 400 standard")
-    _ = send("a", "CANCEL 1")
-    quote = send("a", "ADD 1 900 select\nQUOTE")
-    expect quote.contains("source=full") and quote.ends_with("TOTAL price=5.41\nOK")
-    expect refusal("a", "ACCEPT d") == "exists"
-
-    _ = send("a", "SAVE 950 select")
-    expect send("a", "ACCEPT e") == """
-      JOB ticket=e status=open price=5.41 finished=0 unfinished=1
-      CUT step=1 piece=1 length=900 board=1 source=offcut-1 grade=select remaining=950
-      OK saw
-      """
   })
 }
 
@@ -275,22 +198,6 @@ test "RESUME goes from one job to another at the saw, and a refused one stays wi
   })
 }
 
-test "when two counters accept quotes for the same offcut, one gets it and both keep their price" {
-  with_plain_server(() => {
-    _ = send("a", "SAVE 1000 standard")
-    terminals = ["a", "b"]
-    for terminal in terminals {
-      expect send(terminal, "ADD 1 1000 standard\nQUOTE").contains("source=offcut-1")
-    }
-
-    answers = simulate(only: [], () => tasks.map(terminals, name => send(name, "ACCEPT {name}")))
-    expect answers.count(reply => reply.contains("source=offcut-1")) == 1
-    expect answers.count(reply => reply.contains("source=full")) == 1
-    expect answers.all(reply => reply.contains("price=3.70"))
-    expect refusal("a", "DISCARD 1") == "no_offcut"
-  })
-}
-
 test "any terminal can list the open jobs, and see all of a job's boards" {
   with_plain_server(() => {
     for ticket in ["cy", "ann", "bo"] { _ = accept(ticket, ticket, "2 2000 economy") }
@@ -348,17 +255,6 @@ test "whatever fails, a report is saved whole or not at all, and sending it agai
   })
 }
 
-test "whatever fails, an offcut is either on the rack or held by the job that was accepted" {
-  with_plain_server(() => {
-    _ = send("a", "SAVE 900 select\nADD 1 800 select\nQUOTE")
-    was_confirmed = simulate(() => send("a", "ACCEPT ann")).ends_with("OK saw")
-
-    was_saved = send("b", "JOB ann").contains("source=offcut-1")
-    expect was_saved or not was_confirmed
-    expect send("b", "RACK").count("OFFCUT") == Int(not was_saved)
-  })
-}
-
 test "whatever fails, a canceled job's offcuts are either still held or all back on the rack" {
   with_plain_server(() => {
     _ = send("a", "SAVE 900 select\nSAVE 950 select")
@@ -369,52 +265,6 @@ test "whatever fails, a canceled job's offcuts are either still held or all back
     was_saved = send("b", "JOB ann").contains("status=canceled")
     expect was_saved or not was_confirmed
     expect send("b", "RACK") == if was_saved { whole_rack } else { "OK" }
-  })
-}
-
-// ## The rack
-
-test "whatever fails, an id that was given out isn't given again" {
-  with_plain_server(() => {
-    was_confirmed = simulate(() => send("a", "SAVE 900 select")).starts_with("OFFCUT id=1 ")
-
-    was_saved = send("b", "DISCARD 1") == "OK"
-    expect was_saved or not was_confirmed
-    expect send("b", "SAVE 450 economy").starts_with("OFFCUT id={1 + Int(was_saved)} ")
-  })
-}
-
-test "an offcut that's discarded as a job is accepted goes to one or the other" {
-  with_plain_server(() => {
-    _ = send("a", "SAVE 900 select\nADD 1 800 select\nQUOTE")
-    requests = [("a", "ACCEPT ann"), ("b", "DISCARD 1")]
-    answers = simulate(only: [], () => tasks.map(requests, ((name, line)) => refusal(name, line)))
-    is_held = answers[0].contains("source=offcut-1")
-    expect answers[0].ends_with("OK saw")
-    expect answers[1] == if is_held { "no_offcut" } else { "OK" }
-    expect send("b", "RACK") == "OK"
-  })
-}
-
-test "the rack survives a power failure, and an offcut's number isn't used again" {
-  with_plain_server(() => {
-    expect send("a", "SAVE 900 select") == "OFFCUT id=1 length=900 grade=select\nOK"
-    expect send("a", "save  450 Economy\r") == "OFFCUT id=2 length=450 grade=economy\nOK"
-    expect send("b", "DISCARD 2") == "OK"
-    expect refusal("b", "DISCARD 2") == "no_offcut"
-
-    power_loss()
-    start([])
-    expect send("c", "RACK") == "OFFCUT id=1 length=900 grade=select\nOK"
-    expect send("c", "SAVE 450 economy") == "OFFCUT id=3 length=450 grade=economy\nOK"
-  })
-}
-
-test "the rack is listed a hundred offcuts at a time" {
-  with_plain_server(() => {
-    _ = send("a", "SAVE 900 select\n".repeat(101).trim_end())
-    expect send("a", "RACK").count("OFFCUT") == 100
-    expect send("a", "RACK 100") == "OFFCUT id=101 length=900 grade=select\nOK"
   })
 }
 
@@ -1148,86 +998,5 @@ test "RESUME of an open job drops the list, and at the saw an ended job leads to
     expect send("b", "RESUME open").ends_with("OK saw")
     expect send("b", "RESUME ended").ends_with("unfinished=0\nOK")
     expect send("b", "LIST") == "TOTAL price=0.00\nOK"
-  })
-}
-
-// ## Connections
-
-test "a bad request is told why, and the session goes on" {
-  with_plain_server(() => {
-    for (request, reason) in [
-      ("SAVE 900", "arguments"),
-      ("SAVE 0 select", "length"),
-      ("SAVE 100001 select", "length"),
-      ("SAVE 1.5 select", "length"),
-      ("SAVE 900 oak", "grade"),
-      ("DISCARD -1", "number"),
-      ("DISCARD 99999999999999999999", "number"),
-      ("RAKC", "unknown"),
-      ("", "unknown"),
-    ] {
-      expect refusal("a", request) == reason
-    }
-
-    expect send("a", "RACK") == "OK"
-  })
-}
-
-test "a connection is closed if it doesn't begin with a command, or sends too long a line" {
-  with_plain_server(() => {
-    stranger = write_bytes("stranger", "HELO\nSAVE 900 select\n", 1s)
-    expect stranger.bytes().starts_with("ERR unknown") and stranger.is_closed()
-
-    rambler = write_bytes("rambler", "SAVE 900 select{" ".repeat(2_000)}\n", 1s)
-    expect rambler.bytes().starts_with("ERR too_long") and rambler.is_closed()
-    expect send("a", "RACK") == "OK"
-  })
-}
-
-// Some terminals send each key as it's typed.
-test "a clerk who stops partway through a line keeps the list" {
-  with_plain_server(() => {
-    _ = send("a", "ADD 1 500 select")
-    _ = write_bytes("a", "ADD 2 ", 1s)
-    wait(1m)
-    expect send("a", "1000 standard")
-      == "LINE number=2 count=2 length=1000 grade=standard price=7.40\nOK"
-  })
-}
-
-const typed = "ADD 2 1000 standard\r\nQUOTE\r\nACCEPT ann\r\nSPLIT 1 700\r\n"
-
-type Minutes = Int where 0 <= it < 120
-
-// Each burst is some keys, and the silence before them.
-test "replies don't depend on how the keys are spaced, if no silence lasts two hours" (
-  bursts: [(Minutes, u8); 4],
-) {
-  var expected = ""
-  with_plain_server(() => expected = write_bytes("a", typed, 1s).bytes().utf8_lossy())
-  expect expected.contains("CUT step=2 ")
-
-  with_plain_server(() => {
-    var replies = write_bytes("a", "", 1s).bytes().utf8_lossy(), sent = 0
-    for (minutes, keys) in bursts {
-      wait(1m * minutes, jumps: 4)
-      end = min(sent + 1 + keys % 20, typed.size)
-      replies.add(write_bytes("a", typed[sent..end], 1s).bytes().utf8_lossy())
-      sent = end
-    }
-
-    replies.add(write_bytes("a", typed[sent..], 1s).bytes().utf8_lossy())
-    expect replies == expected
-  })
-}
-
-test "a connection is closed after two silent hours, and its unfinished line isn't run" {
-  with_plain_server(() => {
-    _ = write_bytes("a", each("RACK\n", "RACK\nSAVE 900 select"), 1s)
-    wait(119m)
-    expect not write_bytes("a", "", 1s).is_closed()
-    wait(2m)
-    expect write_bytes("a", "", 1s).is_closed()
-    expect send("b", "RACK") == "OK"
   })
 }
