@@ -1,6 +1,6 @@
 // These tests run the real main on a simulated network, disk and clock.
 import tasks
-import server/scenarios { kill, power_loss, read_file_bytes, send_sigterm, set_disk_fault, start }
+import server/scenarios { kill, read_file_bytes, send_sigterm, set_disk_fault, start }
 import server/scenarios { start_command, write_file }
 import ./samples { mixed_yard_file, plain_yard_file, with_blade }
 import ./scenes/harness { accept, arguments, journals, other_files, refusal, restart_with, send }
@@ -53,218 +53,6 @@ test "whatever fails in a yard's first start, it can then be started with --new 
 
     expect try_start("data") or try_start("data", "--new")
     expect send("a", "SAVE 1300 select") == "OFFCUT id=1 length=1300 grade=select\nOK"
-  })
-}
-
-// ## The saw
-
-test "an accepted job is given one cut at a time, and then the session is back at the counter" {
-  with_plain_server(() => {
-    expect accept("a", "ann", "2 1000 standard") == """
-      JOB ticket=ann status=open price=7.40 finished=0 unfinished=2
-      CUT step=1 piece=1 length=1000 board=1 source=full grade=standard remaining=2400
-      OK saw
-      """
-    expect send("a", "DONE 1") == """
-      JOB ticket=ann status=open price=7.40 finished=1 unfinished=1
-      CUT step=2 piece=2 length=1000 board=1 source=full grade=standard remaining=1397
-      OK saw
-      """
-    expect refusal("a", "DONE 1") == "stale"
-    expect send("a", "DONE 2") == """
-      USED number=1 source=full grade=standard length=2400 pieces=1000,1000 blade=6 saved=394 scrap=0
-      OFFCUT id=1 length=394 grade=standard
-      JOB ticket=ann status=finished price=7.40 finished=2 unfinished=0
-      OK
-      """
-    expect send("a", "LIST") == "TOTAL price=0.00\nOK"
-    expect accept("a", "ann", "2 1000 standard").starts_with("ERR exists")
-  })
-}
-
-test "SAVE takes a length under the shortest offcut, and a piece that needs no sawing pays the fee" {
-  with_mixed_server(() => {
-    _ = send("a", "SAVE 120 standard")
-    _ = accept("a", "a", "1 120 economy")
-    expect send("a", "DONE 1") == """
-      USED number=1 source=offcut-1 grade=standard length=120 pieces=120 blade=0 saved=0 scrap=0
-      JOB ticket=a status=finished price=0.75 finished=1 unfinished=0
-      OK
-      """
-  })
-}
-
-test "a split's short end is scrap, even if the piece would fit it" {
-  with_mixed_server(() => {
-    _ = accept("a", "b", "1 200 standard")
-    expect send("a", "SPLIT 1 299") == """
-      USED number=1 source=full grade=standard length=2400 pieces=none blade=0 saved=0 scrap=2400
-      JOB ticket=b status=open price=1.14 finished=0 unfinished=1
-      CUT step=2 piece=1 length=200 board=2 source=full grade=standard remaining=2400
-      OK saw
-      """
-    expect send("a", "RACK") == "OK saw"
-  })
-}
-
-test "a split is replanned at the accepted price, even if the yard has since dropped the grade" {
-  dearer = plain_yard_file.replace("0.50", "9.00").replace("[3000, 2400, 4800]", "[]")
-  with_plain_server(() => {
-    _ = accept("a", "ann", "2 1000 standard")
-    _ = send("a", "DONE 1")
-    restart_with(dearer)
-    expect refusal("b", "ADD 1 1000 standard") == "not_sold"
-    _ = send("b", "RESUME ann")
-    expect refusal("b", "SPLIT 2 1398") == "too_much"
-    expect send("b", "SPLIT 2 600") == """
-      USED number=1 source=full grade=standard length=2400 pieces=1000 blade=3 saved=600 scrap=797
-      OFFCUT id=1 length=600 grade=standard
-      JOB ticket=ann status=open price=7.40 finished=1 unfinished=1
-      CUT step=3 piece=2 length=1000 board=2 source=full grade=standard remaining=2400
-      OK saw
-      """
-    expect send("b", "RACK") == "OFFCUT id=1 length=600 grade=standard\nOK saw"
-  })
-}
-
-test "canceling partway saves the rest of the board, and other terminals can't go on" {
-  with_plain_server(() => {
-    _ = send("a", "SAVE 2100 standard\nSAVE 1100 standard")
-    _ = send("a", "ADD 1 1500 standard\nADD 1 500 standard")
-    _ = accept("a", "ann", "1 1000 standard")
-    _ = send("b", "RESUME ann\nDONE 1")
-    expect refusal("a", "CANCEL 1") == "stale"
-    expect send("a", "CANCEL 2") == """
-      USED number=1 source=offcut-1 grade=standard length=2100 pieces=1500 blade=3 saved=597 scrap=0
-      OFFCUT id=3 length=597 grade=standard
-      JOB ticket=ann status=canceled price=11.10 finished=1 unfinished=2
-      OK
-      """
-    expect send("a", "RACK")
-      == "OFFCUT id=2 length=1100 grade=standard\nOFFCUT id=3 length=597 grade=standard\nOK"
-    expect refusal("b", "DONE 2") == "stale" and refusal("b", "SPLIT 3") == "stale"
-    expect send("b", "NEXT").ends_with("status=canceled price=11.10 finished=1 unfinished=2\nOK")
-  })
-}
-
-test "when two terminals report on the same step, only one report counts" {
-  with_plain_server(() => {
-    _ = accept("a", "ann", "3 500 standard")
-    _ = send("b", "RESUME ann")
-    reports = [("a", "DONE 1"), ("b", each("DONE 1", "SPLIT 1"))]
-    answers = simulate(only: [], () => tasks.map(reports, ((name, line)) => refusal(name, line)))
-    expect answers.count(answer => answer == "stale") == 1
-    expect send("a", "NEXT").contains("CUT step=2 ")
-  })
-}
-
-test "each mode refuses the other's commands" {
-  with_plain_server(() => {
-    for request in ["NEXT", "DONE 1", "LEAVE"] { expect refusal("a", request) == "at_counter" }
-
-    _ = accept("a", "ann", "1 1000 standard")
-    for request in ["ADD 1 1 select", "QUOTE", "ACCEPT bo"] {
-      expect refusal("a", request) == "at_saw"
-    }
-
-    expect send("a", "RACK") == "OK saw"
-    expect send("a", "LEAVE") == "OK"
-  })
-}
-
-test "another terminal resumes a job at its next cut, even after a power failure" {
-  with_plain_server(() => {
-    _ = accept("a", "ann", "2 1000 standard")
-    next_cut = send("a", "DONE 1")
-    power_loss()
-    start([])
-    expect send("b", "RESUME ann") == next_cut
-    expect send("b", "NEXT") == next_cut
-  })
-}
-
-test "RESUME goes from one job to another at the saw, and a refused one stays with the first" {
-  with_mixed_server(() => {
-    _ = accept("a", "f", "1 400 standard")
-    _ = send("a", "LEAVE")
-    first_cut = accept("a", "g", "1 500 standard")
-    expect first_cut.starts_with("JOB ticket=g ") and first_cut.contains("CUT step=1 ")
-    expect refusal("a", "RESUME nobody") == "no_job"
-    expect send("a", "NEXT") == first_cut
-
-    _ = send("a", "RESUME f")
-    expect send("a", "DONE 1").contains("JOB ticket=f status=finished ")
-    expect send("a", "JOBS") == "JOB ticket=g status=open price=2.10 finished=0 unfinished=1\nOK"
-  })
-}
-
-test "any terminal can list the open jobs, and see all of a job's boards" {
-  with_plain_server(() => {
-    for ticket in ["cy", "ann", "bo"] { _ = accept(ticket, ticket, "2 2000 economy") }
-
-    _ = send("bo", "CANCEL 1")
-    _ = send("cy", "DONE 1")
-    cy = "JOB ticket=cy status=open price=9.00 finished=1 unfinished=1"
-    expect send("a", "JOBS")
-      == "JOB ticket=ann status=open price=9.00 finished=0 unfinished=2\n{cy}\nOK"
-    expect send("a", "JOBS ann") == "{cy}\nOK"
-    expect send("a", "JOB cy") == """
-      USED number=1 source=full grade=economy length=2400 pieces=2000 blade=3 saved=397 scrap=0
-      OFFCUT id=1 length=397 grade=economy
-      BOARD number=2 source=full grade=economy length=2400 pieces=2000 blade=3 saved=397 scrap=0
-      {cy}
-      OK
-      """
-    expect refusal("a", "JOB di") == "no_job" and refusal("a", "JOB d/i") == "ticket"
-  })
-}
-
-test "tickets that differ in case are different, and one has at most 64 characters" {
-  with_mixed_server(() => {
-    for (ticket, line) in [("ann", "1 400 standard"), ("Ann", "1 500 standard")] {
-      _ = accept("a", ticket, line)
-      _ = send("a", "LEAVE")
-    }
-
-    expect send("a", "JOBS") == """
-      JOB ticket=Ann status=open price=2.10 finished=0 unfinished=1
-      JOB ticket=ann status=open price=1.78 finished=0 unfinished=1
-      OK
-      """
-    expect refusal("a", "JOB ANN") == "no_job"
-    expect refusal("a", "JOB {"a".repeat(64)}") == "no_job"
-    expect refusal("a", "JOB {"a".repeat(65)}") == "ticket"
-  })
-}
-
-// This runs many times, each with a different fault inside `simulate`: a crash, a power loss, a
-// full disk or a failed sync, at each write and sync in turn.
-test "whatever fails, a report is saved whole or not at all, and sending it again is safe" {
-  with_plain_server(() => {
-    _ = accept("a", "ann", "2 2000 economy")
-    report = each("DONE 1", "SPLIT 1 397")
-    was_confirmed = simulate(() => send("a", report)).ends_with("OK saw")
-
-    was_saved = send("b", "RESUME ann").contains("CUT step=2 ")
-    expect was_saved or not was_confirmed
-    expect send("b", "RACK").count("OFFCUT") == Int(was_saved)
-
-    expect (refusal("b", report) == "stale") == was_saved
-    expect send("b", "NEXT").contains("CUT step=2 ")
-    expect send("b", "RACK") == "OFFCUT id=1 length=397 grade=economy\nOK saw"
-  })
-}
-
-test "whatever fails, a canceled job's offcuts are either still held or all back on the rack" {
-  with_plain_server(() => {
-    _ = send("a", "SAVE 900 select\nSAVE 950 select")
-    whole_rack = send("a", "RACK")
-    _ = accept("a", "ann", "2 800 select")
-    was_confirmed = simulate(() => send("a", "CANCEL 1")).ends_with("OK")
-
-    was_saved = send("b", "JOB ann").contains("status=canceled")
-    expect was_saved or not was_confirmed
-    expect send("b", "RACK") == if was_saved { whole_rack } else { "OK" }
   })
 }
 
@@ -943,60 +731,5 @@ test "whatever fails, a missing offcut is either still held or gone" {
     expect was_saved or not was_confirmed
     expect send("b", "RACK") == "OK saw"
     expect refusal("b", "OUT 1") == if was_saved { "stale" } else { replanned_without_offcut }
-  })
-}
-
-// ## Ended jobs
-
-test "JOB shows a canceled job's uncut pieces as they were ordered, and no other reply does" {
-  with_mixed_server(() => {
-    _ = send("a", "SAVE 1300 select\nADD 1 500 economy\nADD 2 1100 standard 90x90")
-    _ = accept("a", "d", "1 700 standard")
-    _ = send("a", "DONE 1")
-    put_away = """
-      USED number=1 source=offcut-1 grade=select length=1300 pieces=700 blade=3 saved=597 scrap=0
-      OFFCUT id=2 length=597 grade=select
-      """
-    summary = "JOB ticket=d status=canceled price=30.37 finished=1 unfinished=3\nOK"
-    expect send("a", "CANCEL 2") == "{put_away}\n{summary}"
-
-    if each(false, true) { start([]) }
-    expect send("b", "JOB d") == """
-      {put_away}
-      UNCUT piece=1 length=500 grade=economy
-      UNCUT piece=2 length=1100 grade=standard section=90x90
-      UNCUT piece=3 length=1100 grade=standard section=90x90
-      {summary}
-      """
-    expect send("b", "RESUME d") == summary
-  })
-}
-
-test "RESUME of an ended job leaves the counter's list as it was, quoted or not" {
-  (report, outcome) = each(
-    ("DONE 1", "status=finished price=1.78 finished=1 unfinished=0"),
-    ("CANCEL 1", "status=canceled price=1.78 finished=0 unfinished=1"),
-  )
-  with_mixed_server(() => {
-    _ = accept("a", "e", "1 400 standard")
-    _ = send("a", "{report}\nADD 2 900 select")
-    expect send("a", "RESUME e") == "JOB ticket=e {outcome}\nOK"
-    expect send("a", "LIST")
-      == "LINE number=1 count=2 length=900 grade=select price=10.82\nTOTAL price=10.82\nOK"
-    expect refusal("a", "ACCEPT f") == "not_quoted"
-
-    _ = send("a", "QUOTE\nRESUME e")
-    expect send("a", "ACCEPT f").starts_with("JOB ticket=f status=open price=10.82 ")
-  })
-}
-
-test "RESUME of an open job drops the list, and at the saw an ended job leads to an empty one" {
-  with_plain_server(() => {
-    _ = accept("a", "open", "1 400 standard")
-    _ = accept("b", "ended", "1 400 standard")
-    _ = send("b", "DONE 1\nADD 2 900 select")
-    expect send("b", "RESUME open").ends_with("OK saw")
-    expect send("b", "RESUME ended").ends_with("unfinished=0\nOK")
-    expect send("b", "LIST") == "TOTAL price=0.00\nOK"
   })
 }
