@@ -1,5 +1,5 @@
 import ./rack { OffcutId }
-import ./samples { joist, post }
+import ./samples { joist, post, StockedSection }
 import ./wood { Length, plain }
 
 fn accept(lengths: [Length], edit rack: Rack) -> Job {
@@ -165,14 +165,12 @@ test "a job is the same whatever other sections the yard stocks" {
   expect jobs[0] == jobs[1] and jobs[0].yard.stock.size == 2
 }
 
-type Kind = Int where 0 <= it <= 2
-
 // Each list has its first section again at the end, so that may have only the last piece left.
 test "no replan changes the order of the sections, wherever in the job it comes" (
-  kinds: [Kind; 3],
+  picks: [StockedSection; 3],
   is_split: Bool,
 ) {
-  sections = (kinds[..] + [kinds[0]]).map(kind => [plain, joist, post][kind])
+  sections = (picks[..] + [picks[0]]).map(pick => pick.section)
   var rack = Rack(), order = Order(samples.mixed_yard())
   for section in sections { _ = order.add(1, 1_100, :standard, section) }
 

@@ -1,4 +1,4 @@
-import ./samples
+import ./samples { StockedSection }
 import ./wood { Length, plain }
 
 fn pieces_of(sizes: [(Length, Grade)]) -> List<Piece> {
@@ -76,27 +76,19 @@ test "a large mixed order leaves under 3% of its boards over" {
   expect boards.sum(board => board.leftover) * 100 < boards.sum(board => board.length) * 3
 }
 
-type Kind = Int where 0 <= it <= 2
-
-const sections: List<Section> = [plain, samples.joist, samples.post]
-
 test "each section gets the plan that it would get alone, in the order of their first pieces" (
-  wanted: List<(ShortLength, Kind)>,
-  saved: List<(ShortLength, Grade, Kind)>,
+  wanted: List<(ShortLength, StockedSection)>,
+  saved: List<(ShortLength, Grade, StockedSection)>,
 ) {
   pieces = List.filled_by(wanted.size, at => {
-    Piece {
-      number: at + 1,
-      length: wanted[at].0,
-      grade: :standard,
-      section: sections[wanted[at].1],
-    }
+    Piece { number: at + 1, length: wanted[at].0, grade: :standard, section: wanted[at].1.section }
   })
 
   var rack = Rack()
-  for (length, grade, kind) in saved { _ = rack.save(grade, length, sections[kind]) }
+  for (length, grade, pick) in saved { _ = rack.save(grade, length, pick.section) }
 
   yard = samples.mixed_yard()
+  sections = StockedSection.all.map(pick => pick.section)
   in_order =
     sections.sorted_by(section => pieces.find_where(piece => piece.section == section) else 0)
   alone = in_order.flat_map(section => {

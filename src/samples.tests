@@ -1,6 +1,6 @@
 // Values that several modules' tests share.
 import json
-import ./wood { Section }
+import ./wood { plain, Section }
 import ./yard { Yard }
 
 // A smaller yard with no sections, whose lengths aren't in order.
@@ -22,6 +22,13 @@ pub const mixed_yard_file: Str = embed "../yard.json"
 
 pub const joist = Section.read("45x145") else panic("that's a good name")
 pub const post = Section.read("90x90") else panic("that's a good name")
+
+// The mixed yard's sections, for a test to generate.
+pub table StockedSection | section: Section {
+  plain                  | plain
+  joist                  | joist
+  post                   | post
+}
 
 // Returns either yard file with another blade.
 pub fn with_blade(yard_file: Str, kerf: Int) -> Text {

@@ -9,7 +9,6 @@ import ./main
 with scenarios
 
 const grades: List<Text> = ["economy", "standard", "select"]
-const sections: List<Text> = ["plain", "45x145", "90x90-treated"]
 const connections: List<Text> = ["left", "right", "clerk"]
 
 type Millimetres = Int where 1 <= it <= 5_000
@@ -17,9 +16,14 @@ type Blade = Int where 0 <= it <= 100
 type Cents = Int where 0 <= it <= 100_000_000
 type Few = Int where 1 <= it <= 3
 type Rank = Int where 0 <= it <= 2
-type Kind = Int where 0 <= it <= 2  // A place in `sections`.
 type Percent = Int where 0 <= it <= 100
 type Terminal = left | right
+
+table Section | spelling: Str {
+  plain       | "plain"
+  joist       | "45x145"
+  post        | "90x90-treated"
+}
 
 // What a yard file says. Each section that's in it has a supply for each rank, and one with no
 // lengths isn't sold.
@@ -63,11 +67,11 @@ fn money(cents: Int) -> Text { "{cents / 100}.{(cents % 100).zero_pad(2)}" }
 fn Shop.file(self) -> Text {
   var stock = List<Text>()
   for rank, grade in grades {
-    for kind, supplies in @supplies {
-      Supply { per_metre, lengths } = (supplies else continue)[rank]
-      section = if kind == 0 { "" } else { "\"section\": \"{sections[kind]}\", " }
+    for section in Section.all {
+      Supply { per_metre, lengths } = (@supplies[Int(section)] else continue)[rank]
+      named = if section is :plain { "" } else { "\"section\": \"{section.spelling}\", " }
       prices = "\"per_metre\": {money(per_metre)}, \"lengths\": {lengths}"
-      stock.push("\{{section}\"grade\": \"{grade}\", {prices}}")
+      stock.push("\{{named}\"grade\": \"{grade}\", {prices}}")
     }
   }
 
@@ -81,13 +85,14 @@ fn Shop.file(self) -> Text {
     """
 }
 
-fn Shop.has(self, kind: Kind) -> Bool {
-  @supplies[kind] is not none or (kind == 0 and @supplies.all(supplies => supplies is none))
+fn Shop.has(self, section: Section) -> Bool {
+  @supplies[Int(section)] is not none
+    or (section is :plain and @supplies.all(supplies => supplies is none))
 }
 
 // Returns the line's price in cents, or none if it isn't sold.
 fn Shop.price(self, line: Wanted) -> Int? {
-  Supply { per_metre, lengths } = (try @supplies[line.kind])[line.rank]
+  Supply { per_metre, lengths } = (try @supplies[Int(line.section)])[line.rank]
   if lengths.all(length => length < line.length) { return none }
   exact = per_metre * line.length
   line.count * (exact / 1_000 + Int(exact % 1_000 >= 500) + @fee)
@@ -95,25 +100,25 @@ fn Shop.price(self, line: Wanted) -> Int? {
 
 fn Shop.without(self, board: Wood) -> Shop {
   var shop = copy self
-  edit supplies = shop.supplies[board.kind] else panic("that section wasn't sold")
+  edit supplies = shop.supplies[Int(board.section)] else panic("that section wasn't sold")
   supplies[board.rank].lengths.retain(length => length != board.length)
   shop
 }
 
 // Returns the lengths of the full boards in this wood's section and grade.
 fn Shop.lengths(self, wood: Wood) -> List<Millimetres> {
-  (@supplies[wood.kind] else panic("that section wasn't sold"))[wood.rank].lengths
+  (@supplies[Int(wood.section)] else panic("that section wasn't sold"))[wood.rank].lengths
 }
 
 // An idle terminal takes the order, and one that's at the saw makes the report.
 data Turn { terminal: Terminal, lines: [Wanted; 3], report: Report }
-data Wanted { count: Few, length: Millimetres, rank: Rank, kind: Kind }
+data Wanted { count: Few, length: Millimetres, rank: Rank, section: Section }
 type Report = done | done_twice | split(Percent, Percent) | out | cancel
 
 // A pick chooses among the day's yards, or the ids or open jobs that there are by then.
 type Event =
   | turn(Turn)
-  | save(length: Millimetres, rank: Rank, kind: Kind)
+  | save(length: Millimetres, rank: Rank, section: Section)
   | discard(pick: u8)
   | resume(terminal: Terminal, pick: u8)
   | race(pick: u8, left: Report, right: Report)
@@ -121,26 +126,26 @@ type Event =
 
 type Stop = sigterm | kill | power_loss
 
-data Wood { length: Int, rank: Int, kind: Kind }
-data Record { kind: Text, words: List<Text>, fields: Map<Text, Text> }
+data Wood { length: Int, rank: Int, section: Section }
+data Record { keyword: Text, words: List<Text>, fields: Map<Text, Text> }
 
 fn Record.text(self, name: Str) -> Text { @fields.get(name) else panic("no field {name}") }
 fn Record.int(self, name: Str) -> Int { @text(name).to_int() else panic("{name} isn't a number") }
 
 fn Record.wood(self, length_field: Str) -> Wood {
   rank = grades.find(@text("grade")) else panic("no such grade")
-  Wood { length: @int(length_field), rank, kind: @section() }
+  Wood { length: @int(length_field), rank, section: @section() }
 }
 
 // Plain is never named in a reply.
-fn Record.section(self) -> Kind {
-  name = @fields.get("section") else return 0
-  1 + (sections[1..].find(name) else panic("no such section"))
+fn Record.section(self) -> Section {
+  name = @fields.get("section") else return :plain
+  Section.all[1..].first_where(section => section.spelling == name) else panic("no such section")
 }
 
 // Nor is it in these requests, as it wasn't before there were sections.
 fn Wood.words(self) -> Text {
-  "{@length} {grades[@rank]}" + if @kind == 0 { "" } else { " {sections[@kind]}" }
+  "{@length} {grades[@rank]}" + if @section is :plain { "" } else { " {@section.spelling}" }
 }
 
 fn ask(terminal: Str, request: Str) -> List<Record> {
@@ -153,13 +158,13 @@ fn ask(terminal: Str, request: Str) -> List<Record> {
       if word.cut('=') is (name, some(value)) { fields[name] = value }
     }
 
-    Record { kind: words[0], words: words[1..].map(word => copy word), fields }
+    Record { keyword: words[0], words: words[1..].map(word => copy word), fields }
   })
 }
 
 // Returns the word after ERR, or none if the request was carried out.
 fn refusal(reply: [Record]) -> Text? {
-  if reply[0].kind == "ERR" { reply[0].words[0] } else { none }
+  if reply[0].keyword == "ERR" { reply[0].words[0] } else { none }
 }
 
 // The board on a saw.
@@ -167,11 +172,11 @@ data Bench { number: Int, length: Int, rest: Wood, pieces: Int = 0, sawdust: Int
 
 // `shop` is the one that the job was accepted at, with the blade that it was last planned for, and
 // without the lengths that have run out.
-// `kinds` has the section of each line of the list, and `plan` the boards that JOB last showed.
+// `sections` has the section of each line of the list, and `plan` the boards that JOB last showed.
 data Customer {
   shop: Shop,
   price: Text,
-  kinds: List<Kind>,
+  sections: List<Section>,
   owed: Map<Int, Wood>,
   cut: Record,
   plan: List<Record>,
@@ -179,30 +184,30 @@ data Customer {
 }
 
 fn plan_of(ticket: Str) -> List<Record> {
-  ask("clerk", "JOB {ticket}").filter(record => record.kind == "BOARD")
+  ask("clerk", "JOB {ticket}").filter(record => record.keyword == "BOARD")
 }
 
 // JOB shows just these pieces as uncut, as they were ordered, by rising number and just before its
 // JOB line.
 fn check_uncut(ticket: Str, pieces: Map<Int, Wood>) {
   reply = ask("clerk", "JOB {ticket}")
-  uncut = reply.filter(record => record.kind == "UNCUT")
+  uncut = reply.filter(record => record.keyword == "UNCUT")
   expect uncut.map(record => (record.int("piece"), record.wood("length")))
     == pieces.keys().sorted().map(number => (number, pieces[number]))
   expect reply.last_items(uncut.size + 2) == uncut + [only(reply, "JOB"), only(reply, "OK")]
 }
 
 // Returns all that a plan says about the boards of other sections, but for their numbers.
-fn other_boards(plan: [Record], kind: Kind) -> List<List<Text>> {
-  plan.filter(board => board.section() != kind).map(board => copy board.words[1..])
+fn other_boards(plan: [Record], section: Section) -> List<List<Text>> {
+  plan.filter(board => board.section() != section).map(board => copy board.words[1..])
 }
 
 // The sections that are still owed come one after another, in the order of their first lines.
 fn Customer.check_sections(self) {
-  owed = @kinds.filter(kind => @owed.values().any(piece => piece.kind == kind))
+  owed = @sections.filter(section => @owed.values().any(piece => piece.section == section))
   planned = @plan.map(board => board.section())
   expect Set.of(planned) == Set.of(owed) and @cut.section() == owed[0]
-  expect planned == planned.sorted_by(kind => owed.find(kind) else 0)
+  expect planned == planned.sorted_by(section => owed.find(section) else 0)
 }
 
 fn Customer.check_full_boards(self) {
@@ -235,25 +240,25 @@ data Model {
   last_id: Int = 0,
 }
 
-fn only(records: [Record], kind: Str) -> Record {
-  [record] = records.filter(one => one.kind == kind) else panic("expected one {kind}")
+fn only(records: [Record], keyword: Str) -> Record {
+  [record] = records.filter(one => one.keyword == keyword) else panic("expected one {keyword}")
   record
 }
 
 fn Model.take_order(edit self, terminal: Str, lines: [Wanted]) {
-  var owed = Map<Int, Wood>(), kinds = List<Kind>(), total = 0
+  var owed = Map<Int, Wood>(), sections = List<Section>(), total = 0
   for line in lines {
-    piece = Wood { length: line.length, rank: line.rank, kind: line.kind }
+    piece = Wood { length: line.length, rank: line.rank, section: line.section }
     reply = ask(terminal, "ADD {line.count} {piece.words()}")
     cents = @shop.price(line) else {
-      expect refusal(reply) == if @shop.has(line.kind) { "not_sold" } else { "section" }
+      expect refusal(reply) == if @shop.has(line.section) { "not_sold" } else { "section" }
       continue
     }
 
     expect only(reply, "LINE").text("price") == money(cents)
     expect only(reply, "LINE").wood("length") == piece
     total += cents
-    kinds.push(line.kind)
+    sections.push(line.section)
     for _ in 0..line.count { owed[owed.size + 1] = piece }
   }
 
@@ -270,11 +275,11 @@ fn Model.take_order(edit self, terminal: Str, lines: [Wanted]) {
   accepted = ask(terminal, "ACCEPT {ticket}")
   expect only(accepted, "JOB").text("price") == price
   plan = plan_of(ticket)
-  expect plan == quote.filter(record => record.kind == "BOARD")
+  expect plan == quote.filter(record => record.keyword == "BOARD")
   @customers[ticket] = Customer {
     shop: @shop,
     price,
-    kinds,
+    sections,
     owed,
     cut: only(accepted, "CUT"),
     plan,
@@ -304,14 +309,14 @@ fn Model.fetch(edit self, customer: Customer) -> Bench {
 fn Model.put_away(edit self, shop: Shop, bench: Bench, sound: [Int], reply: [Record]) {
   kept = sound.filter(length => length >= shop.shortest_offcut)
   used = only(reply, "USED")
-  expect used.section() == bench.rest.kind
+  expect used.section() == bench.rest.section
   expect used.int("length") == bench.length and used.int("blade") == bench.sawdust
   expect used.int("saved") == kept.sum() and used.int("scrap") == bench.rest.length - kept.sum()
   pieces = used.text("pieces").split(',').filter_map(word => word.to_int()).sum()
   expect pieces == bench.pieces
   expect pieces + used.int("blade") + used.int("saved") + used.int("scrap") == bench.length
 
-  labels = reply.filter(record => record.kind == "OFFCUT")
+  labels = reply.filter(record => record.keyword == "OFFCUT")
   expect labels.map(label => label.wood("length"))
     == kept.map(length => Wood { ..bench.rest, length })
   for label in labels { @write_on(label) }
@@ -343,7 +348,7 @@ fn Model.free_offcuts(self) -> Map<Text, Wood> {
 fn list_rack(section: Str) -> Map<Text, Wood> {
   var listed = Map<Text, Wood>(), last_id = 0
   loop {
-    page = ask("clerk", "RACK {last_id} {section}").filter(record => record.kind == "OFFCUT")
+    page = ask("clerk", "RACK {last_id} {section}").filter(record => record.keyword == "OFFCUT")
     last_id = (page.last() else break).int("id")
     for record in page { listed["offcut-{record.int("id")}"] = record.wood("length") }
   }
@@ -356,14 +361,14 @@ fn Model.check_rack(self) {
   var free = @free_offcuts()
   expect list_rack("") == free
 
-  kind = @last_id % 3
-  free.retain((_, wood) => wood.kind == kind)
-  expect list_rack(sections[kind]) == free
+  section = Section.all[@last_id % 3]
+  free.retain((_, wood) => wood.section == section)
+  expect list_rack(section.spelling) == free
 }
 
 fn Model.save(edit self, wood: Wood) {
   reply = ask("clerk", "SAVE {wood.words()}")
-  if not @shop.has(wood.kind) {
+  if not @shop.has(wood.section) {
     expect refusal(reply) == "section"
     return
   }
@@ -385,7 +390,7 @@ fn Model.discard(edit self, id: Int) {
 fn Model.cut(edit self, edit customer: Customer, reply: [Record]) {
   var bench = @fetch(customer)
   piece = customer.owed.swap_remove(customer.cut.int("piece")) else panic("that piece isn't owed")
-  expect customer.cut.int("length") == piece.length and bench.rest.kind == piece.kind
+  expect customer.cut.int("length") == piece.length and bench.rest.section == piece.section
   expect bench.rest.rank >= piece.rank and bench.rest.length >= piece.length
 
   rest = max(bench.rest.length - piece.length - @shop.kerf, 0)
@@ -393,7 +398,7 @@ fn Model.cut(edit self, edit customer: Customer, reply: [Record]) {
   bench.sawdust += bench.rest.length - piece.length - rest
   bench.rest.length = rest
 
-  is_used_up = reply.any(record => record.kind == "USED")
+  is_used_up = reply.any(record => record.keyword == "USED")
   if is_used_up { @put_away(customer.shop, bench, [rest], reply) }
   customer.bench = if is_used_up { none } else { bench }
 }
@@ -426,7 +431,7 @@ fn Model.carry_out(edit self, terminal: Str, ticket: Str, report: Report, reply:
       customer.bench = none
     }
     :out => {
-      expect reply.map(record => copy record.kind) == ["JOB", "CUT", "OK"]
+      expect reply.map(record => copy record.keyword) == ["JOB", "CUT", "OK"]
       expect only(reply, "CUT").int("board") == customer.cut.int("board")
       (source, missing) = (customer.cut.text("source"), customer.cut.wood("remaining"))
       if source == "full" {
@@ -454,8 +459,8 @@ fn Model.carry_out(edit self, terminal: Str, ticket: Str, report: Report, reply:
   if status == "open" {
     expect only(reply, "CUT").int("step") == customer.cut.int("step") + 1
     plan = plan_of(ticket)
-    kind = customer.cut.section()
-    expect other_boards(plan, kind) == other_boards(customer.plan, kind)
+    section = customer.cut.section()
+    expect other_boards(plan, section) == other_boards(customer.plan, section)
     @customers[ticket] = Customer { ..customer, cut: only(reply, "CUT"), plan }
   } else {
     check_uncut(ticket, customer.owed)
@@ -523,8 +528,8 @@ fn Model.resume(edit self, terminals: [Str], ticket: Str) {
   offcuts_before = @last_id
   has_put_away = @change_blade(ticket, replies)
   records = replies.flat_map(reply => copy reply)
-  expect records.count(record => record.kind == "USED") == Int(has_put_away)
-  expect records.count(record => record.kind == "OFFCUT") == @last_id - offcuts_before
+  expect records.count(record => record.keyword == "USED") == Int(has_put_away)
+  expect records.count(record => record.keyword == "OFFCUT") == @last_id - offcuts_before
   for at, terminal in terminals { @follow(terminal, ticket, replies[at]) }
 }
 
@@ -534,7 +539,7 @@ fn Model.change_blade(edit self, ticket: Str, replies: [List<Record>]) -> Bool {
   customer = copy @customers.get(ticket) else return false
   if customer.shop.kerf == @shop.kerf { return false }
 
-  reply = replies.first_where(one => one[0].kind == "USED") else replies[0]
+  reply = replies.first_where(one => one[0].keyword == "USED") else replies[0]
   if customer.bench is some(bench) { @put_away(customer.shop, bench, [bench.rest.length], reply) }
 
   job = only(reply, "JOB")
@@ -570,7 +575,7 @@ fn Model.race(edit self, ticket: Str, reports: [(Terminal, Report)]) {
 fn start_at_yard(number: Int, options: [Text] = []) {
   arguments: List<Text> = ["--listen", "127.0.0.1:8090", "--yard", "yard-{number}.json"]
   start(arguments + options)
-  for name in connections { expect ask(name, "HELP")[0].kind == "USAGE" }
+  for name in connections { expect ask(name, "HELP")[0].keyword == "USAGE" }
 }
 
 // The saw gets the new yard file's blade. Only new orders use the rest of that file.
@@ -601,7 +606,7 @@ fn run_day(shop: Shop, other: Shop, events: [Event]) {
     for event in events {
       match event {
         :turn(turn) => model.take_turn(turn)
-        :save(length, rank, kind) => model.save(Wood { length, rank, kind })
+        :save(length, rank, section) => model.save(Wood { length, rank, section })
         :discard(pick) => model.discard(model.last_id + 1 - pick % (model.last_id + 2))
         :resume(terminal, pick) => if model.open_ticket(pick) is some(ticket) {
           model.resume([terminal.name], ticket)
@@ -639,7 +644,7 @@ test "a short day at any yard agrees with the wood" (shop: Shop, other: Shop, ev
 test "a long day agrees with the wood" {
   set_time_limit(120s)
   var rng = random.new(each(1, 2, 3))
-  wares = Wares { longest: 2_400, kinds: each(1, 3) }
+  wares = Wares { longest: 2_400, section_count: each(1, 3) }
   run_day(usual_shop, usual_shop, List.filled_by(500, _ => random_event(edit rng, wares)))
 }
 
@@ -648,17 +653,17 @@ test "a long day at an odd yard agrees with the wood" {
   shop = each(odd_shops)
   stocked = shop.supplies.filter_map(supplies => copy supplies)
   longest = stocked[0][0].lengths.max() else panic("economy is sold")
-  wares = Wares { longest, kinds: if stocked.size == 1 { 1 } else { 3 } }
+  wares = Wares { longest, section_count: if stocked.size == 1 { 1 } else { 3 } }
   var rng = random.new(each(4, 5))
   run_day(shop, usual_shop, List.filled_by(500, _ => random_event(edit rng, wares)))
 }
 
-// What a day's customers ask for. They use the first `kinds` sections.
-data Wares { longest: Millimetres, kinds: Few }
+// What a day's customers ask for. They use the first `section_count` sections.
+data Wares { longest: Millimetres, section_count: Few }
 
 fn random_event(edit rng: random.Rng, wares: Wares) -> Event {
   match rng.below(20) {
-    0 | 1 => :save(1 + rng.below(wares.longest), rng.below(3), rng.below(wares.kinds))
+    0 | 1 => :save(1 + rng.below(wares.longest), rng.below(3), random_section(edit rng, wares))
     2 | 3 => :discard(u8(rng.below(12)))
     4 => :resume(random_terminal(edit rng), u8(rng.below(256)))
     5 => :race(u8(rng.below(256)), random_report(edit rng), random_report(edit rng))
@@ -677,6 +682,10 @@ fn random_turn(edit rng: random.Rng, wares: Wares) -> Turn {
     ],
     report: random_report(edit rng),
   }
+}
+
+fn random_section(edit rng: random.Rng, wares: Wares) -> Section {
+  Section.all[rng.below(wares.section_count)]
 }
 
 fn random_terminal(edit rng: random.Rng) -> Terminal {
@@ -698,6 +707,6 @@ fn random_line(edit rng: random.Rng, wares: Wares) -> Wanted {
     count: 1 + rng.below(3),
     length: 1 + rng.below(wares.longest),
     rank: rng.below(3),
-    kind: rng.below(wares.kinds),
+    section: random_section(edit rng, wares),
   }
 }
