@@ -4,115 +4,19 @@
 import random
 import tasks
 import server/scenarios { close, kill, power_loss, send_sigterm, start, write_bytes }
-import ./main
+import ../main
+import ./records { only, read_reply, Record, refusal }
+import ./shop { Few, Millimetres, money, odd_shops, Rank, Section, Shop, usual_shop, Wanted, Wood }
 
 with scenarios
 
-const grades: List<Text> = ["economy", "standard", "select"]
 const connections: List<Text> = ["left", "right", "clerk"]
 
-type Millimetres = Int where 1 <= it <= 5_000
-type Blade = Int where 0 <= it <= 100
-type Cents = Int where 0 <= it <= 100_000_000
-type Few = Int where 1 <= it <= 3
-type Rank = Int where 0 <= it <= 2
 type Percent = Int where 0 <= it <= 100
 type Terminal = left | right
 
-table Section | spelling: Str {
-  plain       | "plain"
-  joist       | "45x145"
-  post        | "90x90-treated"
-}
-
-// What a yard file says. Each section that's in it has a supply for each rank, and one with no
-// lengths isn't sold.
-data Shop { kerf: Blade, shortest_offcut: Millimetres, fee: Cents, supplies: [[Supply; 3]?; 3] }
-data Supply { per_metre: Cents, lengths: List<Millimetres> }
-
-const usual_shop = Shop {
-  kerf: 3,
-  shortest_offcut: 300,
-  fee: 50,
-  supplies: [
-    [supply(200, [2_400]), supply(320, [3_000, 2_400, 4_800]), supply(545, [2_400])],
-    [supply(410, [3_000]), supply(600, [3_600, 4_800]), supply(900, [3_600])],
-    [supply(0, []), supply(1_140, [2_400, 3_000]), supply(1_500, [2_000])],
-  ],
-}
-
-const odd_shops: List<Shop> = [
-  // Only the blade differs.
-  Shop { ..usual_shop, kerf: 6 },
-  // The blade takes nothing, and every leftover is saved.
-  Shop { ..usual_shop, kerf: 0, shortest_offcut: 1, fee: 0 },
-  // The blade often runs off the end of a board.
-  Shop { ..usual_shop, kerf: 100, shortest_offcut: 50, supplies: [[supply(1, [400, 650]); 3]; 3] },
-  // No leftover is saved, one grade isn't sold, and there's only plain.
-  Shop {
-    ..usual_shop,
-    shortest_offcut: 5_000,
-    supplies: [[supply(999, [5_000, 5_000]), supply(0, []), supply(0, [900])], none, none],
-  },
-  // Boards are so short that exact fits and ties are common.
-  Shop { kerf: 1, shortest_offcut: 3, fee: 1, supplies: [[supply(100_500, [12, 7]); 3]; 3] },
-  // The blade differs, and plain has left the yard file.
-  Shop { ..usual_shop, kerf: 5, supplies: [none, usual_shop.supplies[1], usual_shop.supplies[2]] },
-]
-
-fn supply(per_metre: Cents, lengths: [Millimetres]) -> Supply { Supply { per_metre, lengths } }
-
-fn money(cents: Int) -> Text { "{cents / 100}.{(cents % 100).zero_pad(2)}" }
-
-fn Shop.file(self) -> Text {
-  var stock = List<Text>()
-  for rank, grade in grades {
-    for section in Section.all {
-      Supply { per_metre, lengths } = (@supplies[Int(section)] else continue)[rank]
-      named = if section is :plain { "" } else { "\"section\": \"{section.spelling}\", " }
-      prices = "\"per_metre\": {money(per_metre)}, \"lengths\": {lengths}"
-      stock.push("\{{named}\"grade\": \"{grade}\", {prices}}")
-    }
-  }
-
-  """
-    \{
-      "kerf": {@kerf},
-      "shortest_offcut": {@shortest_offcut},
-      "fee_per_piece": {money(@fee)},
-      "stock": [{stock.join(", ")}]
-    }
-    """
-}
-
-fn Shop.has(self, section: Section) -> Bool {
-  @supplies[Int(section)] is not none
-    or (section is :plain and @supplies.all(supplies => supplies is none))
-}
-
-// Returns the line's price in cents, or none if it isn't sold.
-fn Shop.price(self, line: Wanted) -> Int? {
-  Supply { per_metre, lengths } = (try @supplies[Int(line.section)])[line.rank]
-  if lengths.all(length => length < line.length) { return none }
-  exact = per_metre * line.length
-  line.count * (exact / 1_000 + Int(exact % 1_000 >= 500) + @fee)
-}
-
-fn Shop.without(self, board: Wood) -> Shop {
-  var shop = copy self
-  edit supplies = shop.supplies[Int(board.section)] else panic("that section wasn't sold")
-  supplies[board.rank].lengths.retain(length => length != board.length)
-  shop
-}
-
-// Returns the lengths of the full boards in this wood's section and grade.
-fn Shop.lengths(self, wood: Wood) -> List<Millimetres> {
-  (@supplies[Int(wood.section)] else panic("that section wasn't sold"))[wood.rank].lengths
-}
-
 // An idle terminal takes the order, and one that's at the saw makes the report.
 data Turn { terminal: Terminal, lines: [Wanted; 3], report: Report }
-data Wanted { count: Few, length: Millimetres, rank: Rank, section: Section }
 type Report = done | done_twice | split(Percent, Percent) | out | cancel
 
 // A pick chooses among the day's yards, or the ids or open jobs that there are by then.
@@ -126,45 +30,11 @@ type Event =
 
 type Stop = sigterm | kill | power_loss
 
-data Wood { length: Int, rank: Int, section: Section }
-data Record { keyword: Text, words: List<Text>, fields: Map<Text, Text> }
-
-fn Record.text(self, name: Str) -> Text { @fields.get(name) else panic("no field {name}") }
-fn Record.int(self, name: Str) -> Int { @text(name).to_int() else panic("{name} isn't a number") }
-
-fn Record.wood(self, length_field: Str) -> Wood {
-  rank = grades.find(@text("grade")) else panic("no such grade")
-  Wood { length: @int(length_field), rank, section: @section() }
-}
-
-// Plain is never named in a reply.
-fn Record.section(self) -> Section {
-  name = @fields.get("section") else return :plain
-  Section.all[1..].first_where(section => section.spelling == name) else panic("no such section")
-}
-
-// Nor is it in these requests, as it wasn't before there were sections.
-fn Wood.words(self) -> Text {
-  "{@length} {grades[@rank]}" + if @section is :plain { "" } else { " {@section.spelling}" }
-}
-
-fn ask(terminal: Str, request: Str) -> List<Record> {
+// Sends a request and reads its reply, after checking that only JOB shows UNCUT pieces.
+fn ask_and_check(terminal: Str, request: Str) -> List<Record> {
   reply = write_bytes(terminal, "{request}\n", 10s).bytes().utf8_lossy()
   expect request.starts_with("JOB ") or not reply.contains("UNCUT")
-  reply.lines().map(line => {
-    words = line.words().list()
-    var fields = Map<Text, Text>()
-    for word in words {
-      if word.cut('=') is (name, some(value)) { fields[name] = value }
-    }
-
-    Record { keyword: words[0], words: words[1..].map(word => copy word), fields }
-  })
-}
-
-// Returns the word after ERR, or none if the request was carried out.
-fn refusal(reply: [Record]) -> Text? {
-  if reply[0].keyword == "ERR" { reply[0].words[0] } else { none }
+  read_reply(reply)
 }
 
 // The board on a saw.
@@ -184,13 +54,13 @@ data Customer {
 }
 
 fn plan_of(ticket: Str) -> List<Record> {
-  ask("clerk", "JOB {ticket}").filter(record => record.keyword == "BOARD")
+  ask_and_check("clerk", "JOB {ticket}").filter(record => record.keyword == "BOARD")
 }
 
 // JOB shows just these pieces as uncut, as they were ordered, by rising number and just before its
 // JOB line.
 fn check_uncut(ticket: Str, pieces: Map<Int, Wood>) {
-  reply = ask("clerk", "JOB {ticket}")
+  reply = ask_and_check("clerk", "JOB {ticket}")
   uncut = reply.filter(record => record.keyword == "UNCUT")
   expect uncut.map(record => (record.int("piece"), record.wood("length")))
     == pieces.keys().sorted().map(number => (number, pieces[number]))
@@ -240,16 +110,11 @@ data Model {
   last_id: Int = 0,
 }
 
-fn only(records: [Record], keyword: Str) -> Record {
-  [record] = records.filter(one => one.keyword == keyword) else panic("expected one {keyword}")
-  record
-}
-
 fn Model.take_order(edit self, terminal: Str, lines: [Wanted]) {
   var owed = Map<Int, Wood>(), sections = List<Section>(), total = 0
   for line in lines {
     piece = Wood { length: line.length, rank: line.rank, section: line.section }
-    reply = ask(terminal, "ADD {line.count} {piece.words()}")
+    reply = ask_and_check(terminal, "ADD {line.count} {piece.words()}")
     cents = @shop.price(line) else {
       expect refusal(reply) == if @shop.has(line.section) { "not_sold" } else { "section" }
       continue
@@ -262,7 +127,7 @@ fn Model.take_order(edit self, terminal: Str, lines: [Wanted]) {
     for _ in 0..line.count { owed[owed.size + 1] = piece }
   }
 
-  quote = ask(terminal, "QUOTE")
+  quote = ask_and_check(terminal, "QUOTE")
   if owed.is_empty() {
     expect refusal(quote) == "empty"
     return
@@ -272,7 +137,7 @@ fn Model.take_order(edit self, terminal: Str, lines: [Wanted]) {
   expect only(quote, "TOTAL").text("price") == price
   @tickets += 1
   ticket = "t{@tickets}"
-  accepted = ask(terminal, "ACCEPT {ticket}")
+  accepted = ask_and_check(terminal, "ACCEPT {ticket}")
   expect only(accepted, "JOB").text("price") == price
   plan = plan_of(ticket)
   expect plan == quote.filter(record => record.keyword == "BOARD")
@@ -348,7 +213,8 @@ fn Model.free_offcuts(self) -> Map<Text, Wood> {
 fn list_rack(section: Str) -> Map<Text, Wood> {
   var listed = Map<Text, Wood>(), last_id = 0
   loop {
-    page = ask("clerk", "RACK {last_id} {section}").filter(record => record.keyword == "OFFCUT")
+    page = ask_and_check("clerk", "RACK {last_id} {section}")
+      .filter(record => record.keyword == "OFFCUT")
     last_id = (page.last() else break).int("id")
     for record in page { listed["offcut-{record.int("id")}"] = record.wood("length") }
   }
@@ -367,7 +233,7 @@ fn Model.check_rack(self) {
 }
 
 fn Model.save(edit self, wood: Wood) {
-  reply = ask("clerk", "SAVE {wood.words()}")
+  reply = ask_and_check("clerk", "SAVE {wood.words()}")
   if not @shop.has(wood.section) {
     expect refusal(reply) == "section"
     return
@@ -381,7 +247,8 @@ fn Model.save(edit self, wood: Wood) {
 // The id may be free, held by a job, gone or not given out yet.
 fn Model.discard(edit self, id: Int) {
   is_free = @free_offcuts().has("offcut-{id}")
-  expect refusal(ask("clerk", "DISCARD {id}")) == if is_free { none } else { some("no_offcut") }
+  expect refusal(ask_and_check("clerk", "DISCARD {id}"))
+    == if is_free { none } else { some("no_offcut") }
   if is_free { _ = @offcuts.swap_remove("offcut-{id}") }
 }
 
@@ -488,12 +355,12 @@ fn Model.follow(edit self, terminal: Str, ticket: Str, reply: [Record]) {
 
 fn Model.report(edit self, terminal: Str, seat: Seat, report: Report) {
   request = report.request(seat.cut)
-  reply = ask(terminal, request)
+  reply = ask_and_check(terminal, request)
 
   // Another terminal may have reported since this one was told what to cut.
   if @customers.get(seat.ticket)?.cut != seat.cut {
     expect refusal(reply) == "stale"
-    @follow(terminal, seat.ticket, ask(terminal, "NEXT"))
+    @follow(terminal, seat.ticket, ask_and_check(terminal, "NEXT"))
     return
   }
 
@@ -504,7 +371,7 @@ fn Model.report(edit self, terminal: Str, seat: Seat, report: Report) {
 
   @carry_out(terminal, seat.ticket, report, reply)
   if report is :done_twice {
-    expect refusal(ask(terminal, request))
+    expect refusal(ask_and_check(terminal, request))
       == if @seats.has(terminal) { "stale" } else { "at_counter" }
   }
 }
@@ -524,7 +391,7 @@ fn Model.open_ticket(self, pick: u8) -> Text? {
 
 // The terminals all resume the job at the same time.
 fn Model.resume(edit self, terminals: [Str], ticket: Str) {
-  replies = tasks.map(terminals, terminal => ask(terminal, "RESUME {ticket}"))
+  replies = tasks.map(terminals, terminal => ask_and_check(terminal, "RESUME {ticket}"))
   offcuts_before = @last_id
   has_put_away = @change_blade(ticket, replies)
   records = replies.flat_map(reply => copy reply)
@@ -557,7 +424,8 @@ fn Model.race(edit self, ticket: Str, reports: [(Terminal, Report)]) {
   @resume(reports.map(((terminal, _)) => terminal.name), ticket)
 
   cut = @customers[ticket].cut
-  replies = tasks.map(reports, ((terminal, report)) => ask(terminal.name, report.request(cut)))
+  replies =
+    tasks.map(reports, ((terminal, report)) => ask_and_check(terminal.name, report.request(cut)))
   refusals = replies.map(reply => refusal(reply))
   if_first = reports.map(((_, report)) => @customers[ticket].refusal_of(report))
   winner = refusals.find_where(reason => reason is none) else {
@@ -575,7 +443,7 @@ fn Model.race(edit self, ticket: Str, reports: [(Terminal, Report)]) {
 fn start_at_yard(number: Int, options: [Text] = []) {
   arguments: List<Text> = ["--listen", "127.0.0.1:8090", "--yard", "yard-{number}.json"]
   start(arguments + options)
-  for name in connections { expect ask(name, "HELP")[0].keyword == "USAGE" }
+  for name in connections { expect ask_and_check(name, "HELP")[0].keyword == "USAGE" }
 }
 
 // The saw gets the new yard file's blade. Only new orders use the rest of that file.
