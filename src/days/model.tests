@@ -1,26 +1,23 @@
-// Runs random days at the yard through the real server. The model is the wood itself: it does what
-// each reply says, and checks that this is possible and gives each customer their order. It knows
-// only the protocol and the numbers in the yard file.
-import random
+// A model of the wood itself. It does what each of the real server's replies says, and checks that
+// this is possible and gives each customer their order. It knows only the protocol and the numbers
+// in the yard file, so don't have it call the server's code.
 import tasks
 import server/scenarios { close, kill, power_loss, send_sigterm, start, write_bytes }
 import ../main
 import ./records { only, read_reply, Record, refusal }
-import ./shop { Few, Millimetres, money, odd_shops, Rank, Section, Shop, usual_shop, Wanted, Wood }
-
-with scenarios
+import ./shop { Millimetres, money, Rank, Section, Shop, Wanted, Wood }
 
 const connections: List<Text> = ["left", "right", "clerk"]
 
-type Percent = Int where 0 <= it <= 100
-type Terminal = left | right
+pub type Percent = Int where 0 <= it <= 100
+pub type Terminal = left | right
 
 // An idle terminal takes the order, and one that's at the saw makes the report.
-data Turn { terminal: Terminal, lines: [Wanted; 3], report: Report }
-type Report = done | done_twice | split(Percent, Percent) | out | cancel
+pub data Turn { terminal: Terminal, lines: [Wanted; 3], report: Report }
+pub type Report = done | done_twice | split(Percent, Percent) | out | cancel
 
 // A pick chooses among the day's yards, or the ids or open jobs that there are by then.
-type Event =
+pub type Event =
   | turn(Turn)
   | save(length: Millimetres, rank: Rank, section: Section)
   | discard(pick: u8)
@@ -28,7 +25,7 @@ type Event =
   | race(pick: u8, left: Report, right: Report)
   | restart(how: Stop, pick: u8)
 
-type Stop = sigterm | kill | power_loss
+pub type Stop = sigterm | kill | power_loss
 
 // Sends a request and reads its reply, after checking that only JOB shows UNCUT pieces.
 fn ask_and_check(terminal: Str, request: Str) -> List<Record> {
@@ -465,7 +462,7 @@ fn Model.restart(edit self, how: Stop, shops: [Shop], number: Int) {
 // Checks that every instruction can be carried out, that every order is filled, and that the rack
 // matches the wood after every event. The day begins at `shop`, and a restart may change to
 // `other`.
-fn run_day(shop: Shop, other: Shop, events: [Event]) {
+pub fn run_day(shop: Shop, other: Shop, events: [Event]) {
   (first, second) = (shop.file(), other.file())
   files: List<(Str, [u8])> = [("yard-0.json", first), ("yard-1.json", second)]
   scenarios.run(main.main, autostart: false, files: files, () => {
@@ -498,83 +495,4 @@ fn run_day(shop: Shop, other: Shop, events: [Event]) {
 
     model.check_rack()
   })
-}
-
-test "a short day agrees with the wood" (turns: List<Turn>) {
-  run_day(usual_shop, usual_shop, turns.map(turn => Event.turn(turn)))
-}
-
-test "a short day at any yard agrees with the wood" (shop: Shop, other: Shop, events: List<Event>) {
-  run_day(shop, other, events)
-}
-
-// Generated days are mostly too short for the rack to fill, and for a job to hold several offcuts.
-test "a long day agrees with the wood" {
-  set_time_limit(120s)
-  var rng = random.new(each(1, 2, 3))
-  wares = Wares { longest: 2_400, section_count: each(1, 3) }
-  run_day(usual_shop, usual_shop, List.filled_by(500, _ => random_event(edit rng, wares)))
-}
-
-test "a long day at an odd yard agrees with the wood" {
-  set_time_limit(120s)
-  shop = each(odd_shops)
-  stocked = shop.supplies.filter_map(supplies => copy supplies)
-  longest = stocked[0][0].lengths.max() else panic("economy is sold")
-  wares = Wares { longest, section_count: if stocked.size == 1 { 1 } else { 3 } }
-  var rng = random.new(each(4, 5))
-  run_day(shop, usual_shop, List.filled_by(500, _ => random_event(edit rng, wares)))
-}
-
-// What a day's customers ask for. They use the first `section_count` sections.
-data Wares { longest: Millimetres, section_count: Few }
-
-fn random_event(edit rng: random.Rng, wares: Wares) -> Event {
-  match rng.below(20) {
-    0 | 1 => :save(1 + rng.below(wares.longest), rng.below(3), random_section(edit rng, wares))
-    2 | 3 => :discard(u8(rng.below(12)))
-    4 => :resume(random_terminal(edit rng), u8(rng.below(256)))
-    5 => :race(u8(rng.below(256)), random_report(edit rng), random_report(edit rng))
-    6 => :restart(Stop.all[rng.below(3)], u8(rng.below(2)))
-    else => :turn(random_turn(edit rng, wares))
-  }
-}
-
-fn random_turn(edit rng: random.Rng, wares: Wares) -> Turn {
-  Turn {
-    terminal: random_terminal(edit rng),
-    lines: [
-      random_line(edit rng, wares),
-      random_line(edit rng, wares),
-      random_line(edit rng, wares),
-    ],
-    report: random_report(edit rng),
-  }
-}
-
-fn random_section(edit rng: random.Rng, wares: Wares) -> Section {
-  Section.all[rng.below(wares.section_count)]
-}
-
-fn random_terminal(edit rng: random.Rng) -> Terminal {
-  if rng.below(2) == 0 { :left } else { :right }
-}
-
-fn random_report(edit rng: random.Rng) -> Report {
-  match rng.below(13) {
-    0 => :cancel
-    1 => :done_twice
-    2..=4 => :split(rng.below(101), rng.below(101))
-    5..=7 => :out
-    else => :done
-  }
-}
-
-fn random_line(edit rng: random.Rng, wares: Wares) -> Wanted {
-  Wanted {
-    count: 1 + rng.below(3),
-    length: 1 + rng.below(wares.longest),
-    rank: rng.below(3),
-    section: random_section(edit rng, wares),
-  }
 }

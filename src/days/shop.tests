@@ -29,38 +29,6 @@ pub data Wanted { count: Few, length: Millimetres, rank: Rank, section: Section 
 pub data Shop { kerf: Blade, shortest_offcut: Millimetres, fee: Cents, supplies: [[Supply; 3]?; 3] }
 pub data Supply { per_metre: Cents, lengths: List<Millimetres> }
 
-pub const usual_shop = Shop {
-  kerf: 3,
-  shortest_offcut: 300,
-  fee: 50,
-  supplies: [
-    [supply(200, [2_400]), supply(320, [3_000, 2_400, 4_800]), supply(545, [2_400])],
-    [supply(410, [3_000]), supply(600, [3_600, 4_800]), supply(900, [3_600])],
-    [supply(0, []), supply(1_140, [2_400, 3_000]), supply(1_500, [2_000])],
-  ],
-}
-
-pub const odd_shops: List<Shop> = [
-  // Only the blade differs.
-  Shop { ..usual_shop, kerf: 6 },
-  // The blade takes nothing, and every leftover is saved.
-  Shop { ..usual_shop, kerf: 0, shortest_offcut: 1, fee: 0 },
-  // The blade often runs off the end of a board.
-  Shop { ..usual_shop, kerf: 100, shortest_offcut: 50, supplies: [[supply(1, [400, 650]); 3]; 3] },
-  // No leftover is saved, one grade isn't sold, and there's only plain.
-  Shop {
-    ..usual_shop,
-    shortest_offcut: 5_000,
-    supplies: [[supply(999, [5_000, 5_000]), supply(0, []), supply(0, [900])], none, none],
-  },
-  // Boards are so short that exact fits and ties are common.
-  Shop { kerf: 1, shortest_offcut: 3, fee: 1, supplies: [[supply(100_500, [12, 7]); 3]; 3] },
-  // The blade differs, and plain has left the yard file.
-  Shop { ..usual_shop, kerf: 5, supplies: [none, usual_shop.supplies[1], usual_shop.supplies[2]] },
-]
-
-fn supply(per_metre: Cents, lengths: [Millimetres]) -> Supply { Supply { per_metre, lengths } }
-
 pub fn money(cents: Int) -> Text { "{cents / 100}.{(cents % 100).zero_pad(2)}" }
 
 pub fn Shop.file(self) -> Text {
