@@ -1,8 +1,5 @@
-// Runs the built server at its largest sizes: a rack of 20,000 offcuts, an order of 1,000 pieces
-// that's cut to the end through splits, a kill and a change of blade, 100 terminals that race for
-// offcuts or to resume a job, a job that gives back 1,000 offcuts, one that runs out of three
-// lengths, and one that has 100 sections.
-// It also checks that a refused start leaves the real disk alone.
+// Runs the built server at its largest sizes, with a rack of 20,000 offcuts and jobs of 1,000
+// pieces. The steps in `main` share one yard, which goes through a kill and a change of blade.
 //
 // It starts in an empty folder, with the program's path in PROGRAM and a free port in PORT.
 import exec
@@ -38,16 +35,24 @@ fn fill_rack(port: net.Port) {
   })
 }
 
-// Each terminal's best fit is the same offcut.
+const racers = 100  // Their jobs just fill one page of JOBS.
+
+// Each terminal's best fit is the same offcut. Their jobs are left open.
 fn race_for_offcuts(port: net.Port) {
-  sources = tasks.map_index(100, index => {
+  sources = tasks.map_index(racers, index => {
     terminal = net.connect("127.0.0.1", port)
     for request in ["ADD 1 1000 select", "QUOTE"] { _ = ask(terminal, request) }
 
     field(ask(terminal, "ACCEPT race-{index}"), "source")
   })
 
-  if Set.of(sources).size != 100 { panic("an offcut was given out twice") }
+  if Set.of(sources).size != racers { panic("an offcut was given out twice") }
+}
+
+// Once the large job is finished, the racers' are the only open tickets that sort after `held`.
+fn check_race_jobs_are_open(port: net.Port) {
+  jobs = ask(net.connect("127.0.0.1", port), "JOBS held")
+  if jobs.count("status=open") != racers { panic("the racers' jobs are missing") }
 }
 
 fn whole_rack(terminal: net.Conn) -> Text {
@@ -96,7 +101,7 @@ fn whole_offcuts(terminal: net.Conn) -> List<Text> {
 fn race_to_resume(port: net.Port) {
   clerk = net.connect("127.0.0.1", port)
   before = whole_offcuts(clerk)
-  replies = tasks.map_index(100, _ => ask(net.connect("127.0.0.1", port), "RESUME held"))
+  replies = tasks.map_index(racers, _ => ask(net.connect("127.0.0.1", port), "RESUME held"))
   if replies.any(reply => field(reply, "step") != "2") { panic("the job wasn't planned once") }
   if whole_offcuts(clerk) != before { panic("the offcuts aren't as they were") }
 }
@@ -122,12 +127,41 @@ fn check_lengths_are_out(port: net.Port) {
   if job.count("length=3000") != 500 { panic("the job asks for a length that's out") }
 }
 
-// Cuts `count` pieces, with a split before every fiftieth, and returns the last reply.
-fn cut(terminal: net.Conn, count: Int, edit finished: Set<Text>) -> Text {
+const large_job_pieces = 1_000
+const cuts_per_split = 50
+
+// `finished` has the numbers of the pieces that have been cut.
+data LargeJob { price: Text, finished: Set<Text> = Set() }
+
+fn begin_large_job(port: net.Port) -> LargeJob {
+  terminal = net.connect("127.0.0.1", port)
+  for n in 0..large_job_pieces {
+    _ = ask(terminal, "ADD 1 {200 + n * 739 % 3_400} {grades[n % 3]}")
+  }
+
+  var job = LargeJob { price: field(ask(terminal, "QUOTE"), "price") }
+  _ = ask(terminal, "ACCEPT large")
+  _ = job.cut_half(terminal)
+  job
+}
+
+fn LargeJob.finish(edit self, port: net.Port) {
+  terminal = net.connect("127.0.0.1", port)
+  last = @cut_half(terminal)
+  if field(last, "status") != "finished" { panic("the job didn't finish") }
+  if field(last, "price") != @price { panic("the price changed") }
+
+  // Whatever the plan was, each split used up a board.
+  splits = large_job_pieces / cuts_per_split
+  if ask(terminal, "JOB large").count("USED") < splits { panic("the job's boards are missing") }
+}
+
+// Returns the reply to the last cut.
+fn LargeJob.cut_half(edit self, terminal: net.Conn) -> Text {
   var reply = ask(terminal, "RESUME large")
-  for n in 0..count {
-    if n % 50 == 0 { reply = ask(terminal, "SPLIT {field(reply, "step")}") }
-    if not finished.add(field(reply, "piece")) { panic("a piece was cut twice") }
+  for n in 0..large_job_pieces / 2 {
+    if n % cuts_per_split == 0 { reply = ask(terminal, "SPLIT {field(reply, "step")}") }
+    if not @finished.add(field(reply, "piece")) { panic("a piece was cut twice") }
     reply = ask(terminal, "DONE {field(reply, "step")}")
   }
 
@@ -178,16 +212,7 @@ fn main() {
   give_back_offcuts(port, "OUT", boards_used: 0)
   run_out_of_lengths(port)
   check_lengths_are_out(port)
-
-  counter = net.connect("127.0.0.1", port)
-  for n in 0..1_000 {
-    _ = ask(counter, "ADD 1 {200 + n * 739 % 3_400} {grades[n % 3]}")
-  }
-
-  price = field(ask(counter, "QUOTE"), "price")
-  _ = ask(counter, "ACCEPT large")
-  var finished = Set<Text>()
-  _ = cut(counter, 500, edit finished)
+  var large_job = begin_large_job(port)
   hold_offcuts(port)
 
   _ = exec.stop(server, :kill, 10s)
@@ -195,12 +220,8 @@ fn main() {
   restarted = start(port)
   race_to_resume(port)
   check_lengths_are_out(port)
-  saw = net.connect("127.0.0.1", port)
-  last = cut(saw, 500, edit finished)
-  if field(last, "status") != "finished" { panic("the job didn't finish") }
-  if field(last, "price") != price { panic("the price changed") }
-  if ask(saw, "JOB large").count("USED") < 20 { panic("the job's boards are missing") }
-  if ask(saw, "JOBS held").count("status=open") != 100 { panic("the other jobs are missing") }
+  large_job.finish(port)
+  check_race_jobs_are_open(port)
   cut_hundred_sections(port)
   if exec.stop(restarted, :term, 10s) is not :exited(0) { panic("the server didn't stop cleanly") }
 }
