@@ -64,12 +64,12 @@ fn back_up_on_two_mondays(port: net.Port) {
   if not back_up("monday") { panic("the first backup failed") }
 
   _ = visit(port, ["SAVE 2000 standard", "ADD 1 4000 standard", "QUOTE", "ACCEPT beam"])
-  name = if back_up("monday") { "monday" } else { "next-monday" }
-  if name != "monday" and not back_up(name) { panic("a backup under a new name failed") }
+  if back_up("monday") { panic("a backup replaced one of the same name") }
+  if not back_up("next-monday") { panic("a backup under a new name failed") }
 
   for round in 1..=3 {
     _ = visit(port, ["SAVE 700 economy"])
-    if not restore(name) { panic("restore {round} failed") }
+    if not restore("next-monday") { panic("restore {round} failed") }
     yard = visit(port, ["RACK", "JOBS"])
     if yard != second_monday { panic("restore {round} gave {yard}") }
   }
@@ -96,7 +96,7 @@ fn restore_copied_folders(port: net.Port) {
 data Owner {
   port: net.Port,
   yard: Text?,                       // This is none while the folder is lost.
-  backups: Map<Text, Text> = Map(),  // The yard that was last backed up under each name.
+  backups: Map<Text, Text> = Map(),  // The yard that was backed up under each name.
   damaged: Set<Text> = Set(),        // The names of those that have rotted since.
   set_aside: List<Text> = [],
 }
@@ -120,8 +120,8 @@ fn Owner.attempt(self, trouble: Trouble, commands: fn() -> Bool fails exec.RunEr
 
 fn Owner.back_up(edit self, name: Str, trouble: Trouble) {
   if @attempt(trouble, () => back_up(name, trouble)) {
+    if @backups.has(name) { panic("the backup {name} was replaced") }
     @backups[name] = @yard else panic("a lost folder was backed up")
-    _ = @damaged.swap_remove(name)
   } else if trouble is :nothing and @yard is not none and not @backups.has(name) {
     panic("a backup under the new name {name} failed")
   }
