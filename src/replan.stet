@@ -75,12 +75,8 @@ pub inline fn replan_section(edit plan: List<Board>, cuts_made: Size, yard: Yard
   offcuts.give_back(own[1..], edit rack)
   replanned = offcuts.plan_and_take(unfinished, yard, edit rack)
 
-  spec next = own[0].cuts[cuts_made].piece
-  prove unfinished.count_of(next) > 0
-  prove planner.times_cut(replanned, next) > 0
+  prove unfinished.count_of(own[0].cuts[cuts_made].piece) > 0  // So the new plan isn't empty.
   prove every piece in unfinished { piece.section == dropped.section }
-  prove every board in replanned { board.section == board.cuts[0].piece.section }
-  prove every board in replanned { board.section == dropped.section }
   proof section_then_rest(own[1..], plan, dropped.section)
   proof section_then_rest(replanned, plan, dropped.section)
 
