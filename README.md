@@ -1,29 +1,27 @@
 # Lumber cutting counter
 
-A TCP server that turns a customer's list of lumber lengths into a quote and a cutting plan, and
-then guides the saw operator through it, one cut at a time. It uses saved offcuts before full
-boards, allows for the blade, and plans again when a board splits or isn't there. The rack and the
-jobs are saved to disk.
+This is a TCP server for a yard that cuts lumber to length. It turns a customer's list of pieces
+into a quote and a cutting plan, and then guides the saw operator through it, one cut at a time. It
+uses saved offcuts before full boards, allows for the blade, and plans again when a board splits or
+isn't there. The offcut rack and the jobs are saved to disk.
+
+Begin with [a first job](#a-first-job). [Daily work](#daily-work) is for the counter and the saw,
+and [Care of the server](#care-of-the-server) is for whoever runs it.
+[How sure it is](#how-sure-it-is) says what is proved and what is only tested.
+
+## A first job
+Build the server, and start a new yard with the sample stock and prices in [yard.json](yard.json).
+Leave out `--new` whenever you start it again.
 
     stet build
     tmp/main --listen 127.0.0.1:7000 --yard yard.json --data data --new
 
-That starts a new yard. From then on, leave out `--new`. The server refuses it for a folder that
-holds data, and without it refuses a folder that's missing or holds none. So a start in the wrong
-place can't give out offcut ids from 1 again. There's no need to set `DATA_THERE`, whatever the
-first start's log says.
+Connect with any line client, such as `nc 127.0.0.1 7000`. What you type is marked with `>`, and
+each example on this page begins at a new yard. Lengths are whole millimetres. The grades are
+`economy`, `standard` and `select`, from lowest to highest.
 
-Edit [yard.json](yard.json) for your yard. It has the blade's width (`kerf`), the shortest leftover
-that's worth saving, the fee for each piece, and the stock. Each stock entry has the price and board
-lengths of one grade in one section. Lengths are whole millimetres. The grades are `economy`,
-`standard` and `select`, from lowest to highest. A `section` is a cross-section, such as `45x145` or
-`90x90-treated`, named by 1 to 32 letters, digits and hyphens in either case. An entry without one
-is in the section `plain`.
-
-There's no sign-in, so listen only where the yard's own terminals can reach.
-
-## A session
-Connect with any line client, such as `nc 127.0.0.1 7000`. What you type is marked with `>`.
+Here the counter puts an offcut on the rack, and takes an order for three pieces of 1100. The second
+board splits before the last cut, which leaves 700 of sound wood.
 
     > SAVE 1300 select
     OFFCUT id=1 length=1300 grade=select
@@ -66,9 +64,40 @@ Connect with any line client, such as `nc 127.0.0.1 7000`. What you type is mark
 `remaining`. `USED` is a board that has left the saw. For each `OFFCUT` after it, write the id on
 the wood and put it on the rack.
 
-## A mixed order
-One list may have several sections, and still has one price and one job. Name the section after the
-grade. A record ends with its section, unless that's `plain`. This is at a new yard:
+## Daily work
+### The commands
+A request is one line. Its reply is some records, and then `OK`, or `OK saw` while the session is at
+the saw. A refusal is one line, `ERR word explanation`, and [src/refusal.stet](src/refusal.stet)
+lists the words. If a change gets `ERR unsure` or no reply, see
+[When a change may not have been saved](#when-a-change-may-not-have-been-saved).
+
+| At the counter | |
+|-|-|
+| `ADD count length grade [section]` | Adds a line to the list, which holds up to 1,000 pieces |
+| `REMOVE line`, `CLEAR`, `LIST` | Removes a line, empties the list, or shows it |
+| `QUOTE` | Shows the plan and the price |
+| `ACCEPT ticket` | Makes the quoted list a job with that name, and goes to the saw |
+
+| At the saw | |
+|-|-|
+| `DONE step` | Reports that the piece is cut |
+| `SPLIT step [length ...]` | Reports that the board split before the piece was cut, and the sound lengths that are left of it |
+| `OUT step` | Reports that the offcut that `CUT` asks for can't be found, or that there are no more such full boards, and plans again |
+| `CANCEL step` | Gives up the unfinished pieces, and frees their wood |
+| `NEXT`, `LEAVE` | Repeats the instruction, or goes back to the counter and leaves the job open |
+
+| Anywhere | |
+|-|-|
+| `RESUME ticket` | Goes to the saw for an open job, and drops any list that wasn't accepted. After a change of blade, it plans the job again. For an ended job it gives just the `JOB` line, and the counter keeps its list and quote |
+| `JOB ticket` | Shows all of a job's boards, and a canceled job's unfinished pieces |
+| `JOBS [after]`, `RACK [after [section]]` | Lists 100 open jobs or free offcuts. Pass the last ticket or id for more. With a section, it lists only that one's |
+| `SAVE length grade [section]`, `DISCARD offcut` | Puts an offcut on the rack, or takes one off |
+| `PRICES`, `HELP` | Shows the yard file, or the commands |
+
+### A mixed order
+A section is a cross-section of wood, such as `45x145`. One list may have several, and still has one
+price and one job. Name the section after the grade, or leave it out for the section `plain`. A
+record ends with its section, unless that's `plain`.
 
     > ADD 2 1100 standard 90x90
     LINE number=1 count=2 length=1100 grade=standard price=26.08 section=90x90
@@ -102,52 +131,18 @@ the next, in the order of their first lines. A `SPLIT` plans only its own sectio
 that has been fetched for the others is still right. Offcuts share one run of ids, and
 `RACK 0 90x90` lists one section's.
 
-If you take a section out of the yard file, `ADD` and `SAVE` refuse it with `ERR section`. Its open
-jobs can still be finished, and its offcuts stay on the rack.
-
-## The protocol
-A request is one line. Its reply is some records, and then `OK`, or `OK saw` while the session is at
-the saw. A refusal is one line, `ERR word explanation`, and [src/refusal.stet](src/refusal.stet)
-lists the words.
-
-| At the counter | |
-|-|-|
-| `ADD count length grade [section]` | Adds a line to the list, which holds up to 1,000 pieces |
-| `REMOVE line`, `CLEAR`, `LIST` | Removes a line, empties the list, or shows it |
-| `QUOTE` | Shows the plan and the price |
-| `ACCEPT ticket` | Makes the quoted list a job with that name, and goes to the saw |
-
-| At the saw | |
-|-|-|
-| `DONE step` | Reports that the piece is cut |
-| `SPLIT step [length ...]` | Reports that the board split before the piece was cut, and the sound lengths that are left of it |
-| `OUT step` | Reports that the offcut that `CUT` asks for can't be found, or that there are no more such full boards, and plans again |
-| `CANCEL step` | Gives up the unfinished pieces, and frees their wood |
-| `NEXT`, `LEAVE` | Repeats the instruction, or goes back to the counter and leaves the job open |
-
-| Anywhere | |
-|-|-|
-| `RESUME ticket` | Goes to the saw for an open job, and drops any list that wasn't accepted. After a change of blade, it plans the job again. For an ended job it gives just the `JOB` line, and the counter keeps its list and quote |
-| `JOB ticket` | Shows all of a job's boards, and a canceled job's unfinished pieces |
-| `JOBS [after]`, `RACK [after [section]]` | Lists 100 open jobs or free offcuts. Pass the last ticket or id for more. With a section, it lists only that one's |
-| `SAVE length grade [section]`, `DISCARD offcut` | Puts an offcut on the rack, or takes one off |
-| `PRICES`, `HELP` | Shows the yard file, or the commands |
-
-## When a change may not have been saved
-**After `ERR unsure`, trust `RACK` and `JOB` only once you've mended the disk and restarted the
-server.** Until that restart they can leave out a change that it brings back, however long you wait,
-and even if the disk seems well again. A change that got no reply may have been unsure too, so the
-same rule applies to it.
-
-Send a `SAVE` again only if its offcut isn't there after the restart, in `RACK` or in a job that has
-taken it meanwhile. It's safe at any time to send `ACCEPT`, `RESUME`, `DONE`, `SPLIT`, `OUT` or
-`CANCEL` again, since a ticket or a step is taken only once. Then look with `JOB`, and label any
-`OFFCUT` that you missed, since `RESUME` and `NEXT` don't repeat those.
-
-## When the wood isn't there
+### When the wood isn't there
 If `CUT` asks for a full board whose bay is empty, or for an offcut that you can't find, send `OUT`.
-A `SPLIT` would book it as scrap. This is at a new yard, after `ADD 2 1700 standard` and `QUOTE`:
+A `SPLIT` would book it as scrap.
 
+    > ADD 2 1700 standard
+    LINE number=1 count=2 length=1700 grade=standard price=11.88
+    OK
+    > QUOTE
+    BOARD number=1 source=full grade=standard length=3600 pieces=1700,1700 blade=6 saved=0 scrap=194
+    LINE number=1 count=2 length=1700 grade=standard price=11.88
+    TOTAL price=11.88
+    OK
     > ACCEPT shed
     JOB ticket=shed status=open price=11.88 finished=0 unfinished=2
     CUT step=1 piece=1 length=1700 board=1 source=full grade=standard remaining=3600
@@ -179,17 +174,54 @@ lifts it. Either `LEAVE` the job until a delivery, or go on like this:
    missing board a ticket of its own.
 3. Charge only the price that was first accepted, whatever the new quote says.
 
-## A canceled job
-`JOB` lists what the customer is still owed, for you to refund or enter again. Each piece has the
-grade that was ordered. This is at a new yard, where a job was canceled before its first cut:
+### A canceled job
+A canceled job keeps its price. `JOB` lists what the customer is still owed as `UNCUT` pieces, for
+you to refund or enter again. Each has the grade that was ordered.
 
+    > ADD 1 4000 standard
+    LINE number=1 count=1 length=4000 grade=standard price=13.30
+    OK
+    > QUOTE
+    BOARD number=1 source=full grade=standard length=4800 pieces=4000 blade=3 saved=797 scrap=0
+    LINE number=1 count=1 length=4000 grade=standard price=13.30
+    TOTAL price=13.30
+    OK
+    > ACCEPT porch
+    JOB ticket=porch status=open price=13.30 finished=0 unfinished=1
+    CUT step=1 piece=1 length=4000 board=1 source=full grade=standard remaining=4800
+    OK saw
+    > CANCEL 1
+    JOB ticket=porch status=canceled price=13.30 finished=0 unfinished=1
+    OK
     > JOB porch
     UNCUT piece=1 length=4000 grade=standard
-    UNCUT piece=2 length=1100 grade=standard section=90x90
-    JOB ticket=porch status=canceled price=26.34 finished=0 unfinished=2
+    JOB ticket=porch status=canceled price=13.30 finished=0 unfinished=1
     OK
 
-## Changing the blade
+## Care of the server
+### Starting it
+**There's no sign-in.** Anyone who can reach the port may do everything, so listen only where the
+yard's own terminals can reach.
+
+Use `--new` only for a yard's first start. The server refuses it for a folder that holds data, and
+without it refuses a folder that's missing or holds none. So a start in the wrong place can't give
+out offcut ids from 1 again. There's no need to set `DATA_THERE`, whatever the first start's log
+says.
+
+### The yard file
+Copy [yard.json](yard.json), which the tests use, and edit the copy for your yard. Name it after
+`--yard`. The server reads it only at startup.
+
+It has the blade's width (`kerf`), the shortest leftover that's worth saving, the fee for each
+piece, and the stock. Each stock entry has the price and board lengths of one grade in one section.
+A `section` is named by 1 to 32 letters, digits and hyphens in either case, as in `90x90-treated`.
+An entry without one is in the section `plain`.
+
+If you take a section out of the yard file, `ADD` and `SAVE` refuse it with `ERR section`. Its open
+jobs can still be finished. Its offcuts stay on the rack, where those jobs, `RACK` and `DISCARD`
+still reach them.
+
+### Changing the blade
 Report every cut that has been made, since one that wasn't reported will be asked for again. Then
 change `kerf` in the yard file, and restart the server.
 
@@ -203,7 +235,7 @@ change.
 - The job keeps its price, and the board lengths and shortest offcut that it was accepted with. A
   length that has run out stays out.
 
-## Backups
+### Backups
 **A file that's cut short after a crash can't be told from the crash itself.** The server may start
 without the changes that were cut off, and give out their ids again. After a clean stop it does
 notice, and refuses to start. Nothing takes backups for you.
@@ -215,26 +247,20 @@ server again. Keep the backup on another disk.
 
 It refuses a name that's taken, so no backup is ever replaced. Remove old ones yourself.
 
-Take one before you upgrade from a server that had no sections. Its data opens as it is, and is all
-`plain`, but that server can't read what this one saves.
-
 To restore one, stop the server and run this. What's left of `data` is kept beside it, under a new
 name each time that begins `data-set-aside-`.
 
     sh backup.sh restore OTHER_DISK/data-2027-01-04.tgz data
 
 **Start the server only if that says `Restored`,** and without `--new`. In a script, join the two
-commands with `&&`.
+commands with `&&`. Then follow the steps under [After a restore](#after-a-restore).
 
 Both are safe to repeat. Each does what it says, or else gives the reason, ends with `FAILED` and
 exits with an error. They refuse while the server is running, and a restore refuses a backup that's
 been altered or cut short. If a crash interrupts one, run it again, and remove anything that it left
 with `.unfinished-` in its name. [backup.sh](backup.sh) needs Linux, with GNU's tar and coreutils.
 
-`restore` also takes a folder that was copied by `cp -a`, though it can't tell whether that's whole.
-If you copied to one name twice, the newest copy is inside the first, as in `data-monday/data`. It
-refuses the outer one, so name the inner one.
-
+### After a restore
 All that happened after the backup is forgotten, and ids that were given since will be given again.
 So after a restore, or if you think a file was cut short, do this in order before any other work:
 1. List the offcuts that the server knows. They're on the pages of `RACK`, and in each
@@ -250,7 +276,19 @@ So after a restore, or if you think a file was cut short, do this in order befor
    the server has forgotten. A canceled job's are its `UNCUT` pieces, less any that were cut after
    the backup. They're quoted afresh, so charge the price that was first accepted.
 
-## Memory
+### When a change may not have been saved
+**After `ERR unsure`, trust `RACK` and `JOB` only once you've mended the disk and restarted the
+server.** Until that restart they can leave out a change that it brings back, however long you wait,
+and even if the disk seems well again. A change that got no reply may have been unsure too, so the
+same rule applies to it.
+
+Send a `SAVE` again only if its offcut isn't there after the restart, in `RACK` or in a job that has
+taken it meanwhile. Otherwise the repeat lists wood that doesn't exist. It's safe at any time to
+send `ACCEPT`, `RESUME`, `DONE`, `SPLIT`, `OUT` or `CANCEL` again, since a ticket or a step is taken
+only once. Then look with `JOB`, and label any `OFFCUT` that you missed, since `RESUME` and `NEXT`
+don't repeat those.
+
+### When memory fills up
 Every job stays in memory, even after it has ended. Once three quarters of the memory limit is in
 use, a terminal may see either of these, even while small requests still work:
 - `ERR not_saved` for a change, even a report from the saw. Nothing was changed.
@@ -262,6 +300,14 @@ That limit is `STET_MEMORY` in the environment, as in `STET_MEMORY=2G`, or else 
 the machine's. To go on, raise it and restart. In one trial, 64 MB filled up at about 265,000
 finished jobs, each of five plain boards with one piece on each. In a named section it was about
 80,000.
+
+### Data and copies from earlier servers
+Take a backup before you upgrade from a server that had no sections. Its data opens as it is, and is
+all `plain`, but that server can't read what this one saves.
+
+`backup.sh restore` also takes a folder that was copied by `cp -a`, though it can't tell whether
+that's whole. If you copied to one name twice, the newest copy is inside the first, as in
+`data-monday/data`. It refuses the outer one, so name the inner one.
 
 ## How sure it is
 ### Proved
@@ -285,7 +331,7 @@ finished jobs, each of five plain boards with one piece on each. In a named sect
 - A canceled job's finished and uncut pieces are exactly those that were ordered. No other job has
   uncut ones. Writing them as `UNCUT` lines, and their order, are only tested.
 - A report counts only if it names the job's current step, and a refused one leaves the job alone.
-- The planner always finds a plan for the pieces that it's given. A `SPLIT` is refused only if its
+- The planner always finds a plan for pieces that the yard sells. A `SPLIT` is refused only if its
   step is wrong, the job has ended, or it reports more sound wood than there was.
 - A split or an `OUT` leaves every other section's boards exactly as they were, and its offcuts
   where they were.
@@ -306,14 +352,14 @@ finished jobs, each of five plain boards with one piece on each. In a named sect
 - When a board leaves the saw, the offcuts that are saved are exactly its sound lengths that are
   long enough, in its grade and section, and the rest of its leftover is scrap. Each goes on the
   rack, or straight into the job's new plan.
-- A job takes only the offcuts that its plan uses. One that it gives up uncut, by a split, an `OUT`,
+- A job takes only the offcuts that its plan uses. One that it gives up whole, by a split, an `OUT`,
   a cancel or a change of blade, goes back on the rack with the same id, grade, length and section,
   unless it's the one that was reported missing.
 - A new offcut's id is above all earlier ones. No command leaves an id in two places, whether
   that's the rack and a job, two jobs, or two boards of one job.
 
 ### Where the proofs stop
-- They count a canceled piece as still part of its job. That `ACCEPT` and `SPLIT` leave the job
+- They count an uncut piece as still part of its job. That `ACCEPT` and `SPLIT` leave the job
   open, and never cancel it, is only tested.
 - Most are about one list or one job. It's only tested that a command is carried out on the right
   one, with the values that were typed and those in the yard file, and that a report is then saved.
@@ -321,7 +367,8 @@ finished jobs, each of five plain boards with one piece on each. In a named sect
   later.
 - The only line of a reply that they cover is `TOTAL`.
 - Planning, `SPLIT` and `OUT` are proved not to panic, which is to stop on an error in the program.
-  For the rest, including `ACCEPT`, `DONE`, `CANCEL` and a change of blade, that's only tested.
+  That leaves out a damaged store, a rack of four billion offcuts, and a step or an id that reaches
+  2^50. For the rest, including `ACCEPT`, `DONE`, `CANCEL` and a change of blade, it's only tested.
 - They suppose that the store gives back just what was saved, and that memory doesn't run out. So a
   report that passes the rules above can still get `ERR not_saved`.
 - They suppose that the data has no id in two places when the server starts. That's proved of a new
@@ -336,6 +383,7 @@ A change is refused if it would:
 - give an old id to other wood, or bring back an offcut that has been cut up or reported missing.
 
 ### Only tested
+The tests check these, and no proof does:
 - That requests are read and replies are written correctly, and that the yard file is. That
   includes the names of sections, and refusing one that isn't in the file.
 - That each section gets the plan that it would get alone, and that the sections are cut one after
@@ -349,9 +397,10 @@ A change is refused if it would:
   backup or what was set aside.
 - The planner's thrift. It's greedy, and may use more wood than the best plan would.
 
-[src/session.tests](src/session.tests) runs random days through the server against a model of the
-wood, which works out each price and compares the rack after every event. The days have many yards,
-mixed lists, `SAVE` and `DISCARD`, wood that isn't there, two terminals on one job, and restarts
-that may change the yard file and the blade.
-[test/run.stet](test/run.stet) runs the built server at its largest sizes.
-[test/backups.stet](test/backups.stet) runs the commands under Backups, as they're written here.
+The tests in [src/scenes](src/scenes) run the server on a simulated disk and network, and include
+the sessions on this page. Those in [src/days](src/days) run random days through it against a model
+of the wood, which works out each price and compares the rack after every event. The days have many
+yards, mixed lists, `SAVE` and `DISCARD`, wood that isn't there, two terminals on one job, and
+restarts that may change the yard file and the blade. [test/run.stet](test/run.stet) runs the built
+server at its largest sizes, and [test/backups.stet](test/backups.stet) runs the commands under
+Backups, as they're written here.

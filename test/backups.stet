@@ -15,7 +15,7 @@ const backup_script = embed "../backup.sh"
 // The indented blocks under Backups. The first takes one, and the second restores it.
 fn readme_commands() -> List<Text> {
   text = readme.utf8() else panic("README.md isn't text")
-  section = text.cut_text("\n## Backups\n").1 else panic("README.md has no Backups")
+  section = text.cut_text("\n### Backups\n").1 else panic("README.md has no Backups")
   section.split_text("\n\n").filter(block => block.starts_with("    ")).map(block => copy block)
 }
 
