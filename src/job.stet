@@ -1,6 +1,7 @@
 // An accepted order, from its first cut to its last.
 import server/store
 import ./board { Board, Cut }
+import ./offcuts { offcuts_in, UsedBoard }
 import ./order { Order }
 import ./planner { add_pieces, pieces_to_cut }
 import ./rack { Offcut, OffcutId, Rack }
@@ -9,7 +10,6 @@ import ./replan { other_boards, replan_section, sells_section }
 import ./state { looks_like_out }
 import ./wood { Kerf, Piece, Section, Span }
 import ./yard { Money, Yard }
-import ./offcuts { offcuts_in, UsedBoard }
 
 pub type Status = open | finished | canceled
 
